@@ -1,0 +1,49 @@
+// A list's votes divided by a whole number. The division is never carried out to compare two of
+// them, so nothing is rounded.
+
+pub type Votes = Int where it >= 0
+pub type Divisor = Int where it >= 1
+
+// `list` is the position of the list whose votes these are.
+pub data Quotient { list: Size, votes: Votes, divisor: Divisor }
+
+pub fn Quotient.beats(self, other: Quotient) -> Bool {
+  // A claim's arithmetic has no limit, so this is the exact order of the two fractions.
+  claim result == (@votes * other.divisor > other.votes * @divisor)
+  claim never panics
+
+  i128(@votes) * i128(other.divisor) > i128(other.votes) * i128(@divisor)
+}
+
+// Returns all the quotients that share the highest value, in the order given.
+pub fn highest(quotients: [Quotient]) -> List<Quotient> {
+  var best = quotients.first() else return []
+  for quotient in quotients {
+    if quotient.beats(best) { best = quotient }
+  }
+
+  quotients.filter(quotient => not best.beats(quotient))
+}
+
+// Returns all the quotients that share the lowest value, in the order given.
+pub fn lowest(quotients: [Quotient]) -> List<Quotient> {
+  var worst = quotients.first() else return []
+  for quotient in quotients {
+    if worst.beats(quotient) { worst = quotient }
+  }
+
+  quotients.filter(quotient => not quotient.beats(worst))
+}
+
+// The exact value, such as "33 1/3". Decimals could make two different quotients look tied.
+pub fn Quotient.value(self) -> Text {
+  whole = @votes / @divisor
+  remainder = @votes % @divisor
+  if remainder == 0 { return "{whole}" }
+
+  common = remainder.gcd(@divisor)
+  fraction = "{remainder / common}/{@divisor / common}"
+  if whole == 0 { fraction } else { "{whole} {fraction}" }
+}
+
+pub fn Quotient.division(self) -> Text { "{@votes} ÷ {@divisor} = {@value()}" }
