@@ -1,0 +1,50 @@
+// What the committee enters. Everything else is worked out from this.
+import ./names
+import ./quotient { Votes }
+
+pub table Gender | singular: Str           | plural: Str {
+  woman          | "woman"                 | "women"
+  man            | "man"                   | "men"
+  diverse        | "gender-diverse person" | "gender-diverse people"
+}
+
+pub data Candidate { name: Text, gender: Gender }
+
+// The candidates are in ballot order.
+pub data CandidateList { name: Text, votes: Votes = 0, candidates: List<Candidate> = [] }
+
+pub type SeatCount = Int where it >= 1
+
+pub data Election {
+  title: Text = "Works council election",
+  seats: SeatCount = 1,
+  lists: List<CandidateList> = [],
+}
+
+// A candidate, by the position of their list and their position on it.
+pub data Person { list: Size, rank: Size }
+
+pub fn Election.candidate(self, person: Person) -> read Candidate {
+  @lists[person.list].candidates[person.rank]
+}
+
+// Why an entry is refused, in words for the committee.
+pub data Refusal { message: Text }
+
+pub fn Election.validate(self) {
+  list_names = @lists.map(list => list.name)
+  people = @lists.flat_map(list => list.candidates.map(candidate => candidate.name))
+  if not ([@title] + list_names + people).all(name => names.is_readable(name)) {
+    fail Refusal { message: "A name can't be blank or hold control characters." }
+  }
+
+  if names.first_repeat(list_names) is some(name) {
+    fail Refusal { message: "There's already a list called {name}." }
+  }
+
+  if names.first_repeat(people) is some(name) {
+    fail Refusal {
+      message: "{name} is already a candidate. For a namesake, add something such as a department.",
+    }
+  }
+}

@@ -1,0 +1,29 @@
+// The names that the committee types: of candidates, lists and rules.
+import unicode
+
+// Leaves one space between words, and none at the ends.
+pub fn tidy(name: Str) -> Text { unicode.words(name).join(" ") }
+
+// Names have the same key if they differ only in case, spacing or invisible characters.
+pub fn key(name: Str) -> Text {
+  var visible = ""
+  for char in name.chars {
+    if not unicode.is_default_ignorable(char) { visible.push_char(char) }
+  }
+
+  unicode.name_key(tidy(visible))
+}
+
+pub fn is_readable(name: Str) -> Bool {
+  not key(name).is_empty() and not name.chars.any(char => char.is_unsafe_to_print())
+}
+
+// Returns the first name that repeats an earlier one.
+pub fn first_repeat(names: [Text]) -> Text? {
+  var seen = Set<Text>()
+  for name in names {
+    if not seen.add(key(name)) { return name }
+  }
+
+  none
+}
