@@ -1,4 +1,5 @@
 // What the committee enters. Everything else is worked out from this.
+import ./lots { Draw }
 import ./names
 import ./quotient { Votes }
 
@@ -19,6 +20,7 @@ pub data Election {
   title: Text = "Works council election",
   seats: SeatCount = 1,
   lists: List<CandidateList> = [],
+  draws: List<Draw> = [],
 }
 
 // A candidate, by the position of their list and their position on it.

@@ -1,5 +1,7 @@
 // Elections for the tests of other modules.
+import ./count { Count }
 import ./election { Candidate, CandidateList, Election, Gender, SeatCount }
+import ./lots { Draw }
 import ./quotient { Votes }
 
 table gender_of(letter: Char) -> Gender {
@@ -23,4 +25,21 @@ pub fn election_of(seats: SeatCount, lists: [(Votes, Str)]) -> Election {
   }
 
   election
+}
+
+// The holders' names, in the order of their seats.
+pub fn members(election: Election, count: Count) -> Text {
+  count.council.seats.map(seat => election.candidate(seat.holder).name).join(" ")
+}
+
+// The names of the lists that the count is waiting for a lot between.
+pub fn tied_lists(count: Count) -> Text {
+  tie = count.paused_at else return ""
+  tie.entrants.map(entrant => entrant.list).join(" ")
+}
+
+pub fn draw_list(edit election: Election, count: Count, list: Str) {
+  tie = count.paused_at else panic("the count isn't paused")
+  drawn = tie.entrants.find_where(entrant => entrant.list == list) else panic("it isn't in the tie")
+  election.draws.push(Draw { tie, drawn })
 }

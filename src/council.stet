@@ -1,0 +1,20 @@
+// Who holds which seat.
+import ./election { Person }
+import ./quotient { Quotient }
+
+// `quotient` is the one by which the holder's list has the seat.
+pub data Seat { holder: Person, quotient: Quotient }
+
+pub type Council { pub readonly seats: List<Seat> }
+  // Nobody gets two seats.
+  claim every i in 0..@seats.size {
+    every j in 0..@seats.size { i == j or @seats[i].holder != @seats[j].holder }
+  }
+
+pub fn Council.new() -> Council { Council { seats: [] } }
+
+pub fn Council.add(edit self, seat: Seat) {
+  proved require every other in @seats { other.holder != seat.holder }
+
+  @seats.push(seat)
+}

@@ -1,0 +1,54 @@
+// The record of a count: each step that was taken, and where it left the council.
+import ./council { Council, Seat }
+import ./election { Election }
+import ./lots { Draw, Entrant, Stake, Tie }
+import ./quotient { Quotient }
+
+pub type Step =
+  | awarded(Award)
+  // The list would be next by this quotient, but has no candidate left.
+  | exhausted(Quotient)
+  | drawn(Draw)
+  | left_vacant(seats: Int)
+
+// `harmless_tie` has the quotients that were level with this one, if there was a seat for each.
+pub data Award { index: Size, seat: Seat, harmless_tie: List<Quotient> }
+
+pub data Count {
+  council: Council,
+  // Each list's highest quotient that hasn't won a seat.
+  unused: List<Quotient>,
+  steps: List<Step> = [],
+  // The tie that has to be drawn before the count can go on.
+  paused_at: Tie? = none,
+}
+
+pub fn Count.new(election: Election) -> Count {
+  var unused = List<Quotient>()
+  for index, list in election.lists {
+    unused.push(Quotient { list: index, votes: list.votes, divisor: 1 })
+  }
+
+  Count { council: Council.new(), unused }
+}
+
+// Returns the quotient that the committee drew, and records that step. If they haven't drawn yet,
+// this fails with the tie, which pauses the count.
+pub fn settle_by_lot(
+  edit steps: List<Step>,
+  election: Election,
+  stake: Stake,
+  places: Size,
+  tied: [Quotient],
+) -> Quotient {
+  entrants = tied.map(quotient => Entrant {
+    list: election.lists[quotient.list].name,
+    votes: quotient.votes,
+    divisor: quotient.divisor,
+  })
+
+  tie = Tie { stake, places, entrants }
+  draw = lots.draw_for(election.draws, tie) else fail tie
+  steps.push(:drawn(draw))
+  tied[draw.drawn]
+}

@@ -1,0 +1,16 @@
+// Ties, and the results of drawing lots. The committee draws them, and the program only keeps them.
+import ./quotient { Divisor, Votes }
+
+// What being drawn means for a list.
+pub type Stake = wins_seat
+
+// A list goes by its name here, since its position changes when another list is removed.
+pub data Entrant { list: Text, votes: Votes, divisor: Divisor }
+
+// `places` is how many of the entrants are still to be drawn.
+pub data Tie { stake: Stake, places: Size, entrants: List<Entrant> }
+
+pub data Draw { tie: Tie, drawn: Size } where drawn < tie.entrants.size
+
+// A draw counts only for the very tie that it was made for.
+pub fn draw_for(draws: [Draw], tie: Tie) -> Draw? { draws.first_where(draw => draw.tie == tie) }
