@@ -18,3 +18,12 @@ pub fn Council.add(edit self, seat: Seat) {
 
   @seats.push(seat)
 }
+
+pub fn Council.hand_over(edit self, index: Size, seat: Seat) {
+  require index < @seats.size
+  proved require every other in @seats { other.holder != seat.holder }
+
+  @seats[index] = seat
+}
+
+pub fn Council.has(self, person: Person) -> Bool { @seats.any(seat => seat.holder == person) }

@@ -1,6 +1,6 @@
 // The record of a count: each step that was taken, and where it left the council.
 import ./council { Council, Seat }
-import ./election { Election }
+import ./election { Election, Rule }
 import ./lots { Draw, Entrant, Stake, Tie }
 import ./quotient { Quotient }
 
@@ -10,9 +10,24 @@ pub type Step =
   | exhausted(Quotient)
   | drawn(Draw)
   | left_vacant(seats: Int)
+  | minimum_checked(held: Size)
+  | replaced(Replacement)
+  | minimum_missed(Obstacle)
 
 // `harmless_tie` has the quotients that were level with this one, if there was a seat for each.
 pub data Award { index: Size, seat: Seat, harmless_tie: List<Quotient> }
+
+// `harmless_tie` has the unused quotients that were level with the one in `after`, if the same
+// people would be elected whichever of them came first.
+pub data Replacement {
+  index: Size,
+  before: Seat,
+  after: Seat,
+  rule: Rule,
+  harmless_tie: List<Quotient> = [],
+}
+
+pub type Obstacle = no_candidate_left | no_rule_applies
 
 pub data Count {
   council: Council,

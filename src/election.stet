@@ -16,9 +16,34 @@ pub data CandidateList { name: Text, votes: Votes = 0, candidates: List<Candidat
 
 pub type SeatCount = Int where it >= 1
 
+// The ways to find a replacement, in the order that they're tried.
+pub type Method = same_list | next_quotient
+
+pub data Rule { method: Method, name: Text }
+
+// There's no minimum if `seats` is 0. A method applies only once the committee has named its rule.
+pub data Minimum {
+  group: Gender = :woman,
+  seats: Size = 0,
+  same_list_rule: Text? = none,
+  next_quotient_rule: Text? = none,
+}
+
+pub fn Minimum.rule(self, method: Method) -> Rule? {
+  name = match method {
+    :same_list => try @same_list_rule
+    :next_quotient => try @next_quotient_rule
+  }
+
+  Rule { method, name }
+}
+
+pub fn Minimum.rules(self) -> List<Rule> { Method.all.filter_map(method => @rule(method)) }
+
 pub data Election {
   title: Text = "Works council election",
   seats: SeatCount = 1,
+  minimum: Minimum = Minimum {},
   lists: List<CandidateList> = [],
   draws: List<Draw> = [],
 }
@@ -30,13 +55,22 @@ pub fn Election.candidate(self, person: Person) -> read Candidate {
   @lists[person.list].candidates[person.rank]
 }
 
+pub fn Election.is_in_group(self, person: Person) -> Bool {
+  @candidate(person).gender == @minimum.group
+}
+
 // Why an entry is refused, in words for the committee.
 pub data Refusal { message: Text }
 
 pub fn Election.validate(self) {
+  if @minimum.seats > @seats {
+    fail Refusal { message: "A minimum of {@minimum.seats} doesn't fit in a council of {@seats}." }
+  }
+
+  rule_names = @minimum.rules().map(rule => rule.name)
   list_names = @lists.map(list => list.name)
   people = @lists.flat_map(list => list.candidates.map(candidate => candidate.name))
-  if not ([@title] + list_names + people).all(name => names.is_readable(name)) {
+  if not ([@title] + rule_names + list_names + people).all(name => names.is_readable(name)) {
     fail Refusal { message: "A name can't be blank or hold control characters." }
   }
 

@@ -2,7 +2,7 @@
 import ./quotient { Divisor, Votes }
 
 // What being drawn means for a list.
-pub type Stake = wins_seat
+pub type Stake = wins_seat | gives_way | takes_over_seat
 
 // A list goes by its name here, since its position changes when another list is removed.
 pub data Entrant { list: Text, votes: Votes, divisor: Divisor }

@@ -1,6 +1,6 @@
 // Elections for the tests of other modules.
 import ./count { Count }
-import ./election { Candidate, CandidateList, Election, Gender, SeatCount }
+import ./election { Candidate, CandidateList, Election, Gender, Minimum, SeatCount }
 import ./lots { Draw }
 import ./quotient { Votes }
 
@@ -25,6 +25,12 @@ pub fn election_of(seats: SeatCount, lists: [(Votes, Str)]) -> Election {
   }
 
   election
+}
+
+// Adds a minimum for women, with both rules.
+pub fn with_minimum(women: Size, election: Election) -> Election {
+  minimum = Minimum { seats: women, same_list_rule: "Rule 1", next_quotient_rule: "Rule 2" }
+  Election { ..election, minimum }
 }
 
 // The holders' names, in the order of their seats.

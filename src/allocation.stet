@@ -1,0 +1,15 @@
+// A whole count, from the votes to the council.
+import ./award { award_seats }
+import ./count { Count }
+import ./election { Election }
+import ./minimum { meet_minimum }
+
+// Counts as far as the lots that have been drawn allow.
+pub fn allocate(election: Election) -> Count {
+  var count = award_seats(election)
+  if count.paused_at is none {
+    meet_minimum(edit count, election) catch tie { count.paused_at = tie }
+  }
+
+  count
+}

@@ -1,0 +1,145 @@
+// The second stage of a count: members are replaced until the smaller group has its minimum.
+//
+// A *reserve* is a candidate of that group who has no seat, and a *leaver* is a member who has to
+// give way to one.
+import ./council { Council, Seat }
+import ./count { Count, Replacement, Step, settle_by_lot }
+import ./election { Election, Person }
+import ./quotient { Quotient, highest, lowest }
+
+// Fails with a tie that the committee has yet to draw.
+pub fn meet_minimum(edit count: Count, election: Election) {
+  if election.minimum.seats == 0 { return }
+
+  held = count.council.seats.count(seat => election.is_in_group(seat.holder))
+  count.steps.push(:minimum_checked(held))
+  if held >= election.minimum.seats { return }
+
+  shortfall = election.minimum.seats - held
+  var reserves = find_reserves(election, count.council)
+  leavers = choose_leavers(edit count.steps, election, count.council, reserves, shortfall)
+  for done in 0..leavers.size {
+    replacement = find_replacement(
+      edit count.steps,
+      election,
+      count.council,
+      count.unused,
+      reserves,
+      leavers[done..],
+    )
+    newcomer = replacement.after.holder
+    count.council.hand_over(replacement.index, replacement.after)
+    reserves.retain(reserve => reserve != newcomer)
+    if replacement.rule.method is :next_quotient { count.unused[newcomer.list].divisor += 1 }
+    count.steps.push(:replaced(replacement))
+  }
+
+  if leavers.size < shortfall {
+    count.steps.push(
+      :minimum_missed(if reserves.is_empty() { :no_candidate_left } else { :no_rule_applies })
+    )
+  }
+}
+
+// Each list's reserves are in ballot order.
+fn find_reserves(election: Election, council: Council) -> List<Person> {
+  var people = List<Person>()
+  for index, list in election.lists {
+    if list.votes == 0 { continue }
+    for rank in 0..list.candidates.size { people.push(Person { list: index, rank }) }
+  }
+
+  people.filter(person => election.is_in_group(person) and not council.has(person))
+}
+
+fn count_by_list(election: Election, people: [Person]) -> List<Int> {
+  var counts: List<Int> = List.filled(election.lists.size, 0)
+  for person in people { counts[person.list] += 1 }
+  counts
+}
+
+// Returns the positions of the leavers' seats, from the lowest quotient up. They're all chosen
+// before any is replaced, since whether a later tie matters depends on who they are.
+fn choose_leavers(
+  edit steps: List<Step>,
+  election: Election,
+  council: Council,
+  reserves: [Person],
+  shortfall: Size,
+) -> List<Size> {
+  can_stay_on_list = election.minimum.same_list_rule is not none
+  can_change_list = election.minimum.next_quotient_rule is not none
+  wanted = min(shortfall, reserves.size)
+  var spare = count_by_list(election, reserves), leavers = List<Size>()
+  var at_risk =
+    council.seats.filter(seat => not election.is_in_group(seat.holder)).map(seat => seat.quotient)
+
+  while leavers.size < wanted {
+    tied =
+      lowest(at_risk.filter(held => can_change_list or (can_stay_on_list and spare[held.list] > 0)))
+    var chosen = tied.last() else break
+    places = wanted - leavers.size
+    if tied.size > places {
+      chosen = settle_by_lot(edit steps, election, :gives_way, places, tied)
+    }
+
+    index = council.seats.find_where(seat => seat.quotient == chosen)
+    leavers.push(index else panic("each quotient at risk came from a seat"))
+    at_risk.retain(held => held != chosen)
+    spare[chosen.list] -= 1
+  }
+
+  leavers
+}
+
+// Finds who replaces the first of these leavers.
+fn find_replacement(
+  edit steps: List<Step>,
+  election: Election,
+  council: Council,
+  unused: [Quotient],
+  reserves: [Person],
+  leavers: [Size],
+) -> Replacement {
+  index = leavers[0]
+  before = council.seats[index]
+  if election.minimum.rule(:same_list) is some(rule)
+      and reserves.first_where(reserve => reserve.list == before.holder.list) is some(holder) {
+    return Replacement { index, before, after: Seat { ..before, holder }, rule }
+  }
+
+  rule = election.minimum.rule(:next_quotient) else panic("a rule applies to each leaver")
+  spare = count_by_list(election, reserves)
+  tied = highest(unused.filter(next => spare[next.list] > 0))
+  leaving = leavers.map(leaver => council.seats[leaver].holder)
+  var quotient = tied[0], harmless_tie = List<Quotient>()
+  if contested_seats(election, spare, leaving, tied) is some(places) {
+    quotient = settle_by_lot(edit steps, election, :takes_over_seat, places, tied)
+  } else {
+    harmless_tie.extend(tied[1..])
+  }
+
+  holder = reserves.first_where(reserve => reserve.list == quotient.list)
+    else panic("only lists with a reserve were compared")
+  Replacement { index, before, after: Seat { holder, quotient }, rule, harmless_tie }
+}
+
+// Returns how many seats are still to go by unused quotients, if that's too few for the tied lists.
+// A list whose own leavers would use up its reserves has nothing to win: those reserves are elected
+// whether or not it's drawn.
+fn contested_seats(
+  election: Election,
+  take spare: List<Int>,
+  leaving: [Person],
+  tied: [Quotient],
+) -> Size? {
+  var seats = leaving.size
+  for leaver in leaving {
+    if election.minimum.same_list_rule is not none and spare[leaver.list] > 0 {
+      spare[leaver.list] -= 1
+      seats -= 1
+    }
+  }
+
+  if tied.count(next => spare[next.list] > 0) > seats { seats } else { none }
+}

@@ -1,0 +1,62 @@
+import ./allocation { allocate }
+import ./samples { draw_list, election_of, members, tied_lists, with_minimum }
+
+fn replacements(election: Election) -> List<Text> {
+  allocate(election).steps.filter_map(step => {
+    :replaced(change) = step else return none
+    leaver = election.candidate(change.before.holder).name
+    "{leaver} to {election.candidate(change.after.holder).name} by {change.rule.name}"
+  })
+}
+
+test "nobody is replaced if the minimum is already met" {
+  election = with_minimum(1, election_of(2, [(10, "mww")]))
+  expect allocate(election).steps.last() == :minimum_checked(1)
+}
+
+test "the lowest quotient outside the group gives way to the next reserve on its list" {
+  election = with_minimum(2, election_of(3, [(100, "mww"), (60, "dmww")]))
+  expect replacements(election) == ["B1 to B3 by Rule 1"]
+  expect members(election, allocate(election)) == "A1 B3 A2"
+}
+
+test "a list with no reserve loses the seat to the highest unused quotient, which is then spent" {
+  election = with_minimum(2, election_of(3, [(100, "mmm"), (30, "mww"), (20, "w")]))
+  expect replacements(election) == ["A3 to B2 by Rule 2", "A2 to C1 by Rule 2"]
+}
+
+test "only the rules that were supplied are used" {
+  var election = with_minimum(1, election_of(2, [(100, "mw"), (70, "m"), (60, "w")]))
+  expect replacements(election) == ["B1 to C1 by Rule 2"]
+  election.minimum.next_quotient_rule = none
+  expect replacements(election) == ["A1 to A2 by Rule 1"]
+  election.minimum.same_list_rule = none
+  expect replacements(election).is_empty()
+  expect allocate(election).steps.last() == :minimum_missed(:no_rule_applies)
+}
+
+test "members keep their seats when the group has no candidate left" {
+  election = with_minimum(2, election_of(2, [(10, "mmw"), (0, "w")]))
+  expect members(election, allocate(election)) == "A1 A3"
+  expect allocate(election).steps.last() == :minimum_missed(:no_candidate_left)
+}
+
+test "a tie over who gives way waits for the lot" {
+  var election = with_minimum(1, election_of(2, [(10, "mw"), (10, "mw")]))
+  expect allocate(election).paused_at?.stake == :gives_way and replacements(election).is_empty()
+  draw_list(edit election, allocate(election), "A")
+  expect replacements(election) == ["A1 to A2 by Rule 1"]
+}
+
+test "a tie over which list takes the seat waits for the lot" {
+  var election = with_minimum(1, election_of(1, [(20, "m"), (10, "w"), (10, "w")]))
+  expect tied_lists(allocate(election)) == "B C" and replacements(election).is_empty()
+  draw_list(edit election, allocate(election), "C")
+  expect replacements(election) == ["A1 to C1 by Rule 2"]
+}
+
+test "no lot is drawn if the same people are elected either way" {
+  // If C took B1's seat, A2 would still replace A1.
+  election = with_minimum(2, election_of(2, [(20, "mw"), (15, "m"), (10, "w")]))
+  expect replacements(election) == ["B1 to A2 by Rule 2", "A1 to C1 by Rule 2"]
+}
