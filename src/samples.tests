@@ -1,4 +1,5 @@
 // Elections for the tests of other modules.
+import random
 import ./count { Count }
 import ./election { Candidate, CandidateList, Election, Gender, Minimum, SeatCount }
 import ./lots { Draw }
@@ -31,6 +32,26 @@ pub fn election_of(seats: SeatCount, lists: [(Votes, Str)]) -> Election {
 pub fn with_minimum(women: Size, election: Election) -> Election {
   minimum = Minimum { seats: women, same_list_rule: "Rule 1", next_quotient_rule: "Rule 2" }
   Election { ..election, minimum }
+}
+
+// A small election whose totals make ties and exhausted lists common.
+pub fn random_election(edit rng: random.Rng) -> Election {
+  totals = [0, 2, 3, 4, 6, 6, 12, 12]
+  ballots = ["", "m", "w", "mw", "wm", "mmm", "mww", "dmw", "mmww", "mmmm"]
+  var lists = List<(Votes, Str)>()
+  for _ in 0..rng.below(6) {
+    lists.push((totals[rng.below(totals.size)], ballots[rng.below(ballots.size)]))
+  }
+
+  seats = 1 + rng.below(6)
+  var election = with_minimum(rng.below(seats + 1), election_of(seats, lists))
+  if rng.below(4) == 0 { election.minimum.same_list_rule = none }
+  if rng.below(4) == 0 { election.minimum.next_quotient_rule = none }
+  if rng.below(4) == 0 {
+    election.minimum.group = Gender.all[rng.below(Gender.all.size)]
+  }
+
+  election
 }
 
 // The holders' names, in the order of their seats.

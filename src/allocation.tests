@@ -1,0 +1,29 @@
+import random
+import ./lots { Draw }
+import ./model
+import ./samples { random_election }
+
+// The councils that the committee could end up with, over all results of the lots it's asked for.
+fn reachable_councils(election: Election) -> Set<List<Text>> {
+  count = allocate(election)
+  names = count.council.seats.map(seat => election.candidate(seat.holder).name)
+  tie = count.paused_at else return Set.of([names.sorted()])
+
+  var councils = Set<List<Text>>()
+  for drawn in 0..tie.entrants.size {
+    draws = election.draws + [Draw { tie, drawn }]
+    councils.add_all(reachable_councils(Election { ..election, draws }))
+  }
+
+  // Each lot decides something, though the winner of a seat may later give way for the minimum.
+  expect councils.size > 1 or (tie.stake is :wins_seat and election.minimum.seats > 0)
+  councils
+}
+
+test "the lots that are asked for can lead to just the councils that the rules allow" (seed: u64) {
+  var rng = random.new(seed)
+  for _ in 0..100 {
+    election = random_election(edit rng)
+    expect reachable_councils(election) == model.possible_councils(election)
+  }
+}
