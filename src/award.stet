@@ -1,16 +1,73 @@
 // The first stage of a count: the seats go to the highest quotients, one by one.
-import ./council { Seat }
+import ./council { Council, Seat }
 import ./count { Award, Count, settle_by_lot }
 import ./election { Election, Person }
-import ./quotient { Quotient, highest }
+import ./quotient { Quotient, highest, is_at_least }
 
 fn has_candidate_for(election: Election, quotient: Quotient) -> Bool {
   quotient.divisor <= election.lists[quotient.list].candidates.size
 }
 
+spec fn is_standing(election: Election, person: Person) -> Bool {
+  person.list < election.lists.size and person.rank < election.lists[person.list].candidates.size
+}
+
+// A list's first candidate has its votes divided by one, the second by two, and so on.
+spec fn outranks(election: Election, a: Person, b: Person) -> Bool {
+  election.lists[a.list].votes * (b.rank + 1) > election.lists[b.list].votes * (a.rank + 1)
+}
+
+spec fn is_left_out(election: Election, council: Council, person: Person) -> Bool {
+  is_standing(election, person) and every seat in council.seats { seat.holder != person }
+}
+
 pub fn award_seats(election: Election) -> Count {
+  claim result.council.seats.size <= election.seats
+  claim every seat in result.council.seats { is_standing(election, seat.holder) }
+
+  // Nobody who is left out has a higher quotient than somebody who got a seat.
+  claim every person: Person {
+    if is_left_out(election, result.council, person) {
+      every seat in result.council.seats { not outranks(election, person, seat.holder) }
+    }
+  }
+
+  // No seat stays vacant while a list with votes has somebody to fill it.
+  claim every person: Person {
+    if is_left_out(election, result.council, person) and election.lists[person.list].votes > 0 {
+      result.council.seats.size == election.seats or result.paused_at is not none
+    }
+  }
+
   var count = Count.new(election), exhausted = Set<Size>()
   while count.council.seats.size < election.seats {
+    invariant count.council.seats.size <= election.seats
+    invariant count.unused.size == election.lists.size
+    invariant every list, next in count.unused {
+      next.list == list and next.votes == election.lists[list].votes
+    }
+
+    invariant every list, next in count.unused {
+      if exhausted.has(list) { next.divisor > election.lists[list].candidates.size }
+    }
+
+    invariant every seat in count.council.seats {
+      is_standing(election, seat.holder)
+        and seat.quotient.votes == election.lists[seat.holder.list].votes
+        and seat.quotient.divisor == seat.holder.rank + 1
+        and seat.quotient.divisor < count.unused[seat.holder.list].divisor
+    }
+
+    invariant every person: Person {
+      if is_left_out(election, count.council, person) {
+        person.rank + 1 >= count.unused[person.list].divisor
+      }
+    }
+
+    invariant every seat in count.council.seats {
+      every next in count.unused { exhausted.has(next.list) or is_at_least(seat.quotient, next) }
+    }
+
     index = count.council.seats.size
     seats_left = election.seats - index
     tied = highest(count.unused.filter(next => next.votes > 0 and not exhausted.has(next.list)))

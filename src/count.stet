@@ -56,6 +56,8 @@ pub fn settle_by_lot(
   places: Size,
   tied: [Quotient],
 ) -> Quotient {
+  claim if succeeds { tied.has(result) }
+
   entrants = tied.map(quotient => Entrant {
     list: election.lists[quotient.list].name,
     votes: quotient.votes,

@@ -15,10 +15,27 @@ pub fn Quotient.beats(self, other: Quotient) -> Bool {
   i128(@votes) * i128(other.divisor) > i128(other.votes) * i128(@divisor)
 }
 
+pub spec fn is_at_least(a: Quotient, b: Quotient) -> Bool {
+  a.votes * b.divisor >= b.votes * a.divisor
+}
+
+pub proof fn order_is_transitive(a: Quotient, b: Quotient, c: Quotient) {
+  claim if is_at_least(a, b) and is_at_least(b, c) { is_at_least(a, c) }
+}
+
 // Returns all the quotients that share the highest value, in the order given.
 pub fn highest(quotients: [Quotient]) -> List<Quotient> {
+  claim result.is_empty() == quotients.is_empty()
+  claim every top in result { quotients.has(top) }
+  claim every top in result {
+    every other in quotients { is_at_least(top, other) }
+  }
+
   var best = quotients.first() else return []
-  for quotient in quotients {
+  for at, quotient in quotients {
+    invariant quotients.has(best)
+    invariant every other in quotients[..at] { is_at_least(best, other) }
+
     if quotient.beats(best) { best = quotient }
   }
 
