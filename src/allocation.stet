@@ -2,10 +2,15 @@
 import ./award { award_seats }
 import ./count { Count }
 import ./election { Election }
-import ./minimum { meet_minimum }
+import ./minimum { is_supplied, meet_minimum }
 
 // Counts as far as the lots that have been drawn allow.
 pub fn allocate(election: Election) -> Count {
+  claim result.council.seats.size == award_seats(election).council.seats.size
+  claim every step in result.steps {
+    if step is :replaced(change) { is_supplied(election, change.rule) }
+  }
+
   var count = award_seats(election)
   if count.paused_at is none {
     meet_minimum(edit count, election) catch tie { count.paused_at = tie }

@@ -1,7 +1,7 @@
 import random
 import ./lots { Draw }
 import ./model
-import ./samples { random_election }
+import ./samples { random_election, with_random_lots }
 
 // The councils that the committee could end up with, over all results of the lots it's asked for.
 fn reachable_councils(election: Election) -> Set<List<Text>> {
@@ -25,5 +25,20 @@ test "the lots that are asked for can lead to just the councils that the rules a
   for _ in 0..100 {
     election = random_election(edit rng)
     expect reachable_councils(election) == model.possible_councils(election)
+  }
+}
+
+test "replacements stop at the minimum, and a minimum that's missed is reported" (seed: u64) {
+  var rng = random.new(seed)
+  for _ in 0..100 {
+    election = with_random_lots(random_election(edit rng), edit rng)
+    first = award_seats(election).council.seats
+    count = allocate(election)
+    before = first.count(seat => election.is_in_group(seat.holder))
+    after = count.council.seats.count(seat => election.is_in_group(seat.holder))
+    expect before <= after <= max(before, election.minimum.seats)
+    expect first.count(seat => not count.council.has(seat.holder)) == after - before
+    expect count.steps.count(step => step is :replaced(_)) == after - before
+    expect count.steps.any(step => step is :minimum_missed(_)) == (after < election.minimum.seats)
   }
 }

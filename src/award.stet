@@ -24,6 +24,7 @@ spec fn is_left_out(election: Election, council: Council, person: Person) -> Boo
 pub fn award_seats(election: Election) -> Count {
   claim result.council.seats.size <= election.seats
   claim every seat in result.council.seats { is_standing(election, seat.holder) }
+  claim every step in result.steps { step is not :replaced(_) }
 
   // Nobody who is left out has a higher quotient than somebody who got a seat.
   claim every person: Person {

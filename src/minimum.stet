@@ -4,11 +4,38 @@
 // give way to one.
 import ./council { Council, Seat }
 import ./count { Count, Replacement, Step, settle_by_lot }
-import ./election { Election, Person }
+import ./election { Election, Person, Rule }
 import ./quotient { Quotient, highest, lowest }
+
+pub spec fn is_supplied(election: Election, rule: Rule) -> Bool {
+  match rule.method {
+    :same_list => election.minimum.same_list_rule == some(rule.name)
+    :next_quotient => election.minimum.next_quotient_rule == some(rule.name)
+  }
+}
+
+spec fn is_shown(steps: [Step], index: Int, seat: Seat) -> Bool {
+  any step in steps {
+    step is :replaced(change) and change.index == index and change.after == seat
+  }
+}
 
 // Fails with a tie that the committee has yet to draw.
 pub fn meet_minimum(edit count: Count, election: Election) {
+  claim count.council.seats.size == (old count).council.seats.size
+
+  // Each replacement names a rule that the committee supplied.
+  claim every step in count.steps {
+    if step is :replaced(change) {
+      is_supplied(election, change.rule) or (old count).steps.has(step)
+    }
+  }
+
+  // No seat changes hands without a step that shows it.
+  claim every index, seat in count.council.seats {
+    seat == (old count).council.seats[index] or is_shown(count.steps, index, seat)
+  }
+
   if election.minimum.seats == 0 { return }
 
   held = count.council.seats.count(seat => election.is_in_group(seat.holder))
@@ -19,6 +46,18 @@ pub fn meet_minimum(edit count: Count, election: Election) {
   var reserves = find_reserves(election, count.council)
   leavers = choose_leavers(edit count.steps, election, count.council, reserves, shortfall)
   for done in 0..leavers.size {
+    invariant count.council.seats.size == (old count).council.seats.size
+    invariant every reserve in reserves { not count.council.has(reserve) }
+    invariant every step in count.steps {
+      if step is :replaced(change) {
+        is_supplied(election, change.rule) or (old count).steps.has(step)
+      }
+    }
+
+    invariant every index, seat in count.council.seats {
+      seat == (old count).council.seats[index] or is_shown(count.steps, index, seat)
+    }
+
     replacement = find_replacement(
       edit count.steps,
       election,
@@ -75,6 +114,8 @@ fn choose_leavers(
     council.seats.filter(seat => not election.is_in_group(seat.holder)).map(seat => seat.quotient)
 
   while leavers.size < wanted {
+    invariant every step in steps { step is :drawn(_) or (old steps).has(step) }
+
     tied =
       lowest(at_risk.filter(held => can_change_list or (can_stay_on_list and spare[held.list] > 0)))
     var chosen = tied.last() else break

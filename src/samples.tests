@@ -1,5 +1,6 @@
 // Elections for the tests of other modules.
 import random
+import ./allocation { allocate }
 import ./count { Count }
 import ./election { Candidate, CandidateList, Election, Gender, Minimum, SeatCount }
 import ./lots { Draw }
@@ -69,4 +70,12 @@ pub fn draw_list(edit election: Election, count: Count, list: Str) {
   tie = count.paused_at else panic("the count isn't paused")
   drawn = tie.entrants.find_where(entrant => entrant.list == list) else panic("it isn't in the tie")
   election.draws.push(Draw { tie, drawn })
+}
+
+pub fn with_random_lots(take election: Election, edit rng: random.Rng) -> Election {
+  while allocate(election).paused_at is some(tie) {
+    election.draws.push(Draw { tie, drawn: rng.below(tie.entrants.size) })
+  }
+
+  election
 }
