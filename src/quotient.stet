@@ -52,15 +52,19 @@ pub fn lowest(quotients: [Quotient]) -> List<Quotient> {
   quotients.filter(quotient => not quotient.beats(worst))
 }
 
-// The exact value, such as "33 1/3". Decimals could make two different quotients look tied.
-pub fn Quotient.value(self) -> Text {
-  whole = @votes / @divisor
-  remainder = @votes % @divisor
+// Such as "33 1/3". Decimals could make two different quotients look tied.
+pub fn exact_value(votes: Votes, divisor: Divisor) -> Text {
+  whole = votes / divisor
+  remainder = votes % divisor
   if remainder == 0 { return "{whole}" }
 
-  common = remainder.gcd(@divisor)
-  fraction = "{remainder / common}/{@divisor / common}"
+  common = remainder.gcd(divisor)
+  fraction = "{remainder / common}/{divisor / common}"
   if whole == 0 { fraction } else { "{whole} {fraction}" }
 }
 
-pub fn Quotient.division(self) -> Text { "{@votes} ÷ {@divisor} = {@value()}" }
+pub fn division(votes: Votes, divisor: Divisor) -> Text {
+  "{votes} ÷ {divisor} = {exact_value(votes, divisor)}"
+}
+
+pub fn Quotient.division(self) -> Text { division(@votes, @divisor) }

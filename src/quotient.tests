@@ -15,11 +15,12 @@ test "quotients that a float would round to one value don't tie" {
 
 test "a value is shown exactly, in lowest terms" {
   expect of(120, 3).division() == "120 ÷ 3 = 40"
-  expect of(200, 6).value() == "33 1/3"
-  expect of(2, 4).value() == "1/2"
-  expect of(0, 4).value() == "0"
+  expect exact_value(200, 6) == "33 1/3"
+  expect exact_value(2, 4) == "1/2"
+  expect exact_value(0, 4) == "0"
 }
 
 test "two quotients look the same just when they tie" (a: Quotient, b: Quotient) {
-  expect (a.value() == b.value()) == not (a.beats(b) or b.beats(a))
+  look_alike = exact_value(a.votes, a.divisor) == exact_value(b.votes, b.divisor)
+  expect look_alike == not (a.beats(b) or b.beats(a))
 }

@@ -1,0 +1,142 @@
+// The steps of a count in words, for both the screen and the printed working.
+import ./count { Award, Count, Obstacle, Replacement, Step }
+import ./election { Election, Method, Minimum, Person }
+import ./lots { Draw, Entrant, Tie }
+import ./quotient { Quotient, division }
+
+pub data Explanation { headline: Text, detail: Text }
+
+pub fn step(election: Election, taken: Step) -> Explanation {
+  match taken {
+    :awarded(award) => awarded(election, award)
+    :exhausted(next) => Explanation {
+      headline: "{election.lists[next.list].name} has no candidate left",
+      detail: "Its quotient {next.division()} is next in line, and is passed over, "
+        + "as are its later ones.",
+    }
+    :drawn(draw) => drawn(draw)
+    :left_vacant(seats) => Explanation {
+      headline: "{seats.with_noun("seat stays", "seats stay")} vacant",
+      detail: "No list that received votes has a candidate left.",
+    }
+    :minimum_checked(held) => minimum_checked(election.minimum, held)
+    :replaced(change) => replaced(election, change)
+    :minimum_missed(obstacle) => minimum_missed(election.minimum, obstacle)
+  }
+}
+
+// What follows the last step: the result, or the tie that the count is waiting for.
+pub fn ending(election: Election, count: Count) -> Explanation {
+  if count.paused_at is some(tie) {
+    return Explanation { headline: "Paused: the committee has to draw lots", detail: tie_text(tie) }
+  }
+
+  headline = "Result: {count.council.seats.size} of {election.seats.with_noun("seat")} filled"
+  minimum = election.minimum
+  if minimum.seats == 0 {
+    return Explanation { headline, detail: "No minimum was set." }
+  }
+
+  held = count.council.seats.count(seat => election.is_in_group(seat.holder))
+  verdict = if held >= minimum.seats { "met" } else { "NOT met" }
+  Explanation { headline: "{headline}, minimum {verdict}", detail: share(minimum, held) }
+}
+
+pub table method(way: Method) -> Str {
+  :same_list     => "The group's next candidate on the same list takes the seat."
+  :next_quotient => "The seat goes to the highest unused quotient of a list that still has a candidate of the group."
+}
+
+pub fn tie_text(tie: Tie) -> Text {
+  stake = match tie.stake {
+    :wins_seat => "can have a seat. The list that's drawn gets one."
+    :gives_way => "must give way for the minimum. The member from the list that's drawn does so."
+    :takes_over_seat => "can take over a seat for the minimum. The list that's drawn does so."
+  }
+
+  entrants = series(tie.entrants.map(entrant => entrant_text(entrant)))
+  "{entrants} are exactly level, and only {tie.places} of them {stake}"
+}
+
+fn entrant_text(entrant: Entrant) -> Text {
+  "{entrant.list} ({division(entrant.votes, entrant.divisor)})"
+}
+
+pub fn person(election: Election, who: Person) -> Text {
+  "{election.candidate(who).name} ({election.lists[who.list].name})"
+}
+
+// Joins the items as in "A, B and C".
+pub fn series(items: [Text]) -> Text {
+  if items.size < 2 { return items.join("") }
+  "{items[..items.size - 1].join(", ")} and {items[items.size - 1]}"
+}
+
+fn awarded(election: Election, award: Award) -> Explanation {
+  seat = award.seat
+  Explanation {
+    headline: "Seat {award.index + 1} goes to {person(election, seat.holder)}",
+    detail: "{seat.quotient.division()} is the highest quotient left, "
+      + "and elects the list's candidate no. {seat.holder.rank + 1}."
+      + harmless_tie(election, award.harmless_tie, "there's a seat for each"),
+  }
+}
+
+fn harmless_tie(election: Election, level: [Quotient], reason: Str) -> Text {
+  if level.is_empty() { return "" }
+  lists = series(level.map(other => election.lists[other.list].name))
+  " The quotient is level with {lists}, but {reason}, so no lot is needed."
+}
+
+fn drawn(draw: Draw) -> Explanation {
+  Explanation {
+    headline: "The committee drew lots, and {draw.tie.entrants[draw.drawn].list} was drawn",
+    detail: tie_text(draw.tie),
+  }
+}
+
+fn share(minimum: Minimum, held: Size) -> Text {
+  "The minimum for {minimum.group.plural} is {minimum.seats.with_noun("seat")}, and they hold {held}."
+}
+
+fn minimum_checked(minimum: Minimum, held: Size) -> Explanation {
+  headline = if held >= minimum.seats {
+    "The minimum is met, so nobody is replaced"
+  } else {
+    "The council is {(minimum.seats - held).with_noun("seat")} short of the minimum"
+  }
+
+  Explanation { headline, detail: share(minimum, held) }
+}
+
+fn replaced(election: Election, change: Replacement) -> Explanation {
+  leaver = election.candidate(change.before.holder).name
+  newcomer = election.candidate(change.after.holder).name
+  list = election.lists[change.after.holder.list].name
+  member = election.minimum.group.singular
+  how = match change.rule.method {
+    :same_list => "{newcomer} is the next {member} on the same list."
+    :next_quotient => "Of the lists with a {member} left, {list} has the highest unused quotient, "
+      + "{change.after.quotient.division()}, and {newcomer} is its next {member}."
+  }
+
+  Explanation {
+    headline: "Seat {change.index + 1}: {newcomer} replaces {leaver}, under {change.rule.name}",
+    detail: "Of those who can be replaced, {person(election, change.before.holder)} has the lowest "
+      + "quotient, {change.before.quotient.division()}. {how}"
+      + harmless_tie(election, change.harmless_tie, "the same people are elected either way"),
+  }
+}
+
+fn minimum_missed(minimum: Minimum, obstacle: Obstacle) -> Explanation {
+  reason = match obstacle {
+    :no_candidate_left => "No list that received votes has a {minimum.group.singular} left."
+    :no_rule_applies =>
+      "The committee has supplied no rule that would seat another {minimum.group.singular}."
+  }
+
+  Explanation {
+    headline: "The minimum can't be met",
+    detail: "{reason} The seats stay with those who hold them.",
+  }
+}

@@ -1,0 +1,35 @@
+import ./allocation { allocate }
+import ./samples { election_of, with_minimum }
+
+fn explained(election: Election) -> List<Explanation> {
+  count = allocate(election)
+  count.steps.map(taken => step(election, taken)) + [ending(election, count)]
+}
+
+test "vacant seats and a missed minimum are spelled out" {
+  expect explained(with_minimum(1, election_of(3, [(10, "m")]))).map(told => told.headline) == [
+    "Seat 1 goes to A1 (A)",
+    "A has no candidate left",
+    "2 seats stay vacant",
+    "The council is 1 seat short of the minimum",
+    "The minimum can't be met",
+    "Result: 1 of 3 seats filled, minimum NOT met",
+  ]
+}
+
+test "a replacement names its rule and both quotients" {
+  told = explained(with_minimum(1, election_of(2, [(25, "mm"), (7, "mw")])))[3]
+  expect told.headline == "Seat 2: B2 replaces A2, under Rule 2"
+  expect told.detail
+    == "Of those who can be replaced, A2 (A) has the lowest quotient, "
+      + "25 ÷ 2 = 12 1/2. Of the lists with a woman left, B has the highest unused quotient, "
+      + "7 ÷ 1 = 7, and B2 is its next woman."
+}
+
+test "a tie says who is level, and whether lots are needed" {
+  expect explained(election_of(2, [(9, "m"), (9, "m"), (9, "m")]))[0].detail
+    == "A (9 ÷ 1 = 9), B (9 ÷ 1 = 9) and C (9 ÷ 1 = 9) are exactly level, "
+      + "and only 2 of them can have a seat. The list that's drawn gets one."
+  expect explained(election_of(2, [(9, "m"), (9, "m")]))[0].detail
+    .ends_with("level with B, but there's a seat for each, so no lot is needed.")
+}
