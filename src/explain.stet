@@ -66,6 +66,13 @@ pub fn person(election: Election, who: Person) -> Text {
   "{election.candidate(who).name} ({election.lists[who.list].name})"
 }
 
+pub const no_break = "\u{a0}"
+
+// Keeps a division such as "80 ÷ 2 = 40" on one line when the text is wrapped.
+pub fn with_divisions_unbroken(words: Str) -> Text {
+  words.replace(" ÷ ", "{no_break}÷{no_break}").replace(" = ", "{no_break}={no_break}")
+}
+
 // Joins the items as in "A, B and C".
 pub fn series(items: [Text]) -> Text {
   if items.size < 2 { return items.join("") }

@@ -79,3 +79,8 @@ pub fn with_random_lots(take election: Election, edit rng: random.Rng) -> Electi
 
   election
 }
+
+// An election with an exhausted list, a deciding tie and a replacement under each rule.
+pub fn eventful_election() -> Election {
+  with_minimum(2, election_of(4, [(120, "m"), (80, "mmmw"), (50, "m"), (40, "m"), (25, "w")]))
+}

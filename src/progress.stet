@@ -1,0 +1,57 @@
+// How things stand after some of a count's steps: who sits, and what became of each quotient.
+import ./council { Seat }
+import ./count { Step }
+import ./election { Election, Rule }
+import ./quotient { Quotient, exact_value }
+
+// `rule` is the one that seated the holder, if they came in as a replacement.
+pub data Member { seat: Seat, rule: Rule? = none }
+
+pub type Fate = holds(index: Size) | lost(index: Size) | no_candidate
+
+pub const legend = "[n] holds seat n, (n) lost it for the minimum, x has no candidate"
+
+pub data Progress { members: List<Member> = [], fates: Map<Quotient, Fate> = Map() }
+
+pub fn Progress.after(steps: [Step]) -> Progress {
+  var progress = Progress {}
+  for step in steps {
+    match step {
+      :awarded(award) => {
+        progress.members.push(Member { seat: award.seat })
+        progress.fates[award.seat.quotient] = :holds(award.index)
+      }
+      :replaced(change) => {
+        progress.members[change.index] = Member { seat: change.after, rule: change.rule }
+
+        // If the seat stays on its list, these are the same quotient, which still holds it.
+        progress.fates[change.before.quotient] = :lost(change.index)
+        progress.fates[change.after.quotient] = :holds(change.index)
+      }
+      :exhausted(passed_over) => progress.fates[passed_over] = :no_candidate
+      :drawn(_) | :left_vacant(_) | :minimum_checked(_) | :minimum_missed(_) => {}
+    }
+  }
+
+  progress
+}
+
+// How many divisors a table needs, to show the first unused quotient of every list.
+pub fn Progress.divisor_count(self) -> Size {
+  1 + (@fates.keys().map(used => used.divisor).max() else 0)
+}
+
+pub fn quotient_at(election: Election, list: Size, row: Size) -> Quotient {
+  Quotient { list, votes: election.lists[list].votes, divisor: row + 1 }
+}
+
+// A cell of the table of quotients, marked as the legend says.
+pub fn Progress.cell(self, shown: Quotient) -> Text {
+  value = exact_value(shown.votes, shown.divisor)
+  match @fates.get(shown) {
+    some(:holds(index)) => "{value} [{index + 1}]"
+    some(:lost(index)) => "{value} ({index + 1})"
+    some(:no_candidate) => "{value} x"
+    none => value
+  }
+}

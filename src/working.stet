@@ -1,0 +1,118 @@
+// The full working, as plain text to print and post.
+import unicode
+import unicode/wrapping
+import ./allocation { allocate }
+import ./count { Count }
+import ./election { Election }
+import ./explain
+import ./progress { Progress, legend, quotient_at }
+
+const page_width = 78
+const lists_per_table = 4
+
+pub fn text(election: Election) -> Text {
+  count = allocate(election)
+  reached = Progress.after(count.steps)
+  [
+    heading(election.title, "="),
+    heading("Rules", "-") + rules(election),
+    heading("Lists and votes", "-") + lists(election),
+    heading("Quotients", "-") + quotients(election, reached),
+    heading("Steps", "-") + steps(election, count),
+    outcome(election, count, reached),
+  ].join("\n")
+}
+
+fn heading(title: Str, line: Str) -> Text {
+  "{title}\n{line.repeat(unicode.display_width(title))}\n"
+}
+
+// Wraps the words to the page, with `marker` hanging before the first line.
+fn paragraph(words: Str, marker: Str = "") -> Text {
+  width = F64(page_width - marker.size)
+  lines = wrapping.at_spaces(
+    explain.with_divisions_unbroken(words),
+    width,
+    word => F64(unicode.display_width(word)),
+  )
+  "{marker}{lines.join("\n" + " ".repeat(marker.size))}\n".replace(explain.no_break, " ")
+}
+
+fn rules(election: Election) -> Text {
+  var section = paragraph(
+    "The council has {election.seats.with_noun("seat")}. Each list's votes are divided by 1, 2, 3 "
+      + "and so on, and the seats go to the highest quotients."
+  )
+  minimum = election.minimum
+  if minimum.seats == 0 { return section }
+
+  section += paragraph("At least {minimum.seats} must go to {minimum.group.plural}.")
+  for index, rule in minimum.rules() {
+    order = if index == 0 { "Replacements follow" } else { "Failing that, they follow" }
+    section += paragraph("{order} {rule.name}: {explain.method(rule.method)}", "- ")
+  }
+
+  section
+}
+
+fn lists(election: Election) -> Text {
+  var section = "Votes in all: {election.lists.sum(list => i128(list.votes))}\n"
+  for list in election.lists {
+    section += "\n{list.name}: {list.votes.with_noun("vote")}\n"
+    for rank, candidate in list.candidates {
+      section += "{numbered(rank)}{candidate.name} ({candidate.gender.name})\n"
+    }
+  }
+
+  section
+}
+
+fn numbered(index: Size) -> Text { "{index + 1}. ".pad_start(5) }
+
+fn quotients(election: Election, reached: Progress) -> Text {
+  var section = "{legend}\n"
+  for lists_shown in List.filled_by(election.lists.size, list => list).chunks(lists_per_table) {
+    var rows: List<List<Text>> = [["Divisor"] + lists_shown.map(list => election.lists[list].name)]
+    for row in 0..reached.divisor_count() {
+      cells = lists_shown.map(list => reached.cell(quotient_at(election, list, row)))
+      rows.push(["÷ {row + 1}"] + cells)
+    }
+
+    section += "\n" + unicode.format_table(rows, [])
+  }
+
+  section
+}
+
+fn steps(election: Election, count: Count) -> Text {
+  var section = ""
+  for index, step in count.steps {
+    told = explain.step(election, step)
+    marker = numbered(index)
+    section += paragraph(told.headline, marker) + paragraph(told.detail, " ".repeat(marker.size))
+  }
+
+  section
+}
+
+fn outcome(election: Election, count: Count, reached: Progress) -> Text {
+  told = explain.ending(election, count)
+  summary = heading(told.headline, "-") + paragraph(told.detail)
+
+  // A council that's unfinished could be taken for the result.
+  if count.paused_at is not none { return summary }
+
+  var rows: List<List<Text>> = [["Seat", "Member", "Gender", "List", "Replacement under"]]
+  for index, member in reached.members {
+    holder = member.seat.holder
+    rows.push([
+      "{index + 1}",
+      election.candidate(holder).name,
+      election.candidate(holder).gender.name,
+      election.lists[holder.list].name,
+      member.rule?.name else "",
+    ])
+  }
+
+  summary + "\n" + unicode.format_table(rows, [:right])
+}

@@ -1,0 +1,108 @@
+import ./samples { draw_list, election_of, eventful_election }
+
+test "the working has the rules, the votes, the quotients, each step and the council" {
+  var election = eventful_election()
+  draw_list(edit election, allocate(election), "B")
+  expect text(election) == """
+    Works council election
+    ======================
+
+    Rules
+    -----
+    The council has 4 seats. Each list's votes are divided by 1, 2, 3 and so on,
+    and the seats go to the highest quotients.
+    At least 2 must go to women.
+    - Replacements follow Rule 1: The group's next candidate on the same list
+      takes the seat.
+    - Failing that, they follow Rule 2: The seat goes to the highest unused
+      quotient of a list that still has a candidate of the group.
+
+    Lists and votes
+    ---------------
+    Votes in all: 315
+
+    A: 120 votes
+      1. A1 (man)
+
+    B: 80 votes
+      1. B1 (man)
+      2. B2 (man)
+      3. B3 (man)
+      4. B4 (woman)
+
+    C: 50 votes
+      1. C1 (man)
+
+    D: 40 votes
+      1. D1 (man)
+
+    E: 25 votes
+      1. E1 (woman)
+
+    Quotients
+    ---------
+    [n] holds seat n, (n) lost it for the minimum, x has no candidate
+
+    Divisor  A        B       C       D
+    ÷ 1      120 [1]  80 [2]  50 (3)  40
+    ÷ 2      60 x     40 [4]  25      20
+    ÷ 3      40       26 2/3  16 2/3  13 1/3
+
+    Divisor  E
+    ÷ 1      25 [3]
+    ÷ 2      12 1/2
+    ÷ 3      8 1/3
+
+    Steps
+    -----
+      1. Seat 1 goes to A1 (A)
+         120 ÷ 1 = 120 is the highest quotient left, and elects the list's
+         candidate no. 1.
+      2. Seat 2 goes to B1 (B)
+         80 ÷ 1 = 80 is the highest quotient left, and elects the list's candidate
+         no. 1.
+      3. A has no candidate left
+         Its quotient 120 ÷ 2 = 60 is next in line, and is passed over, as are its
+         later ones.
+      4. Seat 3 goes to C1 (C)
+         50 ÷ 1 = 50 is the highest quotient left, and elects the list's candidate
+         no. 1.
+      5. The committee drew lots, and B was drawn
+         B (80 ÷ 2 = 40) and D (40 ÷ 1 = 40) are exactly level, and only 1 of them
+         can have a seat. The list that's drawn gets one.
+      6. Seat 4 goes to B2 (B)
+         80 ÷ 2 = 40 is the highest quotient left, and elects the list's candidate
+         no. 2.
+      7. The council is 2 seats short of the minimum
+         The minimum for women is 2 seats, and they hold 0.
+      8. Seat 4: B4 replaces B2, under Rule 1
+         Of those who can be replaced, B2 (B) has the lowest quotient,
+         80 ÷ 2 = 40. B4 is the next woman on the same list.
+      9. Seat 3: E1 replaces C1, under Rule 2
+         Of those who can be replaced, C1 (C) has the lowest quotient,
+         50 ÷ 1 = 50. Of the lists with a woman left, E has the highest unused
+         quotient, 25 ÷ 1 = 25, and E1 is its next woman.
+
+    Result: 4 of 4 seats filled, minimum met
+    ----------------------------------------
+    The minimum for women is 2 seats, and they hold 2.
+
+    Seat  Member  Gender  List  Replacement under
+       1  A1      man     A
+       2  B1      man     B
+       3  E1      woman   E     Rule 2
+       4  B4      woman   B     Rule 1
+
+    """
+}
+
+test "a paused count prints its tie, and no result" {
+  printed = text(eventful_election())
+  expect printed.contains("Paused: the committee has to draw lots")
+  expect not printed.contains("Result") and not printed.contains("Member")
+}
+
+test "the total is right even if it doesn't fit in an Int" {
+  most = Int.max_value()
+  expect text(election_of(2, [(most, "m"), (most, "w")])).contains("in all: 18446744073709551614")
+}
