@@ -1,4 +1,5 @@
 // What the committee enters. Everything else is worked out from this.
+import json { Json }
 import ./lots { Draw }
 import ./names
 import ./quotient { Votes }
@@ -47,6 +48,8 @@ pub data Election {
   lists: List<CandidateList> = [],
   draws: List<Draw> = [],
 }
+
+pub Election is Json { is_saved = true }
 
 // A candidate, by the position of their list and their position on it.
 pub data Person { list: Size, rank: Size }

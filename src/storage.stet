@@ -1,0 +1,23 @@
+// The files in an election's folder.
+import error
+import io
+import json
+import ./election { Election }
+
+fn election_file(folder: Path) -> Path { "{folder}/election.json" }
+
+// Returns none if nothing has been saved yet. A file may have been edited by hand, so it has to
+// pass the same checks as what's typed.
+pub fn load(folder: Path) -> Election? {
+  bytes = io.read(election_file(folder)) catch io.Error { reason: :missing, .. } { return none }
+  election = json.decode_saved<Election>(bytes) catch e {
+    fail error.other("election.json isn't valid: {e}")
+  }
+
+  election.validate() catch e { fail error.other("election.json isn't valid: {e.message}") }
+  election
+}
+
+pub fn save(folder: Path, election: Election) {
+  io.save(election_file(folder), json.pretty(json.encode(election)) + "\n")
+}

@@ -1,0 +1,31 @@
+import random
+import system { FakeDisk }
+import ./samples { random_election, with_random_lots }
+
+with Fs, Disk, FileInfo, FileControl = FakeDisk.new()
+
+test "an election reads back with its rules and lots" (seed: u64) {
+  var rng = random.new(seed)
+  election = with_random_lots(random_election(edit rng), edit rng)
+  expect load(".") is none
+  save(".", election)
+  expect load(".") == election
+}
+
+test "a file that breaks the rules of entry is refused" {
+  ann = `{"name":"Ann","gender":"woman"}`
+  io.save(
+    "election.json",
+    each(
+      "shopping list",
+      `{"seats":0}`,
+      `{"saets":3}`,
+      `{"seats":1,"minimum":{"seats":2}}`,
+      `{"minimum":{"same_list_rule":" "}}`,
+      `{"lists":[{"name":"A","votes":-1}]}`,
+      `{"lists":[{"name":"A","candidates":[` + "{ann},{ann}" + `]}]}`,
+      `{"draws":[{"tie":{"stake":"wins_seat","places":1,"entrants":[]},"drawn":0}]}`,
+    ),
+  )
+  expect load(".") fails error.Error { .. }
+}
