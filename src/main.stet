@@ -8,6 +8,7 @@ import screen_io { ScreenIo }
 import terminal
 import extra/term_ui as ui
 import ./app { App }
+import ./election { Election }
 import ./storage
 import ./view
 import ./working
@@ -48,7 +49,7 @@ fn main() -> u8 {
     return 0
   }
 
-  var app = App.new()
+  var app = App.new(storage.load(options.folder.path()) else Election {})
   ending = run_on_screen(edit app) catch e {
     return io.report(1, "seats: can't use the terminal: {e}")
   }

@@ -1,0 +1,27 @@
+// The questions that open over a screen.
+import extra/term_ui as ui
+import ./app { App, Prompt }
+
+pub fn show(edit app: App) {
+  match app.dialog {
+    :closed => {}
+    :prompt(prompt) => text_prompt(edit app, prompt)
+  }
+}
+
+fn framed(edit app: App, title: Str, content: fn(edit App)) {
+  ui.dialog(title, title, width: :fixed(64), gap: 1, () => {
+    content(edit app)
+    if ui.is_pressed(:escape, help: "cancel") { app.dialog = :closed }
+    ui.key_help()
+  })
+}
+
+fn text_prompt(edit app: App, take prompt: Prompt) {
+  framed(edit app, "Enter", (edit state) => {
+    ui.text(prompt.field.question(state.desk.official))
+    is_submitted = ui.text_input("answer", edit prompt.text)
+    if not prompt.problem.is_empty() { ui.text(prompt.problem, style: ui.theme().error) }
+    if is_submitted { state.answer(prompt) } else { state.dialog = :prompt(prompt) }
+  })
+}

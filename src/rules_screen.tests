@@ -1,0 +1,22 @@
+import ./election { Minimum }
+import ./typist { Typist, clear_line, down, escape }
+
+test "each rule can be entered" {
+  var user = Typist(Election {})
+  user.press("\r{clear_line} Quarry  vote\r{down}\r7\r{down}\r{down}\r3\r{down}\r5a\r{down}\r5b\r")
+  minimum = Minimum { group: :man, seats: 3, same_list_rule: "5a", next_quotient_rule: "5b" }
+  expect user.official() == Election { title: "Quarry vote", seats: 7, minimum }
+
+  user.press("\r{clear_line}\r")
+  expect user.official().minimum.next_quotient_rule is none
+}
+
+test "an answer that's refused says why, and changes nothing" {
+  var user = Typist(Election {})
+  expect user.see("{down}\r0\r").contains("A council has at least one seat.")
+  expect user.see("{escape}{down}{down}\r2\r").contains("doesn't fit in a council of 1")
+  expect user.official() == Election {}
+
+  user.press("\x7f1\r")
+  expect user.official().minimum.seats == 1
+}

@@ -1,0 +1,27 @@
+// Types at the interface with no terminal, for the tests of each screen.
+import extra/term_ui as ui
+import ./app { App }
+import ./election { Election }
+import ./view
+
+pub const up = "\x1b[A"
+pub const down = "\x1b[B"
+pub const escape = "\x1b"
+pub const clear_line = "\x15"
+
+pub data Typist { app: App, session: ui.Session }
+
+pub fn Typist.new(take election: Election, size: (Int, Int) = (80, 24)) -> Typist {
+  Typist { app: App.new(election), session: ui.Session.new(size) }
+}
+
+// Returns the text on the screen after these keys.
+pub fn Typist.see(edit self, keys: Str) -> Text {
+  @session.send_keys(keys, uses_alt: false)
+  edit state = @app
+  @session.render((edit provider) => with ui.View = edit provider { view.show(edit state) }).text()
+}
+
+pub fn Typist.press(edit self, keys: Str) { _ = @see(keys) }
+
+pub fn Typist.official(self) -> Election { @app.desk.official }
