@@ -9,6 +9,7 @@ import terminal
 import extra/term_ui as ui
 import ./app { App }
 import ./election { Election }
+import ./keeper { Keeper }
 import ./storage
 import ./view
 import ./working
@@ -24,16 +25,35 @@ Options is cli.Cli { folder as "FOLDER" }
 // How long the program has to finish after a signal such as SIGTERM.
 const time_to_stop = 5s
 
+type State { app: App, keeper: Keeper }
+
 // Takes over the terminal, runs the view until it ends, and then puts the terminal back.
-fn run_on_screen(edit app: App) -> ui.Ending {
+fn run_on_screen(edit state: State) -> ui.Ending {
   (ending, received) = terminal.full_screen(time_to_stop, screen => with ScreenIo = screen.io() {
-    ui.run(edit app, (edit draft, edit provider) => with ui.View = edit provider {
-      view.show(edit draft)
+    options = ui.Options { uses_alt: false }
+    ui.run(edit state, options, (edit draft, edit provider) => with ui.View = edit provider {
+      view.show(edit draft.app)
+      draft.keeper.follow(draft.app)
     })
-  })
+  }) catch e {
+    fail error.other("can't use the terminal: {e}")
+  }
 
   // If a signal stopped the program, it exits by that signal once main has returned.
   if received is some(signal) { Signals.exit_with_signal(signal) }
+  ending
+}
+
+fn work_on(folder: Path) -> ui.Ending {
+  _lock = storage.reserve(folder)
+  saved = storage.load(folder) else Election {}
+  var state = State { app: App.new(saved), keeper: Keeper.new(folder, saved) }
+  ending = run_on_screen(edit state)
+  state.keeper.save_changes(state.app.desk.official) catch e {
+    Console.print(storage.encode(state.app.desk.official))
+    fail error.other("can't save election.json, so its contents are printed above: {e}")
+  }
+
   ending
 }
 
@@ -49,13 +69,7 @@ fn main() -> u8 {
     return 0
   }
 
-  var app = App.new(storage.load(options.folder.path()) else Election {})
-  ending = run_on_screen(edit app) catch e {
-    return io.report(1, "seats: can't use the terminal: {e}")
-  }
-
-  // Save the user's work however it ended, but act on what they chose only after a quit.
-  match ending {
+  match work_on(options.folder.path()) {
     :quit => 0
     :interrupted => 130  // as a shell reports Ctrl-C
   }

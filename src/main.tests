@@ -1,7 +1,9 @@
 // These tests run the real main on a simulated machine.
 import json
 import extra/tui
-import server/scenarios { HostProcess, becomes_true, run_command, start_command, write_file }
+import server/scenarios {
+  HostProcess, becomes_true, main_host, read_file, run_command, start_command, write_file,
+}
 import ./samples { eventful_election }
 
 const leave_full_screen = "\x1b[?1049l"
@@ -58,5 +60,53 @@ test "--print writes the working, and needs no terminal" with scenarios {
 
     missing = run_command("elsewhere --print")
     expect missing.exit_code == 1 and missing.stderr.contains("holds no election")
+  })
+}
+
+test "an entry is saved at once, and is there after a kill" with scenarios {
+  scenarios.run(main, autostart: false, () => {
+    first = start()
+    press(first, "\x1b[B\r17\r", "council            17")
+    first.signal(:kill)
+    _ = first.wait_for_exit(2s)
+    expect screen(start()).contains("council            17")
+  })
+}
+
+test "a second window can't change an open election, though it can print it" with scenarios {
+  scenarios.run(main, autostart: false, () => {
+    press(start(), "\x1b[B\r17\r", "council            17")
+    second = run_command("vote", has_terminal: true)
+    expect second.exit_code == 1 and (second.stdout + second.stderr).contains("already open")
+    expect run_command("vote --print").stdout.contains("The council has 17 seats.")
+  })
+}
+
+test "a file that can't be understood is left alone" with scenarios {
+  scenarios.run(main, autostart: false, () => {
+    write_file("vote/election.json", "shopping list")
+    expect run_command("vote", has_terminal: true).exit_code == 1
+    expect read_file("vote/election.json") == "shopping list"
+  })
+}
+
+test "a failed save is shown, and tried again until it works" with scenarios {
+  scenarios.run(main, autostart: false, () => {
+    program = start()
+    main_host().edit_disk(disk => disk.free_bytes = 0)
+    press(program, "\r 2027\r", "NOT SAVED")
+    main_host().edit_disk(disk => disk.free_bytes = 1_000_000)
+    expect becomes_true(5s, () => not screen(program).contains("NOT SAVED"))
+    expect run_command("vote --print").stdout.starts_with("Works council election 2027")
+  })
+}
+
+test "what's still unsaved at the end is printed" with scenarios {
+  scenarios.run(main, autostart: false, () => {
+    program = start()
+    main_host().edit_disk(disk => disk.free_bytes = 0)
+    program.type_text("\r 2027\rq")
+    expect program.wait_for_exit(2s) == 1
+    expect program.stdout().contains(`"title": "Works council election 2027"`)
   })
 }

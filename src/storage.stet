@@ -6,6 +6,15 @@ import ./election { Election }
 
 fn election_file(folder: Path) -> Path { "{folder}/election.json" }
 
+// Creates the folder, and keeps out a second copy of the program, which would save over our
+// changes.
+pub fn reserve(folder: Path) -> io.Lock {
+  io.make_folders(folder)
+  io.lock("{folder}/", 0s) catch io.Error { reason: :busy, .. } {
+    fail error.other("this election is already open in another window")
+  }
+}
+
 // Returns none if nothing has been saved yet. A file may have been edited by hand, so it has to
 // pass the same checks as what's typed.
 pub fn load(folder: Path) -> Election? {
@@ -18,6 +27,6 @@ pub fn load(folder: Path) -> Election? {
   election
 }
 
-pub fn save(folder: Path, election: Election) {
-  io.save(election_file(folder), json.pretty(json.encode(election)) + "\n")
-}
+pub fn encode(election: Election) -> Text { json.pretty(json.encode(election)) + "\n" }
+
+pub fn save(folder: Path, election: Election) { io.save(election_file(folder), encode(election)) }
