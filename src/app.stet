@@ -1,13 +1,27 @@
 // The state of the interface, and what the committee can do to it.
 import ./desk { Desk }
-import ./election { Election, Gender }
+import ./election { Election, Gender, Person }
 import ./fields { Field }
+
+pub table Screen | key: Char | title: Str {
+  rules          | '1'       | "Rules"
+  lists          | '2'       | "Lists and votes"
+}
 
 pub data Prompt { field: Field, text: Text, problem: Text = "" }
 
-pub type Dialog = closed | prompt(Prompt)
+pub type Removal = list(Size) | candidate(Person)
 
-pub data App { desk: Desk, selected_setting: Size = 0, dialog: Dialog = :closed }
+pub type Dialog = closed | prompt(Prompt) | confirm(Removal)
+
+pub data App {
+  desk: Desk,
+  screen: Screen = :rules,
+  selected_setting: Size = 0,
+  selected_list: Size = 0,
+  selected_rank: Size = 0,
+  dialog: Dialog = :closed,
+}
 
 pub fn App.new(take election: Election) -> App { App { desk: Desk.new(election) } }
 
@@ -23,6 +37,14 @@ pub fn App.answer(edit self, prompt: Prompt) {
   }
 
   @dialog = :closed
+  match prompt.field {
+    :new_list => {
+      @selected_list = @desk.official.lists.size - 1
+      @ask(:votes(@selected_list))
+    }
+    :new_candidate(list, _) => @selected_rank = @desk.official.lists[list].candidates.size - 1
+    else => {}
+  }
 }
 
 // For a change that enters no name or number, and so can't be refused.
@@ -36,4 +58,26 @@ fn next_gender(gender: Gender) -> Gender { Gender.all[(Int(gender) + 1) % Gender
 
 pub fn App.change_group(edit self) {
   @adjust((edit election) => election.minimum.group = next_gender(election.minimum.group))
+}
+
+pub fn App.change_gender(edit self, person: Person) {
+  @adjust((edit election) => {
+    edit candidate = election.lists[person.list].candidates[person.rank]
+    candidate.gender = next_gender(candidate.gender)
+  })
+}
+
+// Swaps the person with the candidate at that rank.
+pub fn App.move(edit self, person: Person, rank: Size) {
+  @adjust((edit election) => election.lists[person.list].candidates.swap(person.rank, rank))
+  @selected_rank = rank
+}
+
+pub fn App.remove(edit self, removal: Removal) {
+  @adjust((edit election) => match removal {
+    :list(list) => _ = election.lists.remove(list)
+    :candidate(person) => _ = election.lists[person.list].candidates.remove(person.rank)
+  })
+
+  @dialog = :closed
 }

@@ -1,11 +1,13 @@
 // The questions that open over a screen.
 import extra/term_ui as ui
-import ./app { App, Prompt }
+import ./app { App, Prompt, Removal }
+import ./explain
 
 pub fn show(edit app: App) {
   match app.dialog {
     :closed => {}
     :prompt(prompt) => text_prompt(edit app, prompt)
+    :confirm(removal) => confirm_removal(edit app, removal)
   }
 }
 
@@ -23,5 +25,18 @@ fn text_prompt(edit app: App, take prompt: Prompt) {
     is_submitted = ui.text_input("answer", edit prompt.text)
     if not prompt.problem.is_empty() { ui.text(prompt.problem, style: ui.theme().error) }
     if is_submitted { state.answer(prompt) } else { state.dialog = :prompt(prompt) }
+  })
+}
+
+fn confirm_removal(edit app: App, removal: Removal) {
+  election = app.desk.official
+  question = match removal {
+    :list(list) => "Remove {election.lists[list].name}, with its votes and candidates?"
+    :candidate(person) => "Remove {explain.person(election, person)}?"
+  }
+
+  framed(edit app, "Remove", (edit state) => {
+    ui.text(question)
+    if ui.is_pressed(:char('y'), help: "yes") { state.remove(removal) }
   })
 }

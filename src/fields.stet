@@ -1,9 +1,18 @@
 // The things that the committee types in, and how each changes the election.
-import ./election { Election, Method, Refusal, SeatCount }
+import ./election { Candidate, CandidateList, Election, Gender, Method, Person, Refusal, SeatCount }
 import ./explain
 import ./names
 
-pub type Field = title | seats | minimum | rule(Method)
+pub type Field =
+  | title
+  | seats
+  | minimum
+  | rule(Method)
+  | new_list
+  | list_name(list: Size)
+  | votes(list: Size)
+  | new_candidate(list: Size, gender: Gender)
+  | candidate_name(Person)
 
 pub fn Field.question(self, election: Election) -> Text {
   match self {
@@ -13,6 +22,12 @@ pub fn Field.question(self, election: Election) -> Text {
       + "Enter 0 for no minimum. (Now {election.minimum.seats}.)"
     :rule(method) => "{explain.method(method)}\n"
       + "What do your rules call this? Leave it blank if you have no such rule."
+    :new_list | :list_name(_) => "What is the list called?"
+    :votes(list) => "How many votes did {election.lists[list].name} receive? "
+      + "(Now {election.lists[list].votes}.)"
+    :new_candidate(list, gender) =>
+      "Who is the next {gender.singular} on {election.lists[list].name}?"
+    :candidate_name(_) => "What is the candidate's name?"
   }
 }
 
@@ -21,7 +36,9 @@ pub fn Field.initial_text(self, election: Election) -> Text {
   match self {
     :title => election.title
     :rule(method) => election.minimum.rule(method)?.name else ""
-    :seats | :minimum => ""
+    :list_name(list) => election.lists[list].name
+    :candidate_name(person) => election.candidate(person).name
+    :seats | :minimum | :votes(_) | :new_list | :new_candidate(_, _) => ""
   }
 }
 
@@ -41,6 +58,12 @@ pub fn Field.enter(self, edit election: Election, typed: Str) {
         :next_quotient => election.minimum.next_quotient_rule = name
       }
     }
+    :new_list => election.lists.push(CandidateList { name: text })
+    :list_name(list) => election.lists[list].name = text
+    :votes(list) => election.lists[list].votes = whole_number(text)
+    :new_candidate(list, gender) =>
+      election.lists[list].candidates.push(Candidate { name: text, gender })
+    :candidate_name(person) => election.lists[person.list].candidates[person.rank].name = text
   }
 }
 

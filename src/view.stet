@@ -1,14 +1,31 @@
 // The frame around every screen, and the keys that work on all of them.
 import extra/term_ui as ui
 import extra/tui { Style }
-import ./app { App }
+import ./app { App, Screen }
 import ./dialogs
+import ./lists_screen
 import ./rules_screen
 
 pub fn show(edit app: App) {
-  ui.label(app.desk.official.title, style: Style { bold: true })
-  rules_screen.show(edit app)
+  header(edit app)
+  match app.screen {
+    :rules => rules_screen.show(edit app)
+    :lists => lists_screen.show(edit app)
+  }
+
   if ui.is_pressed(:char('q'), help: "quit") { ui.quit() }
   ui.key_help()
   dialogs.show(edit app)
+}
+
+fn header(edit app: App) {
+  ui.row(gap: 1, () => {
+    for screen in Screen.all {
+      is_open = screen == app.screen
+      ui.label(" {screen.key} {screen.title} ", style: Style { bold: is_open, reverse: is_open })
+      if ui.is_pressed(:char(screen.key)) { app.screen = screen }
+    }
+
+    ui.label(app.desk.official.title, style: Style { bold: true }, align: :right, width: :fill)
+  })
 }

@@ -1,0 +1,40 @@
+import ./election { Election }
+import ./samples { election_of }
+import ./typist { Typist, down, escape, left, right }
+
+fn first_list(user: Typist) -> List<Text> {
+  user.official().lists[0].candidates.map(candidate => "{candidate.name} {candidate.gender.name}")
+}
+
+test "lists, votes and candidates are entered" {
+  var user = Typist(Election {})
+  user.press("2aA\r120\rwA1\rmA2\raB\r45\rdB1\r")
+  expect user.official() == election_of(1, [(120, "wm"), (45, "d")])
+
+  user.press("v46\r\rakers\r")
+  expect user.official().lists[1].votes == 46 and user.official().lists[1].name == "Bakers"
+}
+
+test "somebody who stands on one list is refused on another" {
+  election = election_of(1, [(9, "w"), (5, "m")])
+  var user = Typist(election)
+  expect user.see("2{down}wa1\r").contains("a1 is already a candidate.")
+  expect user.official() == election
+}
+
+test "a candidate can be moved, renamed and given another gender" {
+  var user = Typist(election_of(1, [(9, "wmm")]))
+  user.press("2{right}+---+g\r0\r")
+  expect first_list(user) == ["A2 man", "A10 man", "A3 man"]
+}
+
+test "nothing is removed without a yes" {
+  election = election_of(1, [(9, "wm")])
+  var user = Typist(election)
+  user.press("2x{escape}{right}x{escape}")
+  expect user.official() == election
+
+  user.press("xy")
+  expect first_list(user) == ["A2 man"]
+  expect user.see("{left}xy").contains("Press a to add the first list.")
+}
