@@ -2,10 +2,12 @@
 import ./desk { Desk }
 import ./election { Election, Gender, Person }
 import ./fields { Field }
+import ./count { Step }
 
 pub table Screen | key: Char | title: Str {
   rules          | '1'       | "Rules"
   lists          | '2'       | "Lists and votes"
+  count          | '3'       | "Count"
 }
 
 pub data Prompt { field: Field, text: Text, problem: Text = "" }
@@ -20,10 +22,31 @@ pub data App {
   selected_setting: Size = 0,
   selected_list: Size = 0,
   selected_rank: Size = 0,
+  // How many of the count's steps are shown. One past the last is the ending.
+  position: Size = 0,
+  // The list that the table of quotients was turned to, away from the current step.
+  list_in_view: Size? = none,
   dialog: Dialog = :closed,
 }
 
 pub fn App.new(take election: Election) -> App { App { desk: Desk.new(election) } }
+
+// The other screens can change the election, so coming back from one starts the count again.
+pub fn App.open(edit self, screen: Screen) {
+  if screen != @screen { @go_to(0) }
+  @screen = screen
+}
+
+pub fn App.last_position(self) -> Size { @desk.count.steps.size + 1 }
+
+pub fn App.current_step(self) -> read Step? { @desk.count.steps.get(@position - 1) }
+
+pub fn App.go_to(edit self, position: Size) {
+  require position <= @last_position()
+
+  @position = position
+  @list_in_view = none
+}
 
 pub fn App.ask(edit self, field: Field) {
   @dialog = :prompt(Prompt { field, text: field.initial_text(@desk.official) })

@@ -1,9 +1,11 @@
 // The election that the committee is working on. Every change to it goes through here.
+import ./allocation { allocate }
+import ./count { Count }
 import ./election { Election, Refusal }
 
-pub type Desk { pub readonly official: Election }
+pub type Desk { pub readonly official: Election, pub readonly count: Count }
 
-pub fn Desk.new(take official: Election) -> Desk { Desk { official } }
+pub fn Desk.new(take official: Election) -> Desk { Desk { count: allocate(official), official } }
 
 pub fn Desk.change(edit self, apply: fn(edit Election) fails Refusal) {
   // An entry that's refused changes nothing.
@@ -13,4 +15,5 @@ pub fn Desk.change(edit self, apply: fn(edit Election) fails Refusal) {
   apply(edit changed)
   changed.validate()
   @official = changed
+  @count = allocate(@official)
 }

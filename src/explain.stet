@@ -6,6 +6,15 @@ import ./quotient { Quotient, division }
 
 pub data Explanation { headline: Text, detail: Text }
 
+// What comes before the first step.
+pub fn opening(election: Election) -> Explanation {
+  Explanation {
+    headline: "The council has {election.seats.with_noun("seat")}",
+    detail: "Each list's votes are divided by 1, 2, 3 and so on, "
+      + "and the seats go to the highest quotients.",
+  }
+}
+
 pub fn step(election: Election, taken: Step) -> Explanation {
   match taken {
     :awarded(award) => awarded(election, award)

@@ -2,6 +2,7 @@
 import extra/term_ui as ui
 import extra/tui { Style }
 import ./app { App, Screen }
+import ./count_screen
 import ./dialogs
 import ./lists_screen
 import ./rules_screen
@@ -11,6 +12,7 @@ pub fn show(edit app: App) {
   match app.screen {
     :rules => rules_screen.show(edit app)
     :lists => lists_screen.show(edit app)
+    :count => count_screen.show(edit app)
   }
 
   if ui.is_pressed(:char('q'), help: "quit") { ui.quit() }
@@ -23,7 +25,7 @@ fn header(edit app: App) {
     for screen in Screen.all {
       is_open = screen == app.screen
       ui.label(" {screen.key} {screen.title} ", style: Style { bold: is_open, reverse: is_open })
-      if ui.is_pressed(:char(screen.key)) { app.screen = screen }
+      if ui.is_pressed(:char(screen.key)) { app.open(screen) }
     }
 
     ui.label(app.desk.official.title, style: Style { bold: true }, align: :right, width: :fill)

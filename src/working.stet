@@ -39,10 +39,8 @@ fn paragraph(words: Str, marker: Str = "") -> Text {
 }
 
 fn rules(election: Election) -> Text {
-  var section = paragraph(
-    "The council has {election.seats.with_noun("seat")}. Each list's votes are divided by 1, 2, 3 "
-      + "and so on, and the seats go to the highest quotients."
-  )
+  opening = explain.opening(election)
+  var section = paragraph("{opening.headline}. {opening.detail}")
   minimum = election.minimum
   if minimum.seats == 0 { return section }
 

@@ -1,0 +1,39 @@
+import ./samples { election_of, eventful_election }
+import ./typist { Typist, left, right }
+
+test "each key shows one more step, or one fewer" {
+  var user = Typist(eventful_election())
+  expect user.see("3{left}").contains("The council has 4 seats")
+
+  first = user.see(" ")
+  expect first.contains("Seat 1 goes to A1 (A)") and first.contains("120 [1]")
+  expect first.contains("Council: 1 of 4") and not first.contains("B1")
+
+  third = user.see(" {right}")
+  expect third.contains("A has no candidate left") and third.contains("60 x")
+  expect user.see("{left}{left}") == first and user.see("es ") == first
+}
+
+test "no stepping gets past a deciding tie" {
+  var user = Typist(eventful_election())
+  paused = user.see("3" + each("e", "e \r{right}", " ".repeat(20)))
+  expect paused.contains("Paused: the committee has to draw lots")
+  expect paused.contains("Council: 3 of 4")
+}
+
+test "the count follows a change of votes" {
+  var user = Typist(eventful_election())
+  expect user.see("3e2v70\r3 ").contains("Seat 1 goes to B1 (B)")
+}
+
+test "tables that are too large for the screen follow the step, and can be paged" {
+  many = "m".repeat(40)
+  var user = Typist(
+    election_of(35, List.filled_by(12, list => (if list == 11 { 7000 } else { 100 }, many[..])))
+  )
+  last = user.see("3e{left}")
+  expect last.contains("200 [35]") and last.contains("35 L35")
+
+  turned = user.see("l")
+  expect turned.contains("2 6/7") and not turned.contains("[35]")
+}

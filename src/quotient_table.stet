@@ -1,0 +1,104 @@
+// The table of quotients on the screen. It shows the part that the current step is about.
+import unicode
+import extra/tui { Frame, Style }
+import ./election { Election }
+import ./progress { Progress, quotient_at }
+import ./quotient { Quotient }
+
+const gap = 2
+const max_name_width = 14
+
+data Column { list: Size, width: Int }
+
+// `next_list` is where the following page starts, if the lists need more than one.
+pub type Page {
+  rows: List<Size>,
+  margin: Int,
+  columns: List<Column>,
+  pub readonly next_list: Size?,
+}
+
+// Lays out the part of the table that has this list and divisor, or else the last divisor in use.
+pub fn page(
+  election: Election,
+  reached: Progress,
+  list: Size,
+  divisor: Int?,
+  size: (Size, Size),
+) -> Page {
+  (width, height) = size
+  room = max(height - 1, 0)
+  first_row = max((divisor else reached.divisor_count()) - room, 0)
+  end_row = min(first_row + room, max(election.seats, reached.divisor_count()))
+  var rows = List<Size>()
+  for row in first_row..end_row { rows.push(row) }
+
+  margin = unicode.display_width("÷{end_row}") + gap
+  all = List.filled_by(election.lists.size, index => measure(election, reached, index, rows))
+  columns = visible(all, list, width - margin)
+  next_list: Size? = if columns.size < all.size {
+    (columns[0].list + columns.size) % all.size
+  } else {
+    none
+  }
+
+  Page { rows, margin, columns, next_list }
+}
+
+pub fn Page.draw(
+  self,
+  edit frame: Frame,
+  election: Election,
+  reached: Progress,
+  highlighted: [Quotient],
+) {
+  for line, row in @rows { frame.put(0, line + 1, "÷{row + 1}", Style { dim: true }) }
+
+  var left = @margin
+  for column in @columns {
+    // A number that doesn't fit ends in an ellipsis, so that it isn't read as a smaller one.
+    width = min(column.width, frame.columns - left)
+    frame.put(left, 0, unicode.truncate(election.lists[column.list].name, width), Style {
+      bold: true,
+    })
+
+    for line, row in @rows {
+      shown = quotient_at(election, column.list, row)
+      style = Style { ..style_of(reached, shown), reverse: highlighted.has(shown) }
+      frame.put(left, line + 1, unicode.truncate(reached.cell(shown), width), style)
+    }
+
+    left += column.width + gap
+  }
+}
+
+fn measure(election: Election, reached: Progress, list: Size, rows: [Size]) -> Column {
+  name_width = min(unicode.display_width(election.lists[list].name), max_name_width)
+  cell_width = rows.map(row => reached.cell(quotient_at(election, list, row)).size).max() else 0
+  Column { list, width: max(name_width, cell_width) }
+}
+
+// Splits the columns into pages of this width, and returns the page that has the list.
+fn visible(columns: [Column], list: Size, width: Int) -> List<Column> {
+  var page = List<Column>(), used = 0
+  for column in columns {
+    if used + column.width > width {
+      if column.list > list { break }
+      page.clear()
+      used = 0
+    }
+
+    page.push(column)
+    used += column.width + gap
+  }
+
+  page
+}
+
+fn style_of(reached: Progress, shown: Quotient) -> Style {
+  match reached.fates.get(shown) {
+    some(:holds(_)) => Style { color: :green, bold: true }
+    some(:lost(_) | :no_candidate) => Style { color: :red }
+    none => Style {}
+  }
+}
