@@ -2,6 +2,7 @@
 import ./desk { Desk }
 import ./election { Election, Gender, Person }
 import ./fields { Field }
+import ./lots { Draw, Tie }
 import ./count { Step }
 
 pub table Screen | key: Char | title: Str {
@@ -12,9 +13,9 @@ pub table Screen | key: Char | title: Str {
 
 pub data Prompt { field: Field, text: Text, problem: Text = "" }
 
-pub type Removal = list(Size) | candidate(Person)
+pub type Removal = list(Size) | candidate(Person) | draw(Draw)
 
-pub type Dialog = closed | prompt(Prompt) | confirm(Removal)
+pub type Dialog = closed | prompt(Prompt) | confirm(Removal) | lot(tie: Tie, row: Size)
 
 pub data App {
   desk: Desk,
@@ -100,7 +101,13 @@ pub fn App.remove(edit self, removal: Removal) {
   @adjust((edit election) => match removal {
     :list(list) => _ = election.lists.remove(list)
     :candidate(person) => _ = election.lists[person.list].candidates.remove(person.rank)
+    :draw(draw) => election.draws.retain(other => other.tie != draw.tie)
   })
 
+  @dialog = :closed
+}
+
+pub fn App.record_draw(edit self, draw: Draw) {
+  @adjust((edit election) => election.draws.push(draw))
   @dialog = :closed
 }

@@ -25,6 +25,7 @@ pub fn show(edit app: App) {
   ui.label(" {legend}", style: ui.theme().muted)
   title = if 1 <= app.position <= steps.size { "Step {app.position} of {steps.size}" } else { "" }
   explanation(title, scene.told, app.position)
+  lot_keys(edit app)
   stepping_keys(edit app)
 }
 
@@ -108,6 +109,18 @@ fn explanation(title: Str, told: Explanation, position: Size) {
       ui.text(explain.with_divisions_unbroken(told.detail))
     })
   })
+}
+
+fn lot_keys(edit app: App) {
+  if app.position == app.last_position()
+      and app.desk.count.paused_at is some(tie)
+      and ui.is_pressed(:char('d'), help: "enter the draw") {
+    app.dialog = :lot(tie, 0)
+  }
+
+  if app.current_step() is some(:drawn(draw)) and ui.is_pressed(:char('u'), help: "undo the draw") {
+    app.dialog = :confirm(:draw(draw))
+  }
 }
 
 fn stepping_keys(edit app: App) {

@@ -1,5 +1,5 @@
 import ./samples { election_of, eventful_election }
-import ./typist { Typist, left, right }
+import ./typist { Typist, down, escape, left, right }
 
 test "each key shows one more step, or one fewer" {
   var user = Typist(eventful_election())
@@ -16,9 +16,20 @@ test "each key shows one more step, or one fewer" {
 
 test "no stepping gets past a deciding tie" {
   var user = Typist(eventful_election())
-  paused = user.see("3" + each("e", "e \r{right}", " ".repeat(20)))
+  paused = user.see("3" + each("e", "e \r{right}", "ed\r\r{escape}", " ".repeat(20)))
   expect paused.contains("Paused: the committee has to draw lots")
   expect paused.contains("Council: 3 of 4")
+}
+
+test "the count goes on once the draw is entered, and pauses again if it's taken back" {
+  var user = Typist(eventful_election())
+  expect user.see("3ed{down}{down}\r").contains("The committee drew lots, and D was drawn")
+  expect user.see(" ").contains("Seat 4 goes to D1 (D)")
+  expect user.see("{left}uy").contains("Paused")
+  expect user.official() == eventful_election()
+
+  expect user.see("d{down}\r   ").contains("Seat 4: B4 replaces B2, under Rule 1")
+  expect user.see("e").contains("Result: 4 of 4 seats filled, minimum met")
 }
 
 test "the count follows a change of votes" {

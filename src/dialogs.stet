@@ -2,12 +2,14 @@
 import extra/term_ui as ui
 import ./app { App, Prompt, Removal }
 import ./explain
+import ./lots { Draw, Tie }
 
 pub fn show(edit app: App) {
   match app.dialog {
     :closed => {}
     :prompt(prompt) => text_prompt(edit app, prompt)
     :confirm(removal) => confirm_removal(edit app, removal)
+    :lot(tie, row) => enter_lot(edit app, tie, row)
   }
 }
 
@@ -33,10 +35,30 @@ fn confirm_removal(edit app: App, removal: Removal) {
   question = match removal {
     :list(list) => "Remove {election.lists[list].name}, with its votes and candidates?"
     :candidate(person) => "Remove {explain.person(election, person)}?"
+    :draw(draw) => "Take back the entry that {draw.list()} was drawn?"
   }
 
   framed(edit app, "Remove", (edit state) => {
     ui.text(question)
     if ui.is_pressed(:char('y'), help: "yes") { state.remove(removal) }
+  })
+}
+
+// The first row chooses nobody, so that a stray Enter can't settle the tie.
+fn enter_lot(edit app: App, tie: Tie, row: Size) {
+  choices = ["Not drawn yet"] + tie.entrants.map(entrant => entrant.list)
+  framed(edit app, "Which list was drawn?", (edit state) => {
+    ui.text(tie.stake.consequence)
+    selected = choose(choices, row)
+    state.dialog = :lot(tie, selected)
+    if selected > 0 and ui.is_pressed(:enter, help: "record") {
+      state.record_draw(Draw { tie, drawn: selected - 1 })
+    }
+  })
+}
+
+fn choose(choices: [Text], row: Size) -> Size {
+  ui.list("choices", choices.size, row, height: :fixed(min(choices.size, 10)), index => {
+    ui.label(choices[index])
   })
 }

@@ -58,13 +58,13 @@ pub table method(way: Method) -> Str {
 
 pub fn tie_text(tie: Tie) -> Text {
   stake = match tie.stake {
-    :wins_seat => "can have a seat. The list that's drawn gets one."
-    :gives_way => "must give way for the minimum. The member from the list that's drawn does so."
-    :takes_over_seat => "can take over a seat for the minimum. The list that's drawn does so."
+    :wins_seat => "can have a seat"
+    :gives_way => "must give way for the minimum"
+    :takes_over_seat => "can take over a seat for the minimum"
   }
 
   entrants = series(tie.entrants.map(entrant => entrant_text(entrant)))
-  "{entrants} are exactly level, and only {tie.places} of them {stake}"
+  "{entrants} are exactly level, and only {tie.places} of them {stake}. {tie.stake.consequence}"
 }
 
 fn entrant_text(entrant: Entrant) -> Text {
@@ -106,7 +106,7 @@ fn harmless_tie(election: Election, level: [Quotient], reason: Str) -> Text {
 
 fn drawn(draw: Draw) -> Explanation {
   Explanation {
-    headline: "The committee drew lots, and {draw.tie.entrants[draw.drawn].list} was drawn",
+    headline: "The committee drew lots, and {draw.list()} was drawn",
     detail: tie_text(draw.tie),
   }
 }

@@ -29,7 +29,7 @@ test "a replacement names its rule and both quotients" {
 test "a tie says who is level, and whether lots are needed" {
   expect explained(election_of(2, [(9, "m"), (9, "m"), (9, "m")]))[0].detail
     == "A (9 ÷ 1 = 9), B (9 ÷ 1 = 9) and C (9 ÷ 1 = 9) are exactly level, "
-      + "and only 2 of them can have a seat. The list that's drawn gets one."
+      + "and only 2 of them can have a seat. The list that's drawn gets a seat."
   expect explained(election_of(2, [(9, "m"), (9, "m")]))[0].detail
     .ends_with("level with B, but there's a seat for each, so no lot is needed.")
 }

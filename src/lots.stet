@@ -1,8 +1,11 @@
 // Ties, and the results of drawing lots. The committee draws them, and the program only keeps them.
 import ./quotient { Divisor, Votes }
 
-// What being drawn means for a list.
-pub type Stake = wins_seat | gives_way | takes_over_seat
+pub table Stake   | consequence: Str {
+  wins_seat       | "The list that's drawn gets a seat."
+  gives_way       | "The member from the list that's drawn gives way."
+  takes_over_seat | "The list that's drawn takes over the seat."
+}
 
 // A list goes by its name here, since its position changes when another list is removed.
 pub data Entrant { list: Text, votes: Votes, divisor: Divisor }
@@ -11,6 +14,8 @@ pub data Entrant { list: Text, votes: Votes, divisor: Divisor }
 pub data Tie { stake: Stake, places: Size, entrants: List<Entrant> }
 
 pub data Draw { tie: Tie, drawn: Size } where drawn < tie.entrants.size
+
+pub fn Draw.list(self) -> Str { @tie.entrants[@drawn].list }
 
 // A draw counts only for the very tie that it was made for.
 pub fn draw_for(draws: [Draw], tie: Tie) -> Draw? { draws.first_where(draw => draw.tie == tie) }

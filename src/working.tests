@@ -69,7 +69,7 @@ test "the working has the rules, the votes, the quotients, each step and the cou
          no. 1.
       5. The committee drew lots, and B was drawn
          B (80 ÷ 2 = 40) and D (40 ÷ 1 = 40) are exactly level, and only 1 of them
-         can have a seat. The list that's drawn gets one.
+         can have a seat. The list that's drawn gets a seat.
       6. Seat 4 goes to B2 (B)
          80 ÷ 2 = 40 is the highest quotient left, and elects the list's candidate
          no. 2.
