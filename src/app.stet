@@ -15,7 +15,12 @@ pub data Prompt { field: Field, text: Text, problem: Text = "" }
 
 pub type Removal = list(Size) | candidate(Person) | draw(Draw)
 
-pub type Dialog = closed | prompt(Prompt) | confirm(Removal) | lot(tie: Tie, row: Size)
+pub type Dialog =
+  | closed
+  | prompt(Prompt)
+  | confirm(Removal)
+  | lot(tie: Tie, row: Size)
+  | recount(list: Size)
 
 pub data App {
   desk: Desk,
@@ -32,9 +37,12 @@ pub data App {
 
 pub fn App.new(take election: Election) -> App { App { desk: Desk.new(election) } }
 
-// The other screens can change the election, so coming back from one starts the count again.
+// The other screens change the real election, so leaving the count ends a trial and rewinds it.
 pub fn App.open(edit self, screen: Screen) {
-  if screen != @screen { @go_to(0) }
+  if screen == @screen { return }
+
+  @desk.end_trial()
+  @go_to(0)
   @screen = screen
 }
 
@@ -55,7 +63,7 @@ pub fn App.ask(edit self, field: Field) {
 
 // An answer that's refused stays in its prompt, with the reason.
 pub fn App.answer(edit self, prompt: Prompt) {
-  @desk.change((edit election) => prompt.field.enter(edit election, prompt.text)) catch refusal {
+  @enter(prompt.field, prompt.text) catch refusal {
     @dialog = :prompt(Prompt { ..prompt, problem: refusal.message })
     return
   }
@@ -67,8 +75,22 @@ pub fn App.answer(edit self, prompt: Prompt) {
       @ask(:votes(@selected_list))
     }
     :new_candidate(list, _) => @selected_rank = @desk.official.lists[list].candidates.size - 1
+    :trial_votes(_) => @go_to(@last_position())
     else => {}
   }
+}
+
+fn App.enter(edit self, field: Field, text: Str) {
+  if field is :trial_votes(_) {
+    @desk.try_out((edit election) => field.enter(edit election, text))
+  } else {
+    @desk.change((edit election) => field.enter(edit election, text))
+  }
+}
+
+pub fn App.end_trial(edit self) {
+  @desk.end_trial()
+  @go_to(@last_position())
 }
 
 // For a change that enters no name or number, and so can't be refused.

@@ -17,9 +17,14 @@ pub fn show(edit app: App) {
   scene = current_scene(app)
   steps = app.desk.count.steps
   reached = Progress.after(steps.first_items(app.position))
+  if app.desk.comparison() is some(trial) {
+    banner = Style { color: :yellow, bold: true, reverse: true }
+    ui.label(" TRIAL RECOUNT: {trial.figures}", style: banner)
+  }
+
   ui.row(() => {
     quotients(edit app, reached, scene)
-    council(app.desk.official, reached, scene, app.position)
+    council(app.desk.shown(), reached, scene, app.position)
   })
 
   ui.label(" {legend}", style: ui.theme().muted)
@@ -27,15 +32,18 @@ pub fn show(edit app: App) {
   explanation(title, scene.told, app.position)
   lot_keys(edit app)
   stepping_keys(edit app)
+  recount_keys(edit app)
 }
 
 fn current_scene(app: App) -> Scene {
-  election = app.desk.official
+  election = app.desk.shown()
   if app.position == 0 { return Scene { told: explain.opening(election) } }
   if app.current_step() is some(step) { return scene_of(election, step) }
 
+  var told = explain.ending(election, app.desk.count)
+  if app.desk.comparison() is some(trial) { told.detail += " {trial.effect}" }
   Scene {
-    told: explain.ending(election, app.desk.count),
+    told,
     quotients: if app.desk.count.paused_at is some(tie) { tied(election, tie) } else { [] },
   }
 }
@@ -62,7 +70,7 @@ fn tied(election: Election, tie: Tie) -> List<Quotient> {
 }
 
 fn quotients(edit app: App, reached: Progress, scene: Scene) {
-  election = app.desk.official
+  election = app.desk.shown()
   list = app.list_in_view else scene.quotients.first()?.list else 0
   ui.panel("Quotients", width: :percent(58), () => ui.with_size((width, height) => {
     page = quotient_table.page(
@@ -132,4 +140,12 @@ fn stepping_keys(edit app: App) {
   if app.position > 0 and ui.is_pressed(:left, help: "back") { app.go_to(app.position - 1) }
   if ui.is_pressed(:char('s'), help: "start") { app.go_to(0) }
   if ui.is_pressed(:char('e'), help: "end") { app.go_to(end) }
+}
+
+fn recount_keys(edit app: App) {
+  if not app.desk.shown().lists.is_empty() and ui.is_pressed(:char('r'), help: "try a recount") {
+    app.dialog = :recount(0)
+  }
+
+  if app.desk.trial is not none and ui.is_pressed(:escape, help: "real figures") { app.end_trial() }
 }

@@ -10,6 +10,7 @@ pub fn show(edit app: App) {
     :prompt(prompt) => text_prompt(edit app, prompt)
     :confirm(removal) => confirm_removal(edit app, removal)
     :lot(tie, row) => enter_lot(edit app, tie, row)
+    :recount(list) => choose_recount(edit app, list)
   }
 }
 
@@ -23,7 +24,7 @@ fn framed(edit app: App, title: Str, content: fn(edit App)) {
 
 fn text_prompt(edit app: App, take prompt: Prompt) {
   framed(edit app, "Enter", (edit state) => {
-    ui.text(prompt.field.question(state.desk.official))
+    ui.text(prompt.field.question(state.desk.shown()))
     is_submitted = ui.text_input("answer", edit prompt.text)
     if not prompt.problem.is_empty() { ui.text(prompt.problem, style: ui.theme().error) }
     if is_submitted { state.answer(prompt) } else { state.dialog = :prompt(prompt) }
@@ -54,6 +55,15 @@ fn enter_lot(edit app: App, tie: Tie, row: Size) {
     if selected > 0 and ui.is_pressed(:enter, help: "record") {
       state.record_draw(Draw { tie, drawn: selected - 1 })
     }
+  })
+}
+
+fn choose_recount(edit app: App, list: Size) {
+  choices = app.desk.shown().lists.map(entered => "{entered.name} ({entered.votes})")
+  framed(edit app, "Try a recount of which list?", (edit state) => {
+    selected = choose(choices, list)
+    state.dialog = :recount(selected)
+    if ui.is_pressed(:enter, help: "choose") { state.ask(:trial_votes(selected)) }
   })
 }
 

@@ -11,6 +11,7 @@ pub type Field =
   | new_list
   | list_name(list: Size)
   | votes(list: Size)
+  | trial_votes(list: Size)
   | new_candidate(list: Size, gender: Gender)
   | candidate_name(Person)
 
@@ -25,6 +26,9 @@ pub fn Field.question(self, election: Election) -> Text {
     :new_list | :list_name(_) => "What is the list called?"
     :votes(list) => "How many votes did {election.lists[list].name} receive? "
       + "(Now {election.lists[list].votes}.)"
+    :trial_votes(list) =>
+      "Which recount figure do you want to try for {election.lists[list].name}? "
+        + "(Now {election.lists[list].votes}.) The real figures stay as they are."
     :new_candidate(list, gender) =>
       "Who is the next {gender.singular} on {election.lists[list].name}?"
     :candidate_name(_) => "What is the candidate's name?"
@@ -38,7 +42,7 @@ pub fn Field.initial_text(self, election: Election) -> Text {
     :rule(method) => election.minimum.rule(method)?.name else ""
     :list_name(list) => election.lists[list].name
     :candidate_name(person) => election.candidate(person).name
-    :seats | :minimum | :votes(_) | :new_list | :new_candidate(_, _) => ""
+    :seats | :minimum | :votes(_) | :trial_votes(_) | :new_list | :new_candidate(_, _) => ""
   }
 }
 
@@ -60,7 +64,7 @@ pub fn Field.enter(self, edit election: Election, typed: Str) {
     }
     :new_list => election.lists.push(CandidateList { name: text })
     :list_name(list) => election.lists[list].name = text
-    :votes(list) => election.lists[list].votes = whole_number(text)
+    :votes(list) | :trial_votes(list) => election.lists[list].votes = whole_number(text)
     :new_candidate(list, gender) =>
       election.lists[list].candidates.push(Candidate { name: text, gender })
     :candidate_name(person) => election.lists[person.list].candidates[person.rank].name = text
