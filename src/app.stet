@@ -33,6 +33,9 @@ pub data App {
   // The list that the table of quotients was turned to, away from the current step.
   list_in_view: Size? = none,
   dialog: Dialog = :closed,
+  wants_printout: Bool = false,
+  // A message that stays until the next key.
+  notice: Text = "",
 }
 
 pub fn App.new(take election: Election) -> App { App { desk: Desk.new(election) } }

@@ -33,6 +33,7 @@ pub fn show(edit app: App) {
   lot_keys(edit app)
   stepping_keys(edit app)
   recount_keys(edit app)
+  if ui.is_pressed(:char('p'), help: "print") { app.wants_printout = true }
 }
 
 fn current_scene(app: App) -> Scene {

@@ -1,6 +1,7 @@
 // Keeps the election's folder up to date with what's on the screen.
 import extra/term_ui as ui
 import ./app { App }
+import ./desk { Desk }
 import ./election { Election }
 import ./storage
 
@@ -25,8 +26,16 @@ pub fn Keeper.save_changes(edit self, election: Election) {
   @problem = none
 }
 
-// Part of the view. It saves each change as it's made, and warns for as long as that fails.
-pub fn Keeper.follow(edit self, app: App) {
+fn Keeper.print(self, desk: Desk) -> Text {
+  name = storage.save_working(@folder, desk) catch e { return "NOT PRINTED: {e}" }
+  "The full working is ready to print: {name} in {@folder.display()}"
+}
+
+// Part of the view. It prints when asked, saves each change as it's made, and warns for as long as
+// that fails.
+pub fn Keeper.follow(edit self, edit app: App) {
+  if replace(edit app.wants_printout, false) { app.notice = @print(app.desk) }
+
   is_retry_due = @problem is not none and ui.every("retry", retry_interval)
   if is_retry_due or app.desk.official != @latest {
     @save_changes(app.desk.official) catch _ {}  // The warning below reports it.

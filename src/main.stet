@@ -33,7 +33,7 @@ fn run_on_screen(edit state: State) -> ui.Ending {
     options = ui.Options { uses_alt: false }
     ui.run(edit state, options, (edit draft, edit provider) => with ui.View = edit provider {
       view.show(edit draft.app)
-      draft.keeper.follow(draft.app)
+      draft.keeper.follow(edit draft.app)
     })
   }) catch e {
     fail error.other("can't use the terminal: {e}")

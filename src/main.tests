@@ -95,6 +95,7 @@ test "a failed save is shown, and tried again until it works" with scenarios {
     program = start()
     main_host().edit_disk(disk => disk.free_bytes = 0)
     press(program, "\r 2027\r", "NOT SAVED")
+    press(program, "3p", "NOT PRINTED")
     main_host().edit_disk(disk => disk.free_bytes = 1_000_000)
     expect becomes_true(5s, () => not screen(program).contains("NOT SAVED"))
     expect run_command("vote --print").stdout.starts_with("Works council election 2027")
@@ -108,5 +109,24 @@ test "what's still unsaved at the end is printed" with scenarios {
     program.type_text("\r 2027\rq")
     expect program.wait_for_exit(2s) == 1
     expect program.stdout().contains(`"title": "Works council election 2027"`)
+  })
+}
+
+test "a lot is kept and printed, and a trial touches only its own file" with scenarios {
+  scenarios.run(main, autostart: false, () => {
+    write_file("vote/election.json", json.encode(eventful_election()))
+    program = start()
+    press(program, "3ed\x1b[B\rp", "working.txt")
+    saved = read_file("vote/election.json")
+    press(program, "r\r10\rp", "recount.txt")
+    program.type_text("q")
+    expect program.wait_for_exit(2s) == 0
+
+    printed = run_command("vote --print").stdout
+    expect printed.contains("B was drawn") and read_file("vote/working.txt") == printed
+    expect read_file("vote/election.json") == saved
+
+    trial = read_file("vote/recount.txt") else ""
+    expect trial.starts_with("TRIAL RECOUNT") and trial.contains("A: 10 votes")
   })
 }

@@ -2,7 +2,9 @@
 import error
 import io
 import json
+import ./desk { Desk }
 import ./election { Election }
+import ./working
 
 fn election_file(folder: Path) -> Path { "{folder}/election.json" }
 
@@ -30,3 +32,14 @@ pub fn load(folder: Path) -> Election? {
 pub fn encode(election: Election) -> Text { json.pretty(json.encode(election)) + "\n" }
 
 pub fn save(folder: Path, election: Election) { io.save(election_file(folder), encode(election)) }
+
+// Writes the working of the election that's shown, and returns the file's name.
+pub fn save_working(folder: Path, desk: Desk) -> Text {
+  (name, text) = match desk.comparison() {
+    some(comparison) => ("recount.txt", working.trial_text(desk.shown(), comparison))
+    none => ("working.txt", working.text(desk.official))
+  }
+
+  io.save("{folder}/{name}", text)
+  name
+}

@@ -17,6 +17,7 @@ pub fn show(edit app: App) {
 
   if ui.is_pressed(:char('q'), help: "quit") { ui.quit() }
   ui.key_help()
+  notice(edit app)
   dialogs.show(edit app)
 }
 
@@ -29,5 +30,15 @@ fn header(edit app: App) {
     }
 
     ui.label(app.desk.official.title, style: Style { bold: true }, align: :right, width: :fill)
+  })
+}
+
+fn notice(edit app: App) {
+  if app.notice.is_empty() { return }
+
+  ui.label(app.notice, style: Style { bold: true })
+  ui.intercept_keys(_ => {
+    app.notice.clear()
+    false
   })
 }

@@ -6,6 +6,7 @@ import ./count { Count }
 import ./election { Election }
 import ./explain
 import ./progress { Progress, legend, quotient_at }
+import ./recount { Comparison }
 
 const page_width = 78
 const lists_per_table = 4
@@ -21,6 +22,13 @@ pub fn text(election: Election) -> Text {
     heading("Steps", "-") + steps(election, count),
     outcome(election, count, reached),
   ].join("\n")
+}
+
+// The warning is at both ends, so that neither the first page nor the last can pass for the result.
+pub fn trial_text(trial: Election, comparison: Comparison) -> Text {
+  warning = heading("TRIAL RECOUNT, NOT THE OFFICIAL RESULT", "*")
+    + paragraph("Figures tried: {comparison.figures}. {comparison.effect}")
+  "{warning}\n{text(trial)}\n{warning}"
 }
 
 fn heading(title: Str, line: Str) -> Text {
