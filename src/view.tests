@@ -1,0 +1,40 @@
+import random
+import ./allocation { allocate }
+import ./samples { eventful_election, random_election }
+import ./typist { Typist, down, escape }
+
+test "whatever is pressed, the election stays valid and the count is up to date" (seed: u64) {
+  var rng = random.new(seed)
+  var user = Typist(random_election(edit rng))
+  user.press("{1 + rng.below(3)}")
+  answers = ["0\r", "2\r", "6\r", "12\r", "A1\r", "Ann\r"]
+  for _ in 0..60 {
+    if user.app.dialog is :prompt(_) and rng.below(3) > 0 {
+      user.press(answers[rng.below(answers.size)])
+    } else {
+      events = user.session.active_events().filter(event => event is not :key(:char('q'), _))
+      user.session.send_event(events[rng.below(events.size)])
+      user.press("")
+    }
+
+    expect user.official().validate() succeeds
+    expect user.app.desk.count == allocate(user.app.desk.shown())
+    expect user.app.position <= user.app.last_position()
+    expect user.app.desk.trial is none or user.app.screen is :count
+  }
+}
+
+test "every screen can be drawn at any size" (columns: u8, rows: u8) {
+  var user = Typist(eventful_election(), (Int(columns), Int(rows)))
+  for keys in [
+    "\r",
+    "{escape}2x",
+    "{escape}3",
+    "led",
+    "{down}\r",
+    "r\r9223372036854775807\r",
+    "l",
+  ] {
+    expect user.see(keys).lines().size <= max(Int(rows), 1)
+  }
+}
