@@ -3,7 +3,7 @@
   "seats": 7,
   "minimum": {
     "group": "woman",
-    "seats": 3,
+    "seats": 2,
     "same_list_rule": "Rule 5a",
     "next_quotient_rule": "Rule 5b"
   },

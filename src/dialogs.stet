@@ -23,7 +23,7 @@ fn framed(edit app: App, title: Str, content: fn(edit App)) {
 }
 
 fn text_prompt(edit app: App, take prompt: Prompt) {
-  framed(edit app, "Enter", (edit state) => {
+  framed(edit app, "Type the answer, then press Enter", (edit state) => {
     ui.text(prompt.field.question(state.desk.shown()))
     is_submitted = ui.text_input("answer", edit prompt.text)
     if not prompt.problem.is_empty() { ui.text(prompt.problem, style: ui.theme().error) }
