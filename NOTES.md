@@ -23,3 +23,23 @@
 5. Nobody loses a seat unless the minimum needs it, and a minimum that isn't met is reported.
 6. Trying a recount figure never changes the real figures or lots.
 7. What we entered isn't lost without our being told.
+
+## Other rules that a user would notice
+- The committee enters the minimum as a number of seats. It isn't worked out from the workforce, and
+  can't be above the number of seats.
+- Everybody who isn't in the smaller group can be replaced, including gender-diverse members.
+- A tie pauses the count only if it changes who sits at that stage. So a lot for the last seat is
+  drawn even if its winner then has to give way for the minimum.
+- A list with no candidate left takes no part in a lot. One that loses a lot keeps that quotient
+  as its highest unused one.
+- If several places are at stake in a tie, one list is drawn for each.
+- Any lot over who gives way is drawn before the first replacement.
+- A lot is kept, and applies whenever the very same tie comes up, also in a trial: the same list
+  names, votes, divisors and number of places. If any of those changes, it has to be entered again.
+- A trial recount isn't saved, and ends on leaving the Count screen. To adopt its figure, enter that
+  as the list's votes.
+- The working of a paused count ends at the tie, with no table of members.
+- Numbers are typed in digits only, with no thousands separator.
+- Only one window can have an election open. `--print` works beside it.
+- A failed save is shown and tried again each second. If it still fails at the end, the election is
+  written to standard output. A file that can't be understood is never overwritten.
