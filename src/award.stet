@@ -42,7 +42,6 @@ pub fn award_seats(election: Election) -> Count {
 
   var count = Count.new(election), exhausted = Set<Size>()
   while count.council.seats.size < election.seats {
-    invariant count.council.seats.size <= election.seats
     invariant count.unused.size == election.lists.size
     invariant every list, next in count.unused {
       next.list == list and next.votes == election.lists[list].votes

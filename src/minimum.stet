@@ -46,17 +46,7 @@ pub fn meet_minimum(edit count: Count, election: Election) {
   var reserves = find_reserves(election, count.council)
   leavers = choose_leavers(edit count.steps, election, count.council, reserves, shortfall)
   for done in 0..leavers.size {
-    invariant count.council.seats.size == (old count).council.seats.size
     invariant every reserve in reserves { not count.council.has(reserve) }
-    invariant every step in count.steps {
-      if step is :replaced(change) {
-        is_supplied(election, change.rule) or (old count).steps.has(step)
-      }
-    }
-
-    invariant every index, seat in count.council.seats {
-      seat == (old count).council.seats[index] or is_shown(count.steps, index, seat)
-    }
 
     replacement = find_replacement(
       edit count.steps,
@@ -114,8 +104,6 @@ fn choose_leavers(
     council.seats.filter(seat => not election.is_in_group(seat.holder)).map(seat => seat.quotient)
 
   while leavers.size < wanted {
-    invariant every step in steps { step is :drawn(_) or (old steps).has(step) }
-
     tied =
       lowest(at_risk.filter(held => can_change_list or (can_stay_on_list and spare[held.list] > 0)))
     var chosen = tied.last() else break

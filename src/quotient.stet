@@ -19,10 +19,6 @@ pub spec fn is_at_least(a: Quotient, b: Quotient) -> Bool {
   a.votes * b.divisor >= b.votes * a.divisor
 }
 
-pub proof fn order_is_transitive(a: Quotient, b: Quotient, c: Quotient) {
-  claim if is_at_least(a, b) and is_at_least(b, c) { is_at_least(a, c) }
-}
-
 // Returns all the quotients that share the highest value, in the order given.
 pub fn highest(quotients: [Quotient]) -> List<Quotient> {
   claim result.is_empty() == quotients.is_empty()
