@@ -38,6 +38,8 @@
   names, votes, divisors and number of places. If any of those changes, it has to be entered again.
 - A trial recount isn't saved, and ends on leaving the Count screen. To adopt its figure, enter that
   as the list's votes.
+- A trial names everybody who would gain or lose a seat. If it would leave more seats vacant, or
+  fewer, it also says how many members the council would have.
 - The working of a paused count ends at the tie, with no table of members.
 - Numbers are typed in digits only, with no thousands separator.
 - Only one window can have an election open. `--print` works beside it.

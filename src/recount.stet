@@ -1,6 +1,7 @@
 // What a trial recount changes, in words.
+import ./council { Council }
 import ./count { Count }
-import ./election { Election }
+import ./election { Election, Person }
 import ./explain
 
 pub data Comparison { figures: Text, effect: Text }
@@ -22,17 +23,35 @@ pub fn effect(election: Election, official: Count, trial: Count) -> Text {
     return "The real count is waiting for a lot, so there's no result to compare with."
   }
 
-  gained = seated_only_in(election, trial, official)
-  if gained.is_empty() {
-    return "With these figures, the same people would be elected."
+  gained = seated_only_in(trial.council, official.council)
+  lost = seated_only_in(official.council, trial.council)
+  change = match (gained.is_empty(), lost.is_empty()) {
+    (true, true) => "the same people would be elected"
+    (true, false) => "{people(election, lost)} would no longer be elected"
+    (false, true) => "{people(election, gained)} would be elected"
+    (false, false) =>
+      "{people(election, gained)} would be elected instead of {people(election, lost)}"
   }
 
-  lost = seated_only_in(election, official, trial)
-  "With these figures, {explain.series(gained)} would be elected instead of {explain.series(lost)}."
+  "With these figures, {change}." + change_of_size(official.council, trial.council)
 }
 
-fn seated_only_in(election: Election, count: Count, other: Count) -> List<Text> {
-  count.council.seats
-    .filter(seat => not other.council.has(seat.holder))
-    .map(seat => explain.person(election, seat.holder))
+fn seated_only_in(council: Council, other: Council) -> List<Person> {
+  claim every person: Person {
+    result.has(person) == (council.has(person) and not other.has(person))
+  }
+
+  council.seats.map(seat => seat.holder).filter(holder => not other.has(holder))
+}
+
+fn people(election: Election, named: [Person]) -> Text {
+  explain.series(named.map(person => explain.person(election, person)))
+}
+
+// A list without votes wins nothing, so a recount to or from 0 can change how many seats are
+// vacant.
+fn change_of_size(official: Council, trial: Council) -> Text {
+  (was, size) = (official.seats.size, trial.seats.size)
+  if size == was { return "" }
+  " The council would have {size.with_noun("member")} instead of {was}."
 }

@@ -1,5 +1,6 @@
+import random
 import ./allocation { allocate }
-import ./samples { election_of }
+import ./samples { election_of, members, random_election, with_random_lots }
 import ./typist { Typist, down, escape }
 
 fn effect_of(official_votes: Size, trial_votes: Size) -> Text {
@@ -11,6 +12,56 @@ expect effect_of(8, 9) == "With these figures, the same people would be elected.
 expect effect_of(8, 10) == "With these figures, lots would have to be drawn."
 expect effect_of(8, 11) == "With these figures, B1 (B) would be elected instead of A1 (A)."
 expect effect_of(10, 11).contains("no result to compare with")
+
+// In a council of four, B has two candidates, and A has these.
+fn effect_beside(rivals: Str, official_votes: Size, trial_votes: Size) -> Text {
+  official = election_of(4, [(100, rivals), (official_votes, "ww")])
+  trial = election_of(4, [(100, rivals), (trial_votes, "ww")])
+  effect(trial, allocate(official), allocate(trial))
+}
+
+test "a trial names everybody who would come or go, and nobody who only changes seats" {
+  expect effect_beside("mmmm", 1, 90)
+    == "With these figures, B1 (B) and B2 (B) would be elected instead of A3 (A) and A4 (A)."
+  expect effect_beside("mmmm", 90, 110) == "With these figures, the same people would be elected."
+}
+
+test "a trial says so if seats would fall vacant" {
+  expect effect_beside("mm", 90, 0)
+    == "With these figures, B1 (B) and B2 (B) would no longer be elected. "
+      + "The council would have 2 members instead of 4."
+  expect effect_beside("mmm", 90, 0)
+    == "With these figures, A3 (A) would be elected instead of B1 (B) and B2 (B). "
+      + "The council would have 3 members instead of 4."
+}
+
+test "a trial says so if vacant seats would be filled" {
+  expect effect_beside("m", 0, 90)
+    == "With these figures, B1 (B) and B2 (B) would be elected. "
+      + "The council would have 3 members instead of 1."
+}
+
+test "a trial names each candidate on the side that the two councils put them" (seed: u64) {
+  var rng = random.new(seed)
+  for _ in 0..20 {
+    official = with_random_lots(random_election(edit rng), edit rng)
+    var trial = copy official
+    for edit list in trial.lists {
+      if rng.below(3) == 0 { list.votes = rng.below(4) * 5 }
+    }
+
+    trial = with_random_lots(trial, edit rng)
+    (real, tried) = (allocate(official), allocate(trial))
+    (before, after) = (members(official, real), members(trial, tried))
+    said = effect(trial, real, tried)
+    (first, rest) = said.cut_text("would be elected")
+    (coming, going) = if rest is some(others) { (first, others) } else { ("", first) }
+    for name in trial.lists.flat_map(list => list.candidates.map(candidate => candidate.name)) {
+      expect coming.contains(name) == (after.contains(name) and not before.contains(name))
+      expect going.contains(name) == (before.contains(name) and not after.contains(name))
+    }
+  }
+}
 
 test "figures add up in a trial, and Esc brings the real count back" {
   election = election_of(1, [(10, "m"), (8, "w")])
