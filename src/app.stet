@@ -66,6 +66,8 @@ pub fn App.ask(edit self, field: Field) {
 
 // An answer that's refused stays in its prompt, with the reason.
 pub fn App.answer(edit self, prompt: Prompt) {
+  claim if prompt.field is :trial_votes(_) { @desk.official == (old @desk).official }
+
   @enter(prompt.field, prompt.text) catch refusal {
     @dialog = :prompt(Prompt { ..prompt, problem: refusal.message })
     return

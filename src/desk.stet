@@ -9,17 +9,23 @@ pub type Desk {
   pub readonly official: Election,
   // A copy of the official election with other votes, and perhaps other lots. It's never saved.
   pub readonly trial: Election? = none,
-  // The count of the election that's shown.
   pub readonly count: Count,
   official_count: Count,
 }
+  // The count that's shown is that of the election that's shown.
+  claim @count == if @trial is some(trial) { allocate(trial) } else { allocate(@official) }
+  claim @official_count == allocate(@official)
 
 pub fn Desk.new(take official: Election) -> Desk {
+  claim result.official == official and result.trial is none
+
   count = allocate(official)
   Desk { official, count, official_count: count }
 }
 
 pub fn Desk.shown(self) -> read Election {
+  claim @count == allocate(result)
+
   if @trial is some(trial) { trial } else { @official }
 }
 
@@ -62,6 +68,12 @@ pub fn Desk.end_trial(edit self) {
 }
 
 pub fn Desk.comparison(self) -> recount.Comparison? {
+  // Every trial is compared, and it's compared with the real election as that stands now.
+  claim (result is none) == (@trial is none)
+  claim if @trial is some(tried) and result is some(said) {
+    said.effect == recount.effect(tried, allocate(@official), allocate(tried))
+  }
+
   trial = try @trial
   recount.Comparison {
     figures: recount.figures(@official, trial),

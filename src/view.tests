@@ -1,26 +1,42 @@
 import random
 import ./allocation { allocate }
-import ./samples { eventful_election, random_election }
+import ./samples { eventful_election, random_election, with_random_lots }
 import ./typist { Typist, down, escape }
+
+// Presses any key that works at the moment, other than q, or answers the prompt.
+fn press_at_random(edit user: Typist, edit rng: random.Rng) {
+  answers = ["0\r", "2\r", "6\r", "12\r", "A1\r", "Ann\r"]
+  if user.app.dialog is :prompt(_) and rng.below(3) > 0 {
+    user.press(answers[rng.below(answers.size)])
+  } else {
+    events = user.session.active_events().filter(event => event is not :key(:char('q'), _))
+    user.session.send_event(events[rng.below(events.size)])
+    user.press("")
+  }
+}
 
 test "whatever is pressed, the election stays valid and the count is up to date" (seed: u64) {
   var rng = random.new(seed)
   var user = Typist(random_election(edit rng))
   user.press("{1 + rng.below(3)}")
-  answers = ["0\r", "2\r", "6\r", "12\r", "A1\r", "Ann\r"]
   for _ in 0..60 {
-    if user.app.dialog is :prompt(_) and rng.below(3) > 0 {
-      user.press(answers[rng.below(answers.size)])
-    } else {
-      events = user.session.active_events().filter(event => event is not :key(:char('q'), _))
-      user.session.send_event(events[rng.below(events.size)])
-      user.press("")
-    }
-
+    press_at_random(edit user, edit rng)
     expect user.official().validate() succeeds
     expect user.app.desk.count == allocate(user.app.desk.shown())
     expect user.app.position <= user.app.last_position()
     expect user.app.desk.trial is none or user.app.screen is :count
+  }
+}
+
+test "no key that's pressed in a trial changes the real election" (seed: u64) {
+  var rng = random.new(seed)
+  election = with_random_lots(eventful_election(), edit rng)
+  var user = Typist(election)
+  for _ in 0..40 {
+    // This figure keeps the real count's tie, so that its lot can be taken back and entered again.
+    if user.app.desk.trial is none { expect user.see("3r\r121\r").contains("TRIAL RECOUNT") }
+    press_at_random(edit user, edit rng)
+    expect user.official() == election
   }
 }
 
