@@ -19,6 +19,8 @@ pub spec fn is_at_least(a: Quotient, b: Quotient) -> Bool {
   a.votes * b.divisor >= b.votes * a.divisor
 }
 
+pub spec fn is_level(a: Quotient, b: Quotient) -> Bool { is_at_least(a, b) and is_at_least(b, a) }
+
 // Returns all the quotients that share the highest value, in the order given.
 pub fn highest(quotients: [Quotient]) -> List<Quotient> {
   claim result.is_empty() == quotients.is_empty()
@@ -26,6 +28,9 @@ pub fn highest(quotients: [Quotient]) -> List<Quotient> {
   claim every top in result {
     every other in quotients { is_at_least(top, other) }
   }
+
+  // No quotient that ties is dropped or repeated.
+  claim if result.first() is some(top) { result == quotients.filter(other => is_level(top, other)) }
 
   var best = quotients.first() else return []
   for at, quotient in quotients {
@@ -40,8 +45,22 @@ pub fn highest(quotients: [Quotient]) -> List<Quotient> {
 
 // Returns all the quotients that share the lowest value, in the order given.
 pub fn lowest(quotients: [Quotient]) -> List<Quotient> {
+  claim result.is_empty() == quotients.is_empty()
+  claim every bottom in result { quotients.has(bottom) }
+  claim every bottom in result {
+    every other in quotients { is_at_least(other, bottom) }
+  }
+
+  // No quotient that ties is dropped or repeated.
+  claim if result.first() is some(bottom) {
+    result == quotients.filter(other => is_level(bottom, other))
+  }
+
   var worst = quotients.first() else return []
-  for quotient in quotients {
+  for at, quotient in quotients {
+    invariant quotients.has(worst)
+    invariant every other in quotients[..at] { is_at_least(other, worst) }
+
     if worst.beats(quotient) { worst = quotient }
   }
 
