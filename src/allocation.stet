@@ -3,9 +3,11 @@ import ./award { award_seats }
 import ./count { Count }
 import ./election { Election }
 import ./minimum { is_supplied, meet_minimum }
+import ./rulebook { seats_after }
 
 // Counts as far as the lots that have been drawn allow.
 pub fn allocate(election: Election) -> Count {
+  claim result.council.seats == seats_after(result.steps)
   claim result.council.seats.size == award_seats(election).council.seats.size
   claim every step in result.steps {
     if step is :replaced(change) { is_supplied(election, change.rule) }

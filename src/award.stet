@@ -3,6 +3,7 @@ import ./council { Council, Seat }
 import ./count { Award, Count, settle_by_lot }
 import ./election { Election, Person }
 import ./quotient { Quotient, highest, is_at_least }
+import ./rulebook { seats_after }
 
 fn has_candidate_for(election: Election, quotient: Quotient) -> Bool {
   quotient.divisor <= election.lists[quotient.list].candidates.size
@@ -22,6 +23,7 @@ spec fn is_left_out(election: Election, council: Council, person: Person) -> Boo
 }
 
 pub fn award_seats(election: Election) -> Count {
+  claim result.council.seats == seats_after(result.steps)
   claim result.council.seats.size <= election.seats
   claim every seat in result.council.seats { is_standing(election, seat.holder) }
   claim every step in result.steps { step is not :replaced(_) }
@@ -42,6 +44,8 @@ pub fn award_seats(election: Election) -> Count {
 
   var count = Count.new(election), exhausted = Set<Size>()
   while count.council.seats.size < election.seats {
+    invariant count.council.seats == seats_after(count.steps)
+    invariant every step in count.steps { step is not :replaced(_) }
     invariant count.unused.size == election.lists.size
     invariant every list, next in count.unused {
       next.list == list and next.votes == election.lists[list].votes

@@ -15,6 +15,7 @@ pub fn Council.new() -> Council { Council { seats: [] } }
 
 pub fn Council.add(edit self, seat: Seat) {
   proved require every other in @seats { other.holder != seat.holder }
+  claim @seats == old @seats + [seat]
 
   @seats.push(seat)
 }
@@ -22,6 +23,7 @@ pub fn Council.add(edit self, seat: Seat) {
 pub fn Council.hand_over(edit self, index: Size, seat: Seat) {
   require index < @seats.size
   proved require every other in @seats { other.holder != seat.holder }
+  claim @seats == (old @seats).with_item_at(index, seat)
 
   @seats[index] = seat
 }

@@ -39,6 +39,12 @@ pub data Count {
 }
 
 pub fn Count.new(election: Election) -> Count {
+  claim result.council.seats.is_empty() and result.steps.is_empty() and result.paused_at is none
+  claim result.unused.size == election.lists.size
+  claim every list, next in result.unused {
+    next.list == list and next.votes == election.lists[list].votes and next.divisor == 1
+  }
+
   var unused = List<Quotient>()
   for index, list in election.lists {
     unused.push(Quotient { list: index, votes: list.votes, divisor: 1 })

@@ -6,6 +6,7 @@ import ./council { Council, Seat }
 import ./count { Count, Replacement, Step, settle_by_lot }
 import ./election { Election, Person, Rule }
 import ./quotient { Quotient, highest, lowest }
+import ./rulebook { seats_after }
 
 pub spec fn is_supplied(election: Election, rule: Rule) -> Bool {
   match rule.method {
@@ -22,6 +23,8 @@ spec fn is_shown(steps: [Step], index: Int, seat: Seat) -> Bool {
 
 // Fails with a tie that the committee has yet to draw.
 pub fn meet_minimum(edit count: Count, election: Election) {
+  proved require count.council.seats == seats_after(count.steps)
+  claim count.council.seats == seats_after(count.steps)
   claim count.council.seats.size == (old count).council.seats.size
 
   // Each replacement names a rule that the committee supplied.
@@ -46,6 +49,7 @@ pub fn meet_minimum(edit count: Count, election: Election) {
   var reserves = find_reserves(election, count.council)
   leavers = choose_leavers(edit count.steps, election, count.council, reserves, shortfall)
   for done in 0..leavers.size {
+    invariant count.council.seats == seats_after(count.steps)
     invariant every reserve in reserves { not count.council.has(reserve) }
 
     replacement = find_replacement(
@@ -96,6 +100,8 @@ fn choose_leavers(
   reserves: [Person],
   shortfall: Size,
 ) -> List<Size> {
+  claim seats_after(steps) == seats_after(old steps)
+
   can_stay_on_list = election.minimum.same_list_rule is not none
   can_change_list = election.minimum.next_quotient_rule is not none
   wanted = min(shortfall, reserves.size)
@@ -130,6 +136,8 @@ fn find_replacement(
   reserves: [Person],
   leavers: [Size],
 ) -> Replacement {
+  claim seats_after(steps) == seats_after(old steps)
+
   index = leavers[0]
   before = council.seats[index]
   if election.minimum.rule(:same_list) is some(rule)

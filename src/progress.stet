@@ -1,8 +1,10 @@
 // How things stand after some of a count's steps: who sits, and what became of each quotient.
+import ./allocation { allocate }
 import ./council { Seat }
 import ./count { Step }
 import ./election { Election, Rule }
 import ./quotient { Quotient, exact_value }
+import ./rulebook { seats_after }
 
 // `rule` is the one that seated the holder, if they came in as a replacement.
 pub data Member { seat: Seat, rule: Rule? = none }
@@ -14,8 +16,12 @@ pub const legend = "[n] holds seat n, (n) lost it for the minimum, x has no cand
 pub data Progress { members: List<Member> = [], fates: Map<Quotient, Fate> = Map() }
 
 pub fn Progress.after(steps: [Step]) -> Progress {
+  claim result.members.map(member => member.seat) == seats_after(steps)
+
   var progress = Progress {}
-  for step in steps {
+  for at, step in steps {
+    invariant progress.members.map(member => member.seat) == seats_after(steps[..at])
+
     match step {
       :awarded(award) => {
         progress.members.push(Member { seat: award.seat })
@@ -34,6 +40,13 @@ pub fn Progress.after(steps: [Step]) -> Progress {
   }
 
   progress
+}
+
+// The members that the screen and the printout end with are the council that was counted.
+pub proof fn ends_with_the_council(election: Election) {
+  claim if allocate(election) returns counted and Progress.after(counted.steps) returns reached {
+    reached.members.map(member => member.seat) == counted.council.seats
+  }
 }
 
 // How many divisors a table needs, to show the first unused quotient of every list.
