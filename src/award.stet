@@ -1,9 +1,14 @@
 // The first stage of a count: the seats go to the highest quotients, one by one.
+part proofs/award
+
 import ./council { Council, Seat }
 import ./count { Award, Count, settle_by_lot }
 import ./election { Election, Person }
-import ./quotient { Quotient, highest, is_at_least }
-import ./rulebook { seats_after }
+import ./quotient { Quotient, highest, is_at_least, is_level, spends }
+import ./rulebook {
+  are_unused, is_list_quotient, is_next_in_line, is_open, is_tie_between, is_waiting, seats_after,
+  was_drawn,
+}
 
 fn has_candidate_for(election: Election, quotient: Quotient) -> Bool {
   quotient.divisor <= election.lists[quotient.list].candidates.size
@@ -22,8 +27,17 @@ spec fn is_left_out(election: Election, council: Council, person: Person) -> Boo
   is_standing(election, person) and every seat in council.seats { seat.holder != person }
 }
 
+spec fn is_undisputed(election: Election, seats: [Seat], won: Quotient) -> Bool {
+  every rival: Quotient {
+    if is_waiting(election, seats, rival) and is_at_least(rival, won) {
+      was_drawn(election, :wins_seat, won, rival)
+    }
+  }
+}
+
 pub fn award_seats(election: Election) -> Count {
   claim result.council.seats == seats_after(result.steps)
+  claim are_unused(election, result.steps, result.unused)
   claim result.council.seats.size <= election.seats
   claim every seat in result.council.seats { is_standing(election, seat.holder) }
   claim every step in result.steps { step is not :replaced(_) }
@@ -42,10 +56,29 @@ pub fn award_seats(election: Election) -> Count {
     }
   }
 
+  // Nobody who is left out is even level with a member, unless the committee drew that member.
+  claim if result.paused_at is none {
+    every seat in result.council.seats {
+      is_undisputed(election, result.council.seats, seat.quotient)
+    }
+  }
+
+  // It pauses only if more are next in line than there are seats left, and the lot is between them.
+  claim if result.paused_at is some(tie) {
+    in_line = result.unused.filter(next => is_next_in_line(election, result.council.seats, next))
+    is_open(election, tie)
+      and is_tie_between(election, tie, in_line)
+      and tie.stake is :wins_seat
+      and tie.places == election.seats - result.council.seats.size
+  }
+
   var count = Count.new(election), exhausted = Set<Size>()
   while count.council.seats.size < election.seats {
     invariant count.council.seats == seats_after(count.steps)
     invariant every step in count.steps { step is not :replaced(_) }
+    invariant are_unused(election, count.steps, count.unused)
+    invariant count.paused_at is none
+    invariant wait_in_order(election, count.council.seats, count.unused)
     invariant count.unused.size == election.lists.size
     invariant every list, next in count.unused {
       next.list == list and next.votes == election.lists[list].votes
@@ -72,6 +105,15 @@ pub fn award_seats(election: Election) -> Count {
       every next in count.unused { exhausted.has(next.list) or is_at_least(seat.quotient, next) }
     }
 
+    invariant every seat in count.council.seats {
+      is_fairly_won(
+        election,
+        count.unused,
+        seat.quotient,
+        election.seats - count.council.seats.size,
+      )
+    }
+
     index = count.council.seats.size
     seats_left = election.seats - index
     tied = highest(count.unused.filter(next => next.votes > 0 and not exhausted.has(next.list)))
@@ -87,6 +129,8 @@ pub fn award_seats(election: Election) -> Count {
       continue
     }
 
+    proof tied_are_the_rivals(election, count.unused, exhausted, tied, tied[0])
+    proof rivals_are_next_in_line(election, count.council.seats, count.unused, tied[0])
     var winner = tied[0], harmless_tie = List<Quotient>()
     if tied.size <= seats_left {
       harmless_tie.extend(tied[1..])
@@ -98,9 +142,33 @@ pub fn award_seats(election: Election) -> Count {
     }
 
     seat = Seat { holder: Person { list: winner.list, rank: winner.divisor - 1 }, quotient: winner }
+    proof tied_are_the_rivals(election, count.unused, exhausted, tied, winner)
+    prove is_fairly_won(election, count.unused, winner, seats_left)
+    spec before = count.unused
     count.council.add(seat)
+    prove every held in count.council.seats {
+      is_at_least(held.quotient, winner)
+        and is_fairly_won(election, before, held.quotient, seats_left)
+    }
+
     count.unused[winner.list].divisor += 1
+    prove spends(before, count.unused, winner)
+    prove every held in count.council.seats {
+      is_fairly_won(election, count.unused, held.quotient, seats_left - 1)
+    } by {
+      stays_fairly_won(election, before, count.unused, winner, held.quotient, seats_left)
+    }
+
     count.steps.push(:awarded(Award { index, seat, harmless_tie }))
+  }
+
+  proof if count.paused_at is none {
+    no_tie_is_left(
+      election,
+      count.council.seats,
+      count.unused,
+      election.seats - count.council.seats.size,
+    )
   }
 
   count

@@ -2,7 +2,8 @@
 import ./council { Council, Seat }
 import ./election { Election, Rule }
 import ./lots { Draw, Entrant, Stake, Tie }
-import ./quotient { Quotient }
+import ./quotient { Quotient, is_at_least }
+import ./rulebook { is_open, is_tie_between, was_drawn }
 
 pub type Step =
   | awarded(Award)
@@ -63,6 +64,32 @@ pub fn settle_by_lot(
   tied: [Quotient],
 ) -> Quotient {
   claim if succeeds { tied.has(result) }
+  claim if succeeds {
+    every rival in tied { was_drawn(election, stake, result, rival) }
+  }
+
+  // The lot is one that the committee entered for this very tie.
+  claim if succeeds {
+    steps.last() is some(:drawn(entered))
+      and steps == old steps + [Step.drawn(entered)]
+      and election.draws.has(entered)
+      and entered.tie.stake == stake
+      and entered.tie.places == places
+      and is_tie_between(election, entered.tie, tied)
+      and result == tied[entered.drawn]
+  }
+
+  claim if fails Tie(waiting) {
+    steps == old steps
+      and waiting.stake == stake
+      and waiting.places == places
+      and is_tie_between(election, waiting, tied)
+      and if 0 < places < tied.size and every a in tied {
+        every b in tied { is_at_least(a, b) }
+      } {
+        is_open(election, waiting)
+      }
+  }
 
   entrants = tied.map(quotient => Entrant {
     list: election.lists[quotient.list].name,

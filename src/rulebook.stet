@@ -2,6 +2,9 @@
 // none of the code that counts, so that one slip can't change both.
 import ./council { Seat }
 import ./count { Step }
+import ./election { Election }
+import ./lots { Entrant, Stake, Tie }
+import ./quotient { Quotient, is_at_least }
 
 // The council that a reader gets by following the steps.
 pub spec fn seats_after(steps: [Step]) -> [Seat] {
@@ -11,5 +14,78 @@ pub spec fn seats_after(steps: [Step]) -> [Seat] {
     :awarded(award) => seats + [award.seat]
     :replaced(change) if change.index < seats.size => seats.with_item_at(change.index, change.after)
     else => seats
+  }
+}
+
+pub spec fn is_list_quotient(election: Election, quotient: Quotient) -> Bool {
+  quotient.list < election.lists.size and quotient.votes == election.lists[quotient.list].votes
+}
+
+// The quotient has won a seat, even if it lost that again.
+pub spec fn is_spent(steps: [Step], quotient: Quotient) -> Bool {
+  last = steps.last() else return false
+  is_spent(steps[..steps.size - 1], quotient) or match last {
+    :awarded(award) => award.seat.quotient == quotient
+    :replaced(change) => change.rule.method is :next_quotient and change.after.quotient == quotient
+    else => false
+  }
+}
+
+// `unused` has each list's first quotient that isn't spent, in the order of the lists.
+pub spec fn are_unused(election: Election, steps: [Step], unused: [Quotient]) -> Bool {
+  unused.size == election.lists.size
+    and (every list, next in unused { next.list == list and is_list_quotient(election, next) })
+    and every quotient: Quotient {
+      if is_list_quotient(election, quotient) {
+        is_spent(steps, quotient) == (quotient.divisor < unused[quotient.list].divisor)
+      }
+    }
+}
+
+// The quotient belongs to a candidate who has no seat, on a list that has votes.
+pub spec fn is_waiting(election: Election, seats: [Seat], quotient: Quotient) -> Bool {
+  is_list_quotient(election, quotient)
+    and quotient.votes > 0
+    and quotient.divisor <= election.lists[quotient.list].candidates.size
+    and every seat in seats {
+      seat.holder.list != quotient.list or seat.holder.rank + 1 != quotient.divisor
+    }
+}
+
+pub spec fn is_next_in_line(election: Election, seats: [Seat], quotient: Quotient) -> Bool {
+  is_waiting(election, seats, quotient) and every other: Quotient {
+    if is_waiting(election, seats, other) { is_at_least(quotient, other) }
+  }
+}
+
+spec fn stands_for(election: Election, entrant: Entrant, quotient: Quotient) -> Bool {
+  quotient.list < election.lists.size
+    and entrant.list == election.lists[quotient.list].name
+    and entrant.votes == quotient.votes
+    and entrant.divisor == quotient.divisor
+}
+
+pub spec fn is_tie_between(election: Election, tie: Tie, tied: [Quotient]) -> Bool {
+  tie.entrants.size == tied.size
+    and every at, quotient in tied { stands_for(election, tie.entrants[at], quotient) }
+}
+
+// The tie has more entrants than places, they're exactly level, and its lot hasn't been entered.
+pub spec fn is_open(election: Election, tie: Tie) -> Bool {
+  opaque
+  0 < tie.places < tie.entrants.size
+    and (every a in tie.entrants {
+      every b in tie.entrants { a.votes * b.divisor == b.votes * a.divisor }
+    })
+    and every draw in election.draws { draw.tie != tie }
+}
+
+// The committee has entered that it drew `winner`, in a lot that `rival` took part in.
+pub spec fn was_drawn(election: Election, stake: Stake, winner: Quotient, rival: Quotient) -> Bool {
+  opaque
+  any draw in election.draws {
+    draw.tie.stake == stake
+      and stands_for(election, draw.tie.entrants[draw.drawn], winner)
+      and any entrant in draw.tie.entrants { stands_for(election, entrant, rival) }
   }
 }

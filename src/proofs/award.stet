@@ -1,0 +1,178 @@
+// Why award_seats never settles a deciding tie itself.
+part of award
+
+// The list has a candidate for its next quotient, and that's as high as one that won a seat.
+spec fn rivals(election: Election, next: Quotient, won: Quotient) -> Bool {
+  next.list < election.lists.size
+    and next.votes > 0
+    and next.divisor <= election.lists[next.list].candidates.size
+    and is_at_least(next, won)
+}
+
+// Either there's a seat left for each of the quotient's rivals, or it was drawn against them all.
+spec fn is_fairly_won(
+  election: Election,
+  unused: [Quotient],
+  won: Quotient,
+  seats_left: Int,
+) -> Bool {
+  opaque
+  unused.count(next => rivals(election, next, won)) <= seats_left or every next in unused {
+    if rivals(election, next, won) { was_drawn(election, :wins_seat, won, next) }
+  }
+}
+
+// No list that has a candidate left has a higher quotient.
+spec fn is_top(election: Election, unused: [Quotient], top: Quotient) -> Bool {
+  unused.has(top) and rivals(election, top, top) and every next in unused {
+    if rivals(election, next, top) { is_at_least(top, next) }
+  }
+}
+
+proof fn tied_are_the_rivals(
+  election: Election,
+  unused: [Quotient],
+  exhausted: Set<Size>,
+  tied: [Quotient],
+  top: Quotient,
+) {
+  spec running = unused.filter(next => next.votes > 0 and not exhausted.has(next.list))
+
+  require tied.has(top), tied == running.filter(next => is_level(tied[0], next))
+  require every next in running { is_at_least(top, next) }
+  require every next in tied { rivals(election, next, next) }
+  require every next in unused {
+    not (exhausted.has(next.list) and rivals(election, next, next))
+  }
+
+  claim tied == unused.filter(next => rivals(election, next, top))
+  claim tied.size == unused.count(next => rivals(election, next, top))
+  claim is_top(election, unused, top)
+
+  first = tied[0]
+  filter_twice(
+    unused,
+    next => next.votes > 0 and not exhausted.has(next.list),
+    next => is_level(first, next),
+    next => rivals(election, next, top),
+  )
+}
+
+proof fn filter_twice(
+  all: [Quotient],
+  first: fn(Quotient) -> Bool,
+  second: fn(Quotient) -> Bool,
+  both: fn(Quotient) -> Bool,
+) {
+  require every item in all { both(item) == (first(item) and second(item)) }
+  claim all.filter(first).filter(second) == all.filter(both)
+}
+
+// Giving a seat to the highest quotient uses up one seat, and one rival if there are any.
+proof fn stays_fairly_won(
+  election: Election,
+  before: [Quotient],
+  after: [Quotient],
+  winner: Quotient,
+  won: Quotient,
+  seats_left: Int,
+) {
+  require seats_left > 0, is_fairly_won(election, before, won, seats_left)
+  require is_at_least(won, winner), is_top(election, before, winner)
+  require spends(before, after, winner)
+  claim is_fairly_won(election, after, won, seats_left - 1)
+
+  following = after[winner.list]
+  prove not is_at_least(following, winner)
+  prove not rivals(election, following, won)
+  count_with(before, winner.list, following, next => rivals(election, next, won))
+  if not rivals(election, winner, won) {
+    prove every next in before { not rivals(election, next, won) }
+    prove every next in after { not rivals(election, next, won) }
+  }
+}
+
+// The quotients that wait are those from each list's first unused one to its last candidate's.
+spec fn wait_in_order(election: Election, seats: [Seat], unused: [Quotient]) -> Bool {
+  unused.size == election.lists.size
+    and (every list, next in unused {
+      next.list == list and next.votes == election.lists[list].votes
+    })
+    and every quotient: Quotient {
+      is_waiting(election, seats, quotient)
+        == (is_list_quotient(election, quotient)
+          and quotient.votes > 0
+          and unused[quotient.list].divisor
+            <= quotient.divisor
+            <= election.lists[quotient.list].candidates.size)
+    }
+}
+
+proof fn rivals_are_next_in_line(
+  election: Election,
+  seats: [Seat],
+  unused: [Quotient],
+  top: Quotient,
+) {
+  require wait_in_order(election, seats, unused), is_top(election, unused, top)
+  claim unused.filter(next => is_next_in_line(election, seats, next))
+    == unused.filter(next => rivals(election, next, top))
+
+  prove is_waiting(election, seats, top)
+  prove every other: Quotient {
+    if is_waiting(election, seats, other) { is_at_least(top, other) }
+  } by {
+    prove is_at_least(top, unused[other.list]) and is_at_least(unused[other.list], other)
+  }
+
+  filter_same(
+    unused,
+    next => is_next_in_line(election, seats, next),
+    next => rivals(election, next, top),
+  )
+}
+
+// A list's later quotients are lower than its next, so only that one can be level with a seat's.
+proof fn only_the_next_can_tie(
+  election: Election,
+  seats: [Seat],
+  unused: [Quotient],
+  won: Quotient,
+  rival: Quotient,
+) {
+  require wait_in_order(election, seats, unused), is_waiting(election, seats, rival)
+  require every next in unused {
+    if rivals(election, next, won) {
+      is_at_least(won, next) and was_drawn(election, :wins_seat, won, next)
+    }
+  }
+
+  claim not is_at_least(rival, won) or was_drawn(election, :wins_seat, won, rival)
+
+  next = unused[rival.list]
+  prove is_at_least(next, rival)
+  prove next == rival or not is_at_least(rival, next)
+}
+
+proof fn no_tie_is_left(election: Election, seats: [Seat], unused: [Quotient], seats_left: Int) {
+  require wait_in_order(election, seats, unused)
+  require seats_left == 0 or every next in unused { not rivals(election, next, next) }
+  require every seat in seats {
+    is_fairly_won(election, unused, seat.quotient, seats_left) and every next in unused {
+      if rivals(election, next, next) { is_at_least(seat.quotient, next) }
+    }
+  }
+
+  claim every seat in seats { is_undisputed(election, seats, seat.quotient) }
+
+  prove every seat in seats { is_undisputed(election, seats, seat.quotient) } by {
+    count_range(unused, next => rivals(election, next, seat.quotient))
+    prove every rival: Quotient {
+      if is_waiting(election, seats, rival) and is_at_least(rival, seat.quotient) {
+        was_drawn(election, :wins_seat, seat.quotient, rival)
+      }
+    } by {
+      only_the_next_can_tie(election, seats, unused, seat.quotient, rival)
+    }
+  }
+}
