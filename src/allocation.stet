@@ -3,14 +3,21 @@ import ./award { award_seats }
 import ./count { Count }
 import ./election { Election }
 import ./minimum { is_supplied, meet_minimum }
-import ./rulebook { seats_after }
+import ./rulebook { follows_rules, held_by_group, seats_after }
 
 // Counts as far as the lots that have been drawn allow.
 pub fn allocate(election: Election) -> Count {
+  claim follows_rules(election, result.steps)
   claim result.council.seats == seats_after(result.steps)
   claim result.council.seats.size == award_seats(election).council.seats.size
   claim every step in result.steps {
     if step is :replaced(change) { is_supplied(election, change.rule) }
+  }
+
+  // A finished count reports the minimum as missed just when it is.
+  claim if result.paused_at is none {
+    result.steps.any(step => step is :minimum_missed(_))
+      == (held_by_group(election, result.council.seats) < election.minimum.seats)
   }
 
   var count = award_seats(election)

@@ -6,16 +6,12 @@ import ./count { Award, Count, settle_by_lot }
 import ./election { Election, Person }
 import ./quotient { Quotient, highest, is_at_least, is_level, spends }
 import ./rulebook {
-  are_unused, is_list_quotient, is_next_in_line, is_open, is_tie_between, is_waiting, seats_after,
-  was_drawn,
+  are_unused, follows_rules, is_allowed, is_own_seat, is_standing, is_list_quotient,
+  is_next_in_line, is_open, is_tie_between, is_waiting, seats_after, was_drawn,
 }
 
 fn has_candidate_for(election: Election, quotient: Quotient) -> Bool {
   quotient.divisor <= election.lists[quotient.list].candidates.size
-}
-
-spec fn is_standing(election: Election, person: Person) -> Bool {
-  person.list < election.lists.size and person.rank < election.lists[person.list].candidates.size
 }
 
 // A list's first candidate has its votes divided by one, the second by two, and so on.
@@ -37,10 +33,11 @@ spec fn is_undisputed(election: Election, seats: [Seat], won: Quotient) -> Bool 
 
 pub fn award_seats(election: Election) -> Count {
   claim result.council.seats == seats_after(result.steps)
+  claim follows_rules(election, result.steps)
   claim are_unused(election, result.steps, result.unused)
   claim result.council.seats.size <= election.seats
-  claim every seat in result.council.seats { is_standing(election, seat.holder) }
-  claim every step in result.steps { step is not :replaced(_) }
+  claim every seat in result.council.seats { is_own_seat(election, seat) }
+  claim every step in result.steps { step is not (:replaced(_) | :minimum_missed(_)) }
 
   // Nobody who is left out has a higher quotient than somebody who got a seat.
   claim every person: Person {
@@ -75,7 +72,8 @@ pub fn award_seats(election: Election) -> Count {
   var count = Count.new(election), exhausted = Set<Size>()
   while count.council.seats.size < election.seats {
     invariant count.council.seats == seats_after(count.steps)
-    invariant every step in count.steps { step is not :replaced(_) }
+    invariant every step in count.steps { step is not (:replaced(_) | :minimum_missed(_)) }
+    invariant follows_rules(election, count.steps)
     invariant are_unused(election, count.steps, count.unused)
     invariant count.paused_at is none
     invariant wait_in_order(election, count.council.seats, count.unused)
@@ -89,10 +87,7 @@ pub fn award_seats(election: Election) -> Count {
     }
 
     invariant every seat in count.council.seats {
-      is_standing(election, seat.holder)
-        and seat.quotient.votes == election.lists[seat.holder.list].votes
-        and seat.quotient.divisor == seat.holder.rank + 1
-        and seat.quotient.divisor < count.unused[seat.holder.list].divisor
+      is_own_seat(election, seat) and seat.quotient.divisor < count.unused[seat.holder.list].divisor
     }
 
     invariant every person: Person {
@@ -144,6 +139,9 @@ pub fn award_seats(election: Election) -> Count {
     seat = Seat { holder: Person { list: winner.list, rank: winner.divisor - 1 }, quotient: winner }
     proof tied_are_the_rivals(election, count.unused, exhausted, tied, winner)
     prove is_fairly_won(election, count.unused, winner, seats_left)
+    proof rivals_are_next_in_line(election, count.council.seats, count.unused, winner)
+    prove is_next_in_line(election, count.council.seats, winner)
+    prove is_allowed(election, count.steps, :awarded(Award { index, seat, harmless_tie }))
     spec before = count.unused
     count.council.add(seat)
     prove every held in count.council.seats {

@@ -2,11 +2,16 @@
 //
 // A *reserve* is a candidate of that group who has no seat, and a *leaver* is a member who has to
 // give way to one.
+part proofs/minimum
+
 import ./council { Council, Seat }
 import ./count { Count, Replacement, Step, settle_by_lot }
 import ./election { Election, Person, Rule }
 import ./quotient { Quotient, highest, lowest }
-import ./rulebook { seats_after }
+import ./rulebook {
+  follows_rules, held_by_group, is_allowed, is_needed, is_of_group, is_own_seat, is_reserve,
+  is_standing, seats_after,
+}
 
 pub spec fn is_supplied(election: Election, rule: Rule) -> Bool {
   match rule.method {
@@ -24,7 +29,11 @@ spec fn is_shown(steps: [Step], index: Int, seat: Seat) -> Bool {
 // Fails with a tie that the committee has yet to draw.
 pub fn meet_minimum(edit count: Count, election: Election) {
   proved require count.council.seats == seats_after(count.steps)
+  proved require follows_rules(election, count.steps)
+  proved require every seat in count.council.seats { is_own_seat(election, seat) }
+  proved require every step in count.steps { step is not :minimum_missed(_) }
   claim count.council.seats == seats_after(count.steps)
+  claim follows_rules(election, count.steps)
   claim count.council.seats.size == (old count).council.seats.size
 
   // Each replacement names a rule that the committee supplied.
@@ -39,18 +48,33 @@ pub fn meet_minimum(edit count: Count, election: Election) {
     seat == (old count).council.seats[index] or is_shown(count.steps, index, seat)
   }
 
+  // A minimum is reported as missed just when it is.
+  claim if succeeds {
+    count.steps.any(step => step is :minimum_missed(_))
+      == (held_by_group(election, count.council.seats) < election.minimum.seats)
+  }
+
   if election.minimum.seats == 0 { return }
 
   held = count.council.seats.count(seat => election.is_in_group(seat.holder))
+  prove held == held_by_group(election, count.council.seats)
   count.steps.push(:minimum_checked(held))
   if held >= election.minimum.seats { return }
 
   shortfall = election.minimum.seats - held
   var reserves = find_reserves(election, count.council)
+  spec awarded = count.council.seats
   leavers = choose_leavers(edit count.steps, election, count.council, reserves, shortfall)
   for done in 0..leavers.size {
     invariant count.council.seats == seats_after(count.steps)
-    invariant every reserve in reserves { not count.council.has(reserve) }
+    invariant follows_rules(election, count.steps)
+    invariant every step in count.steps { step is not :minimum_missed(_) }
+    invariant are_reserves(election, count.council.seats, reserves)
+    invariant held_by_group(election, count.council.seats) == held + done
+    invariant count.council.seats.size == awarded.size
+    invariant every at in done..leavers.size {
+      count.council.seats[leavers[at]] == awarded[leavers[at]]
+    }
 
     replacement = find_replacement(
       edit count.steps,
@@ -60,6 +84,8 @@ pub fn meet_minimum(edit count: Count, election: Election) {
       reserves,
       leavers[done..],
     )
+    prove is_needed(election, count.council.seats, replacement)
+    prove is_allowed(election, count.steps, :replaced(replacement))
     newcomer = replacement.after.holder
     count.council.hand_over(replacement.index, replacement.after)
     reserves.retain(reserve => reserve != newcomer)
@@ -76,10 +102,28 @@ pub fn meet_minimum(edit count: Count, election: Election) {
 
 // Each list's reserves are in ballot order.
 fn find_reserves(election: Election, council: Council) -> List<Person> {
+  claim are_reserves(election, council.seats, result)
+
   var people = List<Person>()
   for index, list in election.lists {
+    invariant in_ballot_order(people)
+    invariant every person: Person {
+      people.has(person)
+        == (person.list < index
+          and is_standing(election, person)
+          and election.lists[person.list].votes > 0)
+    }
+
     if list.votes == 0 { continue }
-    for rank in 0..list.candidates.size { people.push(Person { list: index, rank }) }
+    spec earlier = people
+    for rank in 0..list.candidates.size {
+      invariant in_ballot_order(people)
+      invariant every person: Person {
+        people.has(person) == (earlier.has(person) or (person.list == index and person.rank < rank))
+      }
+
+      people.push(Person { list: index, rank })
+    }
   }
 
   people.filter(person => election.is_in_group(person) and not council.has(person))
@@ -100,7 +144,11 @@ fn choose_leavers(
   reserves: [Person],
   shortfall: Size,
 ) -> List<Size> {
-  claim seats_after(steps) == seats_after(old steps)
+  proved require every seat in council.seats { is_own_seat(election, seat) }
+  claim adds_only_lots(election, old steps, steps)
+  claim if succeeds {
+    result.size <= shortfall and are_outsiders(election, council.seats, result)
+  }
 
   can_stay_on_list = election.minimum.same_list_rule is not none
   can_change_list = election.minimum.next_quotient_rule is not none
@@ -110,6 +158,10 @@ fn choose_leavers(
     council.seats.filter(seat => not election.is_in_group(seat.holder)).map(seat => seat.quotient)
 
   while leavers.size < wanted {
+    invariant adds_only_lots(election, old steps, steps)
+    invariant are_outsiders(election, council.seats, leavers)
+    invariant are_at_risk(election, council.seats, leavers, at_risk)
+
     tied =
       lowest(at_risk.filter(held => can_change_list or (can_stay_on_list and spare[held.list] > 0)))
     var chosen = tied.last() else break
@@ -136,7 +188,13 @@ fn find_replacement(
   reserves: [Person],
   leavers: [Size],
 ) -> Replacement {
-  claim seats_after(steps) == seats_after(old steps)
+  claim adds_only_lots(election, old steps, steps)
+  claim if succeeds {
+    leavers.first() == some(result.index)
+      and council.seats.get(result.index) == some(result.before)
+      and reserves.has(result.after.holder)
+      and is_supplied(election, result.rule)
+  }
 
   index = leavers[0]
   before = council.seats[index]

@@ -1,10 +1,33 @@
 // What a count may do at each step, in the words of the rules. Only claims use this, and it calls
 // none of the code that counts, so that one slip can't change both.
 import ./council { Seat }
-import ./count { Step }
-import ./election { Election }
+import ./count { Replacement, Step }
+import ./election { Election, Person }
 import ./lots { Entrant, Stake, Tie }
 import ./quotient { Quotient, is_at_least }
+
+// Each step is allowed by how things stood just before it.
+pub spec fn follows_rules(election: Election, steps: [Step]) -> Bool {
+  last = steps.last() else return true
+  earlier = steps[..steps.size - 1]
+  follows_rules(election, earlier) and is_allowed(election, earlier, last)
+}
+
+pub spec fn is_allowed(election: Election, earlier: [Step], step: Step) -> Bool {
+  seats = seats_after(earlier)
+  match step {
+    :awarded(award) => award.index == seats.size
+      and is_own_seat(election, award.seat)
+      and is_next_in_line(election, seats, award.seat.quotient)
+    :exhausted(next) =>
+      is_list_quotient(election, next) and next.divisor > election.lists[next.list].candidates.size
+    :drawn(draw) => election.draws.has(draw)
+    :left_vacant(vacant) => vacant == election.seats - seats.size
+    :minimum_checked(held) => held == held_by_group(election, seats)
+    :replaced(change) => is_needed(election, seats, change)
+    :minimum_missed(_) => held_by_group(election, seats) < election.minimum.seats
+  }
+}
 
 // The council that a reader gets by following the steps.
 pub spec fn seats_after(steps: [Step]) -> [Seat] {
@@ -15,6 +38,18 @@ pub spec fn seats_after(steps: [Step]) -> [Seat] {
     :replaced(change) if change.index < seats.size => seats.with_item_at(change.index, change.after)
     else => seats
   }
+}
+
+pub spec fn is_standing(election: Election, person: Person) -> Bool {
+  person.list < election.lists.size and person.rank < election.lists[person.list].candidates.size
+}
+
+// A list's first candidate has its votes divided by one, the second by two, and so on.
+pub spec fn is_own_seat(election: Election, seat: Seat) -> Bool {
+  is_standing(election, seat.holder)
+    and is_list_quotient(election, seat.quotient)
+    and seat.quotient.list == seat.holder.list
+    and seat.quotient.divisor == seat.holder.rank + 1
 }
 
 pub spec fn is_list_quotient(election: Election, quotient: Quotient) -> Bool {
@@ -56,6 +91,30 @@ pub spec fn is_next_in_line(election: Election, seats: [Seat], quotient: Quotien
   is_waiting(election, seats, quotient) and every other: Quotient {
     if is_waiting(election, seats, other) { is_at_least(quotient, other) }
   }
+}
+
+pub spec fn is_of_group(election: Election, person: Person) -> Bool {
+  is_standing(election, person)
+    and election.lists[person.list].candidates[person.rank].gender == election.minimum.group
+}
+
+pub spec fn held_by_group(election: Election, seats: [Seat]) -> Int {
+  seats.count(seat => is_of_group(election, seat.holder))
+}
+
+// A candidate of the smaller group who has no seat, on a list that has votes.
+pub spec fn is_reserve(election: Election, seats: [Seat], person: Person) -> Bool {
+  is_of_group(election, person)
+    and election.lists[person.list].votes > 0
+    and every seat in seats { seat.holder != person }
+}
+
+// The group is still short of its minimum, and a member outside it gives way to a reserve.
+pub spec fn is_needed(election: Election, seats: [Seat], change: Replacement) -> Bool {
+  held_by_group(election, seats) < election.minimum.seats
+    and seats.get(change.index) == some(change.before)
+    and not is_of_group(election, change.before.holder)
+    and is_reserve(election, seats, change.after.holder)
 }
 
 spec fn stands_for(election: Election, entrant: Entrant, quotient: Quotient) -> Bool {
