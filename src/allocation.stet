@@ -2,8 +2,8 @@
 import ./award { award_seats }
 import ./count { Count }
 import ./election { Election }
-import ./minimum { is_supplied, meet_minimum }
-import ./rulebook { follows_rules, held_by_group, seats_after }
+import ./minimum { meet_minimum }
+import ./rulebook { follows_rules, held_by_group, is_supplied, seats_after }
 
 // Counts as far as the lots that have been drawn allow.
 pub fn allocate(election: Election) -> Count {

@@ -7,17 +7,11 @@ part proofs/minimum
 import ./council { Council, Seat }
 import ./count { Count, Replacement, Step, settle_by_lot }
 import ./election { Election, Person, Rule }
-import ./quotient { Quotient, highest, lowest }
+import ./quotient { Quotient, highest, is_at_least, lowest }
 import ./rulebook {
-  follows_rules, held_by_group, is_allowed, is_needed, is_of_group, is_own_seat, is_reserve,
-  is_standing, seats_after,
-}
-
-pub spec fn is_supplied(election: Election, rule: Rule) -> Bool {
-  match rule.method {
-    :same_list => election.minimum.same_list_rule == some(rule.name)
-    :next_quotient => election.minimum.next_quotient_rule == some(rule.name)
-  }
+  are_unused, follows_its_rule, follows_rules, has_reserve, is_best_offer, is_offered,
+  is_next_reserve, is_spent, is_supplied, held_by_group, is_allowed, is_needed, is_of_group,
+  is_own_seat, is_reserve, is_standing, seats_after,
 }
 
 spec fn is_shown(steps: [Step], index: Int, seat: Seat) -> Bool {
@@ -30,6 +24,7 @@ spec fn is_shown(steps: [Step], index: Int, seat: Seat) -> Bool {
 pub fn meet_minimum(edit count: Count, election: Election) {
   proved require count.council.seats == seats_after(count.steps)
   proved require follows_rules(election, count.steps)
+  proved require are_unused(election, count.steps, count.unused)
   proved require every seat in count.council.seats { is_own_seat(election, seat) }
   proved require every step in count.steps { step is not :minimum_missed(_) }
   claim count.council.seats == seats_after(count.steps)
@@ -68,6 +63,7 @@ pub fn meet_minimum(edit count: Count, election: Election) {
   for done in 0..leavers.size {
     invariant count.council.seats == seats_after(count.steps)
     invariant follows_rules(election, count.steps)
+    invariant are_unused(election, count.steps, count.unused)
     invariant every step in count.steps { step is not :minimum_missed(_) }
     invariant are_reserves(election, count.council.seats, reserves)
     invariant held_by_group(election, count.council.seats) == held + done
@@ -130,8 +126,16 @@ fn find_reserves(election: Election, council: Council) -> List<Person> {
 }
 
 fn count_by_list(election: Election, people: [Person]) -> List<Int> {
+  claim result.size == election.lists.size
+  claim every list, number in result { number == count_on(people, list) }
+
   var counts: List<Int> = List.filled(election.lists.size, 0)
-  for person in people { counts[person.list] += 1 }
+  for at, person in people {
+    invariant every list, number in counts { number == count_on(people[..at], list) }
+
+    counts[person.list] += 1
+  }
+
   counts
 }
 
@@ -188,12 +192,15 @@ fn find_replacement(
   reserves: [Person],
   leavers: [Size],
 ) -> Replacement {
+  proved require council.seats == seats_after(steps)
+  proved require are_unused(election, steps, unused)
+  proved require are_reserves(election, council.seats, reserves)
   claim adds_only_lots(election, old steps, steps)
   claim if succeeds {
     leavers.first() == some(result.index)
       and council.seats.get(result.index) == some(result.before)
       and reserves.has(result.after.holder)
-      and is_supplied(election, result.rule)
+      and follows_its_rule(election, steps, result)
   }
 
   index = leavers[0]
@@ -205,6 +212,12 @@ fn find_replacement(
 
   rule = election.minimum.rule(:next_quotient) else panic("a rule applies to each leaver")
   spare = count_by_list(election, reserves)
+  prove every next in unused {
+    (spare[next.list] > 0) == has_reserve(election, council.seats, next.list)
+  } by {
+    reserves_are_counted(election, council.seats, reserves, next.list)
+  }
+
   tied = highest(unused.filter(next => spare[next.list] > 0))
   leaving = leavers.map(leaver => council.seats[leaver].holder)
   var quotient = tied[0], harmless_tie = List<Quotient>()
@@ -216,6 +229,8 @@ fn find_replacement(
 
   holder = reserves.first_where(reserve => reserve.list == quotient.list)
     else panic("only lists with a reserve were compared")
+  proof highest_is_best_offer(election, steps, unused, quotient)
+  prove is_next_reserve(election, council.seats, holder)
   Replacement { index, before, after: Seat { holder, quotient }, rule, harmless_tie }
 }
 

@@ -2,7 +2,7 @@
 // none of the code that counts, so that one slip can't change both.
 import ./council { Seat }
 import ./count { Replacement, Step }
-import ./election { Election, Person }
+import ./election { Election, Person, Rule }
 import ./lots { Entrant, Stake, Tie }
 import ./quotient { Quotient, is_at_least }
 
@@ -24,7 +24,8 @@ pub spec fn is_allowed(election: Election, earlier: [Step], step: Step) -> Bool 
     :drawn(draw) => election.draws.has(draw)
     :left_vacant(vacant) => vacant == election.seats - seats.size
     :minimum_checked(held) => held == held_by_group(election, seats)
-    :replaced(change) => is_needed(election, seats, change)
+    :replaced(change) =>
+      is_needed(election, seats, change) and follows_its_rule(election, earlier, change)
     :minimum_missed(_) => held_by_group(election, seats) < election.minimum.seats
   }
 }
@@ -115,6 +116,54 @@ pub spec fn is_needed(election: Election, seats: [Seat], change: Replacement) ->
     and seats.get(change.index) == some(change.before)
     and not is_of_group(election, change.before.holder)
     and is_reserve(election, seats, change.after.holder)
+}
+
+pub spec fn is_supplied(election: Election, rule: Rule) -> Bool {
+  match rule.method {
+    :same_list => election.minimum.same_list_rule == some(rule.name)
+    :next_quotient => election.minimum.next_quotient_rule == some(rule.name)
+  }
+}
+
+pub spec fn has_reserve(election: Election, seats: [Seat], list: Size) -> Bool {
+  any person: Person { person.list == list and is_reserve(election, seats, person) }
+}
+
+pub spec fn is_next_reserve(election: Election, seats: [Seat], person: Person) -> Bool {
+  is_reserve(election, seats, person) and every other: Person {
+    if other.list == person.list and is_reserve(election, seats, other) {
+      person.rank <= other.rank
+    }
+  }
+}
+
+// An unused quotient of a list that has a reserve.
+pub spec fn is_offered(election: Election, earlier: [Step], quotient: Quotient) -> Bool {
+  is_list_quotient(election, quotient)
+    and not is_spent(earlier, quotient)
+    and has_reserve(election, seats_after(earlier), quotient.list)
+}
+
+pub spec fn is_best_offer(election: Election, earlier: [Step], quotient: Quotient) -> Bool {
+  opaque
+  is_offered(election, earlier, quotient) and every other: Quotient {
+    if is_offered(election, earlier, other) { is_at_least(quotient, other) }
+  }
+}
+
+// The replacement does what the rule that it names says, and no earlier rule applied.
+pub spec fn follows_its_rule(election: Election, earlier: [Step], change: Replacement) -> Bool {
+  seats = seats_after(earlier)
+  (before, after) = (change.before, change.after)
+  is_supplied(election, change.rule)
+    and is_next_reserve(election, seats, after.holder)
+    and match change.rule.method {
+      :same_list => after.holder.list == before.holder.list and after.quotient == before.quotient
+      :next_quotient => after.holder.list == after.quotient.list
+        and is_best_offer(election, earlier, after.quotient)
+        and (election.minimum.same_list_rule is none
+          or not has_reserve(election, seats, before.holder.list))
+    }
 }
 
 spec fn stands_for(election: Election, entrant: Entrant, quotient: Quotient) -> Bool {

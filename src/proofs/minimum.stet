@@ -14,6 +14,7 @@ proof fn lots_change_nothing(election: Election, before: [Step], after: [Step]) 
   claim if adds_only_lots(election, before, after) {
     seats_after(after) == seats_after(before)
       and follows_rules(election, after) == follows_rules(election, before)
+      and (every quotient: Quotient { is_spent(after, quotient) == is_spent(before, quotient) })
       and before.is_prefix_of(after)
       and every at in before.size..after.size { after[at] is :drawn(_) }
   }
@@ -59,4 +60,33 @@ spec fn are_at_risk(
       at_risk.has(seat.quotient)
         == (not is_of_group(election, seat.holder) and every leaver in leavers { leaver != index })
     }
+}
+
+spec fn count_on(people: [Person], list: Int) -> Int { people.count(person => person.list == list) }
+
+proof fn reserves_are_counted(election: Election, seats: [Seat], reserves: [Person], list: Size) {
+  require are_reserves(election, seats, reserves)
+  claim (count_on(reserves, list) > 0) == has_reserve(election, seats, list)
+}
+
+// A list's later quotients are lower than its first unused one.
+proof fn highest_is_best_offer(
+  election: Election,
+  steps: [Step],
+  unused: [Quotient],
+  top: Quotient,
+) {
+  require are_unused(election, steps, unused), unused.has(top)
+  require has_reserve(election, seats_after(steps), top.list)
+  require every next in unused {
+    if has_reserve(election, seats_after(steps), next.list) { is_at_least(top, next) }
+  }
+
+  claim is_best_offer(election, steps, top)
+
+  prove every other: Quotient {
+    if is_offered(election, steps, other) { is_at_least(top, other) }
+  } by {
+    prove is_at_least(top, unused[other.list]) and is_at_least(unused[other.list], other)
+  }
 }
