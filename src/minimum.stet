@@ -9,9 +9,9 @@ import ./count { Count, Replacement, Step, settle_by_lot }
 import ./election { Election, Person, Rule }
 import ./quotient { Quotient, highest, is_at_least, lowest }
 import ./rulebook {
-  are_unused, follows_its_rule, follows_rules, has_reserve, is_best_offer, is_offered,
-  is_next_reserve, is_spent, is_supplied, held_by_group, is_allowed, is_needed, is_of_group,
-  is_own_seat, is_reserve, is_standing, seats_after,
+  are_unused, can_give_way, has_any_reserve, is_first_to_go, follows_its_rule, follows_rules,
+  has_reserve, is_best_offer, is_offered, is_next_reserve, is_spent, is_supplied, held_by_group,
+  is_allowed, is_needed, is_of_group, is_own_seat, is_reserve, is_standing, seats_after,
 }
 
 spec fn is_shown(steps: [Step], index: Int, seat: Seat) -> Bool {
@@ -59,6 +59,7 @@ pub fn meet_minimum(edit count: Count, election: Election) {
   shortfall = election.minimum.seats - held
   var reserves = find_reserves(election, count.council)
   spec awarded = count.council.seats
+  spec all_reserves = reserves
   leavers = choose_leavers(edit count.steps, election, count.council, reserves, shortfall)
   for done in 0..leavers.size {
     invariant count.council.seats == seats_after(count.steps)
@@ -67,10 +68,9 @@ pub fn meet_minimum(edit count: Count, election: Election) {
     invariant every step in count.steps { step is not :minimum_missed(_) }
     invariant are_reserves(election, count.council.seats, reserves)
     invariant held_by_group(election, count.council.seats) == held + done
-    invariant count.council.seats.size == awarded.size
-    invariant every at in done..leavers.size {
-      count.council.seats[leavers[at]] == awarded[leavers[at]]
-    }
+    invariant reserves.size == all_reserves.size - done
+    invariant have_left(election, awarded, leavers[..done], count.council.seats)
+    invariant used_own_reserves(election, awarded, leavers[..done], all_reserves, reserves)
 
     replacement = find_replacement(
       edit count.steps,
@@ -80,16 +80,31 @@ pub fn meet_minimum(edit count: Count, election: Election) {
       reserves,
       leavers[done..],
     )
+    proof replaceable_covers_the_rule(
+      election,
+      awarded,
+      leavers[..done],
+      all_reserves,
+      count.council.seats,
+      reserves,
+    )
+    prove replacement.before == awarded[leavers[done]]
+    prove is_first_to_go(election, count.council.seats, replacement.before)
     prove is_needed(election, count.council.seats, replacement)
     prove is_allowed(election, count.steps, :replaced(replacement))
     newcomer = replacement.after.holder
     count.council.hand_over(replacement.index, replacement.after)
+    proof one_reserve_is_used(reserves, newcomer)
+    prove leavers[..done + 1] == leavers[..done] + [leavers[done]]
     reserves.retain(reserve => reserve != newcomer)
     if replacement.rule.method is :next_quotient { count.unused[newcomer.list].divisor += 1 }
     count.steps.push(:replaced(replacement))
   }
 
   if leavers.size < shortfall {
+    proof replaceable_covers_the_rule(
+      election, awarded, leavers, all_reserves, count.council.seats, reserves,
+    )
     count.steps.push(
       :minimum_missed(if reserves.is_empty() { :no_candidate_left } else { :no_rule_applies })
     )
@@ -154,6 +169,13 @@ fn choose_leavers(
     result.size <= shortfall and are_outsiders(election, council.seats, result)
   }
 
+  claim if succeeds { are_lowest_first(election, council.seats, reserves, result) }
+  claim if succeeds and result.size < min(shortfall, reserves.size) {
+    every index in 0..council.seats.size {
+      not is_replaceable(election, council.seats, reserves, result, index)
+    }
+  }
+
   can_stay_on_list = election.minimum.same_list_rule is not none
   can_change_list = election.minimum.next_quotient_rule is not none
   wanted = min(shortfall, reserves.size)
@@ -165,9 +187,20 @@ fn choose_leavers(
     invariant adds_only_lots(election, old steps, steps)
     invariant are_outsiders(election, council.seats, leavers)
     invariant are_at_risk(election, council.seats, leavers, at_risk)
+    invariant are_lowest_first(election, council.seats, reserves, leavers)
+    invariant spare.size == election.lists.size
+    invariant every list, number in spare {
+      number == count_on(reserves, list) - leaving_from(council.seats, leavers, list)
+    }
 
     tied =
       lowest(at_risk.filter(held => can_change_list or (can_stay_on_list and spare[held.list] > 0)))
+    prove every index, seat in council.seats {
+      if is_replaceable(election, council.seats, reserves, leavers, index) {
+        not tied.is_empty() and every bottom in tied { is_at_least(seat.quotient, bottom) }
+      }
+    }
+
     var chosen = tied.last() else break
     places = wanted - leavers.size
     if tied.size > places {

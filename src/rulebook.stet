@@ -24,9 +24,12 @@ pub spec fn is_allowed(election: Election, earlier: [Step], step: Step) -> Bool 
     :drawn(draw) => election.draws.has(draw)
     :left_vacant(vacant) => vacant == election.seats - seats.size
     :minimum_checked(held) => held == held_by_group(election, seats)
-    :replaced(change) =>
-      is_needed(election, seats, change) and follows_its_rule(election, earlier, change)
-    :minimum_missed(_) => held_by_group(election, seats) < election.minimum.seats
+    :replaced(change) => is_needed(election, seats, change)
+      and is_first_to_go(election, seats, change.before)
+      and follows_its_rule(election, earlier, change)
+    :minimum_missed(obstacle) => held_by_group(election, seats) < election.minimum.seats
+      and (obstacle is :no_rule_applies) == has_any_reserve(election, seats)
+      and every seat in seats { not can_give_way(election, seats, seat) }
   }
 }
 
@@ -127,6 +130,25 @@ pub spec fn is_supplied(election: Election, rule: Rule) -> Bool {
 
 pub spec fn has_reserve(election: Election, seats: [Seat], list: Size) -> Bool {
   any person: Person { person.list == list and is_reserve(election, seats, person) }
+}
+
+pub spec fn has_any_reserve(election: Election, seats: [Seat]) -> Bool {
+  any person: Person { is_reserve(election, seats, person) }
+}
+
+// The member is outside the group, and a supplied rule has a replacement for them.
+pub spec fn can_give_way(election: Election, seats: [Seat], seat: Seat) -> Bool {
+  minimum = election.minimum
+  by_own_list =
+    minimum.same_list_rule is not none and has_reserve(election, seats, seat.holder.list)
+  by_any_list = minimum.next_quotient_rule is not none and has_any_reserve(election, seats)
+  not is_of_group(election, seat.holder) and (by_own_list or by_any_list)
+}
+
+pub spec fn is_first_to_go(election: Election, seats: [Seat], leaver: Seat) -> Bool {
+  every seat in seats {
+    if can_give_way(election, seats, seat) { is_at_least(seat.quotient, leaver.quotient) }
+  }
 }
 
 pub spec fn is_next_reserve(election: Election, seats: [Seat], person: Person) -> Bool {

@@ -90,3 +90,108 @@ proof fn highest_is_best_offer(
     prove is_at_least(top, unused[other.list]) and is_at_least(unused[other.list], other)
   }
 }
+
+proof fn one_reserve_is_used(reserves: [Person], newcomer: Person) {
+  require in_ballot_order(reserves), reserves.has(newcomer)
+
+  spec left = reserves.filter(reserve => reserve != newcomer)
+  claim left.size == reserves.size - 1
+  claim every list: Size {
+    count_on(left, list) == count_on(reserves, list) - Int(list == newcomer.list)
+  }
+
+  if reserves.find(newcomer) is some(at) {
+    prove reserves == reserves[..at] + [newcomer] + reserves[at + 1..]
+    filter_all(reserves[..at], reserve => reserve != newcomer)
+    filter_all(reserves[at + 1..], reserve => reserve != newcomer)
+    prove left == reserves[..at] + reserves[at + 1..]
+  }
+}
+
+spec fn leaving_from(seats: [Seat], leavers: [Size], list: Int) -> Int {
+  leavers.count(leaver => leaver < seats.size and seats[leaver].holder.list == list)
+}
+
+// The member at `index` could still give way once those in `gone` have.
+spec fn is_replaceable(
+  election: Election,
+  seats: [Seat],
+  reserves: [Person],
+  gone: [Size],
+  index: Int,
+) -> Bool {
+  seat = seats.get(index) else return false
+  list = seat.holder.list
+  has_spare = count_on(reserves, list) > leaving_from(seats, gone, list)
+  not is_of_group(election, seat.holder)
+    and (every leaver in gone { leaver != index })
+    and (election.minimum.next_quotient_rule is not none
+      or (election.minimum.same_list_rule is not none and has_spare))
+}
+
+spec fn are_lowest_first(
+  election: Election,
+  seats: [Seat],
+  reserves: [Person],
+  leavers: [Size],
+) -> Bool {
+  every at, leaver in leavers {
+    leaver < seats.size and every index, seat in seats {
+      if is_replaceable(election, seats, reserves, leavers[..at], index) {
+        is_at_least(seat.quotient, seats[leaver].quotient)
+      }
+    }
+  }
+}
+
+// The seats in `gone` have passed to the group, and the others are as they were awarded.
+spec fn have_left(election: Election, awarded: [Seat], gone: [Size], seats: [Seat]) -> Bool {
+  seats.size == awarded.size and every index, seat in seats {
+    if any leaver in gone { leaver == index } {
+      is_of_group(election, seat.holder)
+    } else {
+      seat == awarded[index]
+    }
+  }
+}
+
+// If no seat can change lists, each leaver has used up one reserve of their own list.
+spec fn used_own_reserves(
+  election: Election,
+  awarded: [Seat],
+  gone: [Size],
+  all_reserves: [Person],
+  reserves: [Person],
+) -> Bool {
+  election.minimum.next_quotient_rule is not none or every list: Size {
+    count_on(reserves, list) == count_on(all_reserves, list) - leaving_from(awarded, gone, list)
+  }
+}
+
+// Choosing the leavers in advance overlooks nobody who could give way when the time comes.
+proof fn replaceable_covers_the_rule(
+  election: Election,
+  awarded: [Seat],
+  gone: [Size],
+  all_reserves: [Person],
+  seats: [Seat],
+  reserves: [Person],
+) {
+  require are_reserves(election, seats, reserves), have_left(election, awarded, gone, seats)
+  require used_own_reserves(election, awarded, gone, all_reserves, reserves)
+  claim has_any_reserve(election, seats) == not reserves.is_empty()
+  claim every index, seat in seats {
+    if can_give_way(election, seats, seat) {
+      seat == awarded[index]
+        and not reserves.is_empty()
+        and is_replaceable(election, awarded, all_reserves, gone, index)
+    }
+  }
+
+  if reserves.first() is some(reserve) { prove is_reserve(election, seats, reserve) }
+  prove every seat in seats {
+    (count_on(reserves, seat.holder.list) > 0) == has_reserve(election, seats, seat.holder.list)
+  } by {
+    reserves_are_counted(election, seats, reserves, seat.holder.list)
+  }
+}
