@@ -3,7 +3,7 @@ import ./award { award_seats }
 import ./count { Count }
 import ./election { Election }
 import ./minimum { meet_minimum }
-import ./rulebook { follows_rules, held_by_group, is_supplied, seats_after }
+import ./rulebook { follows_rules, held_by_group, is_undisputed_loss, is_supplied, seats_after }
 
 // Counts as far as the lots that have been drawn allow.
 pub fn allocate(election: Election) -> Count {
@@ -18,6 +18,15 @@ pub fn allocate(election: Election) -> Count {
   claim if result.paused_at is none {
     result.steps.any(step => step is :minimum_missed(_))
       == (held_by_group(election, result.council.seats) < election.minimum.seats)
+  }
+
+  claim if award_seats(election).paused_at is not none { result == award_seats(election) }
+  claim if result.paused_at is none {
+    every step in result.steps {
+      if step is :replaced(change) {
+        is_undisputed_loss(election, result.council.seats, change.before.quotient)
+      }
+    }
   }
 
   var count = award_seats(election)

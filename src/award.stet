@@ -4,10 +4,10 @@ part proofs/award
 import ./council { Council, Seat }
 import ./count { Award, Count, settle_by_lot }
 import ./election { Election, Person }
-import ./quotient { Quotient, highest, is_at_least, is_level, spends }
+import ./quotient { Quotient, filter_twice, highest, is_at_least, is_level, spends }
 import ./rulebook {
-  are_unused, follows_rules, is_allowed, is_own_seat, is_standing, is_list_quotient,
-  is_next_in_line, is_open, is_tie_between, is_waiting, seats_after, was_drawn,
+  are_unused, follows_rules, is_undisputed_win, is_allowed, is_own_seat, is_standing,
+  is_list_quotient, is_next_in_line, is_open, is_tie_between, is_waiting, seats_after, was_drawn,
 }
 
 fn has_candidate_for(election: Election, quotient: Quotient) -> Bool {
@@ -21,14 +21,6 @@ spec fn outranks(election: Election, a: Person, b: Person) -> Bool {
 
 spec fn is_left_out(election: Election, council: Council, person: Person) -> Bool {
   is_standing(election, person) and every seat in council.seats { seat.holder != person }
-}
-
-spec fn is_undisputed(election: Election, seats: [Seat], won: Quotient) -> Bool {
-  every rival: Quotient {
-    if is_waiting(election, seats, rival) and is_at_least(rival, won) {
-      was_drawn(election, :wins_seat, won, rival)
-    }
-  }
 }
 
 pub fn award_seats(election: Election) -> Count {
@@ -56,7 +48,7 @@ pub fn award_seats(election: Election) -> Count {
   // Nobody who is left out is even level with a member, unless the committee drew that member.
   claim if result.paused_at is none {
     every seat in result.council.seats {
-      is_undisputed(election, result.council.seats, seat.quotient)
+      is_undisputed_win(election, result.council.seats, seat.quotient)
     }
   }
 

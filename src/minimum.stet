@@ -2,17 +2,19 @@
 //
 // A *reserve* is a candidate of that group who has no seat, and a *leaver* is a member who has to
 // give way to one.
-part proofs/minimum
+part proofs/minimum, proofs/minimum_ties
 
 import ./council { Council, Seat }
 import ./count { Count, Replacement, Step, settle_by_lot }
 import ./election { Election, Person, Rule }
-import ./quotient { Quotient, highest, is_at_least, lowest }
+import ./quotient { Quotient, filter_twice, highest, is_at_least, is_level, lowest }
 import ./rulebook {
-  are_unused, can_give_way, has_any_reserve, is_first_to_go, follows_its_rule, follows_rules,
-  has_reserve, is_best_offer, is_offered, is_next_reserve, is_spent, is_supplied, held_by_group,
-  is_allowed, is_needed, is_of_group, is_own_seat, is_reserve, is_standing, seats_after,
+  are_unused, is_open, is_undisputed_loss, was_drawn, can_give_way, has_any_reserve, is_first_to_go,
+  follows_its_rule, follows_rules, has_reserve, is_best_offer, is_offered, is_next_reserve,
+  is_spent, is_supplied, held_by_group, is_allowed, is_needed, is_of_group, is_own_seat, is_reserve,
+  is_standing, seats_after,
 }
+import ./lots { Tie }
 
 spec fn is_shown(steps: [Step], index: Int, seat: Seat) -> Bool {
   any step in steps {
@@ -26,7 +28,7 @@ pub fn meet_minimum(edit count: Count, election: Election) {
   proved require follows_rules(election, count.steps)
   proved require are_unused(election, count.steps, count.unused)
   proved require every seat in count.council.seats { is_own_seat(election, seat) }
-  proved require every step in count.steps { step is not :minimum_missed(_) }
+  proved require every step in count.steps { step is not (:replaced(_) | :minimum_missed(_)) }
   claim count.council.seats == seats_after(count.steps)
   claim follows_rules(election, count.steps)
   claim count.council.seats.size == (old count).council.seats.size
@@ -47,6 +49,14 @@ pub fn meet_minimum(edit count: Count, election: Election) {
   claim if succeeds {
     count.steps.any(step => step is :minimum_missed(_))
       == (held_by_group(election, count.council.seats) < election.minimum.seats)
+  }
+
+  claim if succeeds {
+    every step in count.steps {
+      if step is :replaced(change) {
+        is_undisputed_loss(election, count.council.seats, change.before.quotient)
+      }
+    }
   }
 
   if election.minimum.seats == 0 { return }
@@ -71,6 +81,11 @@ pub fn meet_minimum(edit count: Count, election: Election) {
     invariant reserves.size == all_reserves.size - done
     invariant have_left(election, awarded, leavers[..done], count.council.seats)
     invariant used_own_reserves(election, awarded, leavers[..done], all_reserves, reserves)
+    invariant every step in count.steps {
+      if step is :replaced(change) {
+        had_to_go(election, awarded, all_reserves, leavers, change.before.quotient)
+      }
+    }
 
     replacement = find_replacement(
       edit count.steps,
@@ -101,10 +116,10 @@ pub fn meet_minimum(edit count: Count, election: Election) {
     count.steps.push(:replaced(replacement))
   }
 
+  proof replaceable_covers_the_rule(
+    election, awarded, leavers, all_reserves, count.council.seats, reserves,
+  )
   if leavers.size < shortfall {
-    proof replaceable_covers_the_rule(
-      election, awarded, leavers, all_reserves, count.council.seats, reserves,
-    )
     count.steps.push(
       :minimum_missed(if reserves.is_empty() { :no_candidate_left } else { :no_rule_applies })
     )
@@ -176,6 +191,13 @@ fn choose_leavers(
     }
   }
 
+  claim if fails Tie(tie) { is_open(election, tie) }
+  claim if succeeds {
+    every leaver in result {
+      had_to_go(election, council.seats, reserves, result, council.seats[leaver].quotient)
+    }
+  }
+
   can_stay_on_list = election.minimum.same_list_rule is not none
   can_change_list = election.minimum.next_quotient_rule is not none
   wanted = min(shortfall, reserves.size)
@@ -193,8 +215,21 @@ fn choose_leavers(
       number == count_on(reserves, list) - leaving_from(council.seats, leavers, list)
     }
 
+    invariant leavers.size <= wanted
+    invariant every leaver in leavers {
+      is_fairly_lost(
+        election,
+        at_risk,
+        spare,
+        council.seats[leaver].quotient,
+        wanted - leavers.size,
+      )
+    }
+
     tied =
       lowest(at_risk.filter(held => can_change_list or (can_stay_on_list and spare[held.list] > 0)))
+    prove at_risk.filter(held => can_change_list or (can_stay_on_list and spare[held.list] > 0))
+      == at_risk.filter(held => may_go(election, spare, held))
     prove every index, seat in council.seats {
       if is_replaceable(election, council.seats, reserves, leavers, index) {
         not tied.is_empty() and every bottom in tied { is_at_least(seat.quotient, bottom) }
@@ -207,10 +242,27 @@ fn choose_leavers(
       chosen = settle_by_lot(edit steps, election, :gives_way, places, tied)
     }
 
+    proof tied_share_the_risk(election, at_risk, spare, tied, chosen)
+    prove is_fairly_lost(election, at_risk, spare, chosen, places)
+    spec was_at_risk = at_risk
+    spec was_spare = spare
     index = council.seats.find_where(seat => seat.quotient == chosen)
     leavers.push(index else panic("each quotient at risk came from a seat"))
     at_risk.retain(held => held != chosen)
     spare[chosen.list] -= 1
+    proof stay_fairly_lost(election, was_at_risk, was_spare, spare, chosen, places)
+  }
+
+  prove every leaver in leavers {
+    had_to_go(election, council.seats, reserves, leavers, council.seats[leaver].quotient)
+  } by {
+    no_tied_member_stays(
+      election,
+      at_risk,
+      spare,
+      council.seats[leaver].quotient,
+      wanted - leavers.size,
+    )
   }
 
   leavers

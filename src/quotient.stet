@@ -37,6 +37,16 @@ pub spec fn spends(before: [Quotient], after: [Quotient], spent: Quotient) -> Bo
 
 pub spec fn is_level(a: Quotient, b: Quotient) -> Bool { is_at_least(a, b) and is_at_least(b, a) }
 
+pub proof fn filter_twice(
+  all: [Quotient],
+  first: fn(Quotient) -> Bool,
+  second: fn(Quotient) -> Bool,
+  both: fn(Quotient) -> Bool,
+) {
+  require every item in all { both(item) == (first(item) and second(item)) }
+  claim all.filter(first).filter(second) == all.filter(both)
+}
+
 // Returns all the quotients that share the highest value, in the order given.
 pub fn highest(quotients: [Quotient]) -> List<Quotient> {
   claim result.is_empty() == quotients.is_empty()

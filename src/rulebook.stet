@@ -219,3 +219,23 @@ pub spec fn was_drawn(election: Election, stake: Stake, winner: Quotient, rival:
       and any entrant in draw.tie.entrants { stands_for(election, entrant, rival) }
   }
 }
+
+// Nobody who is left out is level with this quotient, unless the committee drew it against them.
+pub spec fn is_undisputed_win(election: Election, seats: [Seat], won: Quotient) -> Bool {
+  every rival: Quotient {
+    if is_waiting(election, seats, rival) and is_at_least(rival, won) {
+      was_drawn(election, :wins_seat, won, rival)
+    }
+  }
+}
+
+// No member who stays could have given way on an equal quotient, unless the committee drew this
+// one.
+pub spec fn is_undisputed_loss(election: Election, seats: [Seat], lost: Quotient) -> Bool {
+  opaque
+  every seat in seats {
+    if can_give_way(election, seats, seat) and is_at_least(lost, seat.quotient) {
+      was_drawn(election, :gives_way, lost, seat.quotient)
+    }
+  }
+}

@@ -58,16 +58,6 @@ proof fn tied_are_the_rivals(
   )
 }
 
-proof fn filter_twice(
-  all: [Quotient],
-  first: fn(Quotient) -> Bool,
-  second: fn(Quotient) -> Bool,
-  both: fn(Quotient) -> Bool,
-) {
-  require every item in all { both(item) == (first(item) and second(item)) }
-  claim all.filter(first).filter(second) == all.filter(both)
-}
-
 // Giving a seat to the highest quotient uses up one seat, and one rival if there are any.
 proof fn stays_fairly_won(
   election: Election,
@@ -163,9 +153,9 @@ proof fn no_tie_is_left(election: Election, seats: [Seat], unused: [Quotient], s
     }
   }
 
-  claim every seat in seats { is_undisputed(election, seats, seat.quotient) }
+  claim every seat in seats { is_undisputed_win(election, seats, seat.quotient) }
 
-  prove every seat in seats { is_undisputed(election, seats, seat.quotient) } by {
+  prove every seat in seats { is_undisputed_win(election, seats, seat.quotient) } by {
     count_range(unused, next => rivals(election, next, seat.quotient))
     prove every rival: Quotient {
       if is_waiting(election, seats, rival) and is_at_least(rival, seat.quotient) {
