@@ -3,7 +3,9 @@ import ./award { award_seats }
 import ./count { Count }
 import ./election { Election }
 import ./minimum { meet_minimum }
-import ./rulebook { follows_rules, held_by_group, is_undisputed_loss, is_supplied, seats_after }
+import ./rulebook {
+  follows_rules, held_by_group, is_open, are_replacements_undisputed, is_supplied, seats_after,
+}
 
 // Counts as far as the lots that have been drawn allow.
 pub fn allocate(election: Election) -> Count {
@@ -21,12 +23,9 @@ pub fn allocate(election: Election) -> Count {
   }
 
   claim if award_seats(election).paused_at is not none { result == award_seats(election) }
-  claim if result.paused_at is none {
-    every step in result.steps {
-      if step is :replaced(change) {
-        is_undisputed_loss(election, result.council.seats, change.before.quotient)
-      }
-    }
+  claim match result.paused_at {
+    some(tie) => is_open(election, tie)
+    none => are_replacements_undisputed(election, result.steps)
   }
 
   var count = award_seats(election)

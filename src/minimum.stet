@@ -7,12 +7,12 @@ part proofs/minimum, proofs/minimum_ties
 import ./council { Council, Seat }
 import ./count { Count, Replacement, Step, settle_by_lot }
 import ./election { Election, Person, Rule }
-import ./quotient { Quotient, filter_twice, highest, is_at_least, is_level, lowest }
+import ./quotient { Quotient, filter_twice, highest, is_at_least, is_level, lowest, spends }
 import ./rulebook {
-  are_unused, is_open, is_undisputed_loss, was_drawn, can_give_way, has_any_reserve, is_first_to_go,
-  follows_its_rule, follows_rules, has_reserve, is_best_offer, is_offered, is_next_reserve,
-  is_spent, is_supplied, held_by_group, is_allowed, is_needed, is_of_group, is_own_seat, is_reserve,
-  is_standing, seats_after,
+  are_unused, is_open, is_undisputed_loss, is_undisputed_takeover, are_replacements_undisputed,
+  was_drawn, can_give_way, has_any_reserve, is_first_to_go, follows_its_rule, follows_rules,
+  has_reserve, is_best_offer, is_offered, is_next_reserve, is_spent, is_supplied, held_by_group,
+  is_allowed, is_needed, is_of_group, is_own_seat, is_reserve, is_standing, seats_after,
 }
 import ./lots { Tie }
 
@@ -51,13 +51,8 @@ pub fn meet_minimum(edit count: Count, election: Election) {
       == (held_by_group(election, count.council.seats) < election.minimum.seats)
   }
 
-  claim if succeeds {
-    every step in count.steps {
-      if step is :replaced(change) {
-        is_undisputed_loss(election, count.council.seats, change.before.quotient)
-      }
-    }
-  }
+  claim if fails Tie(tie) { is_open(election, tie) }
+  claim if succeeds { are_replacements_undisputed(election, count.steps) }
 
   if election.minimum.seats == 0 { return }
 
@@ -71,6 +66,7 @@ pub fn meet_minimum(edit count: Count, election: Election) {
   spec awarded = count.council.seats
   spec all_reserves = reserves
   leavers = choose_leavers(edit count.steps, election, count.council, reserves, shortfall)
+  spec leaving = holders(awarded, leavers)
   for done in 0..leavers.size {
     invariant count.council.seats == seats_after(count.steps)
     invariant follows_rules(election, count.steps)
@@ -87,6 +83,9 @@ pub fn meet_minimum(edit count: Count, election: Election) {
       }
     }
 
+    invariant are_fairly_taken(election, count.steps, count.unused, reserves, leaving[done..])
+
+    prove holders(count.council.seats, leavers[done..]) == leaving[done..]
     replacement = find_replacement(
       edit count.steps,
       election,
@@ -107,12 +106,34 @@ pub fn meet_minimum(edit count: Count, election: Election) {
     prove is_first_to_go(election, count.council.seats, replacement.before)
     prove is_needed(election, count.council.seats, replacement)
     prove is_allowed(election, count.steps, :replaced(replacement))
+    prove are_fairly_taken(
+      election,
+      count.steps + [Step.replaced(replacement)],
+      count.unused,
+      reserves,
+      leaving[done..],
+    )
+    proof reserves_are_counted(
+      election, count.council.seats, reserves, replacement.before.holder.list,
+    )
+    spec was_unused = count.unused
+    spec had_reserves = reserves
     newcomer = replacement.after.holder
     count.council.hand_over(replacement.index, replacement.after)
     proof one_reserve_is_used(reserves, newcomer)
     prove leavers[..done + 1] == leavers[..done] + [leavers[done]]
     reserves.retain(reserve => reserve != newcomer)
     if replacement.rule.method is :next_quotient { count.unused[newcomer.list].divisor += 1 }
+    prove leaving[done..][1..] == leaving[done + 1..]
+    proof stay_fairly_taken(
+      election,
+      count.steps + [Step.replaced(replacement)],
+      replacement,
+      was_unused,
+      count.unused,
+      had_reserves,
+      leaving[done..],
+    )
     count.steps.push(:replaced(replacement))
   }
 
@@ -123,6 +144,13 @@ pub fn meet_minimum(edit count: Count, election: Election) {
     count.steps.push(
       :minimum_missed(if reserves.is_empty() { :no_candidate_left } else { :no_rule_applies })
     )
+  }
+
+  proof no_tied_list_is_left(election, count.steps, count.unused, reserves)
+  prove every step in count.steps {
+    if step is :replaced(change) {
+      is_undisputed_loss(election, count.council.seats, change.before.quotient)
+    }
   }
 }
 
@@ -280,12 +308,25 @@ fn find_replacement(
   proved require council.seats == seats_after(steps)
   proved require are_unused(election, steps, unused)
   proved require are_reserves(election, council.seats, reserves)
+  proved require every leaver in leavers { leaver < council.seats.size }
   claim adds_only_lots(election, old steps, steps)
   claim if succeeds {
     leavers.first() == some(result.index)
       and council.seats.get(result.index) == some(result.before)
       and reserves.has(result.after.holder)
       and follows_its_rule(election, steps, result)
+  }
+
+  claim if fails Tie(tie) { is_open(election, tie) }
+  claim if succeeds and result.rule.method is :next_quotient {
+    unused.has(result.after.quotient)
+      and is_fairly_taken(
+        election,
+        unused,
+        reserves,
+        holders(council.seats, leavers),
+        result.after.quotient,
+      )
   }
 
   index = leavers[0]
@@ -305,6 +346,18 @@ fn find_replacement(
 
   tied = highest(unused.filter(next => spare[next.list] > 0))
   leaving = leavers.map(leaver => council.seats[leaver].holder)
+  prove leaving == holders(council.seats, leavers)
+  prove spare == counts(election, reserves)
+  prove staying_on(election, spare, leaving, leaving[0].list) == 0
+  spec running = unused.filter(next => spare[next.list] > 0)
+  prove running == unused.filter(next => has_spare(counts(election, reserves), next))
+  prove tied.is_empty() or tied == running.filter(next => is_level(tied[0], next))
+  prove every top in tied {
+    is_fair_if_drawn_or_harmless(election, unused, reserves, leaving, tied, top)
+  } by {
+    tied_are_the_contenders(election, unused, reserves, leaving, running, tied, top)
+  }
+
   var quotient = tied[0], harmless_tie = List<Quotient>()
   if contested_seats(election, spare, leaving, tied) is some(places) {
     quotient = settle_by_lot(edit steps, election, :takes_over_seat, places, tied)
@@ -328,8 +381,40 @@ fn contested_seats(
   leaving: [Person],
   tied: [Quotient],
 ) -> Size? {
+  spec open = open_seats(election, old spare, leaving)
+  spec contenders = tied.count(next => has_surplus(election, old spare, leaving, next.list))
+  claim match result {
+    some(places) => places == open and contenders > open
+    none => contenders <= open
+  }
+
+  claim if result is some(places)
+      and leaving.first() is some(first)
+      and staying_on(election, old spare, leaving, first.list) == 0 {
+    places > 0
+  }
+
   var seats = leaving.size
-  for leaver in leaving {
+  for at, leaver in leaving {
+    invariant spare.size == (old spare).size
+    invariant every list, number in spare {
+      number == (old spare)[list] - staying_on(election, old spare, leaving[..at], list)
+    }
+
+    invariant seats == leaving.size - at + open_seats(election, old spare, leaving[..at])
+    invariant seats >= leaving.size - at
+    invariant if at > 0 and staying_on(election, old spare, leaving, leaving[0].list) == 0 {
+      seats > leaving.size - at
+    }
+
+    proof one_list_differs(
+      election,
+      old spare,
+      leaving[..at],
+      old spare,
+      leaving[..at + 1],
+      leaver.list,
+    )
     if election.minimum.same_list_rule is not none and spare[leaver.list] > 0 {
       spare[leaver.list] -= 1
       seats -= 1

@@ -60,3 +60,10 @@ test "no lot is drawn if the same people are elected either way" {
   election = with_minimum(2, election_of(2, [(20, "mw"), (15, "m"), (10, "w")]))
   expect replacements(election) == ["B1 to A2 by Rule 2", "A1 to C1 by Rule 2"]
 }
+
+test "drawing a list whose reserve is elected either way leaves the place for another lot" {
+  var election = with_minimum(2, election_of(2, [(20, "mw"), (15, "m"), (10, "w"), (10, "w")]))
+  expect tied_lists(allocate(election)) == "A C D" and allocate(election).paused_at?.places == 1
+  draw_list(edit election, allocate(election), "A")
+  expect tied_lists(allocate(election)) == "C D" and allocate(election).paused_at?.places == 1
+}

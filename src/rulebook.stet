@@ -239,3 +239,24 @@ pub spec fn is_undisputed_loss(election: Election, seats: [Seat], lost: Quotient
     }
   }
 }
+
+// No list that still has a reserve is level with this quotient, unless the committee drew it.
+pub spec fn is_undisputed_takeover(election: Election, steps: [Step], won: Quotient) -> Bool {
+  opaque
+  every rival: Quotient {
+    if is_offered(election, steps, rival) and is_at_least(rival, won) {
+      was_drawn(election, :takes_over_seat, won, rival)
+    }
+  }
+}
+
+// Judged by the final council, no replacement rests on a tie that the committee didn't draw.
+pub spec fn are_replacements_undisputed(election: Election, steps: [Step]) -> Bool {
+  every step in steps {
+    if step is :replaced(change) {
+      is_undisputed_loss(election, seats_after(steps), change.before.quotient)
+        and (change.rule.method is :same_list
+          or is_undisputed_takeover(election, steps, change.after.quotient))
+    }
+  }
+}

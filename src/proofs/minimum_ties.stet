@@ -127,3 +127,268 @@ proof fn no_tied_member_stays(
     if shares_risk(election, spare, held, lost) { was_drawn(election, :gives_way, lost, held) }
   }
 }
+
+spec fn holders(seats: [Seat], leavers: [Size]) -> [Person] {
+  require every leaver in leavers { leaver < seats.size }
+
+  leavers.map(leaver => seats[leaver].holder)
+}
+
+spec fn counts(election: Election, people: [Person]) -> [Int] {
+  claim result.size == election.lists.size
+  claim every list, number in result { number == count_on(people, list) }
+
+  range_list(0, election.lists.size).map(list => count_on(people, list))
+}
+
+// How many of the list's leavers would be replaced by its own reserves.
+spec fn staying_on(election: Election, spare: [Int], leaving: [Person], list: Int) -> Int {
+  if election.minimum.same_list_rule is none { return 0 }
+  max(min(spare.get(list) else 0, count_on(leaving, list)), 0)
+}
+
+spec fn has_surplus(election: Election, spare: [Int], leaving: [Person], list: Int) -> Bool {
+  (spare.get(list) else 0) > staying_on(election, spare, leaving, list)
+}
+
+// How many of the leavers' seats have to go to another list.
+spec fn open_seats(election: Election, spare: [Int], leaving: [Person]) -> Int {
+  opaque
+
+  claim if leaving.is_empty() { result == 0 }
+
+  leaving.size - range_list(0, spare.size).sum(list => staying_on(election, spare, leaving, list))
+}
+
+proof fn one_list_differs(
+  election: Election,
+  spare: [Int],
+  leaving: [Person],
+  new_spare: [Int],
+  new_leaving: [Person],
+  changed: Size,
+) {
+  require spare.size == new_spare.size
+  require every list in 0..spare.size {
+    list == changed
+      or staying_on(election, spare, leaving, list)
+        == staying_on(election, new_spare, new_leaving, list)
+  }
+
+  claim open_seats(election, spare, leaving)
+      + staying_on(election, spare, leaving, changed)
+      - leaving.size
+    == open_seats(election, new_spare, new_leaving)
+      + staying_on(election, new_spare, new_leaving, changed)
+      - new_leaving.size
+
+  if changed < spare.size {
+    sum_differs_at(
+      range_list(0, spare.size),
+      changed,
+      list => staying_on(election, spare, leaving, list),
+      list => staying_on(election, new_spare, new_leaving, list),
+    )
+  }
+}
+
+spec fn has_spare(spare: [Int], next: Quotient) -> Bool { (spare.get(next.list) else 0) > 0 }
+
+spec fn contends(
+  election: Election,
+  spare: [Int],
+  leaving: [Person],
+  next: Quotient,
+  won: Quotient,
+) -> Bool {
+  has_surplus(election, spare, leaving, next.list) and is_at_least(next, won)
+}
+
+// No list with a reserve is above this quotient. Either there's an open seat for each level one
+// that needs it, or the quotient was drawn against them all.
+spec fn is_fairly_taken(
+  election: Election,
+  unused: [Quotient],
+  reserves: [Person],
+  leaving: [Person],
+  won: Quotient,
+) -> Bool {
+  opaque
+  spare = counts(election, reserves)
+  has_room = unused.count(next => contends(election, spare, leaving, next, won))
+    <= open_seats(election, spare, leaving)
+  every next in unused {
+    if has_spare(spare, next) and is_at_least(next, won) {
+      is_at_least(won, next) and (has_room or was_drawn(election, :takes_over_seat, won, next))
+    }
+  }
+}
+
+spec fn are_fairly_taken(
+  election: Election,
+  steps: [Step],
+  unused: [Quotient],
+  reserves: [Person],
+  leaving: [Person],
+) -> Bool {
+  every step in steps {
+    if step is :replaced(change) and change.rule.method is :next_quotient {
+      is_fairly_taken(election, unused, reserves, leaving, change.after.quotient)
+    }
+  }
+}
+
+spec fn is_fair_if_drawn_or_harmless(
+  election: Election,
+  unused: [Quotient],
+  reserves: [Person],
+  leaving: [Person],
+  tied: [Quotient],
+  won: Quotient,
+) -> Bool {
+  spare = counts(election, reserves)
+  is_harmless = tied.count(next => has_surplus(election, spare, leaving, next.list))
+    <= open_seats(election, spare, leaving)
+  is_drawn = every rival in tied { was_drawn(election, :takes_over_seat, won, rival) }
+  not (is_harmless or is_drawn) or is_fairly_taken(election, unused, reserves, leaving, won)
+}
+
+proof fn tied_are_the_contenders(
+  election: Election,
+  unused: [Quotient],
+  reserves: [Person],
+  leaving: [Person],
+  running: [Quotient],
+  tied: [Quotient],
+  won: Quotient,
+) {
+  spec spare = counts(election, reserves)
+
+  require running == unused.filter(next => has_spare(counts(election, reserves), next))
+
+  require tied.has(won), tied == running.filter(next => is_level(tied[0], next))
+  require every next in running { is_at_least(won, next) }
+
+  claim is_fair_if_drawn_or_harmless(election, unused, reserves, leaving, tied, won)
+
+  first = tied[0]
+  filter_twice(
+    unused,
+    next => has_spare(spare, next),
+    next => is_level(first, next),
+    next => has_spare(spare, next) and is_at_least(next, won),
+  )
+  filter_twice(
+    unused,
+    next => has_spare(spare, next) and is_at_least(next, won),
+    next => has_surplus(election, spare, leaving, next.list),
+    next => contends(election, spare, leaving, next, won),
+  )
+}
+
+// A seat that stays on its list changes neither the open seats nor who contends for them, and nor
+// does one that goes to a list with no surplus. Any other uses up one of each.
+proof fn stay_fairly_taken(
+  election: Election,
+  steps: [Step],
+  change: Replacement,
+  unused: [Quotient],
+  new_unused: [Quotient],
+  reserves: [Person],
+  leaving: [Person],
+) {
+  spec newcomer = change.after.holder
+  spec left = reserves.filter(reserve => reserve != newcomer)
+
+  require are_fairly_taken(election, steps, unused, reserves, leaving)
+  require in_ballot_order(reserves), reserves.has(newcomer), newcomer.list < election.lists.size
+  require leaving.first() == some(change.before.holder), is_supplied(election, change.rule)
+  require if change.rule.method is :same_list {
+    new_unused == unused and newcomer.list == change.before.holder.list
+  }
+
+  require if change.rule.method is :next_quotient {
+    spends(unused, new_unused, change.after.quotient)
+      and newcomer.list == change.after.quotient.list
+      and change.after.quotient.votes > 0
+      and is_fairly_taken(election, unused, reserves, leaving, change.after.quotient)
+      and (election.minimum.same_list_rule is none
+        or count_on(reserves, change.before.holder.list) == 0)
+  }
+
+  claim are_fairly_taken(election, steps, new_unused, left, leaving[1..])
+
+  (spare, new_spare, rest) = (counts(election, reserves), counts(election, left), leaving[1..])
+  one_reserve_is_used(reserves, newcomer)
+  prove new_spare == spare.with_item_at(newcomer.list, spare[newcomer.list] - 1)
+    and spare[newcomer.list] > 0
+  prove every list: Size {
+    count_on(rest, list) == count_on(leaving, list) - Int(list == change.before.holder.list)
+  }
+
+  one_list_differs(election, spare, leaving, new_spare, rest, newcomer.list)
+  uses_seat =
+    change.rule.method is :next_quotient and has_surplus(election, spare, leaving, newcomer.list)
+  prove open_seats(election, new_spare, rest)
+    == open_seats(election, spare, leaving) - Int(uses_seat)
+  prove every list: Size {
+    if has_surplus(election, new_spare, rest, list) { has_surplus(election, spare, leaving, list) }
+  }
+
+  prove every won: Quotient {
+    if is_fairly_taken(election, unused, reserves, leaving, won) {
+      is_fairly_taken(election, new_unused, left, rest, won)
+    }
+  } by {
+    prove new_unused.count(next => contends(election, new_spare, rest, next, won))
+      <= new_unused.count(next => contends(election, spare, leaving, next, won))
+    if change.rule.method is :next_quotient {
+      (taken, following) = (change.after.quotient, new_unused[newcomer.list])
+      prove is_at_least(won, taken) and not is_at_least(following, taken)
+      prove not is_at_least(following, won)
+      count_with(
+        unused,
+        newcomer.list,
+        following,
+        next => contends(election, spare, leaving, next, won),
+      )
+      if not is_at_least(taken, won) {
+        prove every next in unused { not (has_spare(spare, next) and is_at_least(next, won)) }
+      }
+    }
+  }
+}
+
+proof fn no_tied_list_is_left(
+  election: Election,
+  steps: [Step],
+  unused: [Quotient],
+  reserves: [Person],
+) {
+  require are_unused(election, steps, unused), are_reserves(election, seats_after(steps), reserves)
+  require are_fairly_taken(election, steps, unused, reserves, [])
+  claim every step in steps {
+    if step is :replaced(change) and change.rule.method is :next_quotient {
+      is_undisputed_takeover(election, steps, change.after.quotient)
+    }
+  }
+
+  spare = counts(election, reserves)
+  prove every won: Quotient {
+    if is_fairly_taken(election, unused, reserves, [], won) {
+      is_undisputed_takeover(election, steps, won)
+    }
+  } by {
+    count_range(unused, next => contends(election, spare, [], next, won))
+    prove every rival: Quotient {
+      if is_offered(election, steps, rival) and is_at_least(rival, won) {
+        was_drawn(election, :takes_over_seat, won, rival)
+      }
+    } by {
+      first = unused[rival.list]
+      reserves_are_counted(election, seats_after(steps), reserves, rival.list)
+      prove first == rival or not is_at_least(rival, first)
+      prove contends(election, spare, [], first, won)
+    }
+  }
+}
