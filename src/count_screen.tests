@@ -1,4 +1,6 @@
-import ./samples { election_of, eventful_election }
+import random
+import ./allocation { allocate }
+import ./samples { election_of, eventful_election, members, random_election, with_random_lots }
 import ./typist { Typist, down, escape, left, right }
 
 test "each key shows one more step, or one fewer" {
@@ -47,4 +49,31 @@ test "tables that are too large for the screen follow the step, and can be paged
 
   turned = user.see("l")
   expect turned.contains("2 6/7") and not turned.contains("[35]")
+}
+
+// The names in the panel on the right, which is the council's.
+fn members_on(screen: Str) -> List<Text> {
+  screen.lines().filter_map(line => {
+    (_, panel) = line.cut_text("││")
+    "{try (try panel).words().get(1)}"
+  })
+}
+
+test "each step shows who sits by then, and the last shows the council" (seed: u64) {
+  var rng = random.new(seed)
+  election = with_random_lots(random_election(edit rng), edit rng)
+  count = allocate(election)
+  var user = Typist(election), seated = List<Text>()
+  expect members_on(user.see("3")).is_empty()
+  for step in count.steps {
+    match step {
+      :awarded(award) => seated.push(election.candidate(award.seat.holder).name)
+      :replaced(change) => seated[change.index] = election.candidate(change.after.holder).name
+      else => {}
+    }
+
+    expect members_on(user.see(" ")) == seated
+  }
+
+  expect members_on(user.see("e")).join(" ") == members(election, count)
 }

@@ -3,6 +3,7 @@ import ./count { Award, Count, Obstacle, Replacement, Step }
 import ./election { Election, Method, Minimum, Person }
 import ./lots { Draw, Entrant, Tie }
 import ./quotient { Quotient, division }
+import ./rulebook { held_by_group }
 
 pub data Explanation { headline: Text, detail: Text }
 
@@ -36,6 +37,12 @@ pub fn step(election: Election, taken: Step) -> Explanation {
 
 // What follows the last step: the result, or the tie that the count is waiting for.
 pub fn ending(election: Election, count: Count) -> Explanation {
+  claim result.headline.starts_with("Result") == (count.paused_at is none)
+  claim if count.paused_at is none and election.minimum.seats > 0 {
+    is_met = held_by_group(election, count.council.seats) >= election.minimum.seats
+    result.headline.ends_with(if is_met { ", minimum met" } else { ", minimum NOT met" })
+  }
+
   if count.paused_at is some(tie) {
     return Explanation { headline: "Paused: the committee has to draw lots", detail: tie_text(tie) }
   }

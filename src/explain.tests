@@ -33,3 +33,29 @@ test "a tie says who is level, and whether lots are needed" {
   expect explained(election_of(2, [(9, "m"), (9, "m")]))[0].detail
     .ends_with("level with B, but there's a seat for each, so no lot is needed.")
 }
+
+test "a missed minimum says whether a candidate or a rule is lacking" {
+  var election = with_minimum(1, election_of(1, [(10, "m"), (5, "w")]))
+  election.minimum.next_quotient_rule = none
+  expect explained(election)[2].detail
+    .starts_with("The committee has supplied no rule that would seat another woman.")
+  election.lists[1].votes = 0
+  expect explained(election)[2].detail.starts_with("No list that received votes has a woman left.")
+}
+
+test "a tie over a replacement says what being drawn means" {
+  leaving = with_minimum(1, election_of(2, [(10, "mw"), (10, "mw")]))
+  expect ending(leaving, allocate(leaving)).detail.ends_with(
+    "only 1 of them must give way for the minimum. The member from the list that's drawn gives way."
+  )
+
+  taking = with_minimum(1, election_of(1, [(20, "m"), (10, "w"), (10, "w")]))
+  expect ending(taking, allocate(taking)).detail.ends_with(
+    "only 1 of them can take over a seat for the minimum. The list that's drawn takes over the seat."
+  )
+}
+
+test "a minimum that's met exactly needs no replacement" {
+  expect explained(with_minimum(1, election_of(1, [(10, "w")])))[1].headline
+    == "The minimum is met, so nobody is replaced"
+}

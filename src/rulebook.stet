@@ -44,6 +44,16 @@ pub spec fn seats_after(steps: [Step]) -> [Seat] {
   }
 }
 
+// Nobody has two seats, wherever the reader stops.
+pub proof fn nobody_is_shown_twice(election: Election, steps: [Step], taken: Size) {
+  require follows_rules(election, steps), taken <= steps.size
+  claim seats_after(steps[..taken]).all_distinct(seat => seat.holder)
+
+  if steps.size > 0 {
+    nobody_is_shown_twice(election, steps[..steps.size - 1], min(taken, steps.size - 1))
+  }
+}
+
 pub spec fn is_standing(election: Election, person: Person) -> Bool {
   person.list < election.lists.size and person.rank < election.lists[person.list].candidates.size
 }

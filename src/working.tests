@@ -1,4 +1,7 @@
-import ./samples { draw_list, election_of, eventful_election }
+import random
+import ./samples {
+  draw_list, election_of, eventful_election, members, random_election, with_random_lots,
+}
 
 test "the working has the rules, the votes, the quotients, each step and the council" {
   var election = eventful_election()
@@ -94,6 +97,22 @@ test "the working has the rules, the votes, the quotients, each step and the cou
        4  B4      woman   B     Rule 1
 
     """
+}
+
+test "the printed table is the council, with the rule behind each replacement" (seed: u64) {
+  var rng = random.new(seed)
+  election = with_random_lots(random_election(edit rng), edit rng)
+  count = allocate(election)
+  (_, some(listed)) = text(election).cut_text("Replacement under\n") else panic("there's no table")
+  rows = listed.lines().map(row => row.words().list())
+  expect rows.map(row => row[1]).join(" ") == members(election, count)
+
+  var rule_names = List<Text>.filled(rows.size, "")
+  for step in count.steps {
+    if step is :replaced(change) { rule_names[change.index] = change.rule.name }
+  }
+
+  expect rows.map(row => row[4..].join(" ")) == rule_names
 }
 
 test "a paused count prints its tie, and no result" {
