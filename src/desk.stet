@@ -34,6 +34,8 @@ pub fn Desk.change(edit self, apply: fn(edit Election) fails Refusal) {
   // An entry that's refused changes nothing.
   claim if fails { @official == old @official and @trial == old @trial }
 
+  claim if succeeds and @trial is none { @official.validate() succeeds }
+
   // Whatever is entered during a trial stays in the trial.
   claim if (old @trial) is not none { @official == old @official and @trial is not none }
 

@@ -66,6 +66,11 @@ pub fn Election.is_in_group(self, person: Person) -> Bool {
 pub data Refusal { message: Text }
 
 pub fn Election.validate(self) {
+  claim if succeeds { names.are_different(@lists.map(list => list.name)) }
+  claim if succeeds {
+    names.are_different(@lists.flat_map(list => list.candidates.map(candidate => candidate.name)))
+  }
+
   if @minimum.seats > @seats {
     fail Refusal { message: "A minimum of {@minimum.seats} doesn't fit in a council of {@seats}." }
   }

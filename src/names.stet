@@ -18,10 +18,23 @@ pub fn is_readable(name: Str) -> Bool {
   not key(name).is_empty() and not name.chars.any(char => char.is_unsafe_to_print())
 }
 
+pub spec fn are_different(names: [Text]) -> Bool {
+  every j in 0..names.size {
+    every i in 0..j { key(names[i]) != key(names[j]) }
+  }
+}
+
 // Returns the first name that repeats an earlier one.
 pub fn first_repeat(names: [Text]) -> Text? {
+  claim (result is none) == are_different(names)
+
   var seen = Set<Text>()
-  for name in names {
+  for at, name in names {
+    invariant are_different(names[..at])
+    invariant every known: Text {
+      seen.has(known) == any earlier in names[..at] { key(earlier) == known }
+    }
+
     if not seen.add(key(name)) { return name }
   }
 

@@ -20,6 +20,8 @@ pub fn reserve(folder: Path) -> io.Lock {
 // Returns none if nothing has been saved yet. A file may have been edited by hand, so it has to
 // pass the same checks as what's typed.
 pub fn load(folder: Path) -> Election? {
+  claim if succeeds and result is some(loaded) { loaded.validate() succeeds }
+
   bytes = io.read(election_file(folder)) catch io.Error { reason: :missing, .. } { return none }
   election = json.decode_saved<Election>(bytes) catch e {
     fail error.other("election.json isn't valid: {e}")
