@@ -15,6 +15,13 @@ pub fn Keeper.new(take folder: Path, take saved: Election) -> Keeper {
 }
 
 pub fn Keeper.save_changes(edit self, election: Election) {
+  claim @latest == election and (@problem is none) == succeeds
+
+  // It only succeeds without saving if there's nothing new to save.
+  claim if succeeds and (election != old @latest or (old @problem) is not none) {
+    any storage.save(folder, saved) returned _ { folder == @folder and saved == election }
+  }
+
   if election == @latest and @problem is none { return }
 
   @latest = election
@@ -34,6 +41,9 @@ fn Keeper.print(self, desk: Desk) -> Text {
 // Part of the view. It prints when asked, saves each change as it's made, and warns for as long as
 // that fails.
 pub fn Keeper.follow(edit self, edit app: App) {
+  claim before storage.save(_, saved) { saved == (old app).desk.official }
+  claim @latest == app.desk.official
+
   if replace(edit app.wants_printout, false) { app.notice = @print(app.desk) }
 
   is_retry_due = @problem is not none and ui.every("retry", retry_interval)

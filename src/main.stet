@@ -45,6 +45,8 @@ fn run_on_screen(edit state: State) -> ui.Ending {
 }
 
 fn work_on(folder: Path) -> ui.Ending {
+  claim never uses storage.save except [Keeper.save_changes]
+
   _lock = storage.reserve(folder)
   saved = storage.load(folder) else Election {}
   var state = State { app: App.new(saved), keeper: Keeper.new(folder, saved) }

@@ -2,7 +2,8 @@
 import json
 import extra/tui
 import server/scenarios {
-  HostProcess, becomes_true, main_host, read_file, run_command, start_command, write_file,
+  HostProcess, becomes_true, main_host, power_loss, read_file, run_command, set_disk_fault, wait,
+  start_command, write_file,
 }
 import ./samples { eventful_election }
 
@@ -73,6 +74,31 @@ test "an entry is saved at once, and is there after a kill" with scenarios {
   })
 }
 
+test "an entry is there after a power cut" with scenarios {
+  scenarios.run(main, autostart: false, () => {
+    press(start(), "\x1b[B\r17\r", "council            17")
+    power_loss()
+    expect screen(start()).contains("council            17")
+  })
+}
+
+test "a power cut during a save loses only an entry that wasn't shown yet" with scenarios {
+  delay = 50ms * each(0..12)
+  scenarios.run(main, autostart: false, () => {
+    program = start()
+    press(program, "\x1b[B\r17\r", "council            17")
+    set_disk_fault(:slow(100ms), optional: true)
+    program.type_text("\r18\r")
+    wait(delay)
+    was_shown = screen(program).contains("council            18")
+    power_loss()
+    set_disk_fault(:ok)
+
+    printed = run_command("vote --print").stdout
+    expect printed.contains("has 18 seats") or (printed.contains("has 17 seats") and not was_shown)
+  })
+}
+
 test "a second window can't change an open election, though it can print it" with scenarios {
   scenarios.run(main, autostart: false, () => {
     press(start(), "\x1b[B\r17\r", "council            17")
@@ -109,6 +135,34 @@ test "what's still unsaved at the end is printed" with scenarios {
     program.type_text("\r 2027\rq")
     expect program.wait_for_exit(2s) == 1
     expect program.stdout().contains(`"title": "Works council election 2027"`)
+  })
+}
+
+test "what's still unsaved is printed after a signal too" with scenarios {
+  scenarios.run(main, autostart: false, () => {
+    program = start()
+    main_host().edit_disk(disk => disk.free_bytes = 0)
+    press(program, "\r 2027\r", "NOT SAVED")
+    program.signal(:term)
+    expect program.wait_for_exit(2s) == 143
+    expect program.stdout().contains(`"title": "Works council election 2027"`)
+  })
+}
+
+test "a save that failed is made up for at the end, with the real figures" with scenarios {
+  is_stopped = each(false, true)
+  scenarios.run(main, autostart: false, () => {
+    write_file("vote/election.json", json.encode(eventful_election()))
+    program = start()
+    main_host().edit_disk(disk => disk.free_bytes = 0)
+    press(program, "2v130\r", "NOT SAVED")
+    press(program, "3r\r10\r", "TRIAL RECOUNT")
+    expect run_command("vote --print").stdout.contains("A: 120 votes")
+
+    main_host().edit_disk(disk => disk.free_bytes = 1_000_000)
+    if is_stopped { program.signal(:term) } else { program.type_text("q") }
+    expect program.wait_for_exit(2s) == if is_stopped { 143 } else { 0 }
+    expect run_command("vote --print").stdout.contains("A: 130 votes")
   })
 }
 

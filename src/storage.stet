@@ -33,7 +33,11 @@ pub fn load(folder: Path) -> Election? {
 
 pub fn encode(election: Election) -> Text { json.pretty(json.encode(election)) + "\n" }
 
-pub fn save(folder: Path, election: Election) { io.save(election_file(folder), encode(election)) }
+pub fn save(folder: Path, election: Election) {
+  claim if succeeds { io.save returned _ }
+
+  io.save(election_file(folder), encode(election))
+}
 
 // Writes the working of the election that's shown, and returns the file's name.
 pub fn save_working(folder: Path, desk: Desk) -> Text {
