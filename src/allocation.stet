@@ -22,7 +22,11 @@ pub fn allocate(election: Election) -> Count {
       == (held_by_group(election, result.council.seats) < election.minimum.seats)
   }
 
+  // The awards stand as award_seats made them, and nothing follows a pause among them.
+  claim award_seats(election).steps.is_prefix_of(result.steps)
   claim if award_seats(election).paused_at is not none { result == award_seats(election) }
+
+  // It only waits for a lot between equals, and no replacement goes without a lot that it needs.
   claim match result.paused_at {
     some(tie) => is_open(election, tie)
     none => are_replacements_undisputed(election, result.steps)

@@ -31,6 +31,7 @@ pub fn meet_minimum(edit count: Count, election: Election) {
   proved require every step in count.steps { step is not (:replaced(_) | :minimum_missed(_)) }
   claim count.council.seats == seats_after(count.steps)
   claim follows_rules(election, count.steps)
+  claim (old count).steps.is_prefix_of(count.steps)
   claim count.council.seats.size == (old count).council.seats.size
 
   // Each replacement names a rule that the committee supplied.
@@ -70,6 +71,7 @@ pub fn meet_minimum(edit count: Count, election: Election) {
   for done in 0..leavers.size {
     invariant count.council.seats == seats_after(count.steps)
     invariant follows_rules(election, count.steps)
+    invariant (old count).steps.is_prefix_of(count.steps)
     invariant are_unused(election, count.steps, count.unused)
     invariant every step in count.steps { step is not :minimum_missed(_) }
     invariant are_reserves(election, count.council.seats, reserves)
