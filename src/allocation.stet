@@ -4,7 +4,7 @@ import ./count { Count }
 import ./election { Election }
 import ./minimum { meet_minimum }
 import ./rulebook {
-  follows_rules, held_by_group, is_open, are_replacements_undisputed, is_supplied, seats_after,
+  are_replacements_undisputed, follows_rules, held_by_group, is_open, is_supplied, seats_after,
 }
 
 // Counts as far as the lots that have been drawn allow.

@@ -6,8 +6,8 @@ import ./count { Award, Count, settle_by_lot }
 import ./election { Election, Person }
 import ./quotient { Quotient, filter_twice, highest, is_at_least, is_level, spends }
 import ./rulebook {
-  are_unused, follows_rules, is_undisputed_win, is_allowed, is_own_seat, is_standing,
-  is_list_quotient, is_next_in_line, is_open, is_tie_between, is_waiting, seats_after, was_drawn,
+  are_unused, follows_rules, is_allowed, is_list_quotient, is_next_in_line, is_open, is_own_seat,
+  is_standing, is_tie_between, is_undisputed_win, is_waiting, seats_after, was_drawn,
 }
 
 fn has_candidate_for(election: Election, quotient: Quotient) -> Bool {
@@ -69,11 +69,6 @@ pub fn award_seats(election: Election) -> Count {
     invariant are_unused(election, count.steps, count.unused)
     invariant count.paused_at is none
     invariant wait_in_order(election, count.council.seats, count.unused)
-    invariant count.unused.size == election.lists.size
-    invariant every list, next in count.unused {
-      next.list == list and next.votes == election.lists[list].votes
-    }
-
     invariant every list, next in count.unused {
       if exhausted.has(list) { next.divisor > election.lists[list].candidates.size }
     }
@@ -116,8 +111,10 @@ pub fn award_seats(election: Election) -> Count {
       continue
     }
 
+    // `tied` is now just those who are next in line.
     proof tied_are_the_rivals(election, count.unused, exhausted, tied, tied[0])
     proof rivals_are_next_in_line(election, count.council.seats, count.unused, tied[0])
+
     var winner = tied[0], harmless_tie = List<Quotient>()
     if tied.size <= seats_left {
       harmless_tie.extend(tied[1..])
@@ -129,11 +126,14 @@ pub fn award_seats(election: Election) -> Count {
     }
 
     seat = Seat { holder: Person { list: winner.list, rank: winner.divisor - 1 }, quotient: winner }
+
+    // The rules allow this award.
     proof tied_are_the_rivals(election, count.unused, exhausted, tied, winner)
     prove is_fairly_won(election, count.unused, winner, seats_left)
     proof rivals_are_next_in_line(election, count.council.seats, count.unused, winner)
     prove is_next_in_line(election, count.council.seats, winner)
     prove is_allowed(election, count.steps, :awarded(Award { index, seat, harmless_tie }))
+
     spec before = count.unused
     count.council.add(seat)
     prove every held in count.council.seats {

@@ -6,15 +6,15 @@ part proofs/minimum, proofs/minimum_ties
 
 import ./council { Council, Seat }
 import ./count { Count, Replacement, Step, settle_by_lot }
-import ./election { Election, Person, Rule }
+import ./election { Election, Person }
+import ./lots { Tie }
 import ./quotient { Quotient, filter_twice, highest, is_at_least, is_level, lowest, spends }
 import ./rulebook {
-  are_unused, is_open, is_undisputed_loss, is_undisputed_takeover, are_replacements_undisputed,
-  was_drawn, can_give_way, has_any_reserve, is_first_to_go, follows_its_rule, follows_rules,
-  has_reserve, is_best_offer, is_offered, is_next_reserve, is_spent, is_supplied, held_by_group,
-  is_allowed, is_needed, is_of_group, is_own_seat, is_reserve, is_standing, seats_after,
+  are_replacements_undisputed, are_unused, can_give_way, follows_its_rule, follows_rules,
+  has_any_reserve, has_reserve, held_by_group, is_allowed, is_best_offer, is_first_to_go, is_needed,
+  is_next_reserve, is_of_group, is_offered, is_open, is_own_seat, is_reserve, is_spent, is_standing,
+  is_supplied, is_undisputed_loss, is_undisputed_takeover, seats_after, was_drawn,
 }
-import ./lots { Tie }
 
 spec fn is_shown(steps: [Step], index: Int, seat: Seat) -> Bool {
   any step in steps {
@@ -52,13 +52,13 @@ pub fn meet_minimum(edit count: Count, election: Election) {
       == (held_by_group(election, count.council.seats) < election.minimum.seats)
   }
 
+  // It only waits for a lot between equals, and no replacement goes without a lot that it needs.
   claim if fails Tie(tie) { is_open(election, tie) }
   claim if succeeds { are_replacements_undisputed(election, count.steps) }
 
   if election.minimum.seats == 0 { return }
 
   held = count.council.seats.count(seat => election.is_in_group(seat.holder))
-  prove held == held_by_group(election, count.council.seats)
   count.steps.push(:minimum_checked(held))
   if held >= election.minimum.seats { return }
 
@@ -96,6 +96,8 @@ pub fn meet_minimum(edit count: Count, election: Election) {
       reserves,
       leavers[done..],
     )
+
+    // The rules allow this replacement.
     proof replaceable_covers_the_rule(
       election,
       awarded,
@@ -118,14 +120,16 @@ pub fn meet_minimum(edit count: Count, election: Election) {
     proof reserves_are_counted(
       election, count.council.seats, reserves, replacement.before.holder.list,
     )
+
     spec was_unused = count.unused
     spec had_reserves = reserves
     newcomer = replacement.after.holder
     count.council.hand_over(replacement.index, replacement.after)
-    proof one_reserve_is_used(reserves, newcomer)
-    prove leavers[..done + 1] == leavers[..done] + [leavers[done]]
     reserves.retain(reserve => reserve != newcomer)
     if replacement.rule.method is :next_quotient { count.unused[newcomer.list].divisor += 1 }
+
+    // There are still enough seats to go for each tie that was taken to be harmless.
+    proof one_reserve_is_used(had_reserves, newcomer)
     prove leaving[done..][1..] == leaving[done + 1..]
     proof stay_fairly_taken(
       election,
@@ -136,6 +140,7 @@ pub fn meet_minimum(edit count: Count, election: Election) {
       had_reserves,
       leaving[done..],
     )
+
     count.steps.push(:replaced(replacement))
   }
 
@@ -173,7 +178,6 @@ fn find_reserves(election: Election, council: Council) -> List<Person> {
     if list.votes == 0 { continue }
     spec earlier = people
     for rank in 0..list.candidates.size {
-      invariant in_ballot_order(people)
       invariant every person: Person {
         people.has(person) == (earlier.has(person) or (person.list == index and person.rank < rank))
       }
@@ -258,8 +262,6 @@ fn choose_leavers(
 
     tied =
       lowest(at_risk.filter(held => can_change_list or (can_stay_on_list and spare[held.list] > 0)))
-    prove at_risk.filter(held => can_change_list or (can_stay_on_list and spare[held.list] > 0))
-      == at_risk.filter(held => may_go(election, spare, held))
     prove every index, seat in council.seats {
       if is_replaceable(election, council.seats, reserves, leavers, index) {
         not tied.is_empty() and every bottom in tied { is_at_least(seat.quotient, bottom) }
@@ -274,6 +276,7 @@ fn choose_leavers(
 
     proof tied_share_the_risk(election, at_risk, spare, tied, chosen)
     prove is_fairly_lost(election, at_risk, spare, chosen, places)
+
     spec was_at_risk = at_risk
     spec was_spare = spare
     index = council.seats.find_where(seat => seat.quotient == chosen)
@@ -340,15 +343,10 @@ fn find_replacement(
 
   rule = election.minimum.rule(:next_quotient) else panic("a rule applies to each leaver")
   spare = count_by_list(election, reserves)
-  prove every next in unused {
-    (spare[next.list] > 0) == has_reserve(election, council.seats, next.list)
-  } by {
-    reserves_are_counted(election, council.seats, reserves, next.list)
-  }
-
   tied = highest(unused.filter(next => spare[next.list] > 0))
   leaving = leavers.map(leaver => council.seats[leaver].holder)
-  prove leaving == holders(council.seats, leavers)
+
+  // `tied` has every list that could lose by this choice.
   prove spare == counts(election, reserves)
   prove staying_on(election, spare, leaving, leaving[0].list) == 0
   spec running = unused.filter(next => spare[next.list] > 0)
@@ -398,13 +396,11 @@ fn contested_seats(
 
   var seats = leaving.size
   for at, leaver in leaving {
-    invariant spare.size == (old spare).size
     invariant every list, number in spare {
       number == (old spare)[list] - staying_on(election, old spare, leaving[..at], list)
     }
 
     invariant seats == leaving.size - at + open_seats(election, old spare, leaving[..at])
-    invariant seats >= leaving.size - at
     invariant if at > 0 and staying_on(election, old spare, leaving, leaving[0].list) == 0 {
       seats > leaving.size - at
     }

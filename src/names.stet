@@ -30,7 +30,6 @@ pub fn first_repeat(names: [Text]) -> Text? {
 
   var seen = Set<Text>()
   for at, name in names {
-    invariant are_different(names[..at])
     invariant every known: Text {
       seen.has(known) == any earlier in names[..at] { key(earlier) == known }
     }

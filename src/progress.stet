@@ -19,9 +19,7 @@ pub fn Progress.after(steps: [Step]) -> Progress {
   claim result.members.map(member => member.seat) == seats_after(steps)
 
   var progress = Progress {}
-  for at, step in steps {
-    invariant progress.members.map(member => member.seat) == seats_after(steps[..at])
-
+  for step in steps {
     match step {
       :awarded(award) => {
         progress.members.push(Member { seat: award.seat })

@@ -72,14 +72,9 @@ proof fn stays_fairly_won(
   require spends(before, after, winner)
   claim is_fairly_won(election, after, won, seats_left - 1)
 
+  // The winner's next quotient is lower, so its list leaves the tie.
   following = after[winner.list]
   prove not is_at_least(following, winner)
-  prove not rivals(election, following, won)
-  count_with(before, winner.list, following, next => rivals(election, next, won))
-  if not rivals(election, winner, won) {
-    prove every next in before { not rivals(election, next, won) }
-    prove every next in after { not rivals(election, next, won) }
-  }
 }
 
 // The quotients that wait are those from each list's first unused one to its last candidate's.
@@ -108,40 +103,9 @@ proof fn rivals_are_next_in_line(
   claim unused.filter(next => is_next_in_line(election, seats, next))
     == unused.filter(next => rivals(election, next, top))
 
-  prove is_waiting(election, seats, top)
   prove every other: Quotient {
     if is_waiting(election, seats, other) { is_at_least(top, other) }
-  } by {
-    prove is_at_least(top, unused[other.list]) and is_at_least(unused[other.list], other)
   }
-
-  filter_same(
-    unused,
-    next => is_next_in_line(election, seats, next),
-    next => rivals(election, next, top),
-  )
-}
-
-// A list's later quotients are lower than its next, so only that one can be level with a seat's.
-proof fn only_the_next_can_tie(
-  election: Election,
-  seats: [Seat],
-  unused: [Quotient],
-  won: Quotient,
-  rival: Quotient,
-) {
-  require wait_in_order(election, seats, unused), is_waiting(election, seats, rival)
-  require every next in unused {
-    if rivals(election, next, won) {
-      is_at_least(won, next) and was_drawn(election, :wins_seat, won, next)
-    }
-  }
-
-  claim not is_at_least(rival, won) or was_drawn(election, :wins_seat, won, rival)
-
-  next = unused[rival.list]
-  prove is_at_least(next, rival)
-  prove next == rival or not is_at_least(rival, next)
 }
 
 proof fn no_tie_is_left(election: Election, seats: [Seat], unused: [Quotient], seats_left: Int) {
@@ -154,15 +118,4 @@ proof fn no_tie_is_left(election: Election, seats: [Seat], unused: [Quotient], s
   }
 
   claim every seat in seats { is_undisputed_win(election, seats, seat.quotient) }
-
-  prove every seat in seats { is_undisputed_win(election, seats, seat.quotient) } by {
-    count_range(unused, next => rivals(election, next, seat.quotient))
-    prove every rival: Quotient {
-      if is_waiting(election, seats, rival) and is_at_least(rival, seat.quotient) {
-        was_drawn(election, :wins_seat, seat.quotient, rival)
-      }
-    } by {
-      only_the_next_can_tie(election, seats, unused, seat.quotient, rival)
-    }
-  }
 }

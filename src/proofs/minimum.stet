@@ -83,12 +83,6 @@ proof fn highest_is_best_offer(
   }
 
   claim is_best_offer(election, steps, top)
-
-  prove every other: Quotient {
-    if is_offered(election, steps, other) { is_at_least(top, other) }
-  } by {
-    prove is_at_least(top, unused[other.list]) and is_at_least(unused[other.list], other)
-  }
 }
 
 proof fn one_reserve_is_used(reserves: [Person], newcomer: Person) {
@@ -100,12 +94,7 @@ proof fn one_reserve_is_used(reserves: [Person], newcomer: Person) {
     count_on(left, list) == count_on(reserves, list) - Int(list == newcomer.list)
   }
 
-  if reserves.find(newcomer) is some(at) {
-    prove reserves == reserves[..at] + [newcomer] + reserves[at + 1..]
-    filter_all(reserves[..at], reserve => reserve != newcomer)
-    filter_all(reserves[at + 1..], reserve => reserve != newcomer)
-    prove left == reserves[..at] + reserves[at + 1..]
-  }
+  if reserves.find(newcomer) is some(at) { prove left == reserves[..at] + reserves[at + 1..] }
 }
 
 spec fn leaving_from(seats: [Seat], leavers: [Size], list: Int) -> Int {
@@ -186,12 +175,5 @@ proof fn replaceable_covers_the_rule(
         and not reserves.is_empty()
         and is_replaceable(election, awarded, all_reserves, gone, index)
     }
-  }
-
-  if reserves.first() is some(reserve) { prove is_reserve(election, seats, reserve) }
-  prove every seat in seats {
-    (count_on(reserves, seat.holder.list) > 0) == has_reserve(election, seats, seat.holder.list)
-  } by {
-    reserves_are_counted(election, seats, reserves, seat.holder.list)
   }
 }

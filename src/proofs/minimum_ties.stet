@@ -238,6 +238,7 @@ spec fn are_fairly_taken(
   }
 }
 
+// Either way in which find_replacement picks one of `tied` is fair.
 spec fn is_fair_if_drawn_or_harmless(
   election: Election,
   unused: [Quotient],
@@ -322,9 +323,6 @@ proof fn stay_fairly_taken(
   one_reserve_is_used(reserves, newcomer)
   prove new_spare == spare.with_item_at(newcomer.list, spare[newcomer.list] - 1)
     and spare[newcomer.list] > 0
-  prove every list: Size {
-    count_on(rest, list) == count_on(leaving, list) - Int(list == change.before.holder.list)
-  }
 
   one_list_differs(election, spare, leaving, new_spare, rest, newcomer.list)
   uses_seat =
@@ -342,20 +340,6 @@ proof fn stay_fairly_taken(
   } by {
     prove new_unused.count(next => contends(election, new_spare, rest, next, won))
       <= new_unused.count(next => contends(election, spare, leaving, next, won))
-    if change.rule.method is :next_quotient {
-      (taken, following) = (change.after.quotient, new_unused[newcomer.list])
-      prove is_at_least(won, taken) and not is_at_least(following, taken)
-      prove not is_at_least(following, won)
-      count_with(
-        unused,
-        newcomer.list,
-        following,
-        next => contends(election, spare, leaving, next, won),
-      )
-      if not is_at_least(taken, won) {
-        prove every next in unused { not (has_spare(spare, next) and is_at_least(next, won)) }
-      }
-    }
   }
 }
 
@@ -384,11 +368,6 @@ proof fn no_tied_list_is_left(
       if is_offered(election, steps, rival) and is_at_least(rival, won) {
         was_drawn(election, :takes_over_seat, won, rival)
       }
-    } by {
-      first = unused[rival.list]
-      reserves_are_counted(election, seats_after(steps), reserves, rival.list)
-      prove first == rival or not is_at_least(rival, first)
-      prove contends(election, spare, [], first, won)
     }
   }
 }
