@@ -48,6 +48,11 @@ test "a tie over who gives way waits for the lot" {
   expect replacements(election) == ["A1 to A2 by Rule 1"]
 }
 
+test "a tie over who gives way to the last reserve waits for the lot" {
+  election = with_minimum(2, election_of(2, [(10, "m"), (10, "m"), (1, "w")]))
+  expect tied_lists(allocate(election)) == "A B" and allocate(election).paused_at?.places == 1
+}
+
 test "a tie over which list takes the seat waits for the lot" {
   var election = with_minimum(1, election_of(1, [(20, "m"), (10, "w"), (10, "w")]))
   expect tied_lists(allocate(election)) == "B C" and replacements(election).is_empty()

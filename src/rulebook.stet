@@ -239,12 +239,15 @@ pub spec fn is_undisputed_win(election: Election, seats: [Seat], won: Quotient) 
   }
 }
 
-// No member who stays could have given way on an equal quotient, unless the committee drew this
-// one.
+// No member who stays could have given way instead on an equal quotient, unless the committee drew
+// this one. If seats can change lists, anybody could have, even if no reserve is left by now.
 pub spec fn is_undisputed_loss(election: Election, seats: [Seat], lost: Quotient) -> Bool {
   opaque
   every seat in seats {
-    if can_give_way(election, seats, seat) and is_at_least(lost, seat.quotient) {
+    could_have_gone = can_give_way(election, seats, seat)
+      or (election.minimum.next_quotient_rule is not none
+        and not is_of_group(election, seat.holder))
+    if could_have_gone and is_at_least(lost, seat.quotient) {
       was_drawn(election, :gives_way, lost, seat.quotient)
     }
   }
