@@ -35,21 +35,53 @@ NOTES.md has the choices that the program makes where the spec is silent. Compar
 own rules before you rely on a result.
 
 ## What's proved
-- Quotients are compared exactly. Before replacements, nobody who is left out has a higher quotient
-  than somebody who got a seat.
+src/rulebook.stet says what a count may do at each step, and every count is proved to keep to it.
+
+**The seats**
+- Quotients are compared exactly, and each seat is awarded to the highest that's left. Before
+  replacements, nobody who is left out has a higher quotient than somebody who got a seat.
 - No more seats are awarded than the council has. Unless the count is paused, none stays vacant
   while a list with votes has somebody to fill it.
-- No entry on a list holds two seats. Refusing one name in two entries is only tested.
-- Replacements leave the number of seats unchanged. No seat changes hands without a step for it, and
-  each such step names a rule that the committee supplied.
-- Starting, changing and ending a trial leave the real election as it was. That the keys use the
-  trial, and that only the real election is saved, is only tested.
+- No entry on a list holds two seats, at any step. An election that's entered or loaded has no
+  candidate's name twice, and no list's. Which spellings count as one name is only tested, and so is
+  accepting a valid entry.
+
+**Ties**
+- The program settles no deciding tie itself: not for a seat, for who gives way, or for which list
+  takes over a seat. If a finished stage has favored one of two equals, the committee entered that
+  as the result of a lot between them.
+- The count pauses only for equal quotients that outnumber their places, and whose lot hasn't been
+  entered. For a seat, those are exactly the lists that are next in line, and the seats that are
+  left. That a lot over a replacement is never needless is only tested.
+
+**The minimum**
+- A member is replaced only while the group is short of its minimum. That member is outside the
+  group, and has the lowest quotient of those whom a supplied rule can replace. The newcomer is
+  their own list's next candidate of the group.
+- Each replacement names a rule that the committee supplied, and does what that rule says. The
+  second rule is used only where the first doesn't apply.
+- Replacements leave the number of seats unchanged, and no seat changes hands without a step for it.
+- A finished count has a step that reports a missed minimum, and its result says "NOT met", just
+  when the minimum is missed. That only happens if no supplied rule can replace anybody else.
+
+**What's shown and saved**
+- The steps add up to the council that was counted, and the count behind the screen is always that
+  of the election that's shown. Drawing and printing them is only tested.
+- Starting, changing and ending a trial leave the real election as it was. A trial is compared with
+  the real election's current count, and finds exactly who would gain or lose a seat. Putting that
+  into words, and that every key stays in the trial, is only tested.
+- What's saved while the screen is open is the real election, never a trial. A save that fails is
+  remembered until one succeeds. The warning, the retries and the last save are only tested.
 
 ## What's only tested
-- When the count pauses for a lot, who gives way and who replaces them. On thousands of random
-  elections, these are compared with a plain model that breaks every tie in every way.
-- That replacements stop at the minimum, and that a missed minimum is reported.
-- The screens, the printed working and saving, including on a full disk and with a second window.
+- That the lots can lead to every council that the rules allow, and that each lot over a replacement
+  decides something. Thousands of random elections are compared with a plain model that breaks every
+  tie in every way.
+- The keys, including those that enter a lot, the screens, the printed working and the wording of
+  each step, including which lists it calls level when no lot is needed.
+- Saving and reading back, including on a full disk, with a second window, and after a kill, a
+  signal or a power cut.
 - An election of 100 lists and 1,000 seats, through the built program.
 
-Indexes and arithmetic are checked at run time wherever they aren't proved safe.
+The proofs are about counts that come to an end without a crash, and that every count does is only
+tested. Indexes and arithmetic are checked at run time wherever they aren't proved safe.
