@@ -10,6 +10,13 @@ test "one person can't stand twice, however the name is typed" {
   expect election.validate() fails Refusal { .. }
 }
 
+test "a Turkish name can't stand again in capitals" {
+  var election = election_of(2, [(20, "w"), (15, "w")])
+  election.lists[0].candidates[0].name = "Aylin Yılmaz"
+  election.lists[1].candidates[0].name = each("AYLİN YILMAZ", "AYLIN YILMAZ")
+  expect election.validate() fails Refusal { .. }
+}
+
 test "two lists can't share a name" {
   var election = election_of(3, [(10, "w"), (5, "w")])
   election.lists[1].name = "a"
