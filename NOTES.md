@@ -13,7 +13,9 @@
 - **Can a list without votes win a seat?** No, not even one that would stay vacant or that the
   minimum needs.
 - **Can one person stand on two lists?** No. A name that's already entered is refused, so namesakes
-  need something to tell them apart, such as a department.
+  need something to tell them apart, such as a department. Case, spacing, invisible characters and
+  the dot of a Turkish i don't make a new name. Accents and punctuation do, so Müller and Mueller, or
+  O'Brien and O’Brien, count as two people.
 
 ## Rules that must always hold
 1. Seats go to the highest quotients, compared exactly, with no rounding.

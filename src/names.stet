@@ -11,7 +11,8 @@ pub fn key(name: Str) -> Text {
     if not unicode.is_default_ignorable(char) { visible.push_char(char) }
   }
 
-  unicode.name_key(tidy(visible))
+  // I is the capital of i, but in Turkish of ı, where İ is that of i. So all four count as one.
+  unicode.name_key(tidy(visible)).replace("ı", "i").replace("i\u{307}", "i")
 }
 
 pub fn is_readable(name: Str) -> Bool {
