@@ -38,3 +38,9 @@ test "nothing is removed without a yes" {
   expect first_list(user) == ["A2 man"]
   expect user.see("{left}xy").contains("Press a to add the first list.")
 }
+
+test "correcting a list's name keeps the lot that it took part in" {
+  var user = Typist(election_of(1, [(9, "w"), (9, "m")]))
+  expect user.see("3ed{down}{down}\re").contains("Result")
+  expect user.see("2{down}\rakers\r3 ").contains("Bakers was drawn")
+}
