@@ -38,8 +38,9 @@
 - Any lot over who gives way is drawn before the first replacement.
 - A lot over who takes over a seat includes a level list whose candidates of the group are elected
   either way. Drawing that list uses up none of the places at stake, so the others draw again.
-- A lot is kept, and applies whenever the very same tie comes up, also in a trial: the same list
-  names, votes, divisors and number of places. If any of those changes, it has to be entered again.
+- A lot is kept, and applies whenever the very same tie comes up, also in a trial: the same lists in
+  the same order, with the same votes, divisors and number of places. If any of those changes, it
+  has to be entered again. A list that's renamed keeps its own lots, and gets no others.
 - A trial recount isn't saved, and ends on leaving the Count screen. To adopt its figure, enter that
   as the list's votes.
 - A trial names everybody who would gain or lose a seat. If it would leave more seats vacant, or

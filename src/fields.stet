@@ -1,6 +1,7 @@
 // The things that the committee types in, and how each changes the election.
 import ./election { Candidate, CandidateList, Election, Gender, Method, Person, Refusal, SeatCount }
 import ./explain
+import ./lots
 import ./names
 
 pub type Field =
@@ -63,7 +64,10 @@ pub fn Field.enter(self, edit election: Election, typed: Str) {
       }
     }
     :new_list => election.lists.push(CandidateList { name: text })
-    :list_name(list) => election.lists[list].name = text
+    :list_name(list) => {
+      lots.rename_list(edit election.draws, election.lists[list].name, text)
+      election.lists[list].name = text
+    }
     :votes(list) | :trial_votes(list) => election.lists[list].votes = whole_number(text)
     :new_candidate(list, gender) =>
       election.lists[list].candidates.push(Candidate { name: text, gender })

@@ -19,3 +19,16 @@ pub fn Draw.list(self) -> Str { @tie.entrants[@drawn].list }
 
 // A draw counts only for the very tie that it was made for.
 pub fn draw_for(draws: [Draw], tie: Tie) -> Draw? { draws.first_where(draw => draw.tie == tie) }
+
+// The list keeps its lots. Those of an earlier list that had the new name are dropped, or they
+// would pass for its own.
+pub fn rename_list(edit draws: List<Draw>, name: Str, new_name: Str) {
+  if name == new_name { return }
+
+  draws.retain(draw => draw.tie.entrants.all(entrant => entrant.list != new_name))
+  for edit draw in draws {
+    for edit entrant in draw.tie.entrants {
+      if entrant.list == name { entrant.list = new_name }
+    }
+  }
+}
