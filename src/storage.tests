@@ -1,6 +1,7 @@
 import random
 import system { FakeDisk }
-import ./samples { random_election, with_random_lots }
+import ./allocation { allocate }
+import ./samples { draw_list, election_of, random_election, with_random_lots }
 
 with Fs, Disk, FileInfo, FileControl = FakeDisk.new()
 
@@ -27,5 +28,13 @@ test "a file that breaks the rules of entry is refused" {
       `{"draws":[{"tie":{"stake":"wins_seat","places":1,"entrants":[]},"drawn":0}]}`,
     ),
   )
+  expect load(".") fails error.Error { .. }
+}
+
+test "a file with two results for one lot is refused" {
+  var election = election_of(1, [(9, "w"), (9, "m")])
+  paused = allocate(election)
+  for list in ["A", "B"] { draw_list(edit election, paused, list) }
+  save(".", election)
   expect load(".") fails error.Error { .. }
 }
