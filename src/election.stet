@@ -71,6 +71,13 @@ pub fn Election.validate(self) {
     names.are_different(@lists.flat_map(list => list.candidates.map(candidate => candidate.name)))
   }
 
+  // The program never has two results of a lot to choose from.
+  claim if succeeds {
+    every a in @draws {
+      every b in @draws { a.tie != b.tie or a.drawn == b.drawn }
+    }
+  }
+
   if @minimum.seats > @seats {
     fail Refusal { message: "A minimum of {@minimum.seats} doesn't fit in a council of {@seats}." }
   }
