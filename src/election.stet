@@ -82,6 +82,10 @@ pub fn Election.validate(self) {
     fail Refusal { message: "A minimum of {@minimum.seats} doesn't fit in a council of {@seats}." }
   }
 
+  if @draws.any(a => @draws.any(b => a.tie == b.tie and a.drawn != b.drawn)) {
+    fail Refusal { message: "A lot can't have two different results." }
+  }
+
   rule_names = @minimum.rules().map(rule => rule.name)
   list_names = @lists.map(list => list.name)
   people = @lists.flat_map(list => list.candidates.map(candidate => candidate.name))
