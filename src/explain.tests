@@ -1,5 +1,5 @@
 import ./allocation { allocate }
-import ./samples { election_of, with_minimum }
+import ./samples { draw_list, election_of, with_minimum }
 
 fn explained(election: Election) -> List<Explanation> {
   count = allocate(election)
@@ -58,4 +58,14 @@ test "a tie over a replacement says what being drawn means" {
 test "a minimum that's met exactly needs no replacement" {
   expect explained(with_minimum(1, election_of(1, [(10, "w")])))[1].headline
     == "The minimum is met, so nobody is replaced"
+}
+
+test "a lot doesn't say that only one list can take over a seat, if two then do" {
+  var election = with_minimum(2, election_of(2, [(20, "mw"), (15, "m"), (10, "w"), (10, "w")]))
+  for list in ["A", "C"] { draw_list(edit election, allocate(election), list) }
+  told = explained(election)
+  expect told[4].headline == "Seat 2: A2 replaces B1, under Rule 2"
+  expect told[6].headline == "Seat 1: C1 replaces A1, under Rule 2"
+  expect told[3].detail.starts_with("A (20 ÷ 2 = 10), C (10 ÷ 1 = 10) and D (10 ÷ 1 = 10) are")
+  expect not told[3].detail.contains("only 1 of them")
 }
