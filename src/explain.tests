@@ -1,5 +1,7 @@
+import random
 import ./allocation { allocate }
-import ./samples { draw_list, election_of, with_minimum }
+import ./lots { Stake }
+import ./samples { draw_list, election_of, random_shortfall, with_minimum, with_random_lots }
 
 fn explained(election: Election) -> List<Explanation> {
   count = allocate(election)
@@ -68,4 +70,35 @@ test "a lot doesn't say that only one list can take over a seat, if two then do"
   expect told[6].headline == "Seat 1: C1 replaces A1, under Rule 2"
   expect told[3].detail.starts_with("A (20 ÷ 2 = 10), C (10 ÷ 1 = 10) and D (10 ÷ 1 = 10) are")
   expect not told[3].detail.contains("only 1 of them")
+}
+
+// The quotients that won a seat, gave way or took over a seat, in the whole count.
+fn affected(count: Count, stake: Stake) -> List<Quotient> {
+  count.steps.filter_map(taken => match (stake, taken) {
+    (:wins_seat, :awarded(award)) => award.seat.quotient
+    (:gives_way, :replaced(change)) => change.before.quotient
+    (:takes_over_seat, :replaced(change)) => change.after.quotient
+    else => none
+  })
+}
+
+test "what a lot says will happen to its lists is what then happens" (seed: u64) {
+  var rng = random.new(seed)
+  for _ in 0..50 {
+    election = with_random_lots(random_shortfall(edit rng), edit rng)
+    count = allocate(election)
+    for draw in election.draws {
+      expect count.steps.has(:drawn(draw))
+
+      chosen = draw.tie.entrants.filter(entrant => affected(count, draw.tie.stake).any(used => {
+        election.lists[used.list].name == entrant.list and used.divisor == entrant.divisor
+      }))
+
+      expect chosen.any(entrant => entrant.list == draw.list())
+      expect chosen.size < draw.tie.entrants.size
+
+      said = drawn(draw).detail
+      expect said.contains("only {chosen.size} of them") or not said.contains("only")
+    }
+  }
 }

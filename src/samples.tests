@@ -55,6 +55,20 @@ pub fn random_election(edit rng: random.Rng) -> Election {
   election
 }
 
+// A small election that's far short of its minimum, so that ties over replacements are common.
+pub fn random_shortfall(edit rng: random.Rng) -> Election {
+  strong: List<(Votes, Str)> = [(12, "mw"), (12, "mww"), (18, "mmw"), (9, "m"), (18, "mm")]
+  weak: List<(Votes, Str)> = [(6, "w"), (6, "w"), (6, "ww"), (4, "w")]
+  var lists = List<(Votes, Str)>()
+  for _ in 0..2 + rng.below(2) { lists.push(strong[rng.below(strong.size)]) }
+  for _ in 0..1 + rng.below(3) {
+    lists.insert(rng.below(lists.size + 1), weak[rng.below(weak.size)])
+  }
+
+  seats = 2 + rng.below(3)
+  with_minimum(seats - rng.below(2), election_of(seats, lists))
+}
+
 // The holders' names, in the order of their seats.
 pub fn members(election: Election, count: Count) -> Text {
   count.council.seats.map(seat => election.candidate(seat.holder).name).join(" ")
