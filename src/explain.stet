@@ -65,13 +65,14 @@ pub table method(way: Method) -> Str {
 
 pub fn tie_text(tie: Tie) -> Text {
   stake = match tie.stake {
-    :wins_seat => "can have a seat"
-    :gives_way => "must give way for the minimum"
-    :takes_over_seat => "can take over a seat for the minimum"
+    :wins_seat => "only {tie.places} of them can have a seat"
+    :gives_way => "only {tie.places} of them must give way for the minimum"
+    // More lists than `places` may do so, since one that has nothing to win uses up no place.
+    :takes_over_seat => "not all of them can take over a seat for the minimum"
   }
 
   entrants = series(tie.entrants.map(entrant => entrant_text(entrant)))
-  "{entrants} are exactly level, and only {tie.places} of them {stake}. {tie.stake.consequence}"
+  "{entrants} are exactly level, and {stake}. {tie.stake.consequence}"
 }
 
 fn entrant_text(entrant: Entrant) -> Text {

@@ -53,7 +53,7 @@ test "a tie over a replacement says what being drawn means" {
 
   taking = with_minimum(1, election_of(1, [(20, "m"), (10, "w"), (10, "w")]))
   expect ending(taking, allocate(taking)).detail.ends_with(
-    "only 1 of them can take over a seat for the minimum. The list that's drawn takes over the seat."
+    "not all of them can take over a seat for the minimum. The list that's drawn takes over the seat."
   )
 }
 
