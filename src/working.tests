@@ -1,6 +1,7 @@
 import random
 import ./samples {
-  draw_list, election_of, eventful_election, members, random_election, with_random_lots,
+  draw_list, election_of, eventful_election, members, random_election, with_minimum,
+  with_random_lots,
 }
 
 test "the working has the rules, the votes, the quotients, each step and the council" {
@@ -124,4 +125,11 @@ test "a paused count prints its tie, and no result" {
 test "the total is right even if it doesn't fit in an Int" {
   most = Int.max_value()
   expect text(election_of(2, [(most, "m"), (most, "w")])).contains("in all: 18446744073709551614")
+}
+
+test "a quotient's fraction stays on the line of its whole number" {
+  var election = with_minimum(1, election_of(2, [(1225, "mm"), (7, "w")]))
+  election.lists[0].name = "Independent Employees of the North Plant"
+  election.lists[0].candidates[1].name = "Maximilian Schmidt (Sales)"
+  expect text(election).count("1225 ÷ 2 = 612 1/2") == 2
 }
