@@ -2,6 +2,8 @@ import random
 import ./allocation { allocate }
 import ./lots { Stake }
 import ./samples { draw_list, election_of, random_shortfall, with_minimum, with_random_lots }
+import ./typist { Typist }
+import ./working
 
 fn explained(election: Election) -> List<Explanation> {
   count = allocate(election)
@@ -100,5 +102,17 @@ test "what a lot says will happen to its lists is what then happens" (seed: u64)
       said = drawn(draw).detail
       expect said.contains("only {chosen.size} of them") or not said.contains("only")
     }
+  }
+}
+
+test "wherever a line ends, each division is whole, on the screen and in print" {
+  // The two lists tie for the last seat, by their second quotients.
+  (votes, shown) = each((24, "24 ÷ 2 = 12"), (25, "25 ÷ 2 = 12 1/2"), (1, "1 ÷ 2 = 1/2"))
+  var election = election_of(3, [(votes, "mm"), (votes, "mm")])
+  for length in 1..=70 {
+    election.lists[0].name = "A".repeat(length)
+    var user = Typist(election)
+    expect user.see("3e").replace(no_break, " ").count(shown) == 2
+    expect working.text(election).count(shown) == 2
   }
 }
