@@ -85,9 +85,24 @@ pub fn person(election: Election, who: Person) -> Text {
 
 pub const no_break = "\u{a0}"
 
-// Keeps a division such as "80 ÷ 2 = 40" on one line when the text is wrapped.
+// Keeps a division such as "25 ÷ 2 = 12 1/2" on one line when the text is wrapped.
 pub fn with_divisions_unbroken(words: Str) -> Text {
-  words.replace(" ÷ ", "{no_break}÷{no_break}").replace(" = ", "{no_break}={no_break}")
+  bound = words.replace(" ÷ ", "{no_break}÷{no_break}").replace(" = ", "{no_break}={no_break}")
+  var joined = ""
+  for word in bound.words() {
+    if not joined.is_empty() {
+      joined += if is_fraction(word) { no_break } else { " " }
+    }
+
+    joined += word
+  }
+
+  joined
+}
+
+fn is_fraction(word: Str) -> Bool {
+  (numerator, denominator) = word.cut('/')
+  denominator is not none and numerator.to_u64() is not none
 }
 
 // Joins the items as in "A, B and C".
