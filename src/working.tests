@@ -133,3 +133,11 @@ test "a quotient's fraction stays on the line of its whole number" {
   election.lists[0].candidates[1].name = "Maximilian Schmidt (Sales)"
   expect text(election).count("1225 ÷ 2 = 612 1/2") == 2
 }
+
+test "the tables fit the page when lists and rules have their full names" {
+  var election = with_minimum(1, election_of(2, [(100, "mm"), (30, "w")]))
+  election.lists[0].name = "Independent Employees of the North Plant"
+  election.lists[1].name = "Together for Fair Work and Fair Pay"
+  election.minimum.next_quotient_rule = "Section 15 (5) no. 2 of the Election Rules"
+  for line in text(election).lines() { expect unicode.display_width(line) <= 78 }
+}
