@@ -141,3 +141,39 @@ test "the tables fit the page when lists and rules have their full names" {
   election.minimum.next_quotient_rule = "Section 15 (5) no. 2 of the Election Rules"
   for line in text(election).lines() { expect unicode.display_width(line) <= 78 }
 }
+
+// Words of one letter that the working doesn't otherwise use, some of them longer than a line.
+fn filler(letter: Str, edit rng: random.Rng) -> Text {
+  longest = [8, 8, 20, 100][rng.below(4)]
+  List.filled_by(rng.below(8), _ => " " + letter.repeat(1 + rng.below(longest))).join("")
+}
+
+test "whatever the names and votes, the working fits the page and leaves nothing out" (seed: u64) {
+  var rng = random.new(seed)
+  var election = random_election(edit rng)
+  election.title += filler("þ", edit rng)
+  if edit election.minimum.same_list_rule is some(name) { name += filler("ð", edit rng) }
+  scale = [1, 1001, 700_000_000_000_000_001][rng.below(3)]
+  for edit list in election.lists {
+    list.votes *= scale
+    list.name += filler("名", edit rng)
+    for edit candidate in list.candidates { candidate.name += filler("ø", edit rng) }
+  }
+
+  election = with_random_lots(election, edit rng)
+  printed = text(election)
+  for line in printed.lines() { expect unicode.display_width(line) <= 78 }
+  expect printed.count("þ") == election.title.count("þ")
+
+  reached = Progress.after(allocate(election).steps)
+  divided = quotients(election, reached)
+  expect divided.count("名") == election.lists.sum(list => list.name.count("名"))
+  for used, _ in reached.fates { expect divided.contains(reached.cell(used)) }
+
+  listed = outcome(election, allocate(election), reached)
+  seated = reached.members.map(member => {
+    explain.person(election, member.seat.holder) + (member.rule?.name else "")
+  })
+
+  for letter in ["ð", "名", "ø"] { expect listed.count(letter) == seated.join("").count(letter) }
+}
