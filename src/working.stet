@@ -1,6 +1,7 @@
 // The full working, as plain text to print and post.
 import unicode
-import unicode/wrapping
+import extra/prompt/tables
+import extra/ucd/breaks
 import ./allocation { allocate }
 import ./count { Count }
 import ./election { Election }
@@ -9,7 +10,9 @@ import ./progress { Progress, legend, quotient_at }
 import ./recount { Comparison }
 
 const page_width = 78
-const lists_per_table = 4
+const column_gap = 2
+const max_lists_per_table = 4
+const divisor_heading = "Divisor"
 
 pub fn text(election: Election) -> Text {
   count = allocate(election)
@@ -32,18 +35,25 @@ pub fn trial_text(trial: Election, comparison: Comparison) -> Text {
 }
 
 fn heading(title: Str, line: Str) -> Text {
-  "{title}\n{line.repeat(unicode.display_width(title))}\n"
+  "{paragraph(title)}{line.repeat(min(unicode.display_width(title), page_width))}\n"
 }
 
 // Wraps the words to the page, with `marker` hanging before the first line.
 fn paragraph(words: Str, marker: Str = "") -> Text {
   width = F64(page_width - marker.size)
-  lines = wrapping.at_spaces(
+  rows = breaks.wrap_with_measure(
     explain.with_divisions_unbroken(words),
     width,
     word => F64(unicode.display_width(word)),
   )
+  lines = rows.map(row => row.to_text())
   "{marker}{lines.join("\n" + " ".repeat(marker.size))}\n".replace(explain.no_break, " ")
+}
+
+// If the table is too wide for the page, its widest columns are narrowed and their cells wrapped.
+fn fitted_table(rows: [List<Text>], align: [unicode.Align] = []) -> Text {
+  options = tables.Options { border: :borderless, align, width: page_width, has_header: false }
+  tables.render(rows, options)
 }
 
 fn rules(election: Election) -> Text {
@@ -64,9 +74,9 @@ fn rules(election: Election) -> Text {
 fn lists(election: Election) -> Text {
   var section = "Votes in all: {election.lists.sum(list => i128(list.votes))}\n"
   for list in election.lists {
-    section += "\n{list.name}: {list.votes.with_noun("vote")}\n"
+    section += "\n" + paragraph("{list.name}: {list.votes.with_noun("vote")}")
     for rank, candidate in list.candidates {
-      section += "{numbered(rank)}{candidate.name} ({candidate.gender.name})\n"
+      section += paragraph("{candidate.name} ({candidate.gender.name})", numbered(rank))
     }
   }
 
@@ -77,17 +87,32 @@ fn numbered(index: Size) -> Text { "{index + 1}. ".pad_start(5) }
 
 fn quotients(election: Election, reached: Progress) -> Text {
   var section = "{legend}\n"
-  for lists_shown in List.filled_by(election.lists.size, list => list).chunks(lists_per_table) {
-    var rows: List<List<Text>> = [["Divisor"] + lists_shown.map(list => election.lists[list].name)]
+  all_lists = List.filled_by(election.lists.size, list => list)
+  for lists_shown in all_lists.chunks(lists_per_table(election, reached)) {
+    var rows: List<List<Text>> = [
+      [divisor_heading] + lists_shown.map(list => election.lists[list].name),
+    ]
     for row in 0..reached.divisor_count() {
       cells = lists_shown.map(list => reached.cell(quotient_at(election, list, row)))
       rows.push(["÷ {row + 1}"] + cells)
     }
 
-    section += "\n" + unicode.format_table(rows, [])
+    section += "\n" + fitted_table(rows)
   }
 
   section
+}
+
+// As many as fit side by side without wrapping a number. Their names may wrap.
+fn lists_per_table(election: Election, reached: Progress) -> Int {
+  var widest = divisor_heading.size
+  for row in 0..reached.divisor_count() {
+    for list in 0..election.lists.size {
+      widest = max(widest, reached.cell(quotient_at(election, list, row)).size)
+    }
+  }
+
+  min((page_width - divisor_heading.size) / (widest + column_gap), max_lists_per_table)
 }
 
 fn steps(election: Election, count: Count) -> Text {
@@ -120,5 +145,5 @@ fn outcome(election: Election, count: Count, reached: Progress) -> Text {
     ])
   }
 
-  summary + "\n" + unicode.format_table(rows, [:right])
+  summary + "\n" + fitted_table(rows, [:right])
 }
