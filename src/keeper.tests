@@ -21,3 +21,15 @@ fn see_without_folder(keys: Str, size: (Int, Int)) -> Text {
 test "a lot that couldn't be saved is reported in a short window" {
   expect see_without_folder("3ed{down}\r", (80, each(24, 12))).contains("NOT SAVED")
 }
+
+// Eight rows hold the heading, the keys and both warnings.
+test "no screen crowds out a warning, or the keys" (wider: u8, taller: u8) {
+  size = (40 + Int(wider), 8 + Int(taller % 24))
+  for keys in ["1", "2", "3", "3e", "3r\r5\r"] {
+    screen = see_without_folder("2v130\r{keys}", size)
+    expect screen.contains("NOT SAVED") and screen.contains("quit")
+  }
+
+  screen = see_without_folder("2v130\r3r\r5\rp", size)
+  expect screen.contains("NOT SAVED") and screen.contains("NOT PRINTED")
+}
