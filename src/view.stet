@@ -9,11 +9,14 @@ import ./rules_screen
 
 pub fn show(edit app: App) {
   header(edit app)
-  match app.screen {
+
+  // The screen only gets the rows that are left, so it can't push the keys or a warning out of
+  // sight.
+  ui.with_size((_, _) => match app.screen {
     :rules => rules_screen.show(edit app)
     :lists => lists_screen.show(edit app)
     :count => count_screen.show(edit app)
-  }
+  })
 
   if ui.is_pressed(:char('q'), help: "quit") { ui.quit() }
   ui.key_help()
