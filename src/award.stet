@@ -6,8 +6,8 @@ import ./count { Award, Count, settle_by_lot }
 import ./election { Election, Person }
 import ./quotient { Quotient, filter_twice, highest, is_at_least, is_level, spends }
 import ./rulebook {
-  are_unused, follows_rules, is_allowed, is_list_quotient, is_next_in_line, is_open, is_own_seat,
-  is_standing, is_tie_between, is_undisputed_win, is_waiting, seats_after, was_drawn,
+  are_unused, follows_rules, has_its_turn, is_allowed, is_list_quotient, is_next_in_line, is_open,
+  is_own_seat, is_standing, is_tie_between, is_undisputed_win, is_waiting, seats_after, was_drawn,
 }
 
 fn has_candidate_for(election: Election, quotient: Quotient) -> Bool {
@@ -106,6 +106,7 @@ pub fn award_seats(election: Election) -> Count {
 
     // A list that can't fill the seat drops out before any lots are drawn for it.
     if tied.first_where(next => not has_candidate_for(election, next)) is some(passed_over) {
+      proof highest_has_its_turn(election, count.council.seats, count.unused, passed_over)
       _ = exhausted.add(passed_over.list)
       count.steps.push(:exhausted(passed_over))
       continue

@@ -19,10 +19,12 @@ pub spec fn is_allowed(election: Election, earlier: [Step], step: Step) -> Bool 
     :awarded(award) => award.index == seats.size
       and is_own_seat(election, award.seat)
       and is_next_in_line(election, seats, award.seat.quotient)
-    :exhausted(next) =>
-      is_list_quotient(election, next) and next.divisor > election.lists[next.list].candidates.size
+    :exhausted(next) => is_list_quotient(election, next)
+      and next.divisor > election.lists[next.list].candidates.size
+      and has_its_turn(election, seats, next)
     :drawn(draw) => election.draws.has(draw)
     :left_vacant(vacant) => vacant == election.seats - seats.size
+      and every other: Quotient { not is_waiting(election, seats, other) }
     :minimum_checked(held) => held == held_by_group(election, seats)
     :replaced(change) => is_needed(election, seats, change)
       and is_first_to_go(election, seats, change.before)
@@ -103,6 +105,14 @@ pub spec fn is_waiting(election: Election, seats: [Seat], quotient: Quotient) ->
 
 pub spec fn is_next_in_line(election: Election, seats: [Seat], quotient: Quotient) -> Bool {
   is_waiting(election, seats, quotient) and every other: Quotient {
+    if is_waiting(election, seats, other) { is_at_least(quotient, other) }
+  }
+}
+
+// Nobody who is waiting has a higher quotient.
+pub spec fn has_its_turn(election: Election, seats: [Seat], quotient: Quotient) -> Bool {
+  opaque
+  every other: Quotient {
     if is_waiting(election, seats, other) { is_at_least(quotient, other) }
   }
 }

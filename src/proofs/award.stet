@@ -108,6 +108,21 @@ proof fn rivals_are_next_in_line(
   }
 }
 
+// A list's later quotients are lower than its first unused one.
+proof fn highest_has_its_turn(
+  election: Election,
+  seats: [Seat],
+  unused: [Quotient],
+  top: Quotient,
+) {
+  require wait_in_order(election, seats, unused)
+  require every next in unused {
+    if rivals(election, next, next) { is_at_least(top, next) }
+  }
+
+  claim has_its_turn(election, seats, top)
+}
+
 proof fn no_tie_is_left(election: Election, seats: [Seat], unused: [Quotient], seats_left: Int) {
   require wait_in_order(election, seats, unused)
   require seats_left == 0 or every next in unused { not rivals(election, next, next) }
