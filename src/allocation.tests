@@ -1,7 +1,7 @@
 import random
 import ./lots { Draw }
 import ./model
-import ./samples { random_election, with_random_lots }
+import ./samples { random_election, random_shortfall, with_random_lots }
 
 // The councils that the committee could end up with, over all results of the lots it's asked for.
 fn reachable_councils(election: Election) -> Set<List<Text>> {
@@ -24,6 +24,14 @@ test "the lots that are asked for can lead to just the councils that the rules a
   var rng = random.new(seed)
   for _ in 0..100 {
     election = random_election(edit rng)
+    expect reachable_councils(election) == model.possible_councils(election)
+  }
+}
+
+test "so can the lots of an election that needs many replacements" (seed: u64) {
+  var rng = random.new(seed)
+  for _ in 0..30 {
+    election = random_shortfall(edit rng)
     expect reachable_councils(election) == model.possible_councils(election)
   }
 }

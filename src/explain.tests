@@ -116,3 +116,12 @@ test "wherever a line ends, each division is whole, on the screen and in print" 
     expect working.text(election).count(shown) == 2
   }
 }
+
+test "a tie over who takes over a seat says so if it needs no lot" {
+  election = with_minimum(2, election_of(2, [(40, "mm"), (10, "w"), (10, "w"), (9, "w")]))
+  told = explained(election)
+  expect told[3].detail.ends_with(
+    "level with C, but the same people are elected either way, so no lot is needed."
+  )
+  expect told[4].detail.ends_with("and C1 is its next woman.")
+}
