@@ -16,6 +16,14 @@
   need something to tell them apart, such as a department. Case, spacing, invisible characters and
   the dot of a Turkish i don't make a new name. Accents and punctuation do, so Müller and Mueller, or
   O'Brien and O’Brien, count as two people.
+- **Is a tie deciding if its winner then has to give way for the minimum?** Yes. A tie pauses the
+  count if it changes who sits at that stage, even where the final council is the same whoever is
+  drawn. To skip that lot, the program would have to choose whom the working names for the seat.
+- **Does a level list take part in a lot over who takes over a seat, if its candidates of the group
+  are elected either way?** Yes. If it's drawn, it takes that seat and the others draw again. Leaving
+  it out would save a draw and allow the same councils.
+- **Does taking back a lot take back the later ones?** No. They're out of sight until their ties come
+  up again, and then apply without a pause. So after a rehearsal, take back each lot, the last first.
 
 ## Rules that must always hold
 1. Seats go to the highest quotients, compared exactly, with no rounding.
@@ -30,14 +38,11 @@
 - The committee enters the minimum as a number of seats. It isn't worked out from the workforce, and
   can't be above the number of seats.
 - Everybody who isn't in the smaller group can be replaced, including gender-diverse members.
-- A tie pauses the count only if it changes who sits at that stage. So a lot for the last seat is
-  drawn even if its winner then has to give way for the minimum.
 - A list with no candidate left takes no part in a lot. One that loses a lot keeps that quotient
   as its highest unused one.
 - If several places are at stake in a tie, one list is drawn for each.
-- Any lot over who gives way is drawn before the first replacement.
-- A lot over who takes over a seat includes a level list whose candidates of the group are elected
-  either way. Drawing that list uses up none of the places at stake, so the others draw again.
+- Any lot over who gives way is drawn before the first replacement. If members are level and all
+  of them give way, the steps don't mention that tie.
 - A lot is kept, and applies whenever the very same tie comes up, also in a trial: the same lists in
   the same order, with the same votes, divisors and number of places. If any of those changes, it
   has to be entered again. A list that's renamed keeps its own lots, and gets no others.
@@ -46,6 +51,8 @@
 - A trial names everybody who would gain or lose a seat. If it would leave more seats vacant, or
   fewer, it also says how many members the council would have.
 - The working of a paused count ends at the tie, with no table of members.
+- The table of quotients on the screen shows the rows around the current step, and doesn't scroll.
+  The printed one has them all.
 - Numbers are typed in digits only, with no thousands separator.
 - Only one window can have an election open. `--print` works beside it.
 - A failed save is shown and tried again each second. If it still fails at the end, the election is

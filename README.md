@@ -41,7 +41,8 @@ src/rulebook.stet says what a count may do at each step, and every count is prov
 - Quotients are compared exactly, and each seat is awarded to the highest that's left. Before
   replacements, nobody who is left out has a higher quotient than somebody who got a seat.
 - No more seats are awarded than the council has. Unless the count is paused, none stays vacant
-  while a list with votes has somebody to fill it.
+  while a list with votes has somebody to fill it. A step says that a list is passed over only if it
+  has no candidate for that quotient, and nobody who is waiting has a higher one.
 - No entry on a list holds two seats, at any step. An election that's entered or loaded has no
   candidate's name twice, and no list's. Which spellings count as one name is only tested, and so is
   accepting a valid entry.
@@ -49,15 +50,15 @@ src/rulebook.stet says what a count may do at each step, and every count is prov
 **Ties**
 - The program settles no deciding tie itself: not for a seat, for who gives way, or for which list
   takes over a seat. If a finished stage has favored one of two equals, the committee entered that
-  as the result of a lot between them.
+  as the result of a lot between them. No lot that's entered or loaded has two results.
 - The count pauses only for equal quotients that outnumber their places, and whose lot hasn't been
   entered. For a seat, those are exactly the lists that are next in line, and the seats that are
   left. That a lot over a replacement is never needless is only tested.
 
 **The minimum**
 - A member is replaced only while the group is short of its minimum. That member is outside the
-  group, and has the lowest quotient of those whom a supplied rule can replace. The newcomer is
-  their own list's next candidate of the group.
+  group, and has the lowest quotient of those whom a supplied rule can replace. The newcomer is the
+  group's next candidate on the list that keeps or takes over the seat.
 - Each replacement names a rule that the committee supplied, and does what that rule says. The
   second rule is used only where the first doesn't apply.
 - Replacements leave the number of seats unchanged, and no seat changes hands without a step for it.
@@ -68,8 +69,8 @@ src/rulebook.stet says what a count may do at each step, and every count is prov
 - The steps add up to the council that was counted, and the count behind the screen is always that
   of the election that's shown. Drawing and printing them is only tested.
 - Starting, changing and ending a trial leave the real election as it was. A trial is compared with
-  the real election's current count, and finds exactly who would gain or lose a seat. Putting that
-  into words, and that every key stays in the trial, is only tested.
+  the real election's current count. Whom it names as gaining or losing a seat, and that every key
+  stays in the trial, is only tested.
 - What's saved while the screen is open is the real election, never a trial. A save that fails is
   remembered until one succeeds. The warning, the retries and the last save are only tested.
 
@@ -79,6 +80,9 @@ src/rulebook.stet says what a count may do at each step, and every count is prov
   tie in every way.
 - The keys, including those that enter a lot, the screens, the printed working and the wording of
   each step, including which lists it calls level when no lot is needed.
+- That each lot and each exhausted list gets a step, and that changing a name never changes a count.
+- That the printed working fits 78 columns, that no quotient is split between lines, and that the
+  warnings stay in sight in a window of 40 by 8 or more.
 - Saving and reading back, including on a full disk, with a second window, and after a kill, a
   signal or a power cut.
 - An election of 100 lists and 1,000 seats, through the built program.
