@@ -1,7 +1,7 @@
 // The full working, as plain text to print and post.
 import unicode
 import extra/prompt/tables
-import extra/ucd/breaks
+import extra/tui
 import ./allocation { allocate }
 import ./count { Count }
 import ./election { Election }
@@ -40,13 +40,9 @@ fn heading(title: Str, line: Str) -> Text {
 
 // Wraps the words to the page, with `marker` hanging before the first line.
 fn paragraph(words: Str, marker: Str = "") -> Text {
-  width = F64(page_width - marker.size)
-  rows = breaks.wrap_with_measure(
-    explain.with_divisions_unbroken(words),
-    width,
-    word => F64(unicode.display_width(word)),
-  )
-  lines = rows.map(row => row.to_text())
+  run = tui.Run { text: explain.with_divisions_unbroken(words) }
+  rows = tui.wrap([run], page_width - marker.size)
+  lines = rows.map(row => "{row.map(piece => piece.text).join("").trim_end()}")
   "{marker}{lines.join("\n" + " ".repeat(marker.size))}\n".replace(explain.no_break, " ")
 }
 
