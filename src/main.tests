@@ -5,7 +5,7 @@ import server/scenarios {
   HostProcess, becomes_true, main_host, power_loss, read_file, run_command, set_disk_fault, wait,
   start_command, write_file,
 }
-import ./samples { eventful_election }
+import ./samples { eventful_election, rehearsed_election }
 
 const leave_full_screen = "\x1b[?1049l"
 
@@ -182,5 +182,18 @@ test "a lot is kept and printed, and a trial touches only its own file" with sce
 
     trial = read_file("vote/recount.txt") else ""
     expect trial.starts_with("TRIAL RECOUNT") and trial.contains("A: 10 votes")
+  })
+}
+
+test "a lot that went with an earlier one is still gone after reopening" with scenarios {
+  scenarios.run(main, autostart: false, () => {
+    write_file("vote/election.json", json.encode(rehearsed_election()))
+    first = start()
+    first.type_text("3 uyd\x1b[B\rq")
+    expect first.wait_for_exit(2s) == 0
+
+    second = start()
+    press(second, "3e", "South (10")
+    expect screen(second).contains("Paused") and screen(second).contains("1 Nils")
   })
 }

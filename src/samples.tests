@@ -98,3 +98,16 @@ pub fn with_random_lots(take election: Election, edit rng: random.Rng) -> Electi
 pub fn eventful_election() -> Election {
   with_minimum(2, election_of(4, [(120, "m"), (80, "mmmw"), (50, "m"), (40, "m"), (25, "w")]))
 }
+
+// Three lists are level for two seats. North was drawn first and West second.
+pub fn rehearsed_election() -> Election {
+  var election = election_of(2, [(10, "m"), (10, "m"), (10, "m"), (1, "m")])
+  names: List<(Str, Str)> = [("North", "Nils"), ("South", "Sam"), ("West", "Wim"), ("East", "Ed")]
+  for index, (list, candidate) in names {
+    election.lists[index].name = list
+    election.lists[index].candidates[0].name = candidate
+  }
+
+  for list in ["North", "West"] { draw_list(edit election, allocate(election), list) }
+  election
+}
