@@ -125,6 +125,12 @@ pub fn App.move(edit self, person: Person, rank: Size) {
 }
 
 pub fn App.remove(edit self, removal: Removal) {
+  // Taking back a lot keeps just the lots that the count on the screen used before it.
+  spec steps = (old @desk).count.steps
+  claim if removal is :draw(draw) and steps.find(:drawn(draw)) is some(at) {
+    every lot: Draw { @desk.shown().draws.has(lot) == steps[..at].has(:drawn(lot)) }
+  }
+
   @adjust((edit election) => match removal {
     :list(list) => _ = election.lists.remove(list)
     :candidate(person) => _ = election.lists[person.list].candidates.remove(person.rank)

@@ -1,4 +1,9 @@
-import ./samples { members, rehearsed_election, tied_lists }
+import random
+import ./allocation { allocate }
+import ./election { Election }
+import ./samples {
+  members, random_election, random_shortfall, rehearsed_election, tied_lists, with_random_lots,
+}
 import ./typist { Typist, down, escape }
 
 // Who sits in the count that's shown, and which lists it's paused between.
@@ -45,4 +50,48 @@ test "in a trial, only the trial's lots are taken back" {
 
   user.press(escape)
   expect standing(user) == ("Nils Wim", "") and user.official() == rehearsed_election()
+}
+
+test "once a lot is taken back, those before it stand and every later tie waits" (seed: u64) {
+  var rng = random.new(seed)
+  for _ in 0..4 {
+    var election = if rng.below(2) == 0 {
+      random_election(edit rng)
+    } else {
+      random_shortfall(edit rng)
+    }
+
+    // Some lots are left over from a larger council, and a file can have them in any order.
+    election.draws =
+      with_random_lots(Election { ..election, seats: election.seats + 1 }, edit rng).draws
+    election = with_random_lots(election, edit rng)
+    rng.shuffle(edit election.draws)
+
+    steps = allocate(election).steps
+    for at, step in steps {
+      :drawn(draw) = step else continue
+      var user = Typist(election)
+      is_trial = rng.below(2) == 0
+      if is_trial { user.press("3r\r{election.lists[0].votes}\r") }
+
+      question = user.see("3s{" ".repeat(at + 1)}u")
+      expect user.see("y").contains("Paused")
+      expect user.app.desk.count.steps == steps[..at] and user.app.desk.count.paused_at == draw.tie
+
+      // The same results bring up the same ties, and each has to be entered again.
+      for later in steps[at..] {
+        :drawn(again) = later else continue
+        expect user.app.desk.count.paused_at == again.tie
+        user.press("ed{down.repeat(again.drawn + 1)}\r")
+      }
+
+      expect user.app.desk.count.steps == steps
+      expect user.app.desk.shown().draws.all(kept => steps.has(:drawn(kept)))
+      expect not is_trial or user.official() == election
+
+      others = election.draws.size - steps[..at + 1].count(used => used is :drawn(_))
+      expect question.contains("other lot") == (others > 0)
+      expect question.contains(" {others} other lot") == (others > 0)
+    }
+  }
 }
