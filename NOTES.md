@@ -22,8 +22,6 @@
 - **Does a level list take part in a lot over who takes over a seat, if its candidates of the group
   are elected either way?** Yes. If it's drawn, it takes that seat and the others draw again. Leaving
   it out would save a draw and allow the same councils.
-- **Does taking back a lot take back the later ones?** No. They're out of sight until their ties come
-  up again, and then apply without a pause. So after a rehearsal, take back each lot, the last first.
 
 ## Rules that must always hold
 1. Seats go to the highest quotients, compared exactly, with no rounding.
@@ -33,6 +31,8 @@
 5. Nobody loses a seat unless the minimum needs it, and a minimum that isn't met is reported.
 6. Trying a recount figure never changes the real figures or lots.
 7. What we entered isn't lost without our being told.
+8. Once a lot is taken back, every deciding tie from that step on waits for a new draw, and the lots
+   before it stand.
 
 ## Other rules that a user would notice
 - The committee enters the minimum as a number of seats. It isn't worked out from the workforce, and
@@ -46,6 +46,9 @@
 - A lot is kept, and applies whenever the very same tie comes up, also in a trial: the same lists in
   the same order, with the same votes, divisors and number of places. If any of those changes, it
   has to be entered again. A list that's renamed keeps its own lots, and gets no others.
+- Taking back a lot keeps only the lots that the count on the screen used before it. Those kept for
+  ties that don't come up with today's figures go too, and the question says how many others go. In
+  a trial, only the trial's lots are taken back. Changing a figure keeps every lot.
 - A trial recount isn't saved, and ends on leaving the Count screen. To adopt its figure, enter that
   as the list's votes.
 - A trial names everybody who would gain or lose a seat. If it would leave more seats vacant, or

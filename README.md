@@ -25,7 +25,8 @@ quits.
    gender-diverse candidate. Enter renames, and x removes. Right goes to the candidates, where + and
    \- reorder them, and g changes a gender.
 3. **Count.** Space steps on and Left back, and s and e go to the start and the end.
-   - At a deciding tie, draw lots, and press d to enter the result. On that step, u takes it back.
+   - At a deciding tie, draw lots, and press d to enter the result. On that step, u takes it back,
+     along with every other lot but those that the count used before it.
    - r tries a recount figure, and says who would be elected instead. Esc returns to the real figures.
    - p writes the full working to working.txt in the folder, or a trial's to recount.txt.
    - If something doesn't fit, l shows the other lists, and Up and Down scroll the council or, after
@@ -54,6 +55,8 @@ src/rulebook.stet says what a count may do at each step, and every count is prov
 - The count pauses only for equal quotients that outnumber their places, and whose lot hasn't been
   entered. For a seat, those are exactly the lists that are next in line, and the seats that are
   left. That a lot over a replacement is never needless is only tested.
+- Taking back a lot keeps just the lots that the count on the screen used before it. That the count
+  then pauses at that very step, and the number of other lots in the question, are only tested.
 
 **The minimum**
 - A member is replaced only while the group is short of its minimum. That member is outside the

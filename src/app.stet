@@ -131,11 +131,15 @@ pub fn App.remove(edit self, removal: Removal) {
     every lot: Draw { @desk.shown().draws.has(lot) == steps[..at].has(:drawn(lot)) }
   }
 
-  @adjust((edit election) => match removal {
-    :list(list) => _ = election.lists.remove(list)
-    :candidate(person) => _ = election.lists[person.list].candidates.remove(person.rank)
-    :draw(draw) => election.draws.retain(other => other.tie != draw.tie)
-  })
+  match removal {
+    :list(list) => @adjust((edit election) => _ = election.lists.remove(list))
+    :candidate(person) =>
+      @adjust((edit election) => _ = election.lists[person.list].candidates.remove(person.rank))
+    :draw(draw) => {
+      kept = @desk.count.draws_before(draw)
+      @adjust((edit election) => election.draws = kept)
+    }
+  }
 
   @dialog = :closed
 }

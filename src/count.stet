@@ -54,6 +54,12 @@ pub fn Count.new(election: Election) -> Count {
   Count { council: Council.new(), unused }
 }
 
+// The lots that the count used before it came to this one.
+pub fn Count.draws_before(self, draw: Draw) -> List<Draw> {
+  at = @steps.find(:drawn(draw)) else panic("the lot is one of the count's steps")
+  @steps[..at].filter_map(step => if step is :drawn(earlier) { earlier } else { none })
+}
+
 // Returns the quotient that the committee drew, and records that step. If they haven't drawn yet,
 // this fails with the tie, which pauses the count.
 pub fn settle_by_lot(

@@ -1,6 +1,7 @@
 // The questions that open over a screen.
 import extra/term_ui as ui
 import ./app { App, Prompt, Removal }
+import ./desk { Desk }
 import ./explain
 import ./lots { Draw, Tie }
 
@@ -36,13 +37,23 @@ fn confirm_removal(edit app: App, removal: Removal) {
   question = match removal {
     :list(list) => "Remove {election.lists[list].name}, with its votes and candidates?"
     :candidate(person) => "Remove {explain.person(election, person)}?"
-    :draw(draw) => "Take back the entry that {draw.list()} was drawn?"
+    :draw(draw) => take_back_question(app.desk, draw)
   }
 
   framed(edit app, "Remove", (edit state) => {
     ui.text(question)
     if ui.is_pressed(:char('y'), help: "yes") { state.remove(removal) }
   })
+}
+
+fn take_back_question(desk: Desk, draw: Draw) -> Text {
+  question = "Take back the entry that {draw.list()} was drawn?"
+
+  // A file that was edited by hand may have the same lot twice.
+  stored = Set.of(desk.shown().draws).size
+  others = stored - desk.count.draws_before(draw).size - 1
+  if others == 0 { return question }
+  "{question}\n{others.with_noun("other lot is", "other lots are")} taken back with it."
 }
 
 // The first row chooses nobody, so that a stray Enter can't settle the tie.

@@ -43,6 +43,14 @@ test "lots that were kept for other figures are taken back too" {
   expect standing(user) == ("", "North South West")
 }
 
+test "a lot that a file repeats counts once" {
+  var election = rehearsed_election()
+  election.draws += rehearsed_election().draws
+  var user = Typist(election)
+  expect user.see("3 u").contains("1 other lot is taken back with it.")
+  expect not user.see("{escape}  u").contains("other lot")
+}
+
 test "in a trial, only the trial's lots are taken back" {
   var user = Typist(rehearsed_election())
   user.press("3r{down}{down}{down}\r2\rs uyd{down}\r")
