@@ -44,3 +44,34 @@ test "correcting a list's name keeps the lot that it took part in" {
   expect user.see("3ed{down}{down}\re").contains("Result")
   expect user.see("2{down}\rakers\r3 ").contains("Bakers was drawn")
 }
+
+// A has Pat O'Brien and Eva Meyer-Roth, and B has nobody yet.
+fn election_with_punctuation() -> Election {
+  var election = election_of(2, [(9, "mw"), (5, "")])
+  election.lists[0].candidates[0].name = "Pat O'Brien"
+  election.lists[0].candidates[1].name = "Eva Meyer-Roth"
+  election
+}
+
+test "another kind of apostrophe or hyphen doesn't make another candidate" {
+  var user = Typist(election_with_punctuation())
+  name = each("Pat O’Brien", "PAT O´BRIEN", "Eva Meyer–Roth")
+  expect user.see("2{down}w{name}\r").contains("{name} is already a candidate.")
+  expect user.official() == election_with_punctuation()
+}
+
+test "names that differ in more than that are accepted, and kept as typed" {
+  var user = Typist(election_with_punctuation())
+  user.press("2{down}")
+  for rank, name in ["Pat OBrien", "Jan Müller", "Jan Mueller", "Jo D’Arcy–Lee"] {
+    expect user.see("m{name}\r").contains(name)
+    expect user.official().lists[1].candidates[rank].name == name
+  }
+}
+
+test "another kind of apostrophe doesn't make another list" {
+  var user = Typist(Election {})
+  screen = user.see("2aWorkers' Voice\r9\raWorkers’ Voice\r")
+  expect screen.contains("There's already a list called Workers’ Voice.")
+  expect user.official().lists.size == 1
+}
