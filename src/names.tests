@@ -24,3 +24,24 @@ test "names that differ in a letter, an accent or a department are different peo
   expect first_repeat(["Ann Muller", "Ann Müller", "Anna Müller", "Ann Müller (Sales)"]) is none
   expect first_repeat(["Żak", "Zak"]) is none
 }
+
+const every_apostrophe = "\u{27}\u{60}\u{b4}\u{2bc}\u{2018}\u{2019}"
+const every_hyphen = "\u{2d}\u{2010}\u{2011}\u{2012}\u{2013}\u{2014}\u{2212}"
+
+test "two marks make the same name just if both are apostrophes or both hyphens" {
+  marks = "{every_apostrophe}{every_hyphen}.,/_\"".chars.map(mark => "{mark}") + [""]
+  for a in marks {
+    for b in marks {
+      are_alike = a == b
+        or (a != ""
+          and b != ""
+          and [every_apostrophe, every_hyphen].any(kind => kind.contains(a) and kind.contains(b)))
+      for pattern in ["O*Brien", "*t Hart", "Andre*", "Zoë*İl*Su", "D’Arcy*Meyer–Roth"] {
+        (first, second) = (pattern.replace("*", a), pattern.replace("*", b))
+        for typed in [second, unicode.upper(second), unicode.nfd(second), " {second}\u{200b}"] {
+          expect (first_repeat([first, typed]) is not none) == are_alike
+        }
+      }
+    }
+  }
+}
