@@ -13,9 +13,9 @@
 - **Can a list without votes win a seat?** No, not even one that would stay vacant or that the
   minimum needs.
 - **Can one person stand on two lists?** No. A name that's already entered is refused, so namesakes
-  need something to tell them apart, such as a department. Case, spacing, invisible characters and
-  the dot of a Turkish i don't make a new name. Accents and punctuation do, so Müller and Mueller, or
-  O'Brien and O’Brien, count as two people.
+  need something to tell them apart, such as a department. Case, spacing, invisible characters, the
+  dot of a Turkish i and the kind of apostrophe or hyphen don't make a new name. Accents and other
+  punctuation do, so Müller and Mueller, or O'Brien and OBrien, count as two people.
 - **Is a tie deciding if its winner then has to give way for the minimum?** Yes. A tie pauses the
   count if it changes who sits at that stage, even where the final council is the same whoever is
   drawn. To skip that lot, the program would have to choose whom the working names for the seat.
@@ -33,6 +33,7 @@
 7. What we entered isn't lost without our being told.
 8. Once a lot is taken back, every deciding tie from that step on waits for a new draw, and the lots
    before it stand.
+9. Names that differ only in the kind of apostrophe or hyphen never both stand.
 
 ## Other rules that a user would notice
 - The committee enters the minimum as a number of seats. It isn't worked out from the workforce, and
@@ -56,6 +57,8 @@
 - The working of a paused count ends at the tie, with no table of members.
 - The table of quotients on the screen shows the rows around the current step, and doesn't scroll.
   The printed one has them all.
+- In the names of candidates and lists, U+0027, U+0060, U+00B4, U+02BC, U+2018 and U+2019 count as
+  one apostrophe, and U+002D, U+2010 to U+2014 and U+2212 as one hyphen. Names are shown as typed.
 - Numbers are typed in digits only, with no thousands separator.
 - Only one window can have an election open. `--print` works beside it.
 - A failed save is shown and tried again each second. If it still fails at the end, the election is

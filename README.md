@@ -32,6 +32,12 @@ quits.
    - If something doesn't fit, l shows the other lists, and Up and Down scroll the council or, after
      Tab, the explanation.
 
+## Limits
+A name that's already entered is refused, whatever its case, its spacing or its kind of apostrophe or
+hyphen. A saved election with such a repeat is left untouched, and doesn't open until you change one
+of the names in election.json. Other spellings aren't caught: Müller and Mueller may be two people,
+so they count as two, and you have to check that they are.
+
 NOTES.md has the choices that the program makes where the spec is silent. Compare them with your
 own rules before you rely on a result.
 

@@ -4,7 +4,8 @@ import unicode
 // Leaves one space between words, and none at the ends.
 pub fn tidy(name: Str) -> Text { unicode.words(name).join(" ") }
 
-// Names have the same key if they differ only in case, spacing or invisible characters.
+// Names have the same key if they differ only in case, spacing, invisible characters or the kind
+// of apostrophe or hyphen.
 pub fn key(name: Str) -> Text {
   var visible = ""
   for char in name.chars {
@@ -12,7 +13,18 @@ pub fn key(name: Str) -> Text {
   }
 
   // I is the capital of i, but in Turkish of ı, where İ is that of i. So all four count as one.
-  unicode.name_key(tidy(visible)).replace("ı", "i").replace("i\u{307}", "i")
+  letters = unicode.name_key(tidy(visible)).replace("ı", "i").replace("i\u{307}", "i")
+
+  // This comes last, since a change of case can bring out an apostrophe, as it does from ŉ.
+  var plain = ""
+  for char in letters.chars { plain.push_char(plain_form(char)) }
+  plain
+}
+
+table plain_form(char: Char) -> Char {
+  '\u{60}' or '\u{b4}' or '\u{2bc}' or '\u{2018}' or '\u{2019}' => '\''
+  '\u{2010}'..='\u{2014}' or '\u{2212}' => '-'
+  else                                  => char
 }
 
 pub fn is_readable(name: Str) -> Bool {
