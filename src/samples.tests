@@ -111,3 +111,14 @@ pub fn rehearsed_election() -> Election {
   for list in ["North", "West"] { draw_list(edit election, allocate(election), list) }
   election
 }
+
+// Two lists whose names begin alike are level for the last of 15 seats, at 1400 ÷ 14 and 100 ÷ 1.
+pub fn lopsided_election() -> Election {
+  many = "m".repeat(16)
+  var election = election_of(15, [(1400, many[..]), (100, "mm"), (150, "mm")])
+  for index, name in ["IG Metall Liste Produktion", "IG Metall Liste Verwaltung", "Unabhängige"] {
+    election.lists[index].name = name
+  }
+
+  election
+}

@@ -1,5 +1,6 @@
 // Types at the interface with no terminal, for the tests of each screen.
 import extra/term_ui as ui
+import extra/tui
 import ./app { App }
 import ./election { Election }
 import ./view
@@ -17,12 +18,14 @@ pub fn Typist.new(take election: Election, size: (Int, Int) = (80, 24)) -> Typis
   Typist { app: App.new(election), session: ui.Session.new(size) }
 }
 
-// Returns the text on the screen after these keys.
-pub fn Typist.see(edit self, keys: Str) -> Text {
+// Returns the screen after these keys, with its styles.
+pub fn Typist.frame(edit self, keys: Str) -> tui.Frame {
   @session.send_keys(keys, uses_alt: false)
   edit state = @app
-  @session.render((edit provider) => with ui.View = edit provider { view.show(edit state) }).text()
+  @session.render((edit provider) => with ui.View = edit provider { view.show(edit state) })
 }
+
+pub fn Typist.see(edit self, keys: Str) -> Text { @frame(keys).text() }
 
 pub fn Typist.press(edit self, keys: Str) { _ = @see(keys) }
 
