@@ -1,6 +1,9 @@
+import random
 import extra/term_ui as ui
-import ./samples { lopsided_election }
+import ./allocation { allocate }
+import ./samples { lopsided_election, random_election, random_shortfall, with_random_lots }
 import ./typist { Typist, down, left }
+import ./working
 
 test "the table scrolls to both quotients of a tie, and returns with the next step" {
   var user = Typist(lopsided_election())
@@ -32,4 +35,70 @@ test "the council and the explanation scroll beside the table" {
   scrolled = user.see("{down.repeat(5)}\t{down.repeat(5)}")
   expect scrolled.contains("14 A13") and scrolled.contains("gets a seat.")
   expect scrolled.contains("1400 [1]") and not user.see("j").contains("1400 [1]")
+}
+
+// The lines of the panel on the left, which is the table's. The first has the headings.
+fn table_on(screen: Str) -> List<Text> {
+  screen.lines().filter_map(line => {
+    (panel, council) = line.cut_text("││")
+    if council is none { none } else { "{panel.trim_prefix("│")}" }
+  })
+}
+
+// Each quotient in sight and its text, going by its row's divisor and the heading above it. The
+// lists have the names that election_of gives them.
+fn cells_on(screen: Str, election: Election) -> List<(Quotient, Text)> {
+  lines = table_on(screen).map(line => line.replace("÷", " "))
+  var cells = List<(Quotient, Text)>()
+  for heading in lines[0].split_text("  ").map(piece => "{piece.trim()}") {
+    list = election.lists.find_where(entered => heading.ends_with(entered.name)) else continue
+    start = lines[0].find_bytes(heading) else panic("the heading came from that line")
+    for line in lines[1..] {
+      divisor = line.words().first()?.to_int() else continue
+      cells.push((quotient_at(election, list, divisor - 1), line[start..].cut_text("  ").0.trim()))
+    }
+  }
+
+  cells
+}
+
+test "at any step, the keys on offer reach every printed row, with its marks in place" (seed: u64) {
+  var rng = random.new(seed)
+  entered = if rng.below(2) == 0 { random_election(edit rng) } else { random_shortfall(edit rng) }
+  election = with_random_lots(entered, edit rng)
+  steps = allocate(election).steps
+  position = 1 + rng.below(steps.size)
+  reached = Progress.after(steps[..position])
+
+  // These windows have room for every list, but only for one to four rows.
+  var user = Typist(election, (140, 15 + rng.below(3))), seen = Set<Quotient>()
+  home = user.see("3{" ".repeat(position)}")
+  for offer in ["k rows above", "j rows below"] {
+    var frame = user.frame("")
+    loop {
+      cells = cells_on(frame.text(), election)
+      for (shown, text) in cells {
+        expect text == reached.cell(shown)
+        _ = seen.add(shown)
+      }
+
+      if steps[position - 1] is :awarded(award) {
+        won = award.seat.quotient
+        expect ui.highlighted_text(frame).contains(reached.cell(won))
+          == cells.any(cell => cell.0 == won)
+      }
+
+      next = user.frame(offer.first_bytes(1))
+      expect (next.text() != frame.text()) == frame.text().contains(offer)
+      if next.text() == frame.text() { break }
+      frame = next
+    }
+  }
+
+  for line in working.text(election).cut_text("\nSteps\n").0.lines() {
+    divisor = line.strip_prefix("÷")?.words().first()?.to_int() else continue
+    for list in 0..election.lists.size { expect seen.has(quotient_at(election, list, divisor - 1)) }
+  }
+
+  expect table_on(user.see(" {left}")) == table_on(home)
 }
