@@ -55,8 +55,11 @@
 - A trial names everybody who would gain or lose a seat. If it would leave more seats vacant, or
   fewer, it also says how many members the council would have.
 - The working of a paused count ends at the tie, with no table of members.
-- The table of quotients on the screen shows the rows around the current step, and doesn't scroll.
-  The printed one has them all.
+- The table of quotients on the screen shows the rows around the current step. At any step, it
+  scrolls to every row that the printed one has, and shows which keys reach them. Going to another
+  step returns it to that step's quotient, and so does entering a lot or taking one back.
+- In a short window, the explanation shrinks to leave the table a row. In about ten rows or fewer
+  there's no room for both, and the explanation stays.
 - In the names of candidates and lists, U+0027, U+0060, U+00B4, U+02BC, U+2018 and U+2019 count as
   one apostrophe, and U+002D, U+2010 to U+2014 and U+2212 as one hyphen. Names are shown as typed.
 - Numbers are typed in digits only, with no thousands separator.

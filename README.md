@@ -29,8 +29,9 @@ quits.
      along with every other lot but those that the count used before it.
    - r tries a recount figure, and says who would be elected instead. Esc returns to the real figures.
    - p writes the full working to working.txt in the folder, or a trial's to recount.txt.
-   - If something doesn't fit, l shows the other lists, and Up and Down scroll the council or, after
-     Tab, the explanation.
+   - If the table of quotients doesn't fit, k and j scroll it to the rows above and below, and l shows
+     the other lists. Arrows in its corner say where there are more rows.
+   - Up and Down scroll the council or, after Tab, the explanation.
 
 ## Limits
 A name that's already entered is refused, whatever its case, its spacing or its kind of apostrophe or

@@ -30,8 +30,9 @@ pub data App {
   selected_rank: Size = 0,
   // How many of the count's steps are shown. One past the last is the ending.
   position: Size = 0,
-  // The list that the table of quotients was turned to, away from the current step.
+  // The list and the row that the table of quotients was moved to, away from the current step.
   list_in_view: Size? = none,
+  divisor_in_view: Int? = none,
   dialog: Dialog = :closed,
   wants_printout: Bool = false,
   // A message that stays until the next key.
@@ -57,7 +58,12 @@ pub fn App.go_to(edit self, position: Size) {
   require position <= @last_position()
 
   @position = position
+  @return_to_step()
+}
+
+fn App.return_to_step(edit self) {
   @list_in_view = none
+  @divisor_in_view = none
 }
 
 pub fn App.ask(edit self, field: Field) {
@@ -138,6 +144,7 @@ pub fn App.remove(edit self, removal: Removal) {
     :draw(draw) => {
       kept = @desk.count.draws_before(draw)
       @adjust((edit election) => election.draws = kept)
+      @return_to_step()
     }
   }
 
@@ -146,5 +153,6 @@ pub fn App.remove(edit self, removal: Removal) {
 
 pub fn App.record_draw(edit self, draw: Draw) {
   @adjust((edit election) => election.draws.push(draw))
+  @return_to_step()
   @dialog = :closed
 }

@@ -10,10 +10,13 @@ import ./progress { Progress, legend }
 import ./quotient { Quotient }
 import ./quotient_table
 
+const usual_explanation_height = 7
+const min_table_height = 5  // Two borders, the headings, one row and the legend.
+
 // What the screen says and points at, at one position in the count.
 data Scene { told: Explanation, quotients: List<Quotient> = [], seat: Size? = none }
 
-pub fn show(edit app: App) {
+pub fn show(edit app: App, height: Size) {
   scene = current_scene(app)
   steps = app.desk.count.steps
   reached = Progress.after(steps.first_items(app.position))
@@ -29,7 +32,7 @@ pub fn show(edit app: App) {
 
   ui.label(" {legend}", style: ui.theme().muted)
   title = if 1 <= app.position <= steps.size { "Step {app.position} of {steps.size}" } else { "" }
-  explanation(title, scene.told, app.position)
+  explanation(title, scene.told, app.position, explanation_height(app, height))
   lot_keys(edit app)
   stepping_keys(edit app)
   recount_keys(edit app)
@@ -73,15 +76,19 @@ fn tied(election: Election, tie: Tie) -> List<Quotient> {
 fn quotients(edit app: App, reached: Progress, scene: Scene) {
   election = app.desk.shown()
   list = app.list_in_view else scene.quotients.first()?.list else 0
+  divisor = app.divisor_in_view else scene.quotients.first()?.divisor else reached.divisor_count()
+  row_count = quotient_table.count_rows(election, app.desk.count)
   ui.panel("Quotients", width: :percent(58), () => ui.with_size((width, height) => {
-    page = quotient_table.page(
-      election,
-      reached,
-      list,
-      scene.quotients.first()?.divisor,
-      (width, height),
-    )
+    page = quotient_table.page(election, reached, row_count, list, divisor, (width, height))
     ui.canvas((edit frame) => page.draw(edit frame, election, reached, scene.quotients))
+    if page.up is some(above) and ui.is_pressed(:char('k'), help: "rows above") {
+      app.divisor_in_view = above
+    }
+
+    if page.down is some(below) and ui.is_pressed(:char('j'), help: "rows below") {
+      app.divisor_in_view = below
+    }
+
     if page.next_list is some(next) and ui.is_pressed(:char('l'), help: "other lists") {
       app.list_in_view = next
     }
@@ -110,9 +117,17 @@ fn council(election: Election, reached: Progress, scene: Scene, position: Size) 
   })
 }
 
-// The height is fixed so that the tables stay put. A long explanation scrolls.
-fn explanation(title: Str, told: Explanation, position: Size) {
-  ui.panel(title, height: :fixed(7), padding: (1, 0), () => {
+// This is the same at each step, so that the tables stay put. In a short window it's less, if that
+// leaves room for a row of quotients and a line of the explanation, each inside its border.
+fn explanation_height(app: App, height: Size) -> Size {
+  banner_height = if app.desk.trial is none { 0 } else { 1 }
+  room = height - banner_height - min_table_height
+  if room < 3 { usual_explanation_height } else { min(room, usual_explanation_height) }
+}
+
+// A long explanation scrolls.
+fn explanation(title: Str, told: Explanation, position: Size, height: Size) {
+  ui.panel(title, height: :fixed(height), padding: (1, 0), () => {
     ui.scroll("explanation {position}", () => {
       ui.text(told.headline, style: Style { bold: true })
       ui.text(explain.with_divisions_unbroken(told.detail))

@@ -1,6 +1,8 @@
-// The table of quotients on the screen. It shows the part that the current step is about.
+// The table of quotients on the screen. It shows the part that the current step is about, or that
+// the committee has moved it to.
 import unicode
 import extra/tui { Frame, Style }
+import ./count { Count }
 import ./election { Election }
 import ./progress { Progress, quotient_at }
 import ./quotient { Quotient }
@@ -10,26 +12,35 @@ const max_name_width = 14
 
 data Column { list: Size, width: Int }
 
-// `next_list` is where the following page starts, if the lists need more than one.
+// `next_list` is where the following page starts, if the lists need more than one. If there are
+// more rows, `up` and `down` are the divisors to ask for, to scroll by one.
 pub type Page {
   rows: List<Size>,
   margin: Int,
   columns: List<Column>,
   pub readonly next_list: Size?,
+  pub readonly up: Int?,
+  pub readonly down: Int?,
 }
 
-// Lays out the part of the table that has this list and divisor, or else the last divisor in use.
+// At every step, the table has a row for each seat, and all the rows of the printed one.
+pub fn count_rows(election: Election, count: Count) -> Int {
+  max(election.seats, Progress.after(count.steps).divisor_count())
+}
+
+// Lays out the part of the table that has this list and divisor.
 pub fn page(
   election: Election,
   reached: Progress,
+  row_count: Int,
   list: Size,
-  divisor: Int?,
+  divisor: Int,
   size: (Size, Size),
 ) -> Page {
   (width, height) = size
   room = max(height - 1, 0)
-  first_row = max((divisor else reached.divisor_count()) - room, 0)
-  end_row = min(first_row + room, max(election.seats, reached.divisor_count()))
+  first_row = max(divisor - room, 0)
+  end_row = min(first_row + room, row_count)
   var rows = List<Size>()
   for row in first_row..end_row { rows.push(row) }
 
@@ -42,7 +53,9 @@ pub fn page(
     none
   }
 
-  Page { rows, margin, columns, next_list }
+  up: Int? = if first_row > 0 { end_row - 1 } else { none }
+  down: Int? = if end_row < row_count { end_row + 1 } else { none }
+  Page { rows, margin, columns, next_list, up, down }
 }
 
 pub fn Page.draw(
@@ -52,6 +65,8 @@ pub fn Page.draw(
   reached: Progress,
   highlighted: [Quotient],
 ) {
+  if @up is not none { frame.put(0, 0, "↑", Style {}) }
+  if @down is not none { frame.put(1, 0, "↓", Style {}) }
   for line, row in @rows { frame.put(0, line + 1, "÷{row + 1}", Style { dim: true }) }
 
   var left = @margin

@@ -1,7 +1,9 @@
 import random
 import extra/term_ui as ui
 import ./allocation { allocate }
-import ./samples { lopsided_election, random_election, random_shortfall, with_random_lots }
+import ./samples {
+  election_of, lopsided_election, random_election, random_shortfall, with_minimum, with_random_lots,
+}
 import ./typist { Typist, down, left }
 import ./working
 
@@ -14,6 +16,7 @@ test "the table scrolls to both quotients of a tie, and returns with the next st
 
   expect paused.contains("k rows above") and not top.text().contains("k rows above")
   expect top.text().contains("j rows below") and user.see("jjjj") == paused
+  expect paused.contains("│↑↓") and top.text().contains("│ ↓")
   expect user.see("kkkk{left}").contains("107 9/13 [14]")
 }
 
@@ -37,6 +40,18 @@ test "the council and the explanation scroll beside the table" {
   expect scrolled.contains("1400 [1]") and not user.see("j").contains("1400 [1]")
 }
 
+test "a short window still has a row to scroll, also in a trial" {
+  var user = Typist(lopsided_election(), (80, each(12..17)))
+  paused = user.see(each("3e", "3r\r1400\r"))
+  expect paused.contains("÷14") and paused.contains("Paused")
+  expect user.see("k".repeat(13)).contains("1400 [1]")
+}
+
+test "scrolling and turning to other lists don't undo each other" {
+  var user = Typist(lopsided_election())
+  expect user.see(each("3ekkkkl", "3elkkkk")).contains("150 [10]")
+}
+
 // The lines of the panel on the left, which is the table's. The first has the headings.
 fn table_on(screen: Str) -> List<Text> {
   screen.lines().filter_map(line => {
@@ -48,7 +63,8 @@ fn table_on(screen: Str) -> List<Text> {
 // Each quotient in sight and its text, going by its row's divisor and the heading above it. The
 // lists have the names that election_of gives them.
 fn cells_on(screen: Str, election: Election) -> List<(Quotient, Text)> {
-  lines = table_on(screen).map(line => line.replace("÷", " "))
+  // Without these signs, each column of the screen is one byte.
+  lines = table_on(screen).map(line => line.replace("÷", " ").replace("↑", " ").replace("↓", " "))
   var cells = List<(Quotient, Text)>()
   for heading in lines[0].split_text("  ").map(piece => "{piece.trim()}") {
     list = election.lists.find_where(entered => heading.ends_with(entered.name)) else continue
@@ -62,16 +78,11 @@ fn cells_on(screen: Str, election: Election) -> List<(Quotient, Text)> {
   cells
 }
 
-test "at any step, the keys on offer reach every printed row, with its marks in place" (seed: u64) {
-  var rng = random.new(seed)
-  entered = if rng.below(2) == 0 { random_election(edit rng) } else { random_shortfall(edit rng) }
-  election = with_random_lots(entered, edit rng)
+// Scrolls as far up and down as the screen offers, and then goes to another step and back.
+fn check_scrolling(election: Election, position: Size, height: Int) {
   steps = allocate(election).steps
-  position = 1 + rng.below(steps.size)
   reached = Progress.after(steps[..position])
-
-  // These windows have room for every list, but only for one to four rows.
-  var user = Typist(election, (140, 15 + rng.below(3))), seen = Set<Quotient>()
+  var user = Typist(election, (140, height)), seen = Set<Quotient>()
   home = user.see("3{" ".repeat(position)}")
   for offer in ["k rows above", "j rows below"] {
     var frame = user.frame("")
@@ -101,4 +112,20 @@ test "at any step, the keys on offer reach every printed row, with its marks in 
   }
 
   expect table_on(user.see(" {left}")) == table_on(home)
+}
+
+test "at any step, the keys on offer reach every printed row, with its marks in place" (seed: u64) {
+  var rng = random.new(seed)
+  for entered in [random_election(edit rng), random_shortfall(edit rng)] {
+    election = with_random_lots(entered, edit rng)
+
+    // These windows have room for every list, but only for a few rows.
+    check_scrolling(election, 1 + rng.below(allocate(election).steps.size), 11 + rng.below(7))
+  }
+}
+
+test "rows that only a later step needs can be reached from the first" {
+  var election = with_minimum(each(0, 2), election_of(2, [(12, "mmww"), (1, "m")]))
+  election.minimum.same_list_rule = none
+  check_scrolling(election, 1, each(12, 24))
 }

@@ -12,10 +12,10 @@ pub fn show(edit app: App) {
 
   // The screen only gets the rows that are left, so it can't push the keys or a warning out of
   // sight.
-  ui.with_size((_, _) => match app.screen {
+  ui.with_size((_, height) => match app.screen {
     :rules => rules_screen.show(edit app)
     :lists => lists_screen.show(edit app)
-    :count => count_screen.show(edit app)
+    :count => count_screen.show(edit app, height)
   })
 
   if ui.is_pressed(:char('q'), help: "quit") { ui.quit() }
