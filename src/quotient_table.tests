@@ -129,3 +129,30 @@ test "rows that only a later step needs can be reached from the first" {
   election.minimum.same_list_rule = none
   check_scrolling(election, 1, each(12, 24))
 }
+
+fn headings_on(screen: Str) -> List<Text> {
+  line = table_on(screen)[0].replace("↑", " ").replace("↓", " ")
+  line.split_text("  ").map(piece => "{piece.trim()}").filter(heading => not heading.is_empty())
+}
+
+// What the council calls the list of each member in sight. They're all men.
+fn lists_in_council(screen: Str) -> List<Text> {
+  screen.lines().filter_map(line => {
+    list = try (try line.cut_text("││").1).cut_text(" m ").1
+    "{list.replace("┃", "").replace("│", "").trim()}"
+  })
+}
+
+test "lists whose names begin alike look different in the table and the council" {
+  var user = Typist(lopsided_election())
+  ending = user.see("3ed{down}{down}\re{down.repeat(5)}")
+  (headings, last_seats) = (headings_on(ending), lists_in_council(ending).reversed())
+  expect headings[0] != headings[1]
+  expect ending.contains("15 B1") and last_seats[0] != last_seats[1]
+}
+
+test "a wide window has room for whole names" {
+  var user = Typist(lopsided_election(), (140, 40))
+  headings = headings_on(user.see("3ed{down}{down}\re"))
+  for index, list in lopsided_election().lists { expect headings[index].ends_with(list.name) }
+}
