@@ -4,7 +4,7 @@ import ./allocation { allocate }
 import ./samples {
   election_of, lopsided_election, random_election, random_shortfall, with_minimum, with_random_lots,
 }
-import ./typist { Typist, down, left }
+import ./typist { Typist, down, escape, left }
 import ./working
 
 test "the table scrolls to both quotients of a tie, and returns with the next step" {
@@ -155,4 +155,61 @@ test "a wide window has room for whole names" {
   var user = Typist(lopsided_election(), (140, 40))
   headings = headings_on(user.see("3ed{down}{down}\re"))
   for index, list in lopsided_election().lists { expect headings[index].ends_with(list.name) }
+}
+
+// Each list has one candidate and wins a seat. The names differ only in one letter, which may be
+// anywhere in them.
+fn random_namesakes(edit rng: random.Rng) -> Election {
+  count = [2, 2, 3, 4, 12][rng.below(5)]
+  var election = election_of(count, List.filled_by(count, list => (900 - list, "m")))
+  filler = ["Liste-", "1", "労組"][rng.below(3)]
+  (before, after) = (filler.repeat(rng.below(14)), filler.repeat(rng.below(3)))
+  for edit list in election.lists { list.name = "{before}{list.name}{after}" }
+  election
+}
+
+test "from 80 columns, a list is shown by its whole name or its number" (seed: u64) {
+  var rng = random.new(seed)
+  election = random_namesakes(edit rng)
+  var user = Typist(election, (80 + rng.below(2) * rng.below(120), 30))
+  numbers = table_on(user.see("2"))[1..].filter_map(line => "{try line.words().first()}")
+  in_council = lists_in_council(user.see("3e"))
+  var headings = headings_on(user.see(""))
+  while headings.size < election.lists.size { headings += headings_on(user.see("l")) }
+
+  for shown in [headings, in_council, numbers] {
+    expect shown.size == election.lists.size and Set.of(shown).size == shown.size
+    for index, list in election.lists {
+      expect shown[index] == list.name or shown[index].words().first() == numbers[index]
+    }
+  }
+}
+
+test "the table cuts no name while all of its columns would fit whole" (seed: u64) {
+  var rng = random.new(seed)
+  election = random_namesakes(edit rng)
+
+  // Its one row is "÷1", and then three digits for each list, with two spaces before each column.
+  needed = 2 + election.lists.sum(list => 2 + max(unicode.display_width(list.name), 3))
+  for width in needed..needed + 30 {
+    var frame = Frame.new((width, 2))
+    page(election, Progress {}, 1, 0, 1, (width, 2)).draw(edit frame, election, Progress {}, [])
+    expect election.lists.all(list => frame.text().contains(list.name))
+  }
+}
+
+test "no two lists look the same when one is chosen for a lot or a recount" (seed: u64) {
+  var rng = random.new(seed)
+  var election = Election { ..random_namesakes(edit rng), seats: 1 }
+  for edit list in election.lists { list.votes = 900 }
+
+  var user = Typist(election)
+  for keys in ["3ed{down}", "{escape}r"] {
+    var choices = Set<Text>()
+    user.press(keys)
+    for _ in election.lists {
+      expect choices.add(ui.highlighted_text(user.frame("")))
+      user.press(down)
+    }
+  }
 }
