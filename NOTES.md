@@ -58,6 +58,11 @@
 - The table of quotients on the screen shows the rows around the current step. At any step, it
   scrolls to every row that the printed one has, and shows which keys reach them. Going to another
   step returns it to that step's quotient, and so does entering a lot or taking one back.
+- In 80 columns or more, two lists never look the same in the table or the council. A list is shown
+  with its number, which is its place on the Lists screen. So is one whose name is too long for the
+  choices of a lot or a recount. The printed working has whole names, and no numbers.
+- The table cuts no name while all of its columns would fit whole, and leaves out the numbers if
+  that makes them fit.
 - In a short window, the explanation shrinks to leave the table a row. In about ten rows or fewer
   there's no room for both, and the explanation stays.
 - In the names of candidates and lists, U+0027, U+0060, U+00B4, U+02BC, U+2018 and U+2019 count as

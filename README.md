@@ -23,7 +23,7 @@ quits.
    your rules call each of the two ways to replace a member. A way that you haven't named isn't used.
 2. **Lists and votes.** a adds a list, and v sets its votes. w, m and d add a woman, a man or a
    gender-diverse candidate. Enter renames, and x removes. Right goes to the candidates, where + and
-   \- reorder them, and g changes a gender.
+   \- reorder them, and g changes a gender. The Count screen uses the numbers that lists have here.
 3. **Count.** Space steps on and Left back, and s and e go to the start and the end.
    - At a deciding tie, draw lots, and press d to enter the result. On that step, u takes it back,
      along with every other lot but those that the count used before it.

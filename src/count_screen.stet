@@ -67,9 +67,7 @@ fn scene_of(election: Election, step: Step) -> Scene {
 
 fn tied(election: Election, tie: Tie) -> List<Quotient> {
   tie.entrants.map(entrant => {
-    list = election.lists.find_where(entered => entered.name == entrant.list)
-      else panic("a count's ties are between its own lists")
-    Quotient { list, votes: entrant.votes, divisor: entrant.divisor }
+    Quotient { list: election.list_of(entrant), votes: entrant.votes, divisor: entrant.divisor }
   })
 }
 
@@ -106,7 +104,7 @@ fn council(election: Election, reached: Progress, scene: Scene, position: Size) 
         ui.label("{index + 1}".pad_start("{members.size}".size), width: :fit)
         ui.label(candidate.name, width: :weighted(3))
         ui.label(candidate.gender.name.first_bytes(1), width: :fit)
-        ui.label(election.lists[holder.list].name, width: :weighted(2))
+        ui.label(election.numbered_name(holder.list), width: :weighted(2))
       })
     })
 

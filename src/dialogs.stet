@@ -1,9 +1,14 @@
 // The questions that open over a screen.
+import unicode
 import extra/term_ui as ui
 import ./app { App, Prompt, Removal }
 import ./desk { Desk }
+import ./election { Election }
 import ./explain
 import ./lots { Draw, Tie }
+
+const dialog_width = 64
+const choice_width = dialog_width - 5  // Less the borders, the padding and a scroll bar.
 
 pub fn show(edit app: App) {
   match app.dialog {
@@ -16,7 +21,7 @@ pub fn show(edit app: App) {
 }
 
 fn framed(edit app: App, title: Str, content: fn(edit App)) {
-  ui.dialog(title, title, width: :fixed(64), gap: 1, () => {
+  ui.dialog(title, title, width: :fixed(dialog_width), gap: 1, () => {
     content(edit app)
     if ui.is_pressed(:escape, help: "cancel") { app.dialog = :closed }
     ui.key_help()
@@ -58,7 +63,9 @@ fn take_back_question(desk: Desk, draw: Draw) -> Text {
 
 // The first row chooses nobody, so that a stray Enter can't settle the tie.
 fn enter_lot(edit app: App, tie: Tie, row: Size) {
-  choices = ["Not drawn yet"] + tie.entrants.map(entrant => entrant.list)
+  election = app.desk.shown()
+  choices = ["Not drawn yet"]
+    + tie.entrants.map(entrant => choice_name(election, election.list_of(entrant)))
   framed(edit app, "Which list was drawn?", (edit state) => {
     ui.text(tie.stake.consequence)
     selected = choose(choices, row)
@@ -70,12 +77,22 @@ fn enter_lot(edit app: App, tie: Tie, row: Size) {
 }
 
 fn choose_recount(edit app: App, list: Size) {
-  choices = app.desk.shown().lists.map(entered => "{entered.name} ({entered.votes})")
+  election = app.desk.shown()
+  choices = List.filled_by(election.lists.size, index => {
+    "{choice_name(election, index)} ({election.lists[index].votes})"
+  })
+
   framed(edit app, "Try a recount of which list?", (edit state) => {
     selected = choose(choices, list)
     state.dialog = :recount(selected)
     if ui.is_pressed(:enter, help: "choose") { state.ask(:trial_votes(selected)) }
   })
+}
+
+// A name that may be cut comes with the list's number.
+fn choice_name(election: Election, list: Size) -> Text {
+  name = election.lists[list].name
+  if unicode.display_width(name) < choice_width { name } else { election.numbered_name(list) }
 }
 
 fn choose(choices: [Text], row: Size) -> Size {

@@ -2,7 +2,8 @@ import random
 import ./allocation { allocate }
 import ./election { Election }
 import ./samples {
-  members, random_election, random_shortfall, rehearsed_election, tied_lists, with_random_lots,
+  election_of, members, random_election, random_shortfall, rehearsed_election, tied_lists,
+  with_random_lots,
 }
 import ./typist { Typist, down, escape }
 
@@ -101,5 +102,16 @@ test "once a lot is taken back, those before it stand and every later tie waits"
       expect question.contains("other lot") == (others > 0)
       expect question.contains(" {others} other lot") == (others > 0)
     }
+  }
+}
+
+test "a list to choose from has its whole name or its number, at any length" {
+  var election = election_of(1, [(9, "w"), (9, "m")])
+  name = "x".repeat(each(50..70)) + "A"
+  election.lists[0].name = name
+  var user = Typist(election)
+  for keys in ["3ed{down}", "{escape}r"] {
+    selected = ui.highlighted_text(user.frame(keys))
+    expect selected.contains(name) or selected.contains("1 x")
   }
 }

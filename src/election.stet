@@ -1,6 +1,6 @@
 // What the committee enters. Everything else is worked out from this.
 import json { Json }
-import ./lots { Draw }
+import ./lots { Draw, Entrant }
 import ./names
 import ./quotient { Votes }
 
@@ -56,6 +56,15 @@ pub data Person { list: Size, rank: Size }
 
 pub fn Election.candidate(self, person: Person) -> read Candidate {
   @lists[person.list].candidates[person.rank]
+}
+
+// The number comes first, so that it tells two lists apart wherever their names are cut.
+pub fn Election.numbered_name(self, list: Size) -> Text { "{list + 1} {@lists[list].name}" }
+
+// The position of a list that's in one of the count's ties.
+pub fn Election.list_of(self, entrant: Entrant) -> Size {
+  @lists.find_where(list => list.name == entrant.list)
+    else panic("a count's ties are between its own lists")
 }
 
 pub fn Election.is_in_group(self, person: Person) -> Bool {

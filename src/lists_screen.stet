@@ -48,7 +48,11 @@ pub fn show(edit app: App) {
 fn lists(edit app: App) {
   all = app.desk.official.lists
   selected = ui.table_list("lists", list_columns, all.size, app.selected_list, (row, column) => {
-    if column == 0 { ui.label(all[row].name) } else { ui.label("{all[row].votes}", align: :right) }
+    if column == 0 {
+      ui.label(app.desk.official.numbered_name(row))
+    } else {
+      ui.label("{all[row].votes}", align: :right)
+    }
   })
 
   app.selected_list = selected

@@ -8,9 +8,9 @@ import ./progress { Progress, quotient_at }
 import ./quotient { Quotient }
 
 const gap = 2
-const max_name_width = 14
+const cut_name_width = 14
 
-data Column { list: Size, width: Int }
+data Column { list: Size, heading: Text, width: Int }
 
 // `next_list` is where the following page starts, if the lists need more than one. If there are
 // more rows, `up` and `down` are the divisors to ask for, to scroll by one.
@@ -45,7 +45,9 @@ pub fn page(
   for row in first_row..end_row { rows.push(row) }
 
   margin = unicode.display_width("÷{end_row}") + gap
-  all = List.filled_by(election.lists.size, index => measure(election, reached, index, rows))
+  cell_widths =
+    List.filled_by(election.lists.size, index => cell_width(election, reached, index, rows))
+  all = headed_columns(election, cell_widths, width - margin)
   columns = visible(all, list, width - margin)
   next_list: Size? = if columns.size < all.size {
     (columns[0].list + columns.size) % all.size
@@ -73,9 +75,7 @@ pub fn Page.draw(
   for column in @columns {
     // A number that doesn't fit ends in an ellipsis, so that it isn't read as a smaller one.
     width = min(column.width, frame.columns - left)
-    frame.put(left, 0, unicode.truncate(election.lists[column.list].name, width), Style {
-      bold: true,
-    })
+    frame.put(left, 0, unicode.truncate(column.heading, width), Style { bold: true })
 
     for line, row in @rows {
       shown = quotient_at(election, column.list, row)
@@ -87,11 +87,31 @@ pub fn Page.draw(
   }
 }
 
-fn measure(election: Election, reached: Progress, list: Size, rows: [Size]) -> Column {
-  name_width = min(unicode.display_width(election.lists[list].name), max_name_width)
-  cell_width = rows.map(row => reached.cell(quotient_at(election, list, row)).size).max() else 0
-  Column { list, width: max(name_width, cell_width) }
+fn cell_width(election: Election, reached: Progress, list: Size, rows: [Size]) -> Int {
+  rows.map(row => reached.cell(quotient_at(election, list, row)).size).max() else 0
 }
+
+// Names are whole if all the columns then fit, even if that leaves no room for the lists' numbers.
+fn headed_columns(election: Election, cell_widths: [Int], width: Int) -> List<Column> {
+  numbered = measure(cell_widths, list => election.numbered_name(list))
+  if total_width(numbered) <= width { return numbered }
+
+  unnumbered = measure(cell_widths, list => election.lists[list].name)
+  if total_width(unnumbered) <= width { return unnumbered }
+
+  measure(cell_widths, list => {
+    unicode.truncate(election.numbered_name(list), "{list + 1} ".size + cut_name_width)
+  })
+}
+
+fn measure(cell_widths: [Int], heading_of: fn(Size) -> Text) -> List<Column> {
+  List.filled_by(cell_widths.size, list => {
+    heading = heading_of(list)
+    Column { list, heading, width: max(unicode.display_width(heading), cell_widths[list]) }
+  })
+}
+
+fn total_width(columns: [Column]) -> Int { columns.sum(column => column.width + gap) - gap }
 
 // Splits the columns into pages of this width, and returns the page that has the list.
 fn visible(columns: [Column], list: Size, width: Int) -> List<Column> {
