@@ -1,27 +1,7 @@
 # Notes
 
 ## Open questions about the spec
-- **Which replacement rules can a committee supply?** The spec names none. The program offers two,
-  modeled on German works council elections, and each applies only once the committee has named it.
-  The first takes the group's next candidate from the same list. Failing that, the second gives the
-  seat to the highest unused quotient of a list that still has a candidate of the group. Under
-  both, those outside the group who hold the lowest quotients give way.
-- **What if the minimum can't be met?** The seats stay with their holders, and the result says that
-  the minimum isn't met, and why.
-- **Where do an exhausted list's seats go?** To the next highest quotients of the other lists. They
-  stay vacant only when no list can fill them.
-- **Can a list without votes win a seat?** No, not even one that would stay vacant or that the
-  minimum needs.
-- **Can one person stand on two lists?** No. A name that's already entered is refused, so namesakes
-  need something to tell them apart, such as a department. Case, spacing, invisible characters, the
-  dot of a Turkish i and the kind of apostrophe or hyphen don't make a new name. Accents and other
-  punctuation do, so Müller and Mueller, or O'Brien and OBrien, count as two people.
-- **Is a tie deciding if its winner then has to give way for the minimum?** Yes. A tie pauses the
-  count if it changes who sits at that stage, even where the final council is the same whoever is
-  drawn. To skip that lot, the program would have to choose whom the working names for the seat.
-- **Does a level list take part in a lot over who takes over a seat, if its candidates of the group
-  are elected either way?** Yes. If it's drawn, it takes that seat and the others draw again. Leaving
-  it out would save a draw and allow the same councils.
+None.
 
 ## Rules that must always hold
 1. Seats go to the highest quotients, compared exactly, with no rounding.
@@ -36,9 +16,22 @@
 9. Names that differ only in the kind of apostrophe or hyphen never both stand.
 
 ## Other rules that a user would notice
+- A committee can supply two replacement rules, and each applies only once the committee has named
+  it. The first takes the group's next candidate from the same list. Failing that, the second gives
+  the seat to the highest unused quotient of a list that still has a candidate of the group. Under
+  both, those outside the group who hold the lowest quotients give way.
+- If the minimum can't be met, the seats stay with their holders, and the result says that it isn't
+  met, and why.
+- An exhausted list's seats go to the next highest quotients of the other lists. They stay vacant
+  only when no list can fill them.
+- A list without votes wins no seat, not even one that would stay vacant or that the minimum needs.
 - The committee enters the minimum as a number of seats. It isn't worked out from the workforce, and
   can't be above the number of seats.
 - Everybody who isn't in the smaller group can be replaced, including gender-diverse members.
+- A tie pauses the count if it changes who sits at that stage, even where its winner then has to
+  give way for the minimum, and the final council is the same whoever is drawn.
+- A level list takes part in a lot over who takes over a seat, even if its candidates of the group
+  are elected either way. If it's drawn, it takes that seat and the others draw again.
 - A list with no candidate left takes no part in a lot. One that loses a lot keeps that quotient
   as its highest unused one.
 - If several places are at stake in a tie, one list is drawn for each.
@@ -65,6 +58,10 @@
   that makes them fit.
 - In a short window, the explanation shrinks to leave the table a row. In about ten rows or fewer
   there's no room for both, and the explanation stays.
+- Nobody can stand on two lists. A name that's already entered is refused, so namesakes need
+  something to tell them apart, such as a department. Case, spacing, invisible characters, the dot of
+  a Turkish i and the kind of apostrophe or hyphen don't make a new name. Accents and other
+  punctuation do, so Müller and Mueller, or O'Brien and OBrien, count as two people.
 - In the names of candidates and lists, U+0027, U+0060, U+00B4, U+02BC, U+2018 and U+2019 count as
   one apostrophe, and U+002D, U+2010 to U+2014 and U+2212 as one hyphen. Names are shown as typed.
 - Numbers are typed in digits only, with no thousands separator.

@@ -39,8 +39,9 @@ hyphen. A saved election with such a repeat is left untouched, and doesn't open 
 of the names in election.json. Other spellings aren't caught: Müller and Mueller may be two people,
 so they count as two, and you have to check that they are.
 
-NOTES.md has the choices that the program makes where the spec is silent. Compare them with your
-own rules before you rely on a result.
+The two replacement rules haven't been checked against any legal text. They're modeled on German works
+council elections. NOTES.md has them, and the other rules that the program follows where the spec is
+silent. Compare them with your own rules before you rely on a result.
 
 ## What's proved
 src/rulebook.stet says what a count may do at each step, and every count is proved to keep to it.
@@ -93,6 +94,8 @@ src/rulebook.stet says what a count may do at each step, and every count is prov
 - That each lot and each exhausted list gets a step, and that changing a name never changes a count.
 - That the printed working fits 78 columns, that no quotient is split between lines, and that the
   warnings stay in sight in a window of 40 by 8 or more.
+- That the table of quotients scrolls to every printed row, and cuts no name while its columns fit,
+  and that no two lists look the same in it or in the council, in 80 columns or more.
 - Saving and reading back, including on a full disk, with a second window, and after a kill, a
   signal or a power cut.
 - An election of 100 lists and 1,000 seats, through the built program.
