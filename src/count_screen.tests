@@ -77,3 +77,13 @@ test "each step shows who sits by then, and the last shows the council" (seed: u
 
   expect members_on(user.see("e")).join(" ") == members(election, count)
 }
+
+test "the council follows the step, also when the keys for the table need another line" {
+  many = "m".repeat(16)
+  election = election_of(16, [(7000, many[..]), (each(1, 1300), many[..])])
+  var user = Typist(election, (80 + 5 * each(0..8), 24))
+  user.press("3")
+  for seat in allocate(election).council.seats {
+    expect members_on(user.see(" ")).has(election.candidate(seat.holder).name)
+  }
+}
