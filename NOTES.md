@@ -8,12 +8,17 @@ None.
 2. A tie that decides who sits is settled by our drawing of lots, never by the program.
 3. Nobody gets two seats.
 4. Every replacement names a rule that we supplied, and leaves the number of seats unchanged.
-5. Nobody loses a seat unless the minimum needs it, and a minimum that isn't met is reported.
-6. Trying a recount figure never changes the real figures or lots.
+5. Nobody loses a seat unless the minimum needs it or they depart, and a minimum that isn't met is
+   reported.
+6. Trying a recount figure never changes the real figures, lots or departures.
 7. What we entered isn't lost without our being told.
 8. Once a lot is taken back, every deciding tie from that step on waits for a new draw, and the lots
    before it stand.
 9. Names that differ only in the kind of apostrophe or hyphen never both stand.
+10. A departure changes no seat but the leaver's, and never the election's result.
+11. Nobody sits after departing.
+12. A departure never leaves a seat vacant while somebody is waiting, nor takes the council below the
+    minimum while somebody of the group is.
 
 ## Other rules that a user would notice
 - A committee can supply two replacement rules, and each applies only once the committee has named
@@ -43,10 +48,36 @@ None.
 - Taking back a lot keeps only the lots that the count on the screen used before it. Those kept for
   ties that don't come up with today's figures go too, and the question says how many others go. In
   a trial, only the trial's lots are taken back. Changing a figure keeps every lot.
+- Departures apply in the order recorded, after the count and its replacements. A candidate is waiting
+  if their list has votes, and they neither sit nor have departed by then, even if they gave way for
+  the minimum. Somebody who holds no seat at their turn just stops waiting. When a member departs:
+  1. If the remaining members fall short of the minimum, and anybody of the group is waiting, only the
+     group's waiting candidates count. Otherwise all do.
+  2. The first of them on the leaver's list takes the seat, with its number.
+  3. Failing that, it goes to the highest unused quotient among the lists that have one, and to the
+     first of them on that list. A quotient that ever won a seat stays used.
+  4. If nobody is waiting, the seat stays vacant. The other seats keep their numbers.
+- Lists that are level for a vacated seat always need a lot, and none from the election settles it.
+  Until it's entered, the seat is shown as vacant, later departures wait, and neither today's council
+  nor the substitutes are shown or printed.
+- A departure can be recorded once the rule for filling a vacated seat is named, while nothing is
+  paused and no trial runs. While there are departures, that name can't be blanked.
+- Departures are worked out afresh when figures or rules change, or a lot is taken back. One follows
+  its person through renaming and reordering. Removing the person or their list removes it, as the
+  question says, and keeps every lot.
+- Taking back a departure keeps the other departures, but only the lots that were used before it.
+  Those kept for other figures go too, and the question says how many go. It can't be done in a trial.
+- A member's substitute is whoever would move up if that member alone departed next. If the lot for
+  that very tie is still kept, it applies, and the substitute is said to rest on it.
+- The printed working of the election is the same with departures as without. They follow it, with
+  their own step numbers, and with a second table of quotients if they changed its marks.
+- A saved election names its leavers exactly as the lists do. One with an unknown or repeated leaver,
+  or with departures but no rule, is refused.
 - A trial recount isn't saved, and ends on leaving the Count screen. To adopt its figure, enter that
   as the list's votes.
 - A trial names everybody who would gain or lose a seat. If it would leave more seats vacant, or
-  fewer, it also says how many members the council would have.
+  fewer, it also says how many members the council would have. It applies the same departures, and
+  compares who sits after them.
 - The working of a paused count ends at the tie, with no table of members.
 - The table of quotients on the screen shows the rows around the current step. At any step, it
   scrolls to every row that the printed one has, and shows which keys reach them. Going to another
