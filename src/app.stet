@@ -138,9 +138,8 @@ pub fn App.remove(edit self, removal: Removal) {
   }
 
   match removal {
-    :list(list) => @adjust((edit election) => _ = election.lists.remove(list))
-    :candidate(person) =>
-      @adjust((edit election) => _ = election.lists[person.list].candidates.remove(person.rank))
+    :list(list) => @adjust((edit election) => election.remove_list(list))
+    :candidate(person) => @adjust((edit election) => election.remove_candidate(person))
     :draw(draw) => {
       kept = @desk.count.draws_before(draw)
       @adjust((edit election) => election.draws = kept)

@@ -41,7 +41,11 @@ fn confirm_removal(edit app: App, removal: Removal) {
   election = app.desk.official
   question = match removal {
     :list(list) => "Remove {election.lists[list].name}, with its votes and candidates?"
+      + lost_departures(
+        election.departures.filter(name => election.lists[list].has_candidate(name))
+      )
     :candidate(person) => "Remove {explain.person(election, person)}?"
+      + lost_departures(election.departures.filter(name => name == election.candidate(person).name))
     :draw(draw) => take_back_question(app.desk, draw)
   }
 
@@ -49,6 +53,14 @@ fn confirm_removal(edit app: App, removal: Removal) {
     ui.text(question)
     if ui.is_pressed(:char('y'), help: "yes") { state.remove(removal) }
   })
+}
+
+fn lost_departures(leavers: [Text]) -> Text {
+  match leavers {
+    [] => ""
+    [leaver] => "\nThe departure of {leaver} goes too."
+    else => "\nThe departures of {explain.series(leavers)} go too."
+  }
 }
 
 fn take_back_question(desk: Desk, draw: Draw) -> Text {

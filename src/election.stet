@@ -15,6 +15,10 @@ pub data Candidate { name: Text, gender: Gender }
 // The candidates are in ballot order.
 pub data CandidateList { name: Text, votes: Votes = 0, candidates: List<Candidate> = [] }
 
+pub fn CandidateList.has_candidate(self, name: Str) -> Bool {
+  @candidates.any(candidate => candidate.name == name)
+}
+
 pub type SeatCount = Int where it >= 1
 
 // The ways to find a replacement, in the order that they're tried.
@@ -47,6 +51,11 @@ pub data Election {
   minimum: Minimum = Minimum {},
   lists: List<CandidateList> = [],
   draws: List<Draw> = [],
+  // What the committee's rules call filling a vacated seat.
+  vacancy_rule: Text? = none,
+  // The names of those who declined or left, in the order recorded. No two candidates share a name,
+  // and it stays with them when a list is reordered.
+  departures: List<Text> = [],
 }
 
 pub Election is Json { is_saved = true }
@@ -71,6 +80,21 @@ pub fn Election.is_in_group(self, person: Person) -> Bool {
   @candidate(person).gender == @minimum.group
 }
 
+pub fn Election.rename_candidate(edit self, person: Person, new_name: Str) {
+  if @departures.find(@candidate(person).name) is some(turn) { @departures[turn] = new_name }
+  @lists[person.list].candidates[person.rank].name = new_name
+}
+
+pub fn Election.remove_candidate(edit self, person: Person) {
+  removed = @lists[person.list].candidates.remove(person.rank)
+  @departures.retain(name => name != removed.name)
+}
+
+pub fn Election.remove_list(edit self, list: Size) {
+  removed = @lists.remove(list)
+  @departures.retain(name => not removed.has_candidate(name))
+}
+
 // Why an entry is refused, in words for the committee.
 pub data Refusal { message: Text }
 
@@ -87,6 +111,8 @@ pub fn Election.validate(self) {
     }
   }
 
+  claim if succeeds { @departures.is_empty() or @vacancy_rule is not none }
+
   if @minimum.seats > @seats {
     fail Refusal { message: "A minimum of {@minimum.seats} doesn't fit in a council of {@seats}." }
   }
@@ -95,7 +121,8 @@ pub fn Election.validate(self) {
     fail Refusal { message: "A lot can't have two different results." }
   }
 
-  rule_names = @minimum.rules().map(rule => rule.name)
+  var rule_names = @minimum.rules().map(rule => rule.name)
+  if @vacancy_rule is some(name) { rule_names.push(name) }
   list_names = @lists.map(list => list.name)
   people = @lists.flat_map(list => list.candidates.map(candidate => candidate.name))
   if not ([@title] + rule_names + list_names + people).all(name => names.is_readable(name)) {
@@ -110,5 +137,25 @@ pub fn Election.validate(self) {
     fail Refusal {
       message: "{name} is already a candidate. For a namesake, add something such as a department.",
     }
+  }
+
+  @validate_departures(people)
+}
+
+fn Election.validate_departures(self, candidates: [Text]) {
+  if @departures.is_empty() { return }
+  if @vacancy_rule is none {
+    fail Refusal {
+      message: "While there are departures, the rule for filling a vacated seat needs a name.",
+    }
+  }
+
+  known = Set.of(candidates)
+  if @departures.first_where(name => not known.has(name)) is some(name) {
+    fail Refusal { message: "{name} has a departure, but isn't a candidate." }
+  }
+
+  if names.first_repeat(@departures) is some(name) {
+    fail Refusal { message: "{name} can't depart twice." }
   }
 }

@@ -63,6 +63,11 @@ pub table method(way: Method) -> Str {
   :next_quotient => "The seat goes to the highest unused quotient of a list that still has a candidate of the group."
 }
 
+pub const vacancy_method = "When a member departs, the first candidate who is waiting on the same "
+  + "list takes the seat. Failing that, it goes to the highest unused quotient of a list that has "
+  + "somebody waiting. If the remaining members fall short of the minimum, and anybody of the "
+  + "group is waiting, only the group's candidates count."
+
 pub fn tie_text(tie: Tie) -> Text {
   stake = match tie.stake {
     :wins_seat => "only {tie.places} of them can have a seat"

@@ -9,6 +9,7 @@ pub type Field =
   | seats
   | minimum
   | rule(Method)
+  | vacancy_rule
   | new_list
   | list_name(list: Size)
   | votes(list: Size)
@@ -24,6 +25,7 @@ pub fn Field.question(self, election: Election) -> Text {
       + "Enter 0 for no minimum. (Now {election.minimum.seats}.)"
     :rule(method) => "{explain.method(method)}\n"
       + "What do your rules call this? Leave it blank if you have no such rule."
+    :vacancy_rule => "What do your rules call filling a vacated seat?"
     :new_list | :list_name(_) => "What is the list called?"
     :votes(list) => "How many votes did {election.lists[list].name} receive? "
       + "(Now {election.lists[list].votes}.)"
@@ -41,6 +43,7 @@ pub fn Field.initial_text(self, election: Election) -> Text {
   match self {
     :title => election.title
     :rule(method) => election.minimum.rule(method)?.name else ""
+    :vacancy_rule => election.vacancy_rule else ""
     :list_name(list) => election.lists[list].name
     :candidate_name(person) => election.candidate(person).name
     :seats | :minimum | :votes(_) | :trial_votes(_) | :new_list | :new_candidate(_, _) => ""
@@ -63,6 +66,7 @@ pub fn Field.enter(self, edit election: Election, typed: Str) {
         :next_quotient => election.minimum.next_quotient_rule = name
       }
     }
+    :vacancy_rule => election.vacancy_rule = if text.is_empty() { none } else { text }
     :new_list => election.lists.push(CandidateList { name: text })
     :list_name(list) => {
       lots.rename_list(edit election.draws, election.lists[list].name, text)
@@ -71,7 +75,7 @@ pub fn Field.enter(self, edit election: Election, typed: Str) {
     :votes(list) | :trial_votes(list) => election.lists[list].votes = whole_number(text)
     :new_candidate(list, gender) =>
       election.lists[list].candidates.push(Candidate { name: text, gender })
-    :candidate_name(person) => election.lists[person.list].candidates[person.rank].name = text
+    :candidate_name(person) => election.rename_candidate(person, text)
   }
 }
 

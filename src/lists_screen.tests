@@ -1,6 +1,6 @@
 import ./election { Election }
-import ./samples { election_of }
-import ./typist { Typist, down, escape, left, right }
+import ./samples { election_of, harbor_works }
+import ./typist { Typist, clear_line, down, escape, left, right }
 
 fn first_list(user: Typist) -> List<Text> {
   user.official().lists[0].candidates.map(candidate => "{candidate.name} {candidate.gender.name}")
@@ -74,4 +74,28 @@ test "another kind of apostrophe doesn't make another list" {
   screen = user.see("2aWorkers' Voice\r9\raWorkers’ Voice\r")
   expect screen.contains("There's already a list called Workers’ Voice.")
   expect user.official().lists.size == 1
+}
+
+test "a departure follows its person through renaming and reordering, and goes with them" {
+  var user = Typist(harbor_works(["Jonas Weber", "Sven Olsen"]))
+  refused = user.see("2{right}\r{clear_line}Sven Olsen\r")
+  expect refused.contains("Sven Olsen is already a candidate.")
+
+  user.press("{clear_line}Jonas Webber\r-")
+  expect user.official().departures == ["Jonas Webber", "Sven Olsen"]
+  expect user.see("x").contains("The departure of Jonas Webber goes too.")
+
+  user.press("y")
+  expect user.official().departures == ["Sven Olsen"]
+  expect not user.see("x").contains("departure")
+}
+
+test "a list's departures go with it, and the question says so" {
+  var user = Typist(harbor_works(["Karl Brandt", "Sven Olsen", "Jonas Weber"]))
+  expect user.see("2x").contains("The departures of Karl Brandt and Jonas Weber go too.")
+
+  user.press("y")
+  expect user.official().departures == ["Sven Olsen"]
+  expect user.official().draws == harbor_works().draws
+  expect not user.see("x").contains("departure")
 }

@@ -5,7 +5,7 @@ import server/scenarios {
   HostProcess, becomes_true, main_host, power_loss, read_file, run_command, set_disk_fault, wait,
   start_command, write_file,
 }
-import ./samples { eventful_election, rehearsed_election }
+import ./samples { eventful_election, harbor_works, rehearsed_election }
 
 const leave_full_screen = "\x1b[?1049l"
 
@@ -209,6 +209,23 @@ test "a saved election that has one person twice doesn't open, and is left alone
     ended = run_command(command, has_terminal: true)
     expect ended.exit_code == 1
     expect (ended.stdout + ended.stderr).contains("Pat O’Brien is already a candidate.")
+    expect read_file("vote/election.json") == saved
+  })
+}
+
+test "a saved election with a departure that can't be doesn't open, and is left alone"
+    with scenarios {
+  (election, reason) = each(
+    (harbor_works(["Jonas Webber"]), "Jonas Webber has a departure, but isn't a candidate."),
+    (harbor_works(["Jonas Weber", "Kim Berger", "Jonas Weber"]), "Jonas Weber can't depart twice."),
+    (Election { ..harbor_works(["Jonas Weber"]), vacancy_rule: none }, "needs a name."),
+  )
+  saved = json.encode(election)
+  command = each("vote", "vote --print")
+  scenarios.run(main, autostart: false, () => {
+    write_file("vote/election.json", saved)
+    ended = run_command(command, has_terminal: true)
+    expect ended.exit_code == 1 and (ended.stdout + ended.stderr).contains(reason)
     expect read_file("vote/election.json") == saved
   })
 }

@@ -11,6 +11,7 @@ table Setting        | label: Str {
   minimum            | "Minimum seats for that group"
   same_list_rule     | "Replace from the same list"
   next_quotient_rule | "Replace by the next quotient"
+  vacancy_rule       | "Fill a vacated seat"
 }
 
 fn Setting.value(self, election: Election) -> Text {
@@ -22,6 +23,7 @@ fn Setting.value(self, election: Election) -> Text {
     :minimum => if minimum.seats == 0 { "no minimum" } else { "{minimum.seats}" }
     :same_list_rule => minimum.same_list_rule else "no such rule"
     :next_quotient_rule => minimum.next_quotient_rule else "no such rule"
+    :vacancy_rule => election.vacancy_rule else "not named"
   }
 }
 
@@ -38,6 +40,7 @@ fn Setting.help(self) -> Text {
       + "It applies once you name it."
     :next_quotient_rule =>
       "{giving_way} {explain.method(:next_quotient)} It applies once you name it."
+    :vacancy_rule => "{explain.vacancy_method} Departures can be recorded once you name it."
   }
 }
 
@@ -49,6 +52,7 @@ fn Setting.change(self, edit app: App) {
     :minimum => app.ask(:minimum)
     :same_list_rule => app.ask(:rule(:same_list))
     :next_quotient_rule => app.ask(:rule(:next_quotient))
+    :vacancy_rule => app.ask(:vacancy_rule)
   }
 }
 

@@ -1,4 +1,5 @@
 import ./election { Minimum }
+import ./samples { harbor_works }
 import ./typist { Typist, clear_line, down, escape }
 
 test "each rule can be entered" {
@@ -19,4 +20,18 @@ test "an answer that's refused says why, and changes nothing" {
 
   user.press("\x7f1\r")
   expect user.official().minimum.seats == 1
+}
+
+test "the rule for a vacated seat can be named, and blanked unless there are departures" {
+  var user = Typist(Election {})
+  expect user.see("{down.repeat(6)}\rRule 9\r").contains("Fill a vacated seat             Rule 9")
+  user.press("\r{clear_line} \r")
+  expect user.official() == Election {}
+
+  user = Typist(harbor_works(["Jonas Weber"]))
+  expect user.see("{down.repeat(6)}\r{clear_line}\r").contains("While there are departures")
+  expect user.official() == harbor_works(["Jonas Weber"])
+
+  user.press("Rule 10\r")
+  expect user.official().vacancy_rule == "Rule 10"
 }

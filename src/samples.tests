@@ -122,3 +122,39 @@ pub fn lopsided_election() -> Election {
 
   election
 }
+
+fn ballot(name: Str, votes: Votes, people: [(Str, Char)]) -> CandidateList {
+  candidates =
+    people.map(((person, letter)) => Candidate { name: person, gender: gender_of(letter) })
+  CandidateList { name, votes, candidates }
+}
+
+// Names the rule for filling a vacated seat, and has these people depart.
+pub fn with_departures(departures: [Text], election: Election) -> Election {
+  Election { ..election, vacancy_rule: "Rule 9", departures }
+}
+
+// The example, with Shop Floor drawn for seat 7. Jonas, Omar, Aylin, Luca, Felix, Piotr and Marta
+// are elected, and Karl gave way for Marta.
+pub fn harbor_works(departures: [Text] = []) -> Election {
+  var election = Election {
+    title: "Harbor Works council election",
+    seats: 7,
+    minimum: Minimum { seats: 2, same_list_rule: "Rule 5a", next_quotient_rule: "Rule 5b" },
+    lists: [
+      ballot("Shop Floor", 72, [
+        ("Jonas Weber", 'm'),
+        ("Aylin Demir", 'w'),
+        ("Piotr Nowak", 'm'),
+        ("Karl Brandt", 'm'),
+        ("Marta Silva", 'w'),
+      ]),
+      ballot("Drivers", 56, [("Omar Haddad", 'm')]),
+      ballot("Warehouse", 36, [("Luca Romano", 'm'), ("Sven Olsen", 'm'), ("Eva Fischer", 'w')]),
+      ballot("Office", 25, [("Felix Braun", 'm'), ("Kim Berger", 'd'), ("Nora Klein", 'w')]),
+    ],
+  }
+
+  draw_list(edit election, allocate(election), "Shop Floor")
+  with_departures(departures, election)
+}

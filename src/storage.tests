@@ -23,6 +23,7 @@ test "a file that breaks the rules of entry is refused" {
       `{"saets":3}`,
       `{"seats":1,"minimum":{"seats":2}}`,
       `{"minimum":{"same_list_rule":" "}}`,
+      `{"vacancy_rule":" "}`,
       `{"lists":[{"name":"A","votes":-1}]}`,
       `{"lists":[{"name":"A","candidates":[` + "{ann},{ann}" + `]}]}`,
       `{"draws":[{"tie":{"stake":"wins_seat","places":1,"entrants":[]},"drawn":0}]}`,
@@ -37,4 +38,9 @@ test "a file with two results for one lot is refused" {
   for list in ["A", "B"] { draw_list(edit election, paused, list) }
   save(".", election)
   expect load(".") fails error.Error { .. }
+}
+
+test "a file from before there were departures still opens" {
+  io.save("election.json", `{"title":"Old","seats":3,"lists":[],"draws":[]}`)
+  expect load(".") == Election { title: "Old", seats: 3 }
 }
