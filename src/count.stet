@@ -97,14 +97,18 @@ pub fn settle_by_lot(
       }
   }
 
+  tie = tie_between(election, stake, places, tied)
+  draw = lots.draw_for(election.draws, tie) else fail tie
+  steps.push(:drawn(draw))
+  tied[draw.drawn]
+}
+
+pub fn tie_between(election: Election, stake: Stake, places: Size, tied: [Quotient]) -> Tie {
   entrants = tied.map(quotient => Entrant {
     list: election.lists[quotient.list].name,
     votes: quotient.votes,
     divisor: quotient.divisor,
   })
 
-  tie = Tie { stake, places, entrants }
-  draw = lots.draw_for(election.draws, tie) else fail tie
-  steps.push(:drawn(draw))
-  tied[draw.drawn]
+  Tie { stake, places, entrants }
 }

@@ -80,6 +80,22 @@ pub fn Election.is_in_group(self, person: Person) -> Bool {
   @candidate(person).gender == @minimum.group
 }
 
+// All the candidates, list by list and in ballot order.
+pub fn Election.people(self) -> List<Person> {
+  var people = List<Person>()
+  for list, entered in @lists {
+    for rank in 0..entered.candidates.size { people.push(Person { list, rank }) }
+  }
+
+  people
+}
+
+// Those who have departed, in the order recorded.
+pub fn Election.leavers(self) -> List<Person> {
+  by_name = Map.of(@people(), person => (@candidate(person).name, person))
+  @departures.map(name => by_name.get(name) else panic("each leaver is a candidate"))
+}
+
 pub fn Election.rename_candidate(edit self, person: Person, new_name: Str) {
   if @departures.find(@candidate(person).name) is some(turn) { @departures[turn] = new_name }
   @lists[person.list].candidates[person.rank].name = new_name

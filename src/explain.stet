@@ -74,6 +74,7 @@ pub fn tie_text(tie: Tie) -> Text {
     :gives_way => "only {tie.places} of them must give way for the minimum"
     // More lists than `places` may do so, since one that has nothing to win uses up no place.
     :takes_over_seat => "not all of them can take over a seat for the minimum"
+    :fills_vacancy => "only {tie.places} of them can have the seat"
   }
 
   entrants = series(tie.entrants.map(entrant => entrant_text(entrant)))

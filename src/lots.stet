@@ -5,6 +5,7 @@ pub table Stake   | consequence: Str {
   wins_seat       | "The list that's drawn gets a seat."
   gives_way       | "The member from the list that's drawn gives way."
   takes_over_seat | "The list that's drawn takes over the seat."
+  fills_vacancy   | "The list that's drawn fills the vacated seat."
 }
 
 // A list goes by its name here, since its position changes when another list is removed.

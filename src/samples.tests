@@ -5,6 +5,7 @@ import ./count { Count }
 import ./election { Candidate, CandidateList, Election, Gender, Minimum, SeatCount }
 import ./lots { Draw }
 import ./quotient { Votes }
+import ./term { Term, term_after }
 
 table gender_of(letter: Char) -> Gender {
   'w'  => :woman
@@ -157,4 +158,37 @@ pub fn harbor_works(departures: [Text] = []) -> Election {
 
   draw_list(edit election, allocate(election), "Shop Floor")
   with_departures(departures, election)
+}
+
+// Nils has the one seat. South and West are level behind him, and East has no votes.
+pub fn one_seat_election(departures: [Text] = []) -> Election {
+  lists = [
+    ballot("North", 30, [("Nils", 'm')]),
+    ballot("South", 10, [("Sam", 'm')]),
+    ballot("West", 10, [("Wim", 'm')]),
+    ballot("East", 0, [("Ed", 'm')]),
+  ]
+  with_departures(departures, Election { seats: 1, lists })
+}
+
+pub fn term_of(election: Election) -> Term {
+  term_after(election, allocate(election))
+    else panic("the count is paused, or the rule has no name")
+}
+
+// A finished count, after which some of the candidates depart. Their lots aren't drawn yet.
+pub fn random_departures(edit rng: random.Rng) -> Election {
+  entered = if rng.below(2) == 0 { random_election(edit rng) } else { random_shortfall(edit rng) }
+  election = with_random_lots(entered, edit rng)
+  var names = election.people().map(person => election.candidate(person).name)
+  rng.shuffle(edit names)
+  with_departures(names[..rng.below(names.size + 1)], election)
+}
+
+pub fn with_random_vacancy_lots(take election: Election, edit rng: random.Rng) -> Election {
+  while term_of(election).paused_at() is some(tie) {
+    election.draws.push(Draw { tie, drawn: rng.below(tie.entrants.size) })
+  }
+
+  election
 }
