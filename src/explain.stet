@@ -1,4 +1,5 @@
 // The steps of a count in words, for both the screen and the printed working.
+import ./council { Seat }
 import ./count { Award, Count, Obstacle, Replacement, Step }
 import ./election { Election, Method, Minimum, Person }
 import ./lots { Draw, Entrant, Tie }
@@ -43,17 +44,30 @@ pub fn ending(election: Election, count: Count) -> Explanation {
     result.headline.ends_with(if is_met { ", minimum met" } else { ", minimum NOT met" })
   }
 
-  if count.paused_at is some(tie) {
-    return Explanation { headline: "Paused: the committee has to draw lots", detail: tie_text(tie) }
+  if count.paused_at is some(tie) { return paused(tie) }
+
+  standing("Result", election, count.council.seats)
+}
+
+pub fn paused(tie: Tie) -> Explanation {
+  Explanation { headline: "Paused: the committee has to draw lots", detail: tie_text(tie) }
+}
+
+// How many seats are filled, and whether that meets the minimum.
+pub fn standing(title: Str, election: Election, seats: [Seat]) -> Explanation {
+  claim result.headline.starts_with(title)
+  claim if election.minimum.seats > 0 {
+    is_met = held_by_group(election, seats) >= election.minimum.seats
+    result.headline.ends_with(if is_met { ", minimum met" } else { ", minimum NOT met" })
   }
 
-  headline = "Result: {count.council.seats.size} of {election.seats.with_noun("seat")} filled"
+  headline = "{title}: {seats.size} of {election.seats.with_noun("seat")} filled"
   minimum = election.minimum
   if minimum.seats == 0 {
     return Explanation { headline, detail: "No minimum was set." }
   }
 
-  held = count.council.seats.count(seat => election.is_in_group(seat.holder))
+  held = seats.count(seat => election.is_in_group(seat.holder))
   verdict = if held >= minimum.seats { "met" } else { "NOT met" }
   Explanation { headline: "{headline}, minimum {verdict}", detail: share(minimum, held) }
 }
@@ -133,7 +147,7 @@ fn harmless_tie(election: Election, level: [Quotient], reason: Str) -> Text {
   " The quotient is level with {lists}, but {reason}, so no lot is needed."
 }
 
-fn drawn(draw: Draw) -> Explanation {
+pub fn drawn(draw: Draw) -> Explanation {
   Explanation {
     headline: "The committee drew lots, and {draw.list()} was drawn",
     detail: tie_text(draw.tie),

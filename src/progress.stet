@@ -2,16 +2,22 @@
 import ./allocation { allocate }
 import ./council { Seat }
 import ./count { Step }
-import ./election { Election, Rule }
+import ./departure { Departure, Vacancy }
+import ./election { Election }
 import ./quotient { Quotient, exact_value }
 import ./rulebook { seats_after }
+import ./term { TermStep }
 
-// `rule` is the one that seated the holder, if they came in as a replacement.
-pub data Member { seat: Seat, rule: Rule? = none }
+// `rule` is the one that seated the holder, if they came in as a replacement or moved up. A member
+// who has departed is only kept until somebody takes the seat, which is vacant meanwhile.
+pub data Member { seat: Seat, rule: Text? = none, has_departed: Bool = false }
 
-pub type Fate = holds(index: Size) | lost(index: Size) | no_candidate
+pub type Fate = holds(index: Size) | lost(index: Size) | vacated(index: Size) | no_candidate
 
 pub const legend = "[n] holds seat n, (n) lost it for the minimum, x has no candidate"
+
+pub const term_legend =
+  "[n] holds seat n, <n> vacated it, (n) lost it for the minimum, x no candidate"
 
 pub data Progress { members: List<Member> = [], fates: Map<Quotient, Fate> = Map() }
 
@@ -26,7 +32,7 @@ pub fn Progress.after(steps: [Step]) -> Progress {
         progress.fates[award.seat.quotient] = :holds(award.index)
       }
       :replaced(change) => {
-        progress.members[change.index] = Member { seat: change.after, rule: change.rule }
+        progress.members[change.index] = Member { seat: change.after, rule: change.rule.name }
 
         // If the seat stays on its list, these are the same quotient, which still holds it.
         progress.fates[change.before.quotient] = :lost(change.index)
@@ -38,6 +44,29 @@ pub fn Progress.after(steps: [Step]) -> Progress {
   }
 
   progress
+}
+
+// Goes on from the end of the count.
+pub fn Progress.follow(edit self, steps: [TermStep]) {
+  for step in steps {
+    match step {
+      :drawn(departure, _) => if departure.vacancy is some(vacancy) { @vacate(vacancy) }
+      :departed(departure) => @hand_over(departure)
+    }
+  }
+}
+
+fn Progress.vacate(edit self, vacancy: Vacancy) {
+  @members[vacancy.index].has_departed = true
+  @fates[vacancy.before.quotient] = :vacated(vacancy.index)
+}
+
+fn Progress.hand_over(edit self, departure: Departure) {
+  vacancy = departure.vacancy else return
+  @vacate(vacancy)
+  seat = vacancy.after() else return
+  @members[vacancy.index] = Member { seat, rule: departure.rule }
+  @fates[seat.quotient] = :holds(vacancy.index)
 }
 
 // The members that the screen and the printout end with are the council that was counted.
@@ -62,6 +91,7 @@ pub fn Progress.cell(self, shown: Quotient) -> Text {
   match @fates.get(shown) {
     some(:holds(index)) => "{value} [{index + 1}]"
     some(:lost(index)) => "{value} ({index + 1})"
+    some(:vacated(index)) => "{value} <{index + 1}>"
     some(:no_candidate) => "{value} x"
     none => value
   }

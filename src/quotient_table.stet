@@ -133,7 +133,7 @@ fn visible(columns: [Column], list: Size, width: Int) -> List<Column> {
 fn style_of(reached: Progress, shown: Quotient) -> Style {
   match reached.fates.get(shown) {
     some(:holds(_)) => Style { color: :green, bold: true }
-    some(:lost(_) | :no_candidate) => Style { color: :red }
+    some(:lost(_) | :vacated(_) | :no_candidate) => Style { color: :red }
     none => Style {}
   }
 }

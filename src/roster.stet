@@ -24,7 +24,7 @@ pub fn Roster.new(count: Count) -> Roster {
   }
 }
 
-pub fn Roster.members(self) -> List<Person> { @seats.filter_map(seat => seat?.holder) }
+pub fn Roster.filled_seats(self) -> List<Seat> { @seats.filter_map(seat => seat) }
 
 // Returns what became of the leaver's seat, if they held one.
 pub fn Roster.depart(edit self, election: Election, leaver: Person) -> Vacancy? {

@@ -5,9 +5,11 @@ import extra/tui
 import ./allocation { allocate }
 import ./count { Count }
 import ./election { Election }
-import ./explain
-import ./progress { Progress, legend, quotient_at }
+import ./explain { Explanation }
+import ./explain_term
+import ./progress { Progress, legend, quotient_at, term_legend }
 import ./recount { Comparison }
+import ./term { Term, term_after }
 
 const page_width = 78
 const column_gap = 2
@@ -17,14 +19,49 @@ const divisor_heading = "Divisor"
 pub fn text(election: Election) -> Text {
   count = allocate(election)
   reached = Progress.after(count.steps)
-  [
+  var sections: List<Text> = [
     heading(election.title, "="),
     heading("Rules", "-") + rules(election),
     heading("Lists and votes", "-") + lists(election),
     heading("Quotients", "-") + quotients(election, reached),
-    heading("Steps", "-") + steps(election, count),
+    heading("Steps", "-") + steps(count.steps.map(step => explain.step(election, step))),
     outcome(election, count, reached),
-  ].join("\n")
+  ]
+
+  if term_after(election, count) is some(term) {
+    sections += term_sections(election, term, reached)
+  }
+
+  sections.join("\n")
+}
+
+// These follow the election's result, so that no departure changes a line of its working.
+fn term_sections(election: Election, term: Term, elected: Progress) -> List<Text> {
+  rule = election.vacancy_rule else panic("a term has a rule")
+  var sections: List<Text> = [
+    heading("Filling a vacated seat", "-") + paragraph("{rule}: {explain.vacancy_method}"),
+  ]
+
+  taken = term.steps()
+  var reached = copy elected
+  reached.follow(taken)
+  if reached.fates != elected.fates {
+    sections.push(
+      heading("Quotients after the departures", "-") + quotients(election, reached, term_legend)
+    )
+  }
+
+  if not taken.is_empty() {
+    told = taken.map(step => explain_term.step(election, step))
+    sections.push(heading("Departures", "-") + steps(told))
+  }
+
+  if term.has_outcome() {
+    today = summary(explain_term.today(election, term))
+    sections.push(today + "\n" + member_table(election, reached, "Came in under"))
+  }
+
+  sections
 }
 
 // The warning is at both ends, so that neither the first page nor the last can pass for the result.
@@ -81,8 +118,8 @@ fn lists(election: Election) -> Text {
 
 fn numbered(index: Size) -> Text { "{index + 1}. ".pad_start(5) }
 
-fn quotients(election: Election, reached: Progress) -> Text {
-  var section = "{legend}\n"
+fn quotients(election: Election, reached: Progress, marks: Str = legend) -> Text {
+  var section = "{marks}\n"
   all_lists = List.filled_by(election.lists.size, list => list)
   for lists_shown in all_lists.chunks(lists_per_table(election, reached)) {
     var rows: List<List<Text>> = [
@@ -111,10 +148,9 @@ fn lists_per_table(election: Election, reached: Progress) -> Int {
   min((page_width - divisor_heading.size) / (widest + column_gap), max_lists_per_table)
 }
 
-fn steps(election: Election, count: Count) -> Text {
+fn steps(explained: [Explanation]) -> Text {
   var section = ""
-  for index, step in count.steps {
-    told = explain.step(election, step)
+  for index, told in explained {
     marker = numbered(index)
     section += paragraph(told.headline, marker) + paragraph(told.detail, " ".repeat(marker.size))
   }
@@ -123,23 +159,32 @@ fn steps(election: Election, count: Count) -> Text {
 }
 
 fn outcome(election: Election, count: Count, reached: Progress) -> Text {
-  told = explain.ending(election, count)
-  summary = heading(told.headline, "-") + paragraph(told.detail)
+  ending = summary(explain.ending(election, count))
 
   // A council that's unfinished could be taken for the result.
-  if count.paused_at is not none { return summary }
+  if count.paused_at is not none { return ending }
+  ending + "\n" + member_table(election, reached, "Replacement under")
+}
 
-  var rows: List<List<Text>> = [["Seat", "Member", "Gender", "List", "Replacement under"]]
+fn summary(told: Explanation) -> Text { heading(told.headline, "-") + paragraph(told.detail) }
+
+fn member_table(election: Election, reached: Progress, rule_heading: Str) -> Text {
+  var rows: List<List<Text>> = [["Seat", "Member", "Gender", "List", rule_heading]]
   for index, member in reached.members {
+    if member.has_departed {
+      rows.push(["{index + 1}", "(vacant)", "", "", ""])
+      continue
+    }
+
     holder = member.seat.holder
     rows.push([
       "{index + 1}",
       election.candidate(holder).name,
       election.candidate(holder).gender.name,
       election.lists[holder.list].name,
-      member.rule?.name else "",
+      member.rule else "",
     ])
   }
 
-  summary + "\n" + fitted_table(rows, [:right])
+  fitted_table(rows, [:right])
 }

@@ -1,7 +1,9 @@
 import random
+import ./lots { Draw }
 import ./samples {
-  draw_list, election_of, eventful_election, members, random_election, with_minimum,
-  with_random_lots,
+  draw_list, election_of, eventful_election, harbor_works, members, one_seat_election,
+  random_departures, random_election, term_of, with_minimum, with_random_lots,
+  with_random_vacancy_lots,
 }
 
 test "the working has the rules, the votes, the quotients, each step and the council" {
@@ -172,8 +174,105 @@ test "whatever the names and votes, the working fits the page and leaves nothing
 
   listed = outcome(election, allocate(election), reached)
   seated = reached.members.map(member => {
-    explain.person(election, member.seat.holder) + (member.rule?.name else "")
+    explain.person(election, member.seat.holder) + (member.rule else "")
   })
 
   for letter in ["ð", "名", "ø"] { expect listed.count(letter) == seated.join("").count(letter) }
+}
+
+// What's printed after the election's own working, which has to be the same as without the rule.
+fn after_result(election: Election) -> Text {
+  before = text(Election { ..election, vacancy_rule: none, departures: [] })
+  text(election).strip_prefix(before) else panic("the election's working changed")
+}
+
+test "departures follow the election's result, and end with today's council" {
+  election = harbor_works(["Jonas Weber", "Karl Brandt"])
+  expect text(election).contains("  1. Jonas Weber (man)")
+  expect text(election).contains("   1  Jonas Weber  man")
+  expect after_result(election) == """
+
+    Filling a vacated seat
+    ----------------------
+    Rule 9: When a member departs, the first candidate who is waiting on the same
+    list takes the seat. Failing that, it goes to the highest unused quotient of a
+    list that has somebody waiting. If the remaining members fall short of the
+    minimum, and anybody of the group is waiting, only the group's candidates
+    count.
+
+    Quotients after the departures
+    ------------------------------
+    [n] holds seat n, <n> vacated it, (n) lost it for the minimum, x no candidate
+
+    Divisor  Shop Floor  Drivers  Warehouse  Office
+    ÷ 1      72 <1>      56 [2]   36 [4]     25 [5]
+    ÷ 2      36 [3]      28 x     18 [1]     12 1/2
+    ÷ 3      24 [6]      18 2/3   12         8 1/3
+    ÷ 4      18 [7]      14       9          6 1/4
+    ÷ 5      14 2/5      11 1/5   7 1/5      5
+
+    Departures
+    ----------
+      1. Seat 1: Karl Brandt moves up for Jonas Weber, under Rule 9
+         Jonas Weber (Shop Floor) departs. Karl Brandt is the first candidate
+         waiting on the same list.
+      2. Seat 1: Sven Olsen moves up for Karl Brandt, under Rule 9
+         Karl Brandt (Shop Floor) departs. Shop Floor has no candidate waiting. Of
+         the lists that have one, Warehouse has the highest unused quotient,
+         36 ÷ 2 = 18, and Sven Olsen is its first.
+
+    Today's council: 7 of 7 seats filled, minimum met
+    -------------------------------------------------
+    The minimum for women is 2 seats, and they hold 2.
+
+    Seat  Member       Gender  List        Came in under
+       1  Sven Olsen   man     Warehouse   Rule 9
+       2  Omar Haddad  man     Drivers
+       3  Aylin Demir  woman   Shop Floor
+       4  Luca Romano  man     Warehouse
+       5  Felix Braun  man     Office
+       6  Piotr Nowak  man     Shop Floor
+       7  Marta Silva  woman   Shop Floor  Rule 5a
+
+    """
+}
+
+test "today's council can miss a minimum that the election met" {
+  printed = text(harbor_works(["Aylin Demir", "Marta Silva", "Nora Klein"]))
+  expect printed.contains("Result: 7 of 7 seats filled, minimum met")
+  expect printed.contains("Today's council: 7 of 7 seats filled, minimum NOT met")
+}
+
+test "a departure that waits for a lot prints the result, but no council of today" {
+  var election = one_seat_election(["Nils", "Wim", "Sam"])
+  expect text(election).contains("Result: 1 of 1 seat filled")
+    and text(election).contains("1  Nils")
+  expect after_result(election).contains("Paused: the committee has to draw lots")
+  expect not after_result(election).contains("Today's council")
+
+  tie = term_of(election).paused_at() else panic("it didn't pause")
+  election.draws.push(Draw { tie, drawn: 1 })
+  expect after_result(election).contains("Today's council: 0 of 1 seat filled")
+  expect after_result(election).contains("1  (vacant)")
+}
+
+test "nothing follows a count that's paused" {
+  expect after_result(Election { ..harbor_works(["Jonas Weber"]), draws: [] }) == ""
+}
+
+test "the printed council of today is the one that was worked out, and fits the page" (seed: u64) {
+  var rng = random.new(seed)
+  var election = with_random_vacancy_lots(random_departures(edit rng), edit rng)
+  election.vacancy_rule = "Rule 9" + filler("ð", edit rng)
+  printed = after_result(election)
+  for line in printed.lines() { expect unicode.display_width(line) <= 78 }
+
+  expect printed.contains("Today's council") == not election.departures.is_empty()
+  listed = after_result(Election { ..election, vacancy_rule: "Rule 9" })
+      .cut_text("Came in under\n").1
+    else return
+  expect listed.cut_text("\n\n").0.lines().map(row => "{row.words().list()[1]}")
+    == term_of(election).roster.seats.map(seat => {
+      if seat is some(held) { election.candidate(held.holder).name } else { "(vacant)" }
+    })
 }
