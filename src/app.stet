@@ -28,7 +28,8 @@ pub data App {
   selected_setting: Size = 0,
   selected_list: Size = 0,
   selected_rank: Size = 0,
-  // How many of the count's steps are shown. One past the last is the ending.
+  // How many of the count's steps are shown. One past the last is its ending, which is followed by
+  // the steps of any departures, and then by today's council.
   position: Size = 0,
   // The list and the row that the table of quotients was moved to, away from the current step.
   list_in_view: Size? = none,
@@ -50,7 +51,13 @@ pub fn App.open(edit self, screen: Screen) {
   @screen = screen
 }
 
-pub fn App.last_position(self) -> Size { @desk.count.steps.size + 1 }
+// Where the count's result is, or the tie that it's paused at.
+pub fn App.ending_position(self) -> Size { @desk.count.steps.size + 1 }
+
+pub fn App.last_position(self) -> Size {
+  term = @desk.term else return @ending_position()
+  @ending_position() + term.step_count() + if term.has_outcome() { 1 } else { 0 }
+}
 
 pub fn App.current_step(self) -> read Step? { @desk.count.steps.get(@position - 1) }
 
@@ -141,7 +148,7 @@ pub fn App.remove(edit self, removal: Removal) {
     :list(list) => @adjust((edit election) => election.remove_list(list))
     :candidate(person) => @adjust((edit election) => election.remove_candidate(person))
     :draw(draw) => {
-      kept = @desk.count.draws_before(draw)
+      kept = @desk.draws_before(draw)
       @adjust((edit election) => election.draws = kept)
       @return_to_step()
     }

@@ -57,7 +57,11 @@ pub fn Count.new(election: Election) -> Count {
 // The lots that the count used before it came to this one.
 pub fn Count.draws_before(self, draw: Draw) -> List<Draw> {
   at = @steps.find(:drawn(draw)) else panic("the lot is one of the count's steps")
-  @steps[..at].filter_map(step => if step is :drawn(earlier) { earlier } else { none })
+  draws_in(@steps[..at])
+}
+
+pub fn draws_in(steps: [Step]) -> List<Draw> {
+  steps.filter_map(step => if step is :drawn(draw) { draw } else { none })
 }
 
 // Returns the quotient that the committee drew, and records that step. If they haven't drawn yet,

@@ -5,49 +5,66 @@ import ./app { App }
 import ./count { Step }
 import ./election { Election }
 import ./explain { Explanation }
-import ./lots { Tie }
-import ./progress { Progress, legend }
+import ./explain_term
+import ./lots { Draw, Tie }
+import ./progress { Progress, legend, term_legend }
 import ./quotient { Quotient }
 import ./quotient_table
+import ./term { TermStep }
 
 const usual_explanation_height = 7
 const min_table_height = 5  // Two borders, the headings, one row and the legend.
 
 // What the screen says and points at, at one position in the count.
-data Scene { told: Explanation, quotients: List<Quotient> = [], seat: Size? = none }
+data Scene {
+  told: Explanation,
+  title: Text = "",
+  quotients: List<Quotient> = [],
+  seat: Size? = none,
+  // The lot that can be taken back here.
+  draw: Draw? = none,
+}
 
 pub fn show(edit app: App, height: Size) {
-  scene = current_scene(app)
-  steps = app.desk.count.steps
-  reached = Progress.after(steps.first_items(app.position))
+  term_steps = app.desk.term_steps()
+  past_ending = max(app.position - app.ending_position(), 0)
+  var scene = if past_ending == 0 {
+    count_scene(app)
+  } else {
+    term_scene(app, term_steps, past_ending)
+  }
+
+  var reached = Progress.after(app.desk.count.steps.first_items(app.position))
+  reached.follow(term_steps.first_items(past_ending))
   if app.desk.comparison() is some(trial) {
+    if app.position == app.last_position() { scene.told.detail += " {trial.effect}" }
     banner = Style { color: :yellow, bold: true, reverse: true }
     ui.label(" TRIAL RECOUNT: {trial.figures}", style: banner)
   }
 
   ui.row(() => {
-    quotients(edit app, reached, scene)
+    quotients(edit app, reached, scene, term_steps)
     council(app.desk.shown(), reached, scene, app.position)
   })
 
-  ui.label(" {legend}", style: ui.theme().muted)
-  title = if 1 <= app.position <= steps.size { "Step {app.position} of {steps.size}" } else { "" }
-  explanation(title, scene.told, app.position, explanation_height(app, height))
-  lot_keys(edit app)
+  ui.label(" {if past_ending == 0 { legend } else { term_legend }}", style: ui.theme().muted)
+  explanation(scene.title, scene.told, app.position, explanation_height(app, height))
+  lot_keys(edit app, scene)
   stepping_keys(edit app)
   recount_keys(edit app)
   if ui.is_pressed(:char('p'), help: "print") { app.wants_printout = true }
 }
 
-fn current_scene(app: App) -> Scene {
+fn count_scene(app: App) -> Scene {
   election = app.desk.shown()
   if app.position == 0 { return Scene { told: explain.opening(election) } }
-  if app.current_step() is some(step) { return scene_of(election, step) }
+  if app.current_step() is some(step) {
+    title = "Step {app.position} of {app.desk.count.steps.size}"
+    return Scene { ..scene_of(election, step), title }
+  }
 
-  var told = explain.ending(election, app.desk.count)
-  if app.desk.comparison() is some(trial) { told.detail += " {trial.effect}" }
   Scene {
-    told,
+    told: explain.ending(election, app.desk.count),
     quotients: if app.desk.count.paused_at is some(tie) { tied(election, tie) } else { [] },
   }
 }
@@ -60,9 +77,38 @@ fn scene_of(election: Election, step: Step) -> Scene {
       Scene { told, quotients: [change.after.quotient, change.before.quotient], seat: change.index }
     }
     :exhausted(passed_over) => Scene { told, quotients: [passed_over] }
-    :drawn(draw) => Scene { told, quotients: tied(election, draw.tie) }
+    :drawn(draw) => Scene { told, quotients: tied(election, draw.tie), draw }
     :left_vacant(_) | :minimum_checked(_) | :minimum_missed(_) => Scene { told }
   }
+}
+
+// The departures' steps are numbered from 1, and today's council comes after the last.
+fn term_scene(app: App, steps: [TermStep], number: Size) -> Scene {
+  election = app.desk.shown()
+  term = app.desk.term else panic("only a term has positions past the count's ending")
+  step = steps.get(number - 1) else return Scene { told: explain_term.today(election, term) }
+  var scene = Scene {
+    told: explain_term.step(election, step),
+    title: "Departures: step {number} of {steps.size}",
+  }
+
+  match step {
+    :drawn(departure, draw) => {
+      scene.seat = departure.vacancy?.index
+      scene.quotients = tied(election, draw.tie)
+      scene.draw = draw
+    }
+    :departed(departure) => if departure.vacancy is some(vacancy) {
+      scene.seat = vacancy.index
+      scene.quotients = match vacancy.successor {
+        :same_list(_) | :nobody => [vacancy.before.quotient]
+        :next_quotient(seat, _) => [seat.quotient, vacancy.before.quotient]
+        :undecided(tie) => tied(election, tie)
+      }
+    }
+  }
+
+  scene
 }
 
 fn tied(election: Election, tie: Tie) -> List<Quotient> {
@@ -71,11 +117,11 @@ fn tied(election: Election, tie: Tie) -> List<Quotient> {
   })
 }
 
-fn quotients(edit app: App, reached: Progress, scene: Scene) {
+fn quotients(edit app: App, reached: Progress, scene: Scene, term_steps: [TermStep]) {
   election = app.desk.shown()
   list = app.list_in_view else scene.quotients.first()?.list else 0
   divisor = app.divisor_in_view else scene.quotients.first()?.divisor else reached.divisor_count()
-  row_count = quotient_table.count_rows(election, app.desk.count)
+  row_count = quotient_table.count_rows(election, app.desk.count, term_steps)
   ui.panel("Quotients", width: :percent(58), () => ui.with_size((width, height) => {
     page = quotient_table.page(election, reached, row_count, list, divisor, (width, height))
     ui.canvas((edit frame) => page.draw(edit frame, election, reached, scene.quotients))
@@ -95,13 +141,16 @@ fn quotients(edit app: App, reached: Progress, scene: Scene) {
 
 fn council(election: Election, reached: Progress, scene: Scene, position: Size) {
   members = reached.members
-  ui.panel("Council: {members.size} of {election.seats}", () => {
+  sitting = members.count(member => not member.has_departed)
+  ui.panel("Council: {sitting} of {election.seats}", () => {
     ui.scroll_list("council", members.size, index => {
       holder = members[index].seat.holder
       candidate = election.candidate(holder)
       color: tui.Color = if members[index].rule is none { :usual } else { :yellow }
       ui.row(gap: 1, style: Style { color, reverse: scene.seat == index }, () => {
         ui.label("{index + 1}".pad_start("{members.size}".size), width: :fit)
+        if members[index].has_departed { return ui.label("(vacant)", width: :fill) }
+
         ui.label(candidate.name, width: :weighted(3))
         ui.label(candidate.gender.name.first_bytes(1), width: :fit)
         ui.label(election.numbered_name(holder.list), width: :weighted(2))
@@ -133,14 +182,14 @@ fn explanation(title: Str, told: Explanation, position: Size, height: Size) {
   })
 }
 
-fn lot_keys(edit app: App) {
+fn lot_keys(edit app: App, scene: Scene) {
   if app.position == app.last_position()
-      and app.desk.count.paused_at is some(tie)
+      and app.desk.paused_at() is some(tie)
       and ui.is_pressed(:char('d'), help: "enter the draw") {
     app.dialog = :lot(tie, 0)
   }
 
-  if app.current_step() is some(:drawn(draw)) and ui.is_pressed(:char('u'), help: "undo the draw") {
+  if scene.draw is some(draw) and ui.is_pressed(:char('u'), help: "undo the draw") {
     app.dialog = :confirm(:draw(draw))
   }
 }

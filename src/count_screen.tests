@@ -1,6 +1,9 @@
 import random
 import ./allocation { allocate }
-import ./samples { election_of, eventful_election, members, random_election, with_random_lots }
+import ./samples {
+  election_of, eventful_election, harbor_works, members, one_seat_election, random_departures,
+  random_election, term_of, with_departures, with_random_lots, with_random_vacancy_lots,
+}
 import ./typist { Typist, down, escape, left, right }
 
 test "each key shows one more step, or one fewer" {
@@ -85,5 +88,66 @@ test "the council follows the step, also when the keys for the table need anothe
   user.press("3")
   for seat in allocate(election).council.seats {
     expect members_on(user.see(" ")).has(election.candidate(seat.holder).name)
+  }
+}
+
+test "the election's steps stay as they are, and the departures follow its result" {
+  var before = Typist(harbor_works()), user = Typist(harbor_works(["Jonas Weber", "Karl Brandt"]))
+  for keys in ["3"] + List<Str>.filled(before.app.last_position() - 1, " ") {
+    expect user.see(keys) == before.see(keys)
+  }
+
+  result = user.see(" ")
+  expect result.contains("Result: 7 of 7 seats filled") and result.contains("1 Jonas Weber")
+
+  first = user.see(" ")
+  expect first.contains("Seat 1: Karl Brandt moves up for Jonas Weber, under Rule 9")
+  expect first.contains("Departures: step 1 of 2") and first.contains("72 [1]")
+
+  second = user.see(" ")
+  expect second.contains("1 Sven Olsen") and second.contains("72 <1>") and second.contains("18 [1]")
+  expect second.contains("<n> vacated it") and second.contains("x no candidate")
+
+  today = user.see(" ")
+  expect today.contains("Today's council: 7 of 7 seats filled, minimum met")
+  expect user.see(" ") == today and user.see("se") == today
+}
+
+test "a departure's lot pauses the steps, and is entered and taken back like any other" {
+  var user = Typist(one_seat_election(["Nils", "Wim"]))
+  paused = user.see("3e")
+  expect paused.contains("Paused") and paused.contains("Nils (North) departs from seat 1")
+  expect paused.contains("Council: 0 of 1") and paused.contains("1 (vacant)")
+  expect user.see(" ") == paused
+
+  expect user.see("d{down}{down}\r").contains("The committee drew lots, and West was drawn")
+  expect user.see(" ").contains("Seat 1: Wim moves up for Nils")
+  expect user.see(" ").contains("Seat 1: Sam moves up for Wim")
+  expect user.see("{left}{left}uy") == paused
+  expect user.official() == one_seat_election(["Nils", "Wim"])
+}
+
+test "departures stay when the election's lot is taken back, and are worked out afresh" {
+  var user = Typist(harbor_works(["Jonas Weber"]))
+  paused = user.see("3{" ".repeat(8)}uy")
+  expect paused.contains("Paused") and user.see("e ") == paused
+
+  expect user.see("d{down}{down}\r ").contains("Seat 7 goes to Sven Olsen")
+  expect user.see("  ").contains("Seat 7: Eva Fischer replaces Sven Olsen")
+  expect user.see("  ").contains("Seat 1: Karl Brandt moves up for Jonas Weber")
+}
+
+test "each departure's step shows who sits by then" (seed: u64) {
+  var rng = random.new(seed)
+  election = with_random_vacancy_lots(random_departures(edit rng), edit rng)
+  var user = Typist(election)
+  user.press("3{" ".repeat(user.app.ending_position())}")
+  for turn, departure in term_of(election).departures {
+    if departure.draw() is not none { expect members_on(user.see(" ")).has("(vacant)") }
+
+    so_far = term_of(with_departures(election.departures[..turn + 1], election))
+    expect members_on(user.see(" ")) == so_far.roster.seats.map(seat => {
+      if seat is some(held) { election.candidate(held.holder).name } else { "(vacant)" }
+    })
   }
 }

@@ -1,32 +1,59 @@
 // The election that the committee is working on, and any recount that it's trying beside it. Every
 // change to either goes through here.
 import ./allocation { allocate }
-import ./count { Count }
+import ./count { Count, draws_in }
+import ./departure { Departure }
 import ./election { Election, Refusal }
+import ./lots { Draw, Tie }
 import ./recount
+import ./term { Term, TermStep, term_after }
 
 pub type Desk {
   pub readonly official: Election,
   // A copy of the official election with other votes, and perhaps other lots. It's never saved.
   pub readonly trial: Election? = none,
   pub readonly count: Count,
+  pub readonly term: Term?,
   official_count: Count,
+  official_term: Term?,
 }
   // The count that's shown is that of the election that's shown.
   claim @count == if @trial is some(trial) { allocate(trial) } else { allocate(@official) }
   claim @official_count == allocate(@official)
+  claim identical(@term, term_after(@trial else @official, @count))
+  claim identical(@official_term, term_after(@official, @official_count))
 
 pub fn Desk.new(take official: Election) -> Desk {
   claim result.official == official and result.trial is none
 
   count = allocate(official)
-  Desk { official, count, official_count: count }
+  term = term_after(official, count)
+  Desk { official, count, term, official_count: count, official_term: term }
 }
 
 pub fn Desk.shown(self) -> read Election {
   claim @count == allocate(result)
 
   if @trial is some(trial) { trial } else { @official }
+}
+
+pub fn Desk.term_steps(self) -> List<TermStep> { @term?.steps() else [] }
+
+// The tie that the count or a departure is waiting for.
+pub fn Desk.paused_at(self) -> Tie? {
+  if @term is some(term) { term.paused_at() } else { @count.paused_at }
+}
+
+// The lots that the steps on the screen used before they came to this one.
+pub fn Desk.draws_before(self, draw: Draw) -> List<Draw> {
+  if @count.steps.has(:drawn(draw)) { return @count.draws_before(draw) }
+  @draws_before_departure(departure => departure.draw() == draw)
+}
+
+fn Desk.draws_before_departure(self, is_sought: fn(Departure) -> Bool) -> List<Draw> {
+  term = @term else panic("departures are only shown in a term")
+  turn = term.departures.find_where(is_sought) else panic("the departure is one of the steps")
+  draws_in(@count.steps) + term.departures[..turn].filter_map(departure => departure.draw())
 }
 
 // Changes the election that's shown.
@@ -43,9 +70,11 @@ pub fn Desk.change(edit self, apply: fn(edit Election) fails Refusal) {
   apply(edit changed)
   changed.validate()
   @count = allocate(changed)
+  @term = term_after(changed, @count)
   if @trial is none {
     @official = changed
     @official_count = @count
+    @official_term = @term
   } else {
     @trial = changed
   }
@@ -59,6 +88,7 @@ pub fn Desk.try_out(edit self, apply: fn(edit Election) fails Refusal) {
   var trial = copy @shown()
   apply(edit trial)
   @count = allocate(trial)
+  @term = term_after(trial, @count)
   @trial = trial
 }
 
@@ -67,6 +97,7 @@ pub fn Desk.end_trial(edit self) {
 
   @trial = none
   @count = @official_count
+  @term = @official_term
 }
 
 pub fn Desk.comparison(self) -> recount.Comparison? {

@@ -68,7 +68,7 @@ fn take_back_question(desk: Desk, draw: Draw) -> Text {
 
   // A file that was edited by hand may have the same lot twice.
   stored = Set.of(desk.shown().draws).size
-  others = stored - desk.count.draws_before(draw).size - 1
+  others = stored - desk.draws_before(draw).size - 1
   if others == 0 { return question }
   "{question}\n{others.with_noun("other lot is", "other lots are")} taken back with it."
 }

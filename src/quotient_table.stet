@@ -6,6 +6,7 @@ import ./count { Count }
 import ./election { Election }
 import ./progress { Progress, quotient_at }
 import ./quotient { Quotient }
+import ./term { TermStep }
 
 const gap = 2
 const cut_name_width = 14
@@ -23,9 +24,11 @@ pub type Page {
   pub readonly down: Int?,
 }
 
-// At every step, the table has a row for each seat, and all the rows of the printed one.
-pub fn count_rows(election: Election, count: Count) -> Int {
-  max(election.seats, Progress.after(count.steps).divisor_count())
+// At every step, the table has a row for each seat, and all the rows of the printed ones.
+pub fn count_rows(election: Election, count: Count, term_steps: [TermStep]) -> Int {
+  var reached = Progress.after(count.steps)
+  reached.follow(term_steps)
+  max(election.seats, reached.divisor_count())
 }
 
 // Lays out the part of the table that has this list and divisor.

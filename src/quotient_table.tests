@@ -2,7 +2,8 @@ import random
 import extra/term_ui as ui
 import ./allocation { allocate }
 import ./samples {
-  election_of, lopsided_election, random_election, random_shortfall, with_minimum, with_random_lots,
+  election_of, lopsided_election, random_election, random_shortfall, with_departures, with_minimum,
+  with_random_lots,
 }
 import ./typist { Typist, down, escape, left }
 import ./working
@@ -128,6 +129,13 @@ test "rows that only a later step needs can be reached from the first" {
   var election = with_minimum(each(0, 2), election_of(2, [(12, "mmww"), (1, "m")]))
   election.minimum.same_list_rule = none
   check_scrolling(election, 1, each(12, 24))
+}
+
+test "the table has the rows that only departures need" {
+  election = with_minimum(1, election_of(1, [(100, "w"), (60, "wm"), (7, "w")]))
+  var user = Typist(with_departures(["A1", "B1", "C1"], election))
+  expect working.text(user.official()).contains("÷ 3") and user.see("3").contains("÷3")
+  expect cells_on(user.see("e"), election).has((quotient_at(election, 1, 1), "30 [1]"))
 }
 
 fn headings_on(screen: Str) -> List<Text> {
