@@ -21,6 +21,8 @@ pub type Dialog =
   | confirm(Removal)
   | lot(tie: Tie, row: Size)
   | recount(list: Size)
+  | leaver(row: Size)
+  | new_departure(Person)
 
 pub data App {
   desk: Desk,
@@ -160,5 +162,15 @@ pub fn App.remove(edit self, removal: Removal) {
 pub fn App.record_draw(edit self, draw: Draw) {
   @adjust((edit election) => election.draws.push(draw))
   @return_to_step()
+  @dialog = :closed
+}
+
+// Shows the departure's first step, which comes straight after those that were there before.
+pub fn App.record_departure(edit self, leaver: Person) {
+  require @desk.obstacle_to_departure() is none
+
+  position = @ending_position() + @desk.term_steps().size + 1
+  @adjust((edit election) => election.departures.push(election.candidate(leaver).name))
+  @go_to(position)
   @dialog = :closed
 }

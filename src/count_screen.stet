@@ -52,6 +52,7 @@ pub fn show(edit app: App, height: Size) {
   lot_keys(edit app, scene)
   stepping_keys(edit app)
   recount_keys(edit app)
+  departure_keys(edit app)
   if ui.is_pressed(:char('p'), help: "print") { app.wants_printout = true }
 }
 
@@ -211,4 +212,13 @@ fn recount_keys(edit app: App) {
   }
 
   if app.desk.trial is not none and ui.is_pressed(:escape, help: "real figures") { app.end_trial() }
+}
+
+// The key is only offered when it works. At other times it says why it doesn't.
+fn departure_keys(edit app: App) {
+  if app.desk.obstacle_to_departure() is some(reason) {
+    if ui.is_pressed(:char('x')) { app.notice = reason }
+  } else if ui.is_pressed(:char('x'), help: "record a departure") {
+    app.dialog = :leaver(0)
+  }
 }

@@ -44,6 +44,24 @@ pub fn Desk.paused_at(self) -> Tie? {
   if @term is some(term) { term.paused_at() } else { @count.paused_at }
 }
 
+// Why no departure can be recorded at the moment, if none can.
+pub fn Desk.obstacle_to_departure(self) -> Text? {
+  if @official.vacancy_rule is none {
+    return "First name the rule for filling a vacated seat, on the Rules screen."
+  }
+
+  if @trial is not none { return "A departure can't be recorded in a trial." }
+  if @paused_at() is not none {
+    return "A departure can't be recorded until the lot is entered."
+  }
+
+  if @official.departures.size == @official.lists.sum(list => list.candidates.size) {
+    return "No candidate is left to depart."
+  }
+
+  none
+}
+
 // The lots that the steps on the screen used before they came to this one.
 pub fn Desk.draws_before(self, draw: Draw) -> List<Draw> {
   if @count.steps.has(:drawn(draw)) { return @count.draws_before(draw) }

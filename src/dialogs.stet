@@ -3,7 +3,7 @@ import unicode
 import extra/term_ui as ui
 import ./app { App, Prompt, Removal }
 import ./desk { Desk }
-import ./election { Election }
+import ./election { Election, Person }
 import ./explain
 import ./lots { Draw, Tie }
 
@@ -17,6 +17,8 @@ pub fn show(edit app: App) {
     :confirm(removal) => confirm_removal(edit app, removal)
     :lot(tie, row) => enter_lot(edit app, tie, row)
     :recount(list) => choose_recount(edit app, list)
+    :leaver(row) => choose_leaver(edit app, row)
+    :new_departure(leaver) => confirm_departure(edit app, leaver)
   }
 }
 
@@ -101,6 +103,34 @@ fn choose_recount(edit app: App, list: Size) {
   })
 }
 
+fn choose_leaver(edit app: App, row: Size) {
+  election = app.desk.official
+  departed = Set.of(election.departures)
+  people = election.people().filter(person => not departed.has(election.candidate(person).name))
+  framed(edit app, "Who declines or leaves?", (edit state) => {
+    selected = ui.list("choices", people.size, row, height: choices_height(people.size), index => {
+      ui.label(with_seat(state.desk, people[index]))
+    })
+
+    state.dialog = :leaver(selected)
+    if ui.is_pressed(:enter, help: "choose") { state.dialog = :new_departure(people[selected]) }
+  })
+}
+
+fn confirm_departure(edit app: App, leaver: Person) {
+  framed(edit app, "Record a departure", (edit state) => {
+    ui.text("Record the departure of {with_seat(state.desk, leaver)}?")
+    if ui.is_pressed(:char('y'), help: "yes") { state.record_departure(leaver) }
+  })
+}
+
+// Such as "Ann Lee (Office), seat 3", if that's where she sits today.
+fn with_seat(desk: Desk, person: Person) -> Text {
+  named = explain.person(desk.shown(), person)
+  index = desk.term?.roster.seat_of(person) else return named
+  "{named}, seat {index + 1}"
+}
+
 // A name that may be cut comes with the list's number.
 fn choice_name(election: Election, list: Size) -> Text {
   name = election.lists[list].name
@@ -108,7 +138,9 @@ fn choice_name(election: Election, list: Size) -> Text {
 }
 
 fn choose(choices: [Text], row: Size) -> Size {
-  ui.list("choices", choices.size, row, height: :fixed(min(choices.size, 10)), index => {
+  ui.list("choices", choices.size, row, height: choices_height(choices.size), index => {
     ui.label(choices[index])
   })
 }
+
+fn choices_height(count: Size) -> ui.Length { :fixed(min(count, 10)) }

@@ -2,8 +2,8 @@ import random
 import ./allocation { allocate }
 import ./election { Election }
 import ./samples {
-  election_of, members, random_election, random_shortfall, rehearsed_election, tied_lists,
-  with_random_lots,
+  election_of, harbor_works, members, one_seat_election, random_election, random_shortfall,
+  rehearsed_election, tied_lists, with_departures, with_random_lots,
 }
 import ./typist { Typist, down, escape }
 
@@ -114,4 +114,41 @@ test "a list to choose from has its whole name or its number, at any length" {
     selected = ui.highlighted_text(user.frame(keys))
     expect selected.contains(name) or selected.contains("1 x")
   }
+}
+
+test "a departure is refused until its rule is named" {
+  unnamed = Election { ..harbor_works(), vacancy_rule: none }
+  var user = Typist(unnamed)
+  expect user.see("3x").contains("First name the rule for filling a vacated seat")
+  user.press("\ry")
+  expect user.official() == unnamed
+
+  expect user.see("1{down.repeat(6)}\rRule 9\r3").contains("x record a departure")
+  expect user.depart("Jonas Weber").contains("Seat 1: Karl Brandt moves up for Jonas Weber")
+  expect user.depart("Karl Brandt").contains("Seat 1: Sven Olsen moves up for Karl Brandt")
+  expect user.official() == harbor_works(["Jonas Weber", "Karl Brandt"])
+}
+
+test "anybody who hasn't departed can be chosen, and nothing is recorded without a yes" {
+  var user = Typist(harbor_works(["Jonas Weber"]))
+  choices = user.see("3x")
+  expect choices.contains("Karl Brandt (Shop Floor), seat 1") and not choices.contains("Jonas")
+
+  expect user.see("{down.repeat(6)}\r").contains("Record the departure of Sven Olsen (Warehouse)?")
+  user.press("\r{escape}")
+  expect user.official() == harbor_works(["Jonas Weber"])
+  expect user.depart("Sven Olsen").contains("Sven Olsen (Warehouse) departs, and holds no seat")
+}
+
+test "no departure is recorded during a pause or a trial, or with nobody left" {
+  (election, keys, reason) = each(
+    (Election { ..harbor_works(), draws: [] }, "3", "until the lot is entered"),
+    (one_seat_election(["Nils"]), "3", "until the lot is entered"),
+    (harbor_works(), "3r\r73\r", "can't be recorded in a trial"),
+    (with_departures(["A1"], election_of(1, [(9, "w")])), "3", "No candidate is left"),
+  )
+  var user = Typist(election)
+  expect not user.see(keys).contains("record a departure") and user.see("x").contains(reason)
+  user.press("\ry")
+  expect user.official() == election and user.app.desk.shown().departures == election.departures
 }

@@ -229,3 +229,24 @@ test "a saved election with a departure that can't be doesn't open, and is left 
     expect read_file("vote/election.json") == saved
   })
 }
+
+test "a departure is saved at once, and follows its person after reopening" with scenarios {
+  scenarios.run(main, autostart: false, () => {
+    write_file("vote/election.json", json.encode(harbor_works()))
+    first = start()
+    press(first, "3x\ry", "Seat 1: Karl Brandt moves up for Jonas Weber")
+    expect run_command("vote --print").stdout.contains("Karl Brandt moves up for Jonas Weber")
+
+    press(first, "2\x1b[C\r\x15Jonas Webber\r-3e\x1b[D", "Seat 3: Karl Brandt moves up")
+    first.type_text("q")
+    expect first.wait_for_exit(2s) == 0
+
+    second = start()
+    press(second, "3   ", "Seat 3 goes to Jonas Webber")
+    press(second, "e\x1b[D", "Seat 3: Karl Brandt moves up for Jonas Webber")
+    press(second, "2\x1b[C\x1b[Bx", "The departure of Jonas Webber goes too.")
+    second.type_text("yq")
+    expect second.wait_for_exit(2s) == 0
+    expect not run_command("vote --print").stdout.contains("Departures")
+  })
+}

@@ -26,10 +26,14 @@ pub fn Roster.new(count: Count) -> Roster {
 
 pub fn Roster.filled_seats(self) -> List<Seat> { @seats.filter_map(seat => seat) }
 
+pub fn Roster.seat_of(self, person: Person) -> Size? {
+  @seats.find_where(seat => seat?.holder == person)
+}
+
 // Returns what became of the leaver's seat, if they held one.
 pub fn Roster.depart(edit self, election: Election, leaver: Person) -> Vacancy? {
   _ = @not_waiting.add(leaver)
-  index = try @seats.find_where(seat => seat?.holder == leaver)
+  index = try @seat_of(leaver)
   vacancy = @vacancy(election, index)
   @seats[index] = vacancy.after()
   if vacancy.after() is some(seat) { _ = @not_waiting.add(seat.holder) }

@@ -30,3 +30,12 @@ pub fn Typist.see(edit self, keys: Str) -> Text { @frame(keys).text() }
 pub fn Typist.press(edit self, keys: Str) { _ = @see(keys) }
 
 pub fn Typist.official(self) -> Election { @app.desk.official }
+
+// Records this candidate's departure on the Count screen, and returns the screen after that.
+pub fn Typist.depart(edit self, name: Str) -> Text {
+  election = @official()
+  names = election.people().map(person => election.candidate(person).name)
+  row = names.filter(other => not election.departures.has(other)).find_where(other => other == name)
+    else panic("{name} can't depart")
+  @see("3x{down.repeat(row)}\ry")
+}
