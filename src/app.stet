@@ -13,7 +13,7 @@ pub table Screen | key: Char | title: Str {
 
 pub data Prompt { field: Field, text: Text, problem: Text = "" }
 
-pub type Removal = list(Size) | candidate(Person) | draw(Draw)
+pub type Removal = list(Size) | candidate(Person) | draw(Draw) | departure(Person)
 
 pub type Dialog =
   | closed
@@ -154,9 +154,26 @@ pub fn App.remove(edit self, removal: Removal) {
       @adjust((edit election) => election.draws = kept)
       @return_to_step()
     }
+    :departure(leaver) => @take_back_departure(leaver)
   }
 
   @dialog = :closed
+}
+
+// Shows whatever now comes where the departure's first step was.
+fn App.take_back_departure(edit self, leaver: Person) {
+  require @desk.trial is none
+
+  earlier_steps = @desk.term_steps().find_where(step => step.departure().leaver == leaver)
+    else panic("a departure is taken back on its step")
+  kept = @desk.draws_before_departure_of(leaver)
+  @adjust((edit election) => {
+    name = election.candidate(leaver).name
+    election.departures.retain(other => other != name)
+    election.draws = kept
+  })
+
+  @go_to(min(@ending_position() + earlier_steps + 1, @last_position()))
 }
 
 pub fn App.record_draw(edit self, draw: Draw) {

@@ -3,7 +3,7 @@ import extra/term_ui as ui
 import extra/tui { Style }
 import ./app { App }
 import ./count { Step }
-import ./election { Election }
+import ./election { Election, Person }
 import ./explain { Explanation }
 import ./explain_term
 import ./lots { Draw, Tie }
@@ -21,8 +21,9 @@ data Scene {
   title: Text = "",
   quotients: List<Quotient> = [],
   seat: Size? = none,
-  // The lot that can be taken back here.
+  // The lot, or whose departure, can be taken back here.
   draw: Draw? = none,
+  leaver: Person? = none,
 }
 
 pub fn show(edit app: App, height: Size) {
@@ -52,7 +53,7 @@ pub fn show(edit app: App, height: Size) {
   lot_keys(edit app, scene)
   stepping_keys(edit app)
   recount_keys(edit app)
-  departure_keys(edit app)
+  departure_keys(edit app, scene)
   if ui.is_pressed(:char('p'), help: "print") { app.wants_printout = true }
 }
 
@@ -99,7 +100,9 @@ fn term_scene(app: App, steps: [TermStep], number: Size) -> Scene {
       scene.quotients = tied(election, draw.tie)
       scene.draw = draw
     }
-    :departed(departure) => if departure.vacancy is some(vacancy) {
+    :departed(departure) => {
+      scene.leaver = departure.leaver
+      vacancy = departure.vacancy else return scene
       scene.seat = vacancy.index
       scene.quotients = match vacancy.successor {
         :same_list(_) | :nobody => [vacancy.before.quotient]
@@ -214,11 +217,18 @@ fn recount_keys(edit app: App) {
   if app.desk.trial is not none and ui.is_pressed(:escape, help: "real figures") { app.end_trial() }
 }
 
-// The key is only offered when it works. At other times it says why it doesn't.
-fn departure_keys(edit app: App) {
+// A key is only offered when it works. At other times it says why it doesn't.
+fn departure_keys(edit app: App, scene: Scene) {
   if app.desk.obstacle_to_departure() is some(reason) {
     if ui.is_pressed(:char('x')) { app.notice = reason }
   } else if ui.is_pressed(:char('x'), help: "record a departure") {
     app.dialog = :leaver(0)
+  }
+
+  leaver = scene.leaver else return
+  if app.desk.trial is not none {
+    if ui.is_pressed(:char('u')) { app.notice = "A departure can't be taken back in a trial." }
+  } else if ui.is_pressed(:char('u'), help: "undo the departure") {
+    app.dialog = :confirm(:departure(leaver))
   }
 }

@@ -3,7 +3,7 @@
 import ./allocation { allocate }
 import ./count { Count, draws_in }
 import ./departure { Departure }
-import ./election { Election, Refusal }
+import ./election { Election, Person, Refusal }
 import ./lots { Draw, Tie }
 import ./recount
 import ./term { Term, TermStep, term_after }
@@ -66,6 +66,10 @@ pub fn Desk.obstacle_to_departure(self) -> Text? {
 pub fn Desk.draws_before(self, draw: Draw) -> List<Draw> {
   if @count.steps.has(:drawn(draw)) { return @count.draws_before(draw) }
   @draws_before_departure(departure => departure.draw() == draw)
+}
+
+pub fn Desk.draws_before_departure_of(self, leaver: Person) -> List<Draw> {
+  @draws_before_departure(departure => departure.leaver == leaver)
 }
 
 fn Desk.draws_before_departure(self, is_sought: fn(Departure) -> Bool) -> List<Draw> {

@@ -49,6 +49,7 @@ fn confirm_removal(edit app: App, removal: Removal) {
     :candidate(person) => "Remove {explain.person(election, person)}?"
       + lost_departures(election.departures.filter(name => name == election.candidate(person).name))
     :draw(draw) => take_back_question(app.desk, draw)
+    :departure(leaver) => take_back_departure_question(app.desk, leaver)
   }
 
   framed(edit app, "Remove", (edit state) => {
@@ -67,13 +68,19 @@ fn lost_departures(leavers: [Text]) -> Text {
 
 fn take_back_question(desk: Desk, draw: Draw) -> Text {
   question = "Take back the entry that {draw.list()} was drawn?"
-
-  // A file that was edited by hand may have the same lot twice.
-  stored = Set.of(desk.shown().draws).size
-  others = stored - desk.draws_before(draw).size - 1
+  others = count_lots(desk) - desk.draws_before(draw).size - 1
   if others == 0 { return question }
   "{question}\n{others.with_noun("other lot is", "other lots are")} taken back with it."
 }
+
+fn take_back_departure_question(desk: Desk, leaver: Person) -> Text {
+  going = count_lots(desk) - desk.draws_before_departure_of(leaver).size
+  lots = if going == 0 { "No lot goes" } else { going.with_noun("lot goes", "lots go") }
+  "Take back the departure of {explain.person(desk.shown(), leaver)}?\n{lots} with it."
+}
+
+// A file that was edited by hand may have the same lot twice.
+fn count_lots(desk: Desk) -> Size { Set.of(desk.shown().draws).size }
 
 // The first row chooses nobody, so that a stray Enter can't settle the tie.
 fn enter_lot(edit app: App, tie: Tie, row: Size) {

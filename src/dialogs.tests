@@ -2,10 +2,11 @@ import random
 import ./allocation { allocate }
 import ./election { Election }
 import ./samples {
-  election_of, harbor_works, members, one_seat_election, random_election, random_shortfall,
-  rehearsed_election, tied_lists, with_departures, with_random_lots,
+  election_of, harbor_works, members, one_seat_election, random_departures, random_election,
+  random_shortfall, rehearsed_election, tied_lists, with_departures, with_random_lots,
+  with_random_vacancy_lots, term_of,
 }
-import ./typist { Typist, down, escape }
+import ./typist { Typist, down, escape, left }
 
 // Who sits in the count that's shown, and which lists it's paused between.
 fn standing(user: Typist) -> (Text, Text) {
@@ -151,4 +152,76 @@ test "no departure is recorded during a pause or a trial, or with nobody left" {
   expect not user.see(keys).contains("record a departure") and user.see("x").contains(reason)
   user.press("\ry")
   expect user.official() == election and user.app.desk.shown().departures == election.departures
+}
+
+test "a departure is taken back after a question, and the others are worked out afresh" {
+  election = harbor_works(["Sven Olsen", "Omar Haddad", "Aylin Demir"])
+  var user = Typist(election)
+  question = user.see("3e{left.repeat(3)}u")
+  expect question.contains("Take back the departure of Sven Olsen (Warehouse)?")
+  expect question.contains("No lot goes with it.")
+  user.press(escape)
+  expect user.official() == election
+
+  expect user.see("uy").contains("Seat 2: Sven Olsen moves up for Omar Haddad")
+  expect user.see(" ").contains("Seat 3: Nora Klein moves up for Aylin Demir")
+  expect user.official() == harbor_works(["Omar Haddad", "Aylin Demir"])
+}
+
+test "a departure's lot goes with it, and it can be taken back while it waits for one" {
+  var user = Typist(one_seat_election())
+  expect user.depart("Nils").contains("Paused")
+  expect user.see("d{down}{down}\r ").contains("1 Wim")
+  expect user.see("u").contains("1 lot goes with it.")
+
+  result = user.see("y")
+  expect result.contains("1 Nils") and user.official() == one_seat_election()
+  expect user.depart("Nils").contains("Paused") and user.see("uy") == result
+
+  _ = user.depart("Nils")
+  user.press("d{down}{down}\r")
+  expect user.depart("Wim").contains("1 Sam")
+  expect user.depart("Sam").contains("Seat 1 stays vacant")
+  expect user.see(" ").contains("Today's council: 0 of 1 seat filled")
+}
+
+test "no departure is taken back in a trial" {
+  var user = Typist(harbor_works(["Marta Silva"]))
+  expect not user.see("3r\r73\rs{" ".repeat(12)}").contains("undo")
+  expect user.see("u").contains("A departure can't be taken back in a trial.")
+  user.press("y")
+  expect user.app.desk.shown().departures == ["Marta Silva"]
+}
+
+test "taking back a departure or its lot keeps just the lots used before it" (seed: u64) {
+  var rng = random.new(seed)
+  for _ in 0..4 {
+    // Some lots are left over from the same departures in another order.
+    var election = with_random_vacancy_lots(random_departures(edit rng), edit rng)
+    rng.shuffle(edit election.departures)
+    election = with_random_vacancy_lots(election, edit rng)
+    rng.shuffle(edit election.draws)
+
+    count = allocate(election)
+    var used = Set.of(election.draws.filter(draw => count.steps.has(:drawn(draw))))
+    for at, step in term_of(election).steps() {
+      var user = Typist(election)
+      question = user.see("3{" ".repeat(count.steps.size + 2 + at)}u")
+      user.press("y")
+      expect Set.of(user.official().draws) == used and user.app.desk.count == count
+      match step {
+        :drawn(_, draw) => {
+          expect user.app.desk.paused_at() == draw.tie
+          expect user.official().departures == election.departures
+        }
+        :departed(departure) => {
+          going = election.draws.size - used.size
+          expect question.contains(if going == 0 { "No lot goes" } else { " {going} lot" })
+          name = election.candidate(departure.leaver).name
+          expect user.official().departures == election.departures.filter(other => other != name)
+          if departure.draw() is some(draw) { _ = used.add(draw) }
+        }
+      }
+    }
+  }
 }

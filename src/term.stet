@@ -11,6 +11,12 @@ pub data Term { departures: List<Departure>, roster: Roster }
 // A departure's lot has a step of its own, just before it.
 pub type TermStep = drawn(Departure, Draw) | departed(Departure)
 
+pub fn TermStep.departure(self) -> read Departure {
+  match self {
+    :drawn(departure, _) | :departed(departure) => departure
+  }
+}
+
 // Applies the departures as far as the lots that have been drawn allow. There's no term until the
 // count is finished and the rule is named.
 pub fn term_after(election: Election, count: Count) -> Term? {
