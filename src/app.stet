@@ -23,6 +23,7 @@ pub type Dialog =
   | recount(list: Size)
   | leaver(row: Size)
   | new_departure(Person)
+  | substitutes
 
 pub data App {
   desk: Desk,

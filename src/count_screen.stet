@@ -54,6 +54,7 @@ pub fn show(edit app: App, height: Size) {
   stepping_keys(edit app)
   recount_keys(edit app)
   departure_keys(edit app, scene)
+  substitutes_key(edit app)
   if ui.is_pressed(:char('p'), help: "print") { app.wants_printout = true }
 }
 
@@ -230,5 +231,13 @@ fn departure_keys(edit app: App, scene: Scene) {
     if ui.is_pressed(:char('u')) { app.notice = "A departure can't be taken back in a trial." }
   } else if ui.is_pressed(:char('u'), help: "undo the departure") {
     app.dialog = :confirm(:departure(leaver))
+  }
+}
+
+fn substitutes_key(edit app: App) {
+  if app.desk.term is some(term)
+      and term.paused_at() is none
+      and ui.is_pressed(:char('b'), help: "substitutes") {
+    app.dialog = :substitutes
   }
 }

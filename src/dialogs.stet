@@ -5,6 +5,7 @@ import ./app { App, Prompt, Removal }
 import ./desk { Desk }
 import ./election { Election, Person }
 import ./explain
+import ./explain_term
 import ./lots { Draw, Tie }
 
 const dialog_width = 64
@@ -19,6 +20,7 @@ pub fn show(edit app: App) {
     :recount(list) => choose_recount(edit app, list)
     :leaver(row) => choose_leaver(edit app, row)
     :new_departure(leaver) => confirm_departure(edit app, leaver)
+    :substitutes => substitutes(edit app)
   }
 }
 
@@ -136,6 +138,23 @@ fn with_seat(desk: Desk, person: Person) -> Text {
   named = explain.person(desk.shown(), person)
   index = desk.term?.roster.seat_of(person) else return named
   "{named}, seat {index + 1}"
+}
+
+// Only the substitutes that are in sight are worked out.
+fn substitutes(edit app: App) {
+  framed(edit app, "Substitutes", (edit state) => {
+    election = state.desk.shown()
+    term = state.desk.term else panic("substitutes are only offered in a term")
+    positions = term.roster.filled_positions()
+    if positions.is_empty() { return ui.text(explain_term.nobody_sits) }
+
+    ui.text(explain_term.about_substitutes)
+    ui.scroll_list("substitutes", positions.size, height: :at_most(10), row => {
+      vacancy = term.roster.vacancy(election, positions[row])
+      member = election.candidate(vacancy.before.holder).name
+      ui.text("{vacancy.index + 1} {member}: {explain_term.substitute(election, vacancy)}")
+    })
+  })
 }
 
 // A name that may be cut comes with the list's number.

@@ -225,3 +225,41 @@ test "taking back a departure or its lot keeps just the lots used before it" (se
     }
   }
 }
+
+test "b shows each member's substitute, and pauses nothing" {
+  var user = Typist(harbor_works(["Omar Haddad"]))
+  shown = user.see("3b")
+  expect shown.contains("2 Sven Olsen: Eva Fischer (Warehouse)")
+  expect shown.contains("7 Marta Silva: Nora Klein (Office)")
+
+  user = Typist(one_seat_election())
+  expect user.see("3b").contains("1 Nils: needs a lot between South and West")
+  expect user.see("{escape}e").contains("Result: 1 of 1 seat filled")
+
+  _ = user.depart("Nils")
+  user.press("d{down}{down}\r")
+  _ = user.depart("Wim")
+  expect user.see("b").contains("1 Sam: nobody is waiting")
+
+  user.press(escape)
+  _ = user.depart("Sam")
+  expect user.see("b").contains("Nobody sits on the council")
+}
+
+test "there are no substitutes until the rule is named, or during a pause" {
+  var user = Typist(
+    each(
+      Election { ..harbor_works(), vacancy_rule: none },
+      Election { ..harbor_works(["Jonas Weber"]), draws: [] },
+      one_seat_election(["Nils"]),
+    )
+  )
+  expect not user.see("3eb").contains("ubstitute")
+}
+
+test "the substitutes scroll to the last member, also in a short window" {
+  many = "m".repeat(31)
+  var user = Typist(with_departures([], election_of(30, [(900, many[..])])), (80, each(12, 16, 24)))
+  expect user.see("3b").contains("1 A1: A31 (A)")
+  expect user.see(down.repeat(40)).contains("30 A30: A31 (A)")
+}

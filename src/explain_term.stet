@@ -1,4 +1,4 @@
-// The departures in words, for both the screen and the printed working.
+// The departures and the substitutes in words, for both the screen and the printed working.
 import ./council { Seat }
 import ./departure { Departure, Vacancy }
 import ./election { Election }
@@ -15,6 +15,22 @@ pub fn step(election: Election, taken: TermStep) -> Explanation {
 // What follows the last departure.
 pub fn today(election: Election, term: Term) -> Explanation {
   explain.standing("Today's council", election, term.roster.filled_seats())
+}
+
+pub const about_substitutes =
+  "A member's substitute is whoever would move up if that member alone departed next."
+
+pub const nobody_sits = "Nobody sits on the council, so there are no substitutes."
+
+// Who would fill this vacancy.
+pub fn substitute(election: Election, vacancy: Vacancy) -> Text {
+  match vacancy.successor {
+    :same_list(seat) | :next_quotient(seat, none) => person(election, seat.holder)
+    :next_quotient(seat, some(_)) => "{person(election, seat.holder)}, by a lot entered earlier"
+    :undecided(tie) =>
+      "needs a lot between {explain.series(tie.entrants.map(entrant => entrant.list))}"
+    :nobody => "nobody is waiting"
+  }
 }
 
 fn departed(election: Election, departure: Departure) -> Explanation {

@@ -26,6 +26,16 @@ pub fn Roster.new(count: Count) -> Roster {
 
 pub fn Roster.filled_seats(self) -> List<Seat> { @seats.filter_map(seat => seat) }
 
+// The positions of the seats that somebody holds.
+pub fn Roster.filled_positions(self) -> List<Size> {
+  var positions = List<Size>()
+  for index, seat in @seats {
+    if seat is not none { positions.push(index) }
+  }
+
+  positions
+}
+
 pub fn Roster.seat_of(self, person: Person) -> Size? {
   @seats.find_where(seat => seat?.holder == person)
 }

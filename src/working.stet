@@ -9,6 +9,7 @@ import ./explain { Explanation }
 import ./explain_term
 import ./progress { Progress, legend, quotient_at, term_legend }
 import ./recount { Comparison }
+import ./roster { Roster }
 import ./term { Term, term_after }
 
 const page_width = 78
@@ -61,7 +62,24 @@ fn term_sections(election: Election, term: Term, elected: Progress) -> List<Text
     sections.push(today + "\n" + member_table(election, reached, "Came in under"))
   }
 
+  if term.paused_at() is none {
+    sections.push(heading("Substitutes", "-") + substitutes(election, term.roster))
+  }
+
   sections
+}
+
+fn substitutes(election: Election, roster: Roster) -> Text {
+  if roster.filled_positions().is_empty() { return paragraph(explain_term.nobody_sits) }
+
+  var rows: List<List<Text>> = [["Seat", "Member", "Substitute"]]
+  for index in roster.filled_positions() {
+    vacancy = roster.vacancy(election, index)
+    member = election.candidate(vacancy.before.holder).name
+    rows.push(["{index + 1}", member, explain_term.substitute(election, vacancy)])
+  }
+
+  paragraph(explain_term.about_substitutes) + "\n" + fitted_table(rows, [:right])
 }
 
 // The warning is at both ends, so that neither the first page nor the last can pass for the result.

@@ -2,7 +2,7 @@ import random
 import ./lots { Draw }
 import ./samples {
   draw_list, election_of, eventful_election, harbor_works, members, one_seat_election,
-  random_departures, random_election, term_of, with_minimum, with_random_lots,
+  random_departures, random_election, term_of, with_departures, with_minimum, with_random_lots,
   with_random_vacancy_lots,
 }
 
@@ -234,6 +234,20 @@ test "departures follow the election's result, and end with today's council" {
        6  Piotr Nowak  man     Shop Floor
        7  Marta Silva  woman   Shop Floor  Rule 5a
 
+    Substitutes
+    -----------
+    A member's substitute is whoever would move up if that member alone departed
+    next.
+
+    Seat  Member       Substitute
+       1  Sven Olsen   Eva Fischer (Warehouse)
+       2  Omar Haddad  Kim Berger (Office)
+       3  Aylin Demir  Nora Klein (Office)
+       4  Luca Romano  Eva Fischer (Warehouse)
+       5  Felix Braun  Kim Berger (Office)
+       6  Piotr Nowak  Kim Berger (Office)
+       7  Marta Silva  Nora Klein (Office)
+
     """
 }
 
@@ -249,6 +263,7 @@ test "a departure that waits for a lot prints the result, but no council of toda
     and text(election).contains("1  Nils")
   expect after_result(election).contains("Paused: the committee has to draw lots")
   expect not after_result(election).contains("Today's council")
+  expect not after_result(election).contains("Substitutes")
 
   tie = term_of(election).paused_at() else panic("it didn't pause")
   election.draws.push(Draw { tie, drawn: 1 })
@@ -275,4 +290,45 @@ test "the printed council of today is the one that was worked out, and fits the 
     == term_of(election).roster.seats.map(seat => {
       if seat is some(held) { election.candidate(held.holder).name } else { "(vacant)" }
     })
+}
+
+// The last column of the table of substitutes.
+fn printed_substitutes(election: Election) -> List<Text> {
+  listed = text(election).cut_text("  Substitute\n").1 else return []
+  listed.lines().map(row => "{(row.split_text("  ").last() else "").trim()}")
+}
+
+test "each member's substitute is printed, with or without departures" {
+  (karl, sven, eva) =
+    ("Karl Brandt (Shop Floor)", "Sven Olsen (Warehouse)", "Eva Fischer (Warehouse)")
+  (kim, nora) = ("Kim Berger (Office)", "Nora Klein (Office)")
+  expect printed_substitutes(harbor_works()) == [karl, sven, eva, sven, kim, karl, eva]
+  expect printed_substitutes(harbor_works(["Omar Haddad"]))
+    == [karl, eva, nora, eva, kim, karl, nora]
+  expect printed_substitutes(one_seat_election()) == ["needs a lot between South and West"]
+}
+
+test "a substitute is whoever moves up if that member does depart next" (seed: u64) {
+  var rng = random.new(seed)
+  var election = with_random_vacancy_lots(random_departures(edit rng), edit rng)
+
+  // The lots of the departures that are dropped here stay, and apply if their ties come up.
+  election.departures.truncate(rng.below(election.departures.size + 1))
+  members =
+    term_of(election).roster.filled_seats().map(seat => election.candidate(seat.holder).name)
+  listed = printed_substitutes(election)
+  expect listed.size == members.size
+  for row, member in members {
+    next = term_of(with_departures(election.departures + [member], election))
+    departure = next.departures.last() else panic("somebody departed")
+    if departure.open_tie() is some(tie) {
+      expect listed[row]
+        == "needs a lot between {explain.series(tie.entrants.map(entrant => entrant.list))}"
+    } else if departure.vacancy?.after() is some(seat) {
+      expect listed[row].starts_with(explain.person(election, seat.holder))
+      expect listed[row].contains("lot") == (departure.draw() is not none)
+    } else {
+      expect listed[row] == "nobody is waiting"
+    }
+  }
 }
