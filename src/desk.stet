@@ -126,12 +126,22 @@ pub fn Desk.comparison(self) -> recount.Comparison? {
   // Every trial is compared, and it's compared with the real election as that stands now.
   claim (result is none) == (@trial is none)
   claim if @trial is some(tried) and result is some(said) {
-    said.effect == recount.effect(tried, allocate(@official), allocate(tried))
+    said.effect
+      == if tried.departures.is_empty() {
+        recount.effect(tried, allocate(@official), allocate(tried))
+      } else {
+        real_term = term_after(@official, allocate(@official))
+        recount.effect_on_term(tried, real_term, term_after(tried, allocate(tried)))
+      }
   }
 
   trial = try @trial
   recount.Comparison {
     figures: recount.figures(@official, trial),
-    effect: recount.effect(trial, @official_count, @count),
+    effect: if trial.departures.is_empty() {
+      recount.effect(trial, @official_count, @count)
+    } else {
+      recount.effect_on_term(trial, @official_term, @term)
+    },
   }
 }

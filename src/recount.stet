@@ -1,8 +1,9 @@
 // What a trial recount changes, in words.
-import ./council { Council }
+import ./council { Seat }
 import ./count { Count }
 import ./election { Election, Person }
 import ./explain
+import ./term { Term }
 
 pub data Comparison { figures: Text, effect: Text }
 
@@ -17,32 +18,52 @@ pub fn figures(official: Election, trial: Election) -> Text {
   if changes.is_empty() { "no figure changed" } else { explain.series(changes) }
 }
 
+const needs_lots = "With these figures, lots would have to be drawn."
+const no_result = "The real count is waiting for a lot, so there's no result to compare with."
+
 pub fn effect(election: Election, official: Count, trial: Count) -> Text {
-  if trial.paused_at is not none { return "With these figures, lots would have to be drawn." }
-  if official.paused_at is not none {
-    return "The real count is waiting for a lot, so there's no result to compare with."
-  }
-
-  gained = seated_only_in(trial.council, official.council)
-  lost = seated_only_in(official.council, trial.council)
-  change = match (gained.is_empty(), lost.is_empty()) {
-    (true, true) => "the same people would be elected"
-    (true, false) => "{people(election, lost)} would no longer be elected"
-    (false, true) => "{people(election, gained)} would be elected"
-    (false, false) =>
-      "{people(election, gained)} would be elected instead of {people(election, lost)}"
-  }
-
-  "With these figures, {change}." + change_of_size(official.council, trial.council)
+  if trial.paused_at is not none { return needs_lots }
+  if official.paused_at is not none { return no_result }
+  "With these figures, "
+    + change(election, official.council.seats, trial.council.seats, "be elected")
 }
 
-fn seated_only_in(council: Council, other: Council) -> List<Person> {
+// For an election with departures, which has a term unless its count is paused.
+pub fn effect_on_term(election: Election, official: Term?, trial: Term?) -> Text {
+  tried = trial else return needs_lots
+  if tried.paused_at() is not none { return needs_lots }
+
+  real = official else return no_result
+  if real.paused_at() is not none {
+    return "A real departure is waiting for a lot, so there's no council of today to compare with."
+  }
+
+  "With these figures, and after the departures, "
+    + change(election, real.roster.filled_seats(), tried.roster.filled_seats(), "sit")
+}
+
+fn change(election: Election, official: [Seat], trial: [Seat], verb: Str) -> Text {
+  gained = seated_only_in(trial, official)
+  lost = seated_only_in(official, trial)
+  who = match (gained.is_empty(), lost.is_empty()) {
+    (true, true) => "the same people would {verb}"
+    (true, false) => "{people(election, lost)} would no longer {verb}"
+    (false, true) => "{people(election, gained)} would {verb}"
+    (false, false) => "{people(election, gained)} would {verb} instead of {people(election, lost)}"
+  }
+
+  "{who}." + change_of_size(official.size, trial.size)
+}
+
+fn seated_only_in(seats: [Seat], others: [Seat]) -> List<Person> {
   claim every person: Person {
-    result.has(person) == (council.has(person) and not other.has(person))
+    result.has(person) == (sits(seats, person) and not sits(others, person))
   }
 
-  council.seats.map(seat => seat.holder).filter(holder => not other.has(holder))
+  seats.map(seat => seat.holder).filter(holder => not sits(others, holder))
 }
+
+fn sits(seats: [Seat], person: Person) -> Bool { seats.any(seat => seat.holder == person) }
 
 fn people(election: Election, named: [Person]) -> Text {
   explain.series(named.map(person => explain.person(election, person)))
@@ -50,8 +71,7 @@ fn people(election: Election, named: [Person]) -> Text {
 
 // A list without votes wins nothing, so a recount to or from 0 can change how many seats are
 // vacant.
-fn change_of_size(official: Council, trial: Council) -> Text {
-  (was, size) = (official.seats.size, trial.seats.size)
+fn change_of_size(was: Size, size: Size) -> Text {
   if size == was { return "" }
   " The council would have {size.with_noun("member")} instead of {was}."
 }

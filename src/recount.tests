@@ -1,7 +1,10 @@
 import random
 import ./allocation { allocate }
-import ./samples { election_of, members, random_election, with_random_lots }
-import ./typist { Typist, down, escape }
+import ./samples {
+  election_of, harbor_works, members, one_seat_election, random_election, with_departures,
+  with_random_lots,
+}
+import ./typist { Typist, down, escape, left }
 
 fn effect_of(official_votes: Size, trial_votes: Size) -> Text {
   official = election_of(1, [(10, "m"), (official_votes, "w")])
@@ -93,4 +96,45 @@ test "another screen ends the trial, so what's entered there is real" {
   user.press("3r\r7\r2{down}v9\r")
   expect user.official() == election_of(1, [(10, "m"), (9, "w")])
   expect not user.see("3").contains("TRIAL")
+}
+
+fn trial_effect(user: Typist) -> Text { user.app.desk.comparison()?.effect else "there's no trial" }
+
+test "a trial applies the same departures, and compares who sits after them" {
+  var user = Typist(harbor_works())
+  expect user.depart("Marta Silva").contains("Seat 7: Eva Fischer moves up for Marta Silva")
+  expect user.see("r{down}{down}\r40\r").contains("Today's council: 7 of 7")
+  expect user.see("").contains("With these figures")
+  expect trial_effect(user)
+    == "With these figures, and after the departures, the same people would sit."
+
+  user.press("x\ry{left}uy")
+  expect user.app.desk.shown().departures == ["Marta Silva"]
+  expect user.official() == harbor_works(["Marta Silva"])
+
+  expect user.see("2{down}{down}v40\r3e{left}")
+    .contains("Marta Silva (Shop Floor) departs, and holds no seat")
+  elected = user.see(left)
+  expect elected.contains("Result") and elected.contains("7 Eva Fischer")
+}
+
+test "a trial that elects the same people can have somebody else move up" {
+  var user = Typist(with_departures(["A1"], election_of(1, [(30, "m"), (10, "m"), (9, "w")])))
+  user.press("3r{down}{down}\r11\r")
+  expect trial_effect(user).ends_with("C1 (C) would sit instead of B1 (B).")
+
+  user.press("r{down}\r0\rr{down}{down}\r0\r")
+  expect trial_effect(user)
+    .ends_with("B1 (B) would no longer sit. The council would have 0 members instead of 1.")
+}
+
+test "a departure's lot in a trial stays in the trial" {
+  election = one_seat_election(["Nils"])
+  var user = Typist(election)
+  user.press("3r\r31\r")
+  expect trial_effect(user) == "With these figures, lots would have to be drawn."
+
+  expect user.see("d{down}\re").contains("1 Sam") and user.official() == election
+  expect trial_effect(user).contains("no council of today to compare with")
+  expect user.see(escape).contains("Paused")
 }

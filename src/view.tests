@@ -1,6 +1,10 @@
 import random
 import ./allocation { allocate }
-import ./samples { eventful_election, random_election, with_random_lots }
+import ./samples {
+  eventful_election, harbor_works, one_seat_election, random_departures, random_election,
+  with_random_lots,
+}
+import ./term { term_after }
 import ./typist { Typist, down, escape }
 
 // Presses any key that works at the moment, other than q, or answers the prompt.
@@ -52,5 +56,31 @@ test "every screen can be drawn at any size" (columns: u8, rows: u8) {
     "l",
   ] {
     expect user.see(keys).lines().size <= max(Int(rows), 1)
+  }
+}
+
+test "whatever is pressed, the departures stay valid and up to date, and out of a trial" (
+  seed: u64,
+) {
+  var rng = random.new(seed)
+  var user = Typist(random_departures(edit rng))
+  user.press(["1", "2", "3e", "3e"][rng.below(4)])
+  for _ in 0..60 {
+    (before, was_trial) = (user.official(), user.app.desk.trial is not none)
+    press_at_random(edit user, edit rng)
+    shown = user.app.desk.shown()
+    expect user.official().validate() succeeds and shown.departures == user.official().departures
+    expect user.app.desk.term == term_after(shown, allocate(shown))
+    expect user.app.position <= user.app.last_position()
+    expect not was_trial or user.official() == before
+  }
+}
+
+test "the departures and their questions can be drawn at any size" (columns: u8, rows: u8) {
+  for election in [harbor_works(["Jonas Weber"]), one_seat_election()] {
+    var user = Typist(election, (Int(columns), Int(rows)))
+    for keys in ["3b", "{escape}x", "\r", "y", "u", "{escape}ed"] {
+      expect user.see(keys).lines().size <= max(Int(rows), 1)
+    }
   }
 }
