@@ -2,11 +2,21 @@
 """Prints the working of an election far larger than any real one, and checks its council."""
 import json
 import os
+import random
 import re
 import subprocess
+from collections import Counter
 from fractions import Fraction
 
-SEATS, MINIMUM = 1000, 400
+SEATS, MINIMUM, DEPARTURES = 1000, 400, 7500
+
+
+def print_working(election):
+    os.makedirs("large", exist_ok=True)
+    with open("large/election.json", "w") as file:
+        json.dump(election, file)
+    return subprocess.check_output([os.environ["PROGRAM"], "large", "--print"], encoding="utf-8")
+
 
 lists = [
     {
@@ -20,11 +30,8 @@ lists = [
     for index in range(100)
 ]
 minimum = {"seats": MINIMUM, "same_list_rule": "R1", "next_quotient_rule": "R2"}
-os.mkdir("large")
-with open("large/election.json", "w") as file:
-    json.dump({"seats": SEATS, "minimum": minimum, "lists": lists}, file)
-
-working = subprocess.check_output([os.environ["PROGRAM"], "large", "--print"], encoding="utf-8")
+election = {"seats": SEATS, "minimum": minimum, "lists": lists}
+working = print_working(election)
 
 ranking = sorted(
     (-Fraction(entry["votes"], rank + 1), candidate["name"])
@@ -37,3 +44,44 @@ members = re.findall(r"^ *\d+  (L\S+) +(\w+)", working, re.MULTILINE)
 assert len(members) == len(set(members)) == SEATS
 assert sum(gender == "woman" for _, gender in members) == MINIMUM
 assert len(re.findall(r"replaces \S+, under R[12]", working)) == MINIMUM
+
+# The same election again, with thousands of departures. A plain version says who moves up.
+sitting = [name for name, _ in members]
+list_of = {person["name"]: entry["name"] for entry in lists for person in entry["candidates"]}
+women = {
+    person["name"] for entry in lists for person in entry["candidates"] if person["gender"] == "woman"
+}
+votes = {entry["name"]: entry["votes"] for entry in lists}
+used = Counter(list_of[name] for _, name in ranking[:SEATS])
+used.update(list_of[name] for name in re.findall(r": (\S+) replaces \S+, under R2", working))
+waiting = [name for name in list_of if name not in sitting]
+
+
+def successor(leaver):
+    pool = waiting
+    if len(women.intersection(sitting) - {leaver}) < MINIMUM:
+        pool = [name for name in waiting if name in women] or waiting
+    firsts = {list_of[name]: name for name in reversed(pool)}
+    return firsts.get(list_of[leaver]) or firsts[
+        max(firsts, key=lambda entry: Fraction(votes[entry], used[entry] + 1))
+    ]
+
+
+departures = random.Random(1).sample(sorted(list_of), DEPARTURES)
+for leaver in departures:
+    if leaver in waiting:
+        waiting.remove(leaver)
+        continue
+    newcomer = successor(leaver)
+    used[list_of[newcomer]] += list_of[newcomer] != list_of[leaver]
+    sitting[sitting.index(leaver)] = newcomer
+    waiting.remove(newcomer)
+
+later = print_working({**election, "vacancy_rule": "R9", "departures": departures})
+assert later.startswith(working)
+
+today, substitutes = later.split("\nToday's council: ")[1].split("\nSubstitutes\n")
+assert re.findall(r"^ *\d+  (L\S+)", today, re.MULTILINE) == sitting
+assert re.findall(r"^ *\d+  (L\S+) +(\S+)", substitutes, re.MULTILINE) == [
+    (member, successor(member)) for member in sitting
+]
