@@ -4,13 +4,15 @@ import ./count { Count }
 import ./election { Election }
 import ./minimum { meet_minimum }
 import ./rulebook {
-  are_replacements_undisputed, follows_rules, held_by_group, is_open, is_supplied, seats_after,
+  adds_up, are_replacements_undisputed, follows_rules, held_by_group, is_open, is_supplied,
+  seats_after,
 }
 
 // Counts as far as the lots that have been drawn allow.
 pub fn allocate(election: Election) -> Count {
   claim follows_rules(election, result.steps)
   claim result.council.seats == seats_after(result.steps)
+  claim adds_up(election, result)
   claim result.council.seats.size == award_seats(election).council.seats.size
   claim every step in result.steps {
     if step is :replaced(change) { is_supplied(election, change.rule) }

@@ -1,4 +1,5 @@
 // The state of the interface, and what the committee can do to it.
+import ./departure { Departure }
 import ./desk { Desk }
 import ./election { Election, Gender, Person }
 import ./fields { Field }
@@ -140,11 +141,31 @@ pub fn App.move(edit self, person: Person, rank: Size) {
   @selected_rank = rank
 }
 
+// The removal takes back this departure, or a lot that's its own and none of the count's.
+spec fn is_about(removal: Removal, steps: [Step], departure: Departure) -> Bool {
+  match removal {
+    :departure(leaver) => departure.leaver == leaver
+    :draw(draw) => departure.draw() == draw and not steps.has(:drawn(draw))
+    :list(_) | :candidate(_) => false
+  }
+}
+
 pub fn App.remove(edit self, removal: Removal) {
   // Taking back a lot keeps just the lots that the count on the screen used before it.
   spec steps = (old @desk).count.steps
   claim if removal is :draw(draw) and steps.find(:drawn(draw)) is some(at) {
     every lot: Draw { @desk.shown().draws.has(lot) == steps[..at].has(:drawn(lot)) }
+  }
+
+  // Taking back a departure, or its lot, keeps the count's lots and those of earlier departures.
+  claim if (old @desk).term is some(term)
+      and term.departures.find_where(departure => is_about(removal, steps, departure))
+        is some(turn) {
+    every lot: Draw {
+      @desk.shown().draws.has(lot)
+        == (steps.has(:drawn(lot))
+          or any earlier in term.departures[..turn] { earlier.draw() == lot })
+    }
   }
 
   match removal {

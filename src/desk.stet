@@ -6,6 +6,7 @@ import ./departure { Departure }
 import ./election { Election, Person, Refusal }
 import ./lots { Draw, Tie }
 import ./recount
+import ./rulebook { adds_up }
 import ./term { Term, TermStep, term_after }
 
 pub type Desk {
@@ -20,8 +21,12 @@ pub type Desk {
   // The count that's shown is that of the election that's shown.
   claim @count == if @trial is some(trial) { allocate(trial) } else { allocate(@official) }
   claim @official_count == allocate(@official)
-  claim identical(@term, term_after(@trial else @official, @count))
-  claim identical(@official_term, term_after(@official, @official_count))
+
+  // So are the departures that follow it.
+  claim adds_up(@trial else @official, @count)
+    and identical(@term, term_after(@trial else @official, @count))
+  claim adds_up(@official, @official_count)
+    and identical(@official_term, term_after(@official, @official_count))
 
 pub fn Desk.new(take official: Election) -> Desk {
   claim result.official == official and result.trial is none

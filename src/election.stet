@@ -92,6 +92,8 @@ pub fn Election.people(self) -> List<Person> {
 
 // Those who have departed, in the order recorded.
 pub fn Election.leavers(self) -> List<Person> {
+  claim result.map(leaver => @candidate(leaver).name) == @departures
+
   by_name = Map.of(@people(), person => (@candidate(person).name, person))
   @departures.map(name => by_name.get(name) else panic("each leaver is a candidate"))
 }
@@ -127,7 +129,13 @@ pub fn Election.validate(self) {
     }
   }
 
+  // Departures have a rule, and each is that of a different candidate.
   claim if succeeds { @departures.is_empty() or @vacancy_rule is not none }
+  claim if succeeds {
+    names.are_different(@departures) and every name in @departures {
+      @lists.flat_map(list => list.candidates.map(candidate => candidate.name)).has(name)
+    }
+  }
 
   if @minimum.seats > @seats {
     fail Refusal { message: "A minimum of {@minimum.seats} doesn't fit in a council of {@seats}." }

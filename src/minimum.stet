@@ -31,6 +31,7 @@ pub fn meet_minimum(edit count: Count, election: Election) {
   proved require every step in count.steps { step is not (:replaced(_) | :minimum_missed(_)) }
   claim count.council.seats == seats_after(count.steps)
   claim follows_rules(election, count.steps)
+  claim if succeeds { are_unused(election, count.steps, count.unused) }
   claim (old count).steps.is_prefix_of(count.steps)
   claim count.council.seats.size == (old count).council.seats.size
 

@@ -1,7 +1,7 @@
 // What a count may do at each step, in the words of the rules. Only claims use this, and it calls
 // none of the code that counts, so that one slip can't change both.
 import ./council { Seat }
-import ./count { Replacement, Step }
+import ./count { Count, Replacement, Step }
 import ./election { Election, Person, Rule }
 import ./lots { Entrant, Stake, Tie }
 import ./quotient { Quotient, is_at_least }
@@ -91,6 +91,13 @@ pub spec fn are_unused(election: Election, steps: [Step], unused: [Quotient]) ->
         is_spent(steps, quotient) == (quotient.divisor < unused[quotient.list].divisor)
       }
     }
+}
+
+// A finished count's council and unused quotients are those that its steps lead to.
+pub spec fn adds_up(election: Election, count: Count) -> Bool {
+  count.paused_at is not none
+    or (count.council.seats == seats_after(count.steps)
+      and are_unused(election, count.steps, count.unused))
 }
 
 // The quotient belongs to a candidate who has no seat, on a list that has votes.
@@ -208,7 +215,7 @@ pub spec fn follows_its_rule(election: Election, earlier: [Step], change: Replac
     }
 }
 
-spec fn stands_for(election: Election, entrant: Entrant, quotient: Quotient) -> Bool {
+pub spec fn stands_for(election: Election, entrant: Entrant, quotient: Quotient) -> Bool {
   quotient.list < election.lists.size
     and entrant.list == election.lists[quotient.list].name
     and entrant.votes == quotient.votes

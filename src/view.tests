@@ -70,7 +70,9 @@ test "whatever is pressed, the departures stay valid and up to date, and out of 
     press_at_random(edit user, edit rng)
     shown = user.app.desk.shown()
     expect user.official().validate() succeeds and shown.departures == user.official().departures
-    expect user.app.desk.term == term_after(shown, allocate(shown))
+    fresh = term_after(shown, allocate(shown))
+    expect user.app.desk.term?.departures == fresh?.departures
+    expect user.app.desk.term?.roster.seats == fresh?.roster.seats
     expect user.app.position <= user.app.last_position()
     expect not was_trial or user.official() == before
   }
