@@ -1,7 +1,9 @@
 # Notes
 
 ## Open questions about the spec
-None.
+- Should a lot for a vacated seat belong to the one departure that it was drawn for? For now it's kept
+  like any other lot. So if figures change, or its leaver is removed, and another departure meets the
+  very same tie, that lot applies without a new draw. Its step shows it, and it can be taken back.
 
 ## Rules that must always hold
 1. Seats go to the highest quotients, compared exactly, with no rounding.

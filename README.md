@@ -2,7 +2,8 @@
 
 A full-screen terminal program that shows coworkers how their votes became works council seats. It
 divides each list's votes by 1, 2, 3 and so on, awards the seats to the highest quotients, and then
-steps through any replacements that the minimum for the smaller gender group needs.
+steps through any replacements that the minimum for the smaller gender group needs. When
+somebody declines or leaves, it shows who moves up.
 
     stet build
     tmp/main our-election            # starts an election in that folder, or reopens it
@@ -21,13 +22,19 @@ quits.
 
 1. **Rules.** Enter changes the selected line: the seats, the smaller group, its minimum, or what
    your rules call each of the two ways to replace a member. A way that you haven't named isn't used.
+   The last line names your rule for filling a vacated seat, which departures and substitutes need.
 2. **Lists and votes.** a adds a list, and v sets its votes. w, m and d add a woman, a man or a
    gender-diverse candidate. Enter renames, and x removes. Right goes to the candidates, where + and
    \- reorder them, and g changes a gender. The Count screen uses the numbers that lists have here.
 3. **Count.** Space steps on and Left back, and s and e go to the start and the end.
    - At a deciding tie, draw lots, and press d to enter the result. On that step, u takes it back,
      along with every other lot but those that the count used before it.
-   - r tries a recount figure, and says who would be elected instead. Esc returns to the real figures.
+   - x records that a candidate declines or leaves. The departures follow the election's result as
+     further steps, and end with today's council. On a departure's step, u takes it back, along with
+     every lot but those used before it.
+   - b shows each member's substitute: whoever would move up if that member alone departed next.
+   - r tries a recount figure, and says who would be elected instead or, if there are departures, who
+     would sit after them. Esc returns to the real figures.
    - p writes the full working to working.txt in the folder, or a trial's to recount.txt.
    - If the table of quotients doesn't fit, k and j scroll it to the rows above and below, and l shows
      the other lists. Arrows in its corner say where there are more rows.
@@ -41,7 +48,10 @@ so they count as two, and you have to check that they are.
 
 The two replacement rules haven't been checked against any legal text. They're modeled on German works
 council elections. NOTES.md has them, and the other rules that the program follows where the spec is
-silent. Compare them with your own rules before you rely on a result.
+silent. Compare them with your own rules before you rely on a result. NOTES.md also has the rule for
+filling a vacated seat, which is the committee's own.
+
+Once this version has saved an election, an earlier version may refuse the file.
 
 ## What's proved
 src/rulebook.stet says what a count may do at each step, and every count is proved to keep to it.
@@ -76,12 +86,32 @@ src/rulebook.stet says what a count may do at each step, and every count is prov
 - A finished count has a step that reports a missed minimum, and its result says "NOT met", just
   when the minimum is missed. That only happens if no supplied rule can replace anybody else.
 
+**Departures**
+
+src/term_rulebook.stet says what a departure may do, and every departure is proved to keep to it.
+- They apply in the order recorded, after a finished count, and stop only at one that waits for a lot.
+  Each names the committee's rule.
+- Only the group's waiting candidates count just when the remaining members fall short and one of them
+  is waiting. The first who counts on the leaver's list takes the seat. Failing that, it goes to the
+  highest quotient that never won a seat, among the lists that have somebody who counts, and to the
+  first of them there. Substitutes are worked out by the same proved function.
+- If another list is level with that quotient, the committee entered the winner in a lot for a vacated
+  seat. A departure pauses only for two or more highest quotients whose lot hasn't been entered. That
+  no level list is missing from the lot that it asks for is only tested.
+- A departure changes no seat but the leaver's. Nobody sits after departing, or holds two seats.
+- Unless it's waiting for a lot, a departure leaves no seat vacant while somebody is waiting. While
+  somebody of the group is, it doesn't take the council below the minimum, or further below it.
+- Taking back a departure, or its lot, keeps just the count's lots and those of earlier departures.
+  That the other departures stay, and the number in the question, are only tested.
+- An election that's entered or loaded has no unknown or repeated leaver, and no departure without
+  the rule.
+
 **What's shown and saved**
-- The steps add up to the council that was counted, and the count behind the screen is always that
-  of the election that's shown. Drawing and printing them is only tested.
+- The steps add up to the council that was counted, and the count and the departures behind the
+  screen are always those of the election that's shown. Drawing and printing them is only tested.
 - Starting, changing and ending a trial leave the real election as it was. A trial is compared with
-  the real election's current count. Whom it names as gaining or losing a seat, and that every key
-  stays in the trial, is only tested.
+  the real election's current count and departures. Whom it names as gaining or losing a seat, and
+  that every key stays in the trial, is only tested.
 - What's saved while the screen is open is the real election, never a trial. A save that fails is
   remembered until one succeeds. The warning, the retries and the last save are only tested.
 
@@ -89,6 +119,10 @@ src/rulebook.stet says what a count may do at each step, and every count is prov
 - That the lots can lead to every council that the rules allow, and that each lot over a replacement
   decides something. Thousands of random elections are compared with a plain model that breaks every
   tie in every way.
+- That departures never change the election's count or its printed working, and that they follow
+  their people through renaming, reordering and removal. Random departures are also compared with a
+  plain model.
+- Today's council and the substitutes, as they're shown and printed, and the marks in the table.
 - The keys, including those that enter a lot, the screens, the printed working and the wording of
   each step, including which lists it calls level when no lot is needed.
 - That each lot and each exhausted list gets a step, and that changing a name never changes a count.
@@ -98,7 +132,7 @@ src/rulebook.stet says what a count may do at each step, and every count is prov
   and that no two lists look the same in it or in the council, in 80 columns or more.
 - Saving and reading back, including on a full disk, with a second window, and after a kill, a
   signal or a power cut.
-- An election of 100 lists and 1,000 seats, through the built program.
+- An election of 100 lists, 1,000 seats and 7,500 departures, through the built program.
 
 The proofs are about counts that come to an end without a crash, and that every count does is only
 tested. Indexes and arithmetic are checked at run time wherever they aren't proved safe.
