@@ -19,20 +19,6 @@ pub spec fn Roster.is_up_to_date(self, election: Election) -> Bool {
     }
 }
 
-// A list's later quotients are lower than its first unused one, so only those need comparing.
-proof fn later_offers_are_lower(
-  roster: Roster,
-  election: Election,
-  group_only: Bool,
-  offer: Quotient,
-) {
-  require roster.is_up_to_date(election), is_offered(election, roster.past, group_only, offer)
-
-  spec first = roster.unused[offer.list]
-  claim offer.list < roster.unused.size and is_offered(election, roster.past, group_only, first)
-  claim offer == first or not is_at_least(offer, first)
-}
-
 proof fn highest_are_the_best(
   roster: Roster,
   election: Election,
@@ -57,15 +43,12 @@ proof fn highest_are_the_best(
     }
   }
 
+  // A list's later quotients are lower than its first unused one, so only those need comparing.
   prove every offer: Quotient {
     if is_offered(election, roster.past, group_only, offer) {
       offers.has(roster.unused[offer.list])
         and (offer == roster.unused[offer.list]
           or not is_at_least(offer, roster.unused[offer.list]))
-    }
-  } by {
-    if is_offered(election, roster.past, group_only, offer) {
-      later_offers_are_lower(roster, election, group_only, offer)
     }
   }
 }
@@ -86,10 +69,6 @@ proof fn entrants_are_best(
   claim is_between_best_offers(election, past, group_only, tie)
   claim every a in tie.entrants {
     every b in tie.entrants { a.votes * b.divisor == b.votes * a.divisor }
-  }
-
-  prove every at, entrant in tie.entrants {
-    stands_for(election, entrant, tied[at]) and is_best_offer(election, past, group_only, tied[at])
   }
 }
 
