@@ -206,7 +206,9 @@ test "taking back a departure or its lot keeps just the lots used before it" (se
     var used = Set.of(election.draws.filter(draw => count.steps.has(:drawn(draw))))
     for at, step in term_of(election).steps() {
       var user = Typist(election)
-      question = user.see("3{" ".repeat(count.steps.size + 2 + at)}u")
+      user.app.open(:count)
+      user.app.go_to(count.steps.size + 2 + at)
+      question = user.see("u")
       user.press("y")
       expect Set.of(user.official().draws) == used and user.app.desk.count == count
       match step {

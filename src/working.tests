@@ -286,7 +286,7 @@ test "the printed council of today is the one that was worked out, and fits the 
   listed = after_result(Election { ..election, vacancy_rule: "Rule 9" })
       .cut_text("Came in under\n").1
     else return
-  expect listed.cut_text("\n\n").0.lines().map(row => "{row.words().list()[1]}")
+  expect listed.cut_text("\nSubstitutes\n").0.lines().map(row => "{row.words().list()[1]}")
     == term_of(election).roster.seats.map(seat => {
       if seat is some(held) { election.candidate(held.holder).name } else { "(vacant)" }
     })
@@ -331,4 +331,10 @@ test "a substitute is whoever moves up if that member does depart next" (seed: u
       expect listed[row] == "nobody is waiting"
     }
   }
+}
+
+test "a council that never had a member still has a today, and no substitutes" {
+  printed = after_result(with_departures(["A1"], election_of(1, [(0, "w")])))
+  expect printed.contains("Today's council: 0 of 1 seat filled")
+  expect printed.contains("Came in under\n\nSubstitutes") and printed.contains("Nobody sits")
 }
