@@ -97,12 +97,12 @@ src/term_rulebook.stet says what a departure may do, and every departure is prov
   first of them there. Substitutes are worked out by the same proved function.
 - If another list is level with that quotient, the committee entered the winner in a lot for a vacated
   seat. A departure pauses only for two or more highest quotients whose lot hasn't been entered. That
-  no level list is missing from the lot that it asks for is only tested.
+  the lot has each level list, and has it once, is only tested.
 - A departure changes no seat but the leaver's. Nobody sits after departing, or holds two seats.
 - Unless it's waiting for a lot, a departure leaves no seat vacant while somebody is waiting. While
   somebody of the group is, it doesn't take the council below the minimum, or further below it.
-- Taking back a departure, or its lot, keeps just the count's lots and those of earlier departures.
-  That the other departures stay, and the number in the question, are only tested.
+- Taking back a departure, or its lot, keeps just the lots that the count and the earlier departures
+  show. That the other departures stay, and the number in the question, are only tested.
 - An election that's entered or loaded has no unknown or repeated leaver, and no departure without
   the rule.
 
