@@ -1,9 +1,9 @@
 # Notes
 
 ## Open questions about the spec
-- Should a lot for a vacated seat belong to the one departure that it was drawn for? For now it's kept
-  like any other lot. So if figures change, or its leaver is removed, and another departure meets the
-  very same tie, that lot applies without a new draw. Its step shows it, and it can be taken back.
+- Should adopting a trial also adopt the lots that were entered or taken back in it? For now it doesn't,
+  since they may only have been tried, and not drawn. The question says so, and a lot that really was
+  drawn has to be entered again.
 
 ## Rules that must always hold
 1. Seats go to the highest quotients, compared exactly, with no rounding.
@@ -12,7 +12,8 @@
 4. Every replacement names a rule that we supplied, and leaves the number of seats unchanged.
 5. Nobody loses a seat unless the minimum needs it or they depart, and a minimum that isn't met is
    reported.
-6. Trying a recount figure never changes the real figures, lots or departures.
+6. Trying a recount figure never changes the real figures, lots or departures. Adopting it changes
+   only the figures.
 7. What we entered isn't lost without our being told.
 8. Once a lot is taken back, every deciding tie from that step on waits for a new draw, and the lots
    before it stand.
@@ -21,6 +22,8 @@
 11. Nobody sits after departing.
 12. A departure never leaves a seat vacant while somebody is waiting, nor takes the council below the
     minimum while somebody of the group is.
+13. After adopting a trial, each list's real votes are exactly those that the trial showed.
+14. Nothing is adopted until we answer y, and then all of the figures are, never only some.
 
 ## Other rules that a user would notice
 - A committee can supply two replacement rules, and each applies only once the committee has named
@@ -62,6 +65,8 @@
 - Lists that are level for a vacated seat always need a lot, and none from the election settles it.
   Until it's entered, the seat is shown as vacant, later departures wait, and neither today's council
   nor the substitutes are shown or printed.
+- A lot for a vacated seat is kept like any other. So if figures change, or its leaver is removed, and
+  another departure meets the very same tie, that lot applies without a new draw.
 - A departure can be recorded once the rule for filling a vacated seat is named, while nothing is
   paused and no trial runs. While there are departures, that name can't be blanked.
 - Departures are worked out afresh when figures or rules change, or a lot is taken back. One follows
@@ -75,8 +80,14 @@
   their own step numbers, and with a second table of quotients if they changed its marks.
 - A saved election names its leavers exactly as the lists do. One with an unknown or repeated leaver,
   or with departures but no rule, is refused.
-- A trial recount isn't saved, and ends on leaving the Count screen. To adopt its figure, enter that
-  as the list's votes.
+- A trial recount isn't saved, and ends on leaving the Count screen, which adopts nothing.
+- A trial can be adopted at any step, also a paused one. That's refused if none of its figures differs
+  from the real ones. The question names each list whose votes would change, with both figures, and all
+  of it can be read in 80 columns by 24 rows. Esc returns to the same step of the trial.
+- That question says who would gain or lose a seat by adopting, or why that can't be said yet. It goes by
+  the real lots, so it can differ from what the trial says if lots were entered or taken back there.
+- Adopting saves the figures at once, ends the trial and goes to the last step. It writes and removes no
+  printout, and a notice says that the working needs printing again.
 - A trial names everybody who would gain or lose a seat. If it would leave more seats vacant, or
   fewer, it also says how many members the council would have. It applies the same departures, and
   compares who sits after them.
