@@ -265,3 +265,13 @@ test "the substitutes scroll to the last member, also in a short window" {
   expect user.see("3b").contains("1 A1: A31 (A)")
   expect user.see(down.repeat(40)).contains("30 A30: A31 (A)")
 }
+
+test "a vacated seat's lot is kept like any other, and settles another departure's very same tie" {
+  var user = Typist(one_seat_election(["Nils"]))
+  expect user.see("3ed{down}{down}\re").contains("1 Wim")
+
+  // East now has the seat. Once Ed departs, South and West are level for it just as before.
+  user.press("2v0\r{down.repeat(3)}v30\r")
+  expect user.depart("Ed").contains("West was drawn")
+  expect user.see("e").contains("1 Wim") and user.official().draws.size == 1
+}
