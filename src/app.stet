@@ -5,6 +5,7 @@ import ./election { Election, Gender, Person }
 import ./fields { Field }
 import ./lots { Draw, Tie }
 import ./count { Step }
+import ./recount { Adoption }
 
 pub table Screen | key: Char | title: Str {
   rules          | '1'       | "Rules"
@@ -22,6 +23,7 @@ pub type Dialog =
   | confirm(Removal)
   | lot(tie: Tie, row: Size)
   | recount(list: Size)
+  | adoption(Adoption)
   | leaver(row: Size)
   | new_departure(Person)
   | substitutes
@@ -115,7 +117,25 @@ pub fn App.end_trial(edit self) {
   @go_to(@last_position())
 }
 
-// For a change that enters no name or number, and so can't be refused.
+pub fn App.ask_to_adopt(edit self) {
+  adoption = @desk.adoption()
+  if adoption.changes.is_empty() {
+    @notice = "There's nothing to adopt, since no figure differs from the real ones."
+  } else {
+    @dialog = :adoption(adoption)
+  }
+}
+
+pub fn App.adopt_trial(edit self) {
+  trial = copy @desk.trial else panic("only a trial is adopted")
+  @desk.end_trial()
+  @adjust((edit election) => election.copy_votes_from(trial))
+  @go_to(@last_position())
+  @dialog = :closed
+  @notice = "The figures are adopted, and the working needs printing again."
+}
+
+// For a change that enters no new name or number, and so can't be refused.
 fn App.adjust(edit self, apply: fn(edit Election)) {
   @desk.change((edit election) => apply(edit election)) catch _ {
     panic("an adjustment keeps the election valid")

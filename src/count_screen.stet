@@ -215,7 +215,9 @@ fn recount_keys(edit app: App) {
     app.dialog = :recount(0)
   }
 
-  if app.desk.trial is not none and ui.is_pressed(:escape, help: "real figures") { app.end_trial() }
+  if app.desk.trial is none { return }
+  if ui.is_pressed(:char('a'), help: "adopt") { app.ask_to_adopt() }
+  if ui.is_pressed(:escape, help: "real figures") { app.end_trial() }
 }
 
 // A key is only offered when it works. At other times it says why it doesn't.

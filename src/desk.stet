@@ -143,10 +143,27 @@ pub fn Desk.comparison(self) -> recount.Comparison? {
   trial = try @trial
   recount.Comparison {
     figures: recount.figures(@official, trial),
-    effect: if trial.departures.is_empty() {
-      recount.effect(trial, @official_count, @count)
-    } else {
-      recount.effect_on_term(trial, @official_term, @term)
-    },
+    effect: @effect_of(trial, @count, @term),
+  }
+}
+
+// The trial's own count may rest on lots that aren't the real ones, so this counts afresh.
+pub fn Desk.adoption(self) -> recount.Adoption {
+  require @trial is not none
+
+  var adopted = copy @official
+  adopted.copy_votes_from(@shown())
+  count = allocate(adopted)
+  recount.Adoption {
+    changes: recount.changed_figures(@official, adopted),
+    effect: @effect_of(adopted, count, term_after(adopted, count)),
+  }
+}
+
+fn Desk.effect_of(self, tried: Election, count: Count, term: Term?) -> Text {
+  if tried.departures.is_empty() {
+    recount.effect(tried, @official_count, count)
+  } else {
+    recount.effect_on_term(tried, @official_term, term)
   }
 }

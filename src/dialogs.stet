@@ -7,6 +7,7 @@ import ./election { Election, Person }
 import ./explain
 import ./explain_term
 import ./lots { Draw, Tie }
+import ./recount { Adoption }
 
 const dialog_width = 64
 const choice_width = dialog_width - 5  // Less the borders, the padding and a scroll bar.
@@ -18,6 +19,7 @@ pub fn show(edit app: App) {
     :confirm(removal) => confirm_removal(edit app, removal)
     :lot(tie, row) => enter_lot(edit app, tie, row)
     :recount(list) => choose_recount(edit app, list)
+    :adoption(adoption) => confirm_adoption(edit app, adoption)
     :leaver(row) => choose_leaver(edit app, row)
     :new_departure(leaver) => confirm_departure(edit app, leaver)
     :substitutes => substitutes(edit app)
@@ -109,6 +111,16 @@ fn choose_recount(edit app: App, list: Size) {
     selected = choose(choices, list)
     state.dialog = :recount(selected)
     if ui.is_pressed(:enter, help: "choose") { state.ask(:trial_votes(selected)) }
+  })
+}
+
+fn confirm_adoption(edit app: App, adoption: Adoption) {
+  framed(edit app, "Make these the real figures?", (edit state) => {
+    ui.scroll("adoption", height: :at_most(12), () => {
+      ui.text("{adoption.changes.join("\n")}\n\n{adoption.effect}")
+    })
+
+    if ui.is_pressed(:char('y'), help: "yes") { state.adopt_trial() }
   })
 }
 

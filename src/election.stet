@@ -113,6 +113,13 @@ pub fn Election.remove_list(edit self, list: Size) {
   @departures.retain(name => not removed.has_candidate(name))
 }
 
+// The two elections have the same lists.
+pub fn Election.copy_votes_from(edit self, other: Election) {
+  require other.lists.size == @lists.size
+
+  for index in 0..@lists.size { @lists[index].votes = other.lists[index].votes }
+}
+
 // Why an entry is refused, in words for the committee.
 pub data Refusal { message: Text }
 

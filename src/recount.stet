@@ -7,14 +7,22 @@ import ./term { Term }
 
 pub data Comparison { figures: Text, effect: Text }
 
-// Such as "Office 27 (was 25)". The two elections have the same lists.
-pub fn figures(official: Election, trial: Election) -> Text {
+// What would come of making a trial's figures the real ones.
+pub data Adoption { changes: List<Text>, effect: Text }
+
+// Such as "Office 27 (was 25)", for each figure that differs. The elections have the same lists.
+pub fn changed_figures(official: Election, trial: Election) -> List<Text> {
   var changes = List<Text>()
   for index, list in trial.lists {
     was = official.lists[index].votes
     if list.votes != was { changes.push("{list.name} {list.votes} (was {was})") }
   }
 
+  changes
+}
+
+pub fn figures(official: Election, trial: Election) -> Text {
+  changes = changed_figures(official, trial)
   if changes.is_empty() { "no figure changed" } else { explain.series(changes) }
 }
 

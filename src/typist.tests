@@ -29,6 +29,11 @@ pub fn Typist.see(edit self, keys: Str) -> Text { @frame(keys).text() }
 
 pub fn Typist.press(edit self, keys: Str) { _ = @see(keys) }
 
+// Tries this figure for the list at that position, and returns the screen after that.
+pub fn Typist.recount(edit self, list: Size, votes: Int) -> Text {
+  @see("3r{down.repeat(list)}\r{votes}\r")
+}
+
 pub fn Typist.official(self) -> Election { @app.desk.official }
 
 // Records this candidate's departure on the Count screen, and returns the screen after that.

@@ -1,5 +1,6 @@
 import random
 import ./allocation { allocate }
+import ./election { Election }
 import ./samples {
   eventful_election, harbor_works, one_seat_election, random_departures, random_election,
   with_random_lots,
@@ -7,16 +8,25 @@ import ./samples {
 import ./term { term_after }
 import ./typist { Typist, down, escape }
 
-// Presses any key that works at the moment, other than q, or answers the prompt.
-fn press_at_random(edit user: Typist, edit rng: random.Rng) {
+// Presses any key that works at the moment, other than q, or answers the prompt. Returns what the
+// real election has to be afterwards, if a trial was running.
+fn press_at_random(edit user: Typist, edit rng: random.Rng) -> Election {
+  var real = user.official()
   answers = ["0\r", "2\r", "6\r", "12\r", "A1\r", "Ann\r"]
   if user.app.dialog is :prompt(_) and rng.below(3) > 0 {
     user.press(answers[rng.below(answers.size)])
   } else {
     events = user.session.active_events().filter(event => event is not :key(:char('q'), _))
-    user.session.send_event(events[rng.below(events.size)])
+    event = events[rng.below(events.size)]
+    if user.app.dialog is :adoption(_) and event is :key(:char('y'), _) {
+      for index, list in user.app.desk.shown().lists { real.lists[index].votes = list.votes }
+    }
+
+    user.session.send_event(event)
     user.press("")
   }
+
+  real
 }
 
 test "whatever is pressed, the election stays valid and the count is up to date" (seed: u64) {
@@ -24,7 +34,7 @@ test "whatever is pressed, the election stays valid and the count is up to date"
   var user = Typist(random_election(edit rng))
   user.press("{1 + rng.below(3)}")
   for _ in 0..60 {
-    press_at_random(edit user, edit rng)
+    _ = press_at_random(edit user, edit rng)
     expect user.official().validate() succeeds
     expect user.app.desk.count == allocate(user.app.desk.shown())
     expect user.app.position <= user.app.last_position()
@@ -32,15 +42,21 @@ test "whatever is pressed, the election stays valid and the count is up to date"
   }
 }
 
-test "no key that's pressed in a trial changes the real election" (seed: u64) {
+test "in a trial, only a yes to adopting changes the real election, and only its votes" (
+  seed: u64,
+) {
   var rng = random.new(seed)
-  election = with_random_lots(eventful_election(), edit rng)
-  var user = Typist(election)
+  var user = Typist(with_random_lots(eventful_election(), edit rng))
   for _ in 0..40 {
     // This figure keeps the real count's tie, so that its lot can be taken back and entered again.
-    if user.app.desk.trial is none { expect user.see("3r\r121\r").contains("TRIAL RECOUNT") }
-    press_at_random(edit user, edit rng)
-    expect user.official() == election
+    figure = if user.official().lists[0].votes == 121 { 122 } else { 121 }
+    if user.app.desk.trial is none {
+      real = user.official()
+      expect user.see("3r\r{figure}\r").contains("TRIAL RECOUNT") and user.official() == real
+    }
+
+    expected = press_at_random(edit user, edit rng)
+    expect user.official() == expected
   }
 }
 
@@ -54,6 +70,8 @@ test "every screen can be drawn at any size" (columns: u8, rows: u8) {
     "{down}\r",
     "r\r9223372036854775807\r",
     "l",
+    "a",
+    "{down}y",
   ] {
     expect user.see(keys).lines().size <= max(Int(rows), 1)
   }
@@ -66,15 +84,15 @@ test "whatever is pressed, the departures stay valid and up to date, and out of 
   var user = Typist(random_departures(edit rng))
   user.press(["1", "2", "3e", "3e"][rng.below(4)])
   for _ in 0..60 {
-    (before, was_trial) = (user.official(), user.app.desk.trial is not none)
-    press_at_random(edit user, edit rng)
+    was_trial = user.app.desk.trial is not none
+    expected = press_at_random(edit user, edit rng)
     shown = user.app.desk.shown()
     expect user.official().validate() succeeds and shown.departures == user.official().departures
     fresh = term_after(shown, allocate(shown))
     expect user.app.desk.term?.departures == fresh?.departures
     expect user.app.desk.term?.roster.seats == fresh?.roster.seats
     expect user.app.position <= user.app.last_position()
-    expect not was_trial or user.official() == before
+    expect not was_trial or user.official() == expected
   }
 }
 

@@ -1,0 +1,113 @@
+// Adopting a trial recount.
+import ./samples { harbor_works, members, tied_lists }
+import ./typist { Typist, escape }
+
+const drivers = 1
+const warehouse = 2
+const office = 3
+
+// The rows of the question that are in sight, on a screen of 80 columns.
+fn question_rows(screen: Str) -> List<Text> {
+  lines = screen.lines()
+  top = lines.find_where(line => line.contains("Make these the real figures?")) else return []
+  keys = lines.find_where(line => line.contains("│ y yes")) else panic("the keys are out of sight")
+  lines[top + 1..keys - 1].map(line => {
+    line.char_list()[10..70].map(char => "{char}").join("").replace("┃", "").trim()
+  })
+}
+
+fn question(screen: Str) -> Text { question_rows(screen).filter(row => row != "").join(" ") }
+
+fn real_votes(user: Typist) -> List<Int> { user.official().lists.map(list => list.votes) }
+
+test "a asks about a trial's figure, Esc goes back to the trial, and y adopts it" {
+  var user = Typist(harbor_works())
+  trial = user.recount(warehouse, 40)
+  expect question(user.see("a"))
+    == "Warehouse 40 (was 36) With these figures, Eva Fischer (Warehouse) would be elected "
+      + "instead of Marta Silva (Shop Floor)."
+  expect user.see(escape) == trial and user.official() == harbor_works()
+
+  adopted = user.see("ay")
+  expect not adopted.contains("TRIAL") and real_votes(user) == [72, 56, 40, 25]
+  expect adopted.contains("Result: 7 of 7") and adopted.contains("7 Eva Fischer")
+  expect adopted.contains("The figures are adopted, and the working needs printing again.")
+}
+
+test "all of a trial's figures are adopted, and the question names no other list" {
+  var user = Typist(harbor_works())
+  _ = user.recount(office, 27)
+  _ = user.recount(drivers, 50)
+  expect question(user.see("a"))
+    == "Drivers 50 (was 56) Office 27 (was 25) "
+      + "With these figures, the same people would be elected."
+  expect user.see("y").contains("7 Marta Silva") and real_votes(user) == [72, 50, 36, 27]
+}
+
+test "a does nothing outside a trial, and is refused if no figure differs" {
+  var user = Typist(harbor_works())
+  real = user.see("3e")
+  expect not real.contains("adopt") and user.see("a") == real and user.see("y") == real
+
+  _ = user.recount(office, 27)
+  trial = user.recount(office, 25)
+  refused = user.see("a")
+  expect refused.contains("no figure differs") and refused.contains("TRIAL RECOUNT")
+  expect user.see("y") == trial
+
+  _ = user.recount(office, 27)
+  expect user.see("2").lines().any(line => line.contains("4 Office") and line.contains(" 25 "))
+  expect user.official() == harbor_works()
+}
+
+test "a paused trial can be adopted, and then the real count is paused" {
+  var user = Typist(harbor_works())
+  _ = user.recount(office, 36)
+  expect question(user.see("a"))
+    == "Office 36 (was 25) With these figures, lots would have to be drawn."
+
+  paused = user.see("y")
+  expect paused.contains("Paused") and paused.contains("Council: 6 of 7")
+  expect user.app.desk.trial is none and real_votes(user) == [72, 56, 36, 36]
+  expect tied_lists(user.app.desk.count) == "Shop Floor Warehouse Office"
+}
+
+test "adopting keeps the departures, and ends at today's council" {
+  var user = Typist(harbor_works())
+  expect user.depart("Omar Haddad").contains("Seat 2: Sven Olsen moves up")
+  _ = user.recount(warehouse, 40)
+  expect question(user.see("a")).ends_with(
+    "Karl Brandt (Shop Floor) and Eva Fischer (Warehouse) would sit "
+      + "instead of Sven Olsen (Warehouse) and Marta Silva (Shop Floor)."
+  )
+
+  today = user.see("y")
+  expect today.contains("Today's council: 7 of 7") and not today.contains("TRIAL")
+  expect today.contains("2 Karl Brandt") and today.contains("7 Eva Fischer")
+  expect user.official().departures == ["Omar Haddad"]
+}
+
+test "adopting at the start shows the result, which the next trial is compared with" {
+  var user = Typist(harbor_works())
+  _ = user.recount(warehouse, 0)
+  result = user.see("say")
+  expect result.contains("Result: 7 of 7") and result.contains("6 Karl Brandt")
+  expect not members(user.official(), user.app.desk.count).contains("Luca")
+
+  expect user.recount(warehouse, 36).contains("TRIAL RECOUNT: Warehouse 36 (was 0)")
+  expect user.app.desk.comparison()?.effect
+    == "With these figures, Luca Romano (Warehouse) would be elected "
+      + "instead of Karl Brandt (Shop Floor)."
+}
+
+test "a is offered at every step of a trial, and only y or Esc answers its question" {
+  var user = Typist(harbor_works(["Omar Haddad"]))
+  _ = user.recount(office, each(0, 36))
+  user.press("s")
+  for _ in 0..=user.app.last_position() {
+    step = user.see("")
+    expect step.contains("a adopt") and question(user.see("a\r an12pqY")).contains("(was")
+    expect user.see(escape) == step and user.official() == harbor_works(["Omar Haddad"])
+    user.press(" ")
+  }
+}
