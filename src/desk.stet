@@ -157,6 +157,7 @@ pub fn Desk.adoption(self) -> recount.Adoption {
   recount.Adoption {
     changes: recount.changed_figures(@official, adopted),
     effect: @effect_of(adopted, count, term_after(adopted, count)),
+    has_other_lots: Set.of(@shown().draws) != Set.of(@official.draws),
   }
 }
 

@@ -1,6 +1,10 @@
 // Adopting a trial recount.
-import ./samples { harbor_works, members, tied_lists }
-import ./typist { Typist, escape }
+import random
+import ./allocation { allocate }
+import ./samples {
+  harbor_works, members, one_seat_election, random_departures, tied_lists, with_random_vacancy_lots,
+}
+import ./typist { Typist, down, escape, left }
 
 const drivers = 1
 const warehouse = 2
@@ -109,5 +113,86 @@ test "a is offered at every step of a trial, and only y or Esc answers its quest
     expect step.contains("a adopt") and question(user.see("a\r an12pqY")).contains("(was")
     expect user.see(escape) == step and user.official() == harbor_works(["Omar Haddad"])
     user.press(" ")
+  }
+}
+
+const about_lots = "Only the figures are adopted. Lots that you entered or took back in this trial "
+  + "don't count, and the real lots stay."
+
+test "a lot that's entered in a trial isn't adopted, and the question says so" {
+  var user = Typist(harbor_works())
+  _ = user.recount(office, 36)
+  expect user.see("d{down}{down}\re").contains("7 Eva Fischer")
+  expect question(user.see("a"))
+    == "{about_lots} Office 36 (was 25) With these figures, lots would have to be drawn."
+  expect user.see("y").contains("Paused") and user.official().draws == harbor_works().draws
+}
+
+test "a real lot still stands after adopting a trial that took it back, or drew otherwise" {
+  var user = Typist(harbor_works())
+  _ = user.recount(office, 27)
+  expect user.see("s{" ".repeat(8)}uy").contains("Paused")
+  user.press(each("", "d{down}{down}\r"))
+  expect question(user.see("a"))
+    == "{about_lots} Office 27 (was 25) With these figures, the same people would be elected."
+  expect user.see("y").contains("7 Marta Silva") and user.official().draws == harbor_works().draws
+}
+
+test "a trial that drew the real lot again has nothing to say about lots" {
+  var user = Typist(harbor_works())
+  _ = user.recount(office, 27)
+  expect user.see("s{" ".repeat(8)}uy").contains("Paused")
+  expect question(user.see("d{down}\ra")).starts_with("Office 27 (was 25)")
+}
+
+test "other lots alone are nothing to adopt" {
+  var user = Typist(one_seat_election(["Nils"]))
+  _ = user.recount(0, 30)
+  expect user.see("d{down}\ra").contains("no figure differs")
+}
+
+test "adopting can end a real pause, though there's nothing to compare with until then" {
+  var user = Typist(Election { ..harbor_works(), draws: [] })
+  _ = user.recount(warehouse, 40)
+  expect question(user.see("a")).ends_with("so there's no result to compare with.")
+  expect user.see("y").contains("7 Eva Fischer")
+}
+
+// The names of those who sit at the last step, unless that's a pause.
+fn sitting(desk: Desk) -> List<Text>? {
+  if desk.paused_at() is not none { return none }
+  seats = desk.term?.roster.filled_seats() else desk.count.council.seats
+  seats.map(seat => desk.official.candidate(seat.holder).name)
+}
+
+test "the question names just those who then come and go, whatever the trial's lots" (seed: u64) {
+  var rng = random.new(seed)
+  for _ in 0..4 {
+    election = with_random_vacancy_lots(random_departures(edit rng), edit rng)
+    var user = Typist(election), expected = copy election
+    before = sitting(user.app.desk) else panic("every lot is drawn")
+    for index, edit list in expected.lists {
+      if rng.below(2) == 0 { continue }
+      list.votes = rng.below(5) * 3
+      _ = user.recount(index, list.votes)
+    }
+
+    if expected == election { continue }
+
+    for _ in 0..rng.below(6) { user.press(["{left}", "uy", "ed{down}\r"][rng.below(3)]) }
+    said = question(user.see("a"))
+    user.press("y")
+    expect user.official() == expected and user.app.desk.count == allocate(expected)
+    expect user.app.desk.trial is none and user.app.position == user.app.last_position()
+
+    expect said.contains("lots would have to be drawn") == (sitting(user.app.desk) is none)
+    after = sitting(user.app.desk) else continue
+    verb = if election.departures.is_empty() { "would be elected" } else { "would sit" }
+    (first, rest) = said.cut_text(verb)
+    (coming, going) = if rest is some(others) { (first, others) } else { ("", first) }
+    for name in election.people().map(person => election.candidate(person).name) {
+      expect coming.contains(name) == (after.has(name) and not before.has(name))
+      expect going.contains(name) == (before.has(name) and not after.has(name))
+    }
   }
 }

@@ -116,6 +116,13 @@ fn choose_recount(edit app: App, list: Size) {
 
 fn confirm_adoption(edit app: App, adoption: Adoption) {
   framed(edit app, "Make these the real figures?", (edit state) => {
+    if adoption.has_other_lots {
+      ui.text(
+        "Only the figures are adopted. Lots that you entered or took back in this trial don't "
+          + "count, and the real lots stay."
+      )
+    }
+
     ui.scroll("adoption", height: :at_most(12), () => {
       ui.text("{adoption.changes.join("\n")}\n\n{adoption.effect}")
     })

@@ -8,7 +8,7 @@ import ./term { Term }
 pub data Comparison { figures: Text, effect: Text }
 
 // What would come of making a trial's figures the real ones.
-pub data Adoption { changes: List<Text>, effect: Text }
+pub data Adoption { changes: List<Text>, effect: Text, has_other_lots: Bool }
 
 // Such as "Office 27 (was 25)", for each figure that differs. The elections have the same lists.
 pub fn changed_figures(official: Election, trial: Election) -> List<Text> {
