@@ -2,7 +2,8 @@
 import random
 import ./allocation { allocate }
 import ./samples {
-  harbor_works, members, one_seat_election, random_departures, tied_lists, with_random_vacancy_lots,
+  election_of, harbor_works, members, one_seat_election, random_departures, tied_lists,
+  with_random_vacancy_lots,
 }
 import ./typist { Typist, down, escape, left }
 
@@ -195,4 +196,30 @@ test "the question names just those who then come and go, whatever the trial's l
       expect going.contains(name) == (before.has(name) and not after.has(name))
     }
   }
+}
+
+test "all of a long question can be read in 80 by 24, and y adopts the figures out of sight too" {
+  var election = election_of(12, List.filled_by(16, list => (Int(100 + list), "w")))
+  for edit list in election.lists[..2] { list.name += " {"Werkstatt".repeat(8)} und Lager" }
+  var user = Typist(election)
+  for list in 0..16 { _ = user.recount(list, 900 - list) }
+
+  // Each press of Down shows one more row, until the end.
+  var seen = question_rows(user.see("a"))
+  var rows = copy seen
+  while question_rows(user.see(down)) != seen {
+    seen = question_rows(user.see(""))
+    rows.push(seen[seen.size - 1])
+  }
+
+  said = rows.join("").replace(" ", "")
+  for index, list in election.lists {
+    expect said.contains("{list.name}{900 - index}(was{list.votes})".replace(" ", ""))
+  }
+
+  effect = user.app.desk.comparison()?.effect else panic("the trial is still running")
+  expect effect.contains("instead of") and said.ends_with(effect.replace(" ", ""))
+
+  user.press("y")
+  expect real_votes(user) == List.filled_by(16, list => 900 - list)
 }

@@ -33,3 +33,8 @@ test "no screen crowds out a warning, or the keys" (wider: u8, taller: u8) {
   screen = see_without_folder("2v130\r3r\r5\rp", size)
   expect screen.contains("NOT SAVED") and screen.contains("NOT PRINTED")
 }
+
+test "adopted figures that couldn't be saved are reported" {
+  screen = see_without_folder("3r\r130\ray", each((80, 24), (40, 8)))
+  expect screen.contains("NOT SAVED") and screen.contains("The figures are adopted")
+}

@@ -250,3 +250,80 @@ test "a departure is saved at once, and follows its person after reopening" with
     expect not run_command("vote --print").stdout.contains("Departures")
   })
 }
+
+const try_warehouse_at_40 = "3r\x1b[B\x1b[B\r40\r"
+
+test "adopted figures are saved at once, and are printed and reopened as the real ones"
+    with scenarios {
+  saved = json.encode(harbor_works())
+  scenarios.run(main, autostart: false, () => {
+    write_file("vote/election.json", saved)
+    first = start()
+    press(first, "{try_warehouse_at_40}a", "Make these the real figures?")
+    expect read_file("vote/election.json") == saved
+    press(first, "\x1b", "a adopt")
+    expect read_file("vote/election.json") == saved
+
+    press(first, "ay", "The figures are adopted")
+    expect run_command("vote --print").stdout.contains("Warehouse: 40 votes")
+    expect read_file("vote/working.txt") is none and read_file("vote/recount.txt") is none
+
+    press(first, "p", "working.txt")
+    working = read_file("vote/working.txt") else ""
+    expect working.contains("Votes in all: 193") and not working.contains("TRIAL")
+    press(first, "2", "Warehouse              40")
+    first.type_text("q")
+    expect first.wait_for_exit(2s) == 0
+    press(start(), "2", "Warehouse              40")
+  })
+}
+
+test "adopting leaves both printouts as they were" with scenarios {
+  scenarios.run(main, autostart: false, () => {
+    write_file("vote/election.json", json.encode(harbor_works()))
+    program = start()
+    press(program, "3p", "working.txt")
+    press(program, "{try_warehouse_at_40}p", "recount.txt")
+    real = read_file("vote/working.txt") else panic("it wasn't printed")
+    trial = read_file("vote/recount.txt") else panic("it wasn't printed")
+
+    press(program, "ay", "the working needs printing again")
+    program.type_text("q")
+    expect program.wait_for_exit(2s) == 0
+    expect read_file("vote/working.txt") == real and read_file("vote/recount.txt") == trial
+  })
+}
+
+test "stopping the program at the question adopts nothing" with scenarios {
+  saved = json.encode(harbor_works())
+  is_signal = each(false, true)
+  scenarios.run(main, autostart: false, () => {
+    write_file("vote/election.json", saved)
+    program = start()
+    press(program, "{try_warehouse_at_40}a", "Make these the real figures?")
+    if is_signal { program.signal(:term) } else { program.type_text("\x03") }
+    expect program.wait_for_exit(2s) == if is_signal { 143 } else { 130 }
+    expect read_file("vote/election.json") == saved
+  })
+}
+
+test "a power cut while adopting leaves all of the new figures, or none" with scenarios {
+  delay = 50ms * each(0..12)
+  var adopted = harbor_works()
+  (adopted.lists[0].votes, adopted.lists[2].votes) = (70, 40)
+  scenarios.run(main, autostart: false, () => {
+    write_file("vote/election.json", json.encode(harbor_works()))
+    program = start()
+    press(program, "{try_warehouse_at_40}r\r70\ra", "Make these the real figures?")
+    set_disk_fault(:slow(100ms), optional: true)
+    program.type_text("y")
+    wait(delay)
+    was_shown = screen(program).contains("The figures are adopted")
+    power_loss()
+    set_disk_fault(:ok)
+
+    printed = run_command("vote --print").stdout
+    expect printed == working.text(adopted)
+      or (printed == working.text(harbor_works()) and not was_shown)
+  })
+}
