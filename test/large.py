@@ -1,10 +1,16 @@
 #!/usr/bin/env python3
-"""Prints the working of an election far larger than any real one, and checks its council."""
+"""Prints the working of an election far larger than any real one, and checks its council.
+
+Then adopts a recount of it, on a terminal.
+"""
 import json
 import os
+import pty
 import random
 import re
+import select
 import subprocess
+import termios
 from collections import Counter
 from fractions import Fraction
 
@@ -84,4 +90,32 @@ today, substitutes = later.split("\nToday's council: ")[1].split("\nSubstitutes\
 assert re.findall(r"^ *\d+  (L\S+)", today, re.MULTILINE) == sitting
 assert re.findall(r"^ *\d+  (L\S+) +(\S+)", substitutes, re.MULTILINE) == [
     (member, successor(member)) for member in sitting
+]
+
+
+def type_on_terminal(exchanges):
+    """Types each set of keys, and waits for the word that should follow."""
+    terminal, its_end = pty.openpty()
+    termios.tcsetwinsize(terminal, (24, 80))
+    with subprocess.Popen([os.environ["PROGRAM"], "large"], stdin=its_end, stdout=its_end) as program:
+        try:
+            for keys, word in exchanges:
+                os.write(terminal, keys.encode())
+                output = b""
+                while word.encode() not in output:
+                    assert select.select([terminal], [], [], 60)[0], f"it didn't show {word}"
+                    output += os.read(terminal, 65536)
+        finally:
+            program.kill()
+
+
+# Three lists are recounted, with all those departures.
+recounted = {0: 5, 1: 2**63 - 1, 99: 0}
+trials = "".join("r" + "\x1b[B" * index + f"\r{figure}\r" for index, figure in recounted.items())
+type_on_terminal([("", "quit"), (f"3{trials}a", "figures?"), ("y", "adopted,")])
+with open("large/election.json") as file:
+    adopted = json.load(file)
+assert adopted["departures"] == departures
+assert adopted["lists"] == [
+    {**entry, "votes": recounted.get(index, entry["votes"])} for index, entry in enumerate(lists)
 ]
