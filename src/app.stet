@@ -118,6 +118,8 @@ pub fn App.end_trial(edit self) {
 }
 
 pub fn App.ask_to_adopt(edit self) {
+  claim identical(@desk, old @desk) and @position == old @position
+
   adoption = @desk.adoption()
   if adoption.changes.is_empty() {
     @notice = "There's nothing to adopt, since no figure differs from the real ones."
@@ -127,9 +129,22 @@ pub fn App.ask_to_adopt(edit self) {
 }
 
 pub fn App.adopt_trial(edit self) {
-  trial = copy @desk.trial else panic("only a trial is adopted")
+  require @desk.trial is not none
+
+  // Every list gets the votes that the trial showed, and the trial ends.
+  spec real = (old @desk).official
+  spec tried = (old @desk).shown()
+  claim @desk.official.lists.map(list => list.votes) == tried.lists.map(list => list.votes)
+  claim @desk.trial is none
+
+  // Nothing else that we entered changes: no rule, candidate, lot or departure.
+  claim Election { ..@desk.official, lists: real.lists } == real
+  claim @desk.official.lists.map(list => (list.name, list.candidates))
+    == real.lists.map(list => (list.name, list.candidates))
+
+  adopted = @desk.official.with_votes_of(@desk.shown())
   @desk.end_trial()
-  @adjust((edit election) => election.copy_votes_from(trial))
+  @adjust((edit election) => election = adopted)
   @go_to(@last_position())
   @dialog = :closed
   @notice = "The figures are adopted, and the working needs printing again."

@@ -151,8 +151,17 @@ pub fn Desk.comparison(self) -> recount.Comparison? {
 pub fn Desk.adoption(self) -> recount.Adoption {
   require @trial is not none
 
-  var adopted = copy @official
-  adopted.copy_votes_from(@shown())
+  // It compares the real election with the one that adopting gives.
+  spec after = @official.with_votes_of(@shown())
+  claim result.effect
+    == if after.departures.is_empty() {
+      recount.effect(after, allocate(@official), allocate(after))
+    } else {
+      real_term = term_after(@official, allocate(@official))
+      recount.effect_on_term(after, real_term, term_after(after, allocate(after)))
+    }
+
+  adopted = @official.with_votes_of(@shown())
   count = allocate(adopted)
   recount.Adoption {
     changes: recount.changed_figures(@official, adopted),

@@ -114,10 +114,14 @@ pub fn Election.remove_list(edit self, list: Size) {
 }
 
 // The two elections have the same lists.
-pub fn Election.copy_votes_from(edit self, other: Election) {
+pub fn Election.with_votes_of(self, other: Election) -> Election {
   require other.lists.size == @lists.size
 
-  for index in 0..@lists.size { @lists[index].votes = other.lists[index].votes }
+  lists = List.filled_by(@lists.size, index => {
+    CandidateList { ..@lists[index], votes: other.lists[index].votes }
+  })
+
+  Election { ..self, lists }
 }
 
 // Why an entry is refused, in words for the committee.

@@ -46,6 +46,7 @@ fn run_on_screen(edit state: State) -> ui.Ending {
 
 fn work_on(folder: Path) -> ui.Ending {
   claim never uses storage.save except [Keeper.save_changes]
+  claim never uses App.adopt_trial except [view.show]
 
   _lock = storage.reserve(folder)
   saved = storage.load(folder) else Election {}

@@ -8,6 +8,9 @@ import ./lists_screen
 import ./rules_screen
 
 pub fn show(edit app: App) {
+  // Nothing is adopted until the committee answers y.
+  claim before App.adopt_trial(_) { last ui.is_pressed(key: :char('y')) returned true }
+
   header(edit app)
 
   // The screen only gets the rows that are left, so it can't push the keys or a warning out of
