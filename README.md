@@ -35,6 +35,9 @@ quits.
    - b shows each member's substitute: whoever would move up if that member alone departed next.
    - r tries a recount figure, and says who would be elected instead or, if there are departures, who
      would sit after them. Esc returns to the real figures.
+   - In a trial, a asks whether to adopt its figures, and says what that would change. Up and Down
+     scroll a long question. y makes them the real figures and saves them, and then the working needs
+     printing again. Lots that you entered or took back in the trial aren't adopted.
    - p writes the full working to working.txt in the folder, or a trial's to recount.txt.
    - If the table of quotients doesn't fit, k and j scroll it to the rows above and below, and l shows
      the other lists. Arrows in its corner say where there are more rows.
@@ -109,9 +112,13 @@ src/term_rulebook.stet says what a departure may do, and every departure is prov
 **What's shown and saved**
 - The steps add up to the council that was counted, and the count and the departures behind the
   screen are always those of the election that's shown. Drawing and printing them is only tested.
-- Starting, changing and ending a trial leave the real election as it was. A trial is compared with
-  the real election's current count and departures. Whom it names as gaining or losing a seat, and
-  that every key stays in the trial, is only tested.
+- Starting a trial, changing it and ending it without adopting leave the real election as it was. A
+  trial is compared with the real election's current count and departures. Whom it names as gaining or
+  losing a seat, and that every key but a y to adopting stays in the trial, is only tested.
+- Adopting a trial gives every list exactly the trial's votes, ends the trial, and changes no rule,
+  candidate, lot or departure. It only happens when y is pressed, and asking about it changes nothing.
+  The question compares the real election with the one that adopting would give. That y only counts
+  in that question, its wording and figures, and the refusal when no figure differs, are only tested.
 - What's saved while the screen is open is the real election, never a trial. A save that fails is
   remembered until one succeeds. The warning, the retries and the last save are only tested.
 
@@ -130,6 +137,8 @@ src/term_rulebook.stet says what a departure may do, and every departure is prov
   warnings stay in sight in a window of 40 by 8 or more.
 - That the table of quotients scrolls to every printed row, and cuts no name while its columns fit,
   and that no two lists look the same in it or in the council, in 80 columns or more.
+- That a long question about adopting can be read in 80 by 24, that adopting leaves the printouts
+  alone, and that a power cut leaves all of the adopted figures or none.
 - Saving and reading back, including on a full disk, with a second window, and after a kill, a
   signal or a power cut.
 - An election of 100 lists, 1,000 seats and 7,500 departures, through the built program.
