@@ -70,9 +70,13 @@ src/rulebook.stet says what a count may do at each step, and every count is prov
   accepting a valid entry.
 
 **Ties**
-- The program settles no deciding tie itself: not for a seat, for who gives way, or for which list
-  takes over a seat. If a finished stage has favored one of two equals, the committee entered that
-  as the result of a lot between them. No lot that's entered or loaded has two results.
+- A tie that decides who sits must be settled by the committee's lot. That's proved for the election
+  itself: if one of two equals gets a seat, gives way or takes over a seat, and the other could have
+  but doesn't, the committee entered that as the result of a lot between them.
+- It isn't proved for what follows, and doesn't always hold. Where a tie over a replacement elects the
+  same people either way, the program goes by the order of the lists. That can change who is a
+  substitute, and who moves up after a departure, with no lot and no warning. REVIEWS.md has examples.
+- No lot that's entered or loaded has two results.
 - The count pauses only for equal quotients that outnumber their places, and whose lot hasn't been
   entered. For a seat, those are exactly the lists that are next in line, and the seats that are
   left. That a lot over a replacement is never needless is only tested.
@@ -94,10 +98,11 @@ src/rulebook.stet says what a count may do at each step, and every count is prov
 src/term_rulebook.stet says what a departure may do, and every departure is proved to keep to it.
 - They apply in the order recorded, after a finished count, and stop only at one that waits for a lot.
   Each names the committee's rule.
-- Only the group's waiting candidates count just when the remaining members fall short and one of them
-  is waiting. The first who counts on the leaver's list takes the seat. Failing that, it goes to the
-  highest quotient that never won a seat, among the lists that have somebody who counts, and to the
-  first of them there. Substitutes are worked out by the same proved function.
+- If the remaining members fall short of the minimum, and somebody of the group is waiting, only the
+  group's waiting candidates count. Otherwise all waiting candidates do.
+- The first who counts on the leaver's list takes the seat. Failing that, it goes to the highest
+  quotient that never won a seat, among the lists that have somebody who counts, and to the first of
+  them there. Substitutes are worked out by the same proved function.
 - If another list is level with that quotient, the committee entered the winner in a lot for a vacated
   seat. A departure pauses only for two or more highest quotients whose lot hasn't been entered. That
   the lot has each level list, and has it once, is only tested.
@@ -112,20 +117,22 @@ src/term_rulebook.stet says what a departure may do, and every departure is prov
 **What's shown and saved**
 - The steps add up to the council that was counted, and the count and the departures behind the
   screen are always those of the election that's shown. Drawing and printing them is only tested.
-- Starting a trial, changing it and ending it without adopting leave the real election as it was. A
-  trial is compared with the real election's current count and departures. Whom it names as gaining or
-  losing a seat, and that every key but a y to adopting stays in the trial, is only tested.
+- Starting a trial, changing it and ending it without adopting leave the real election as it was. That
+  no other key in a trial changes the real election, short of adopting, is only tested.
 - Adopting a trial gives every list exactly the trial's votes, ends the trial, and changes no rule,
-  candidate, lot or departure. It only happens when y is pressed, and asking about it changes nothing.
-  The question compares the real election with the one that adopting would give. That y only counts
-  in that question, its wording and figures, and the refusal when no figure differs, are only tested.
+  candidate, lot or departure. It takes a press of y, and opening the question changes nothing. That y
+  adopts in that question and nowhere else, and the refusal when no figure differs, are only tested.
+- A trial is compared with the real election as it stands now. So is the election that adopting would
+  give, which has the real lots. The figures that are then shown, and who is named as gaining or losing
+  a seat, are only tested.
 - What's saved while the screen is open is the real election, never a trial. A save that fails is
-  remembered until one succeeds. The warning, the retries and the last save are only tested.
+  remembered until one succeeds. The warning, the retries and the last save are only tested. If
+  something else changes election.json meanwhile, that isn't noticed, and the next save overwrites it.
 
 ## What's only tested
-- That the lots can lead to every council that the rules allow, and that each lot over a replacement
-  decides something. Thousands of random elections are compared with a plain model that breaks every
-  tie in every way.
+- That the lots can lead to every election result that the rules allow, and that each lot over a
+  replacement decides something. Thousands of random elections are compared with a plain model that
+  breaks every tie in every way.
 - That departures never change the election's count or its printed working, and that they follow
   their people through renaming, reordering and removal. Random departures are also compared with a
   plain model.
