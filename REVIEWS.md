@@ -89,3 +89,54 @@ Each of these was seen, and none breaks a rule as it's written.
 - **Should namesakes look different in the council?** In 80 columns, Thomas Schneider (Lager) and Thomas
   Schneider (Büro) on one list are both shown as "Thomas Schneid…". The department that the program asks
   for is the part that's cut.
+
+## 2027-01-08, of 0cbe472
+
+The code is the same as in the review above, so its two bugs are still open. This one looked elsewhere.
+
+### What was tried
+All of it went through the built program.
+- 100,000 random actions in 400 elections, with clicks, the mouse wheel, pastes, and resizing down to
+  0 by 0 while a question is open. Nothing panicked or hung, and every election could then be printed.
+- Clicking behind a question, double-clicking in a lot, and closing the terminal in a prompt or at the
+  question about adopting. None of them entered anything.
+- Scrolling to the end of 30 lists, of a lot between 16, and of substitutes whose lines wrap. Printing
+  long German names, Japanese and emoji, with replacements and departures. Nothing was left out.
+- Removing a list that was in a lot, and entering it again. The lot and the council came back.
+- An election.json with a byte-order mark or CR LF, which opens, and with a repeated key or votes such
+  as 1.000 and 1e3, which is refused. Printing to a full disk or onto a folder says that it failed.
+- Twenty odd names, most of them in pairs that look alike. That gave the bug.
+
+### Bug
+**A name that differs only in its spacing can stand twice, and gets two seats.**
+
+Start a new election with 2 seats. Add the list Shop with 60 votes and the woman `Eva Meyer-Roth`.
+Add the list Office with 40 votes and the woman `Eva Meyer - Roth`.
+
+The second name should be refused. README.md says that a name that's already entered is refused
+"whatever its case, its spacing or its kind of apostrophe or hyphen", and NOTES.md that spacing doesn't
+make a new name. So a committee has been told that it needn't check for this.
+
+The program accepts it without a word, and prints:
+
+    Seat  Member            Gender  List    Replacement under
+       1  Eva Meyer-Roth    woman   Shop
+       2  Eva Meyer - Roth  woman   Office
+
+The same happens with `Eva De Luca` and `Eva DeLuca`, `E. M. Roth` and `E.M. Roth`, and `山田 花子` and
+`山田花子`. The example also accepts a list `ShopFloor` beside `Shop Floor`. A doubled space is caught,
+but an added or missing one isn't. If the owner wants these to be different people, then the two pages
+promise too much.
+
+### For the owner to decide
+Each of these was seen, and none breaks a rule as it's written.
+- **Should g ask before it changes a gender?** In the example, draw Shop Floor for seat 7. On the Lists
+  screen, add the woman Ann Lee to Shop Floor, and select Aylin Demir. Type `Birgit`, forgetting to
+  press w first. Its g makes Aylin a man, and that's saved with no question or notice. Ann Lee then
+  replaces Piotr Nowak in seat 6.
+- **Should more marks count as an apostrophe or a hyphen?** Rule 9 in NOTES.md speaks of any kind, but
+  the list further down leaves out U+02BB, U+2032, U+FF07, U+2015 and U+FF0D. So `Ka'iulani` and
+  `Kaʻiulani` both get a seat.
+- **Should the printed working use a thousands separator?** A list with 1201 votes is printed with
+  "1,201 votes", which a German reader may take for a decimal. The total and the quotients have none,
+  and the program refuses one when it's typed.
