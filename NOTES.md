@@ -1,9 +1,7 @@
 # Notes
 
 ## Open questions about the spec
-- Should adopting a trial also adopt the lots that were entered or taken back in it? For now it doesn't,
-  since they may only have been tried, and not drawn. The question says so, and a lot that really was
-  drawn has to be entered again.
+None.
 
 ## Rules that must always hold
 1. Seats go to the highest quotients, compared exactly, with no rounding.
@@ -24,6 +22,7 @@
     minimum while somebody of the group is.
 13. After adopting a trial, each list's real votes are exactly those that the trial showed.
 14. Nothing is adopted until we answer y, and then all of the figures are, never only some.
+15. Lots that were entered or taken back in a trial are never adopted.
 
 ## Other rules that a user would notice
 - A committee can supply two replacement rules, and each applies only once the committee has named
@@ -85,7 +84,8 @@
   from the real ones. The question names each list whose votes would change, with both figures, and all
   of it can be read in 80 columns by 24 rows. Esc returns to the same step of the trial.
 - That question says who would gain or lose a seat by adopting, or why that can't be said yet. It goes by
-  the real lots, so it can differ from what the trial says if lots were entered or taken back there.
+  the real lots, so it can differ from what the trial says if lots were entered or taken back there. It
+  then says that those aren't adopted, and one that really was drawn has to be entered again.
 - Adopting saves the figures at once, ends the trial and goes to the last step. It writes and removes no
   printout, and a notice says that the working needs printing again.
 - A trial names everybody who would gain or lose a seat. If it would leave more seats vacant, or
