@@ -124,7 +124,7 @@ pub fn lopsided_election() -> Election {
   election
 }
 
-fn ballot(name: Str, votes: Votes, people: [(Str, Char)]) -> CandidateList {
+pub fn ballot(name: Str, votes: Votes, people: [(Str, Char)]) -> CandidateList {
   candidates =
     people.map(((person, letter)) => Candidate { name: person, gender: gender_of(letter) })
   CandidateList { name, votes, candidates }

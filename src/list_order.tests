@@ -1,0 +1,144 @@
+// The order in which the lists were entered never decides who sits, or who is a substitute.
+import ./allocation { allocate }
+import ./election { CandidateList, Election }
+import ./explain
+import ./explain_term
+import ./samples { ballot, draw_list, term_of, with_departures, with_minimum }
+import ./typist { Typist, down }
+
+fn in_every_order(lists: [CandidateList]) -> List<List<CandidateList>> {
+  if lists.is_empty() { return [[]] }
+
+  lists.flat_map(first => {
+    in_every_order(lists.filter(list => list != first)).map(rest => [first] + rest)
+  })
+}
+
+// The election once for each order of its lists, with a minimum of two women and all three rules.
+fn elections_of(seats: Int, lists: [CandidateList]) -> List<Election> {
+  in_every_order(lists).map(ordered => {
+    with_departures([], with_minimum(2, Election { seats, lists: ordered }))
+  })
+}
+
+// Stan and Olaf are level, and both give way.
+fn level_leavers() -> List<Election> {
+  elections_of(5, [
+    ballot("Shop", 90, [("Sam", 'm'), ("Sven", 'm'), ("Stan", 'm'), ("Sara", 'w')]),
+    ballot("Office", 60, [("Otto", 'm'), ("Olaf", 'm')]),
+    ballot("Yard", 12, [("Yara", 'w')]),
+  ])
+}
+
+// Shop and Office are level for Dan's seat.
+fn level_takers() -> List<Election> {
+  elections_of(2, [
+    ballot("Shop", 60, [("Al", 'm'), ("Cara", 'w')]),
+    ballot("Drivers", 40, [("Dan", 'm')]),
+    ballot("Office", 30, [("Fay", 'w')]),
+    ballot("Canteen", 25, [("Ed", 'm')]),
+  ])
+}
+
+fn waiting_lists(election: Election) -> List<Text> {
+  allocate(election).paused_at?.entrants.map(entrant => entrant.list).sorted() else []
+}
+
+fn elected(election: Election) -> List<Text> {
+  allocate(election).council.seats.map(seat => election.candidate(seat.holder).name).sorted()
+}
+
+fn replacements(election: Election) -> List<Text> {
+  allocate(election).steps.filter_map(step => {
+    :replaced(change) = step else return none
+    newcomer = election.candidate(change.after.holder).name
+    "{newcomer} for {election.candidate(change.before.holder).name} by {change.rule.name}"
+  })
+}
+
+// Each member's name, with what's said of their substitute.
+fn substitutes(election: Election) -> Map<Text, Text> {
+  roster = term_of(election).roster
+  Map.of(roster.filled_positions(), index => {
+    vacancy = roster.vacancy(election, index)
+    (election.candidate(vacancy.before.holder).name, explain_term.substitute(election, vacancy))
+  })
+}
+
+// Who moves up when this member departs, and by which quotient.
+fn successor(election: Election, leaver: Text) -> Text {
+  departure = term_of(with_departures([leaver], election)).departures[0]
+  seat = departure.vacancy?.after() else return "nobody"
+  "{election.candidate(seat.holder).name}, {seat.quotient.division()}"
+}
+
+test "a lot says which of two level members gives way first, and so who moves up" {
+  (drawn, replaced, substitute, quotient) = each(
+    ("Shop", "Sara for Stan by Rule 1, Yara for Olaf by Rule 2", "Stan", "90 ÷ 4 = 22 1/2"),
+    ("Office", "Sara for Olaf by Rule 2, Yara for Stan by Rule 2", "Olaf", "60 ÷ 3 = 20"),
+  )
+  for entered in level_leavers() {
+    var election = copy entered
+    expect waiting_lists(election) == ["Office", "Shop"] and replacements(election).is_empty()
+    expect explain.ending(election, allocate(election)).detail
+      .contains("which of them gives way first can decide who moves up")
+
+    draw_list(edit election, allocate(election), drawn)
+    expect replacements(election).join(", ") == replaced
+    expect elected(election) == ["Otto", "Sam", "Sara", "Sven", "Yara"]
+    expect substitutes(election).get("Yara") == "{substitute} ({drawn})"
+    expect successor(election, "Yara") == "{substitute}, {quotient}"
+  }
+}
+
+test "a lot says which of two level lists takes over a seat, and so who moves up" {
+  (drawn, moves_up) = each(("Shop", "Ed, 25 ÷ 1 = 25"), ("Office", "Al, 60 ÷ 2 = 30"))
+  for entered in level_takers() {
+    var election = copy entered
+    expect waiting_lists(election) == ["Office", "Shop"] and replacements(election).is_empty()
+    expect explain.ending(election, allocate(election)).detail
+      .contains("which of them takes over this seat can decide who moves up")
+
+    draw_list(edit election, allocate(election), drawn)
+    expect elected(election) == ["Cara", "Fay"]
+    expect successor(election, "Fay") == moves_up
+  }
+}
+
+test "such a lot is entered, kept and taken back like any other" {
+  for election in level_leavers() + level_takers() {
+    var user = Typist(election)
+    paused = user.see("3e")
+    expect paused.contains("Paused")
+    expect user.see("d{down}\r").contains("The committee drew lots")
+
+    drawn = user.app.desk.count
+    votes = election.lists[0].votes
+    user.press("2v1\rv{votes}\r")
+    expect user.app.desk.count == drawn and drawn.paused_at is none
+
+    user.press("3{" ".repeat(allocate(election).steps.size + 1)}")
+    expect user.see("uy") == paused and user.official() == election
+  }
+}
+
+test "level members need no lot if both are replaced from their own lists" {
+  for election in elections_of(4, [
+    ballot("Shop", 60, [("Al", 'm'), ("Bob", 'm'), ("Cara", 'w')]),
+    ballot("Office", 60, [("Dan", 'm'), ("Ed", 'm'), ("Fay", 'w')]),
+  ]) {
+    expect allocate(election).paused_at is none
+    expect replacements(election).sorted() == ["Cara for Bob by Rule 1", "Fay for Ed by Rule 1"]
+  }
+}
+
+test "level lists need no lot if both take over a seat" {
+  for election in elections_of(2, [
+    ballot("Drivers", 60, [("Dan", 'm')]),
+    ballot("Canteen", 40, [("Ed", 'm')]),
+    ballot("Shop", 30, [("Cara", 'w')]),
+    ballot("Office", 30, [("Fay", 'w')]),
+  ]) {
+    expect allocate(election).paused_at is none and elected(election) == ["Cara", "Fay"]
+  }
+}
