@@ -1,38 +1,41 @@
 import random
 import ./lots { Draw }
-import ./model
-import ./samples { random_election, random_shortfall, with_random_lots }
+import ./model { Outcome }
+import ./samples { random_election, random_level_shortfall, random_shortfall, with_random_lots }
 
-// The councils that the committee could end up with, over all results of the lots it's asked for.
-fn reachable_councils(election: Election) -> Set<List<Text>> {
+// The outcomes that the committee could end up with, over all results of the lots it's asked for.
+fn reachable_outcomes(election: Election) -> Set<Outcome> {
   count = allocate(election)
-  names = count.council.seats.map(seat => election.candidate(seat.holder).name)
-  tie = count.paused_at else return Set.of([names.sorted()])
+  names = count.council.seats.map(seat => election.candidate(seat.holder).name).sorted()
+  divisors = count.unused.map(next => Int(next.divisor))
+  tie = count.paused_at else return Set.of([Outcome { names, divisors }])
 
-  var councils = Set<List<Text>>()
+  var outcomes = Set<Outcome>()
   for drawn in 0..tie.entrants.size {
     draws = election.draws + [Draw { tie, drawn }]
-    councils.add_all(reachable_councils(Election { ..election, draws }))
+    outcomes.add_all(reachable_outcomes(Election { ..election, draws }))
   }
 
   // Each lot decides something, though the winner of a seat may later give way for the minimum.
+  councils = Set.of(outcomes.map(outcome => outcome.names))
   expect councils.size > 1 or (tie.stake is :wins_seat and election.minimum.seats > 0)
-  councils
+  outcomes
 }
 
-test "the lots that are asked for can lead to just the councils that the rules allow" (seed: u64) {
+test "the lots that are asked for can lead to just the outcomes that the rules allow" (seed: u64) {
   var rng = random.new(seed)
   for _ in 0..100 {
     election = random_election(edit rng)
-    expect reachable_councils(election) == model.possible_councils(election)
+    expect reachable_outcomes(election) == model.possible_outcomes(election)
   }
 }
 
 test "so can the lots of an election that needs many replacements" (seed: u64) {
   var rng = random.new(seed)
   for _ in 0..30 {
-    election = random_shortfall(edit rng)
-    expect reachable_councils(election) == model.possible_councils(election)
+    for election in [random_shortfall(edit rng), random_level_shortfall(edit rng)] {
+      expect reachable_outcomes(election) == model.possible_outcomes(election)
+    }
   }
 }
 

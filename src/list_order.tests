@@ -1,9 +1,14 @@
 // The order in which the lists were entered never decides who sits, or who is a substitute.
+import random
 import ./allocation { allocate }
 import ./election { CandidateList, Election }
 import ./explain
 import ./explain_term
-import ./samples { ballot, draw_list, term_of, with_departures, with_minimum }
+import ./lots { Draw }
+import ./samples {
+  ballot, draw_list, random_election, random_level_shortfall, random_shortfall, term_of,
+  with_departures, with_minimum,
+}
 import ./typist { Typist, down }
 
 fn in_every_order(lists: [CandidateList]) -> List<List<CandidateList>> {
@@ -140,5 +145,47 @@ test "level lists need no lot if both take over a seat" {
     ballot("Office", 30, [("Fay", 'w')]),
   ]) {
     expect allocate(election).paused_at is none and elected(election) == ["Cara", "Fay"]
+  }
+}
+
+// Enters each lot that's asked for, as won by whichever of its lists comes first in `luck`.
+fn with_lots_by(luck: [Text], take election: Election) -> Election {
+  loop {
+    tie = allocate(election).paused_at else term_of(election).paused_at() else return election
+    drawn = tie.entrants.find_min_by(entrant => luck.find(entrant.list) else panic("it's a list"))
+    election.draws.push(Draw { tie, drawn: drawn else panic("a tie has entrants") })
+  }
+}
+
+// Each of today's members, with whoever would move up for them.
+fn successors(luck: [Text], election: Election) -> Map<Text, Text> {
+  Map.of(term_of(election).roster.filled_seats(), seat => {
+    member = election.candidate(seat.holder).name
+    after = with_lots_by(luck, with_departures(election.departures + [member], election))
+    newcomer = term_of(after).departures.last()?.vacancy?.after()?.holder
+    (member, newcomer.map(person => election.candidate(person).name) else "nobody")
+  })
+}
+
+test "with the same luck, the same people sit and move up in any order of the lists" (seed: u64) {
+  var rng = random.new(seed)
+  for round in 0..30 {
+    entered = match round % 6 {
+      0 => random_election(edit rng)
+      1 => random_shortfall(edit rng)
+      else => random_level_shortfall(edit rng)
+    }
+
+    var luck = entered.lists.map(list => list.name)
+    var leavers = entered.people().map(person => entered.candidate(person).name)
+    rng.shuffle(edit luck)
+    rng.shuffle(edit leavers)
+    original = with_departures(leavers.first_items(rng.below(4)), entered)
+    var reordered = copy original
+    rng.shuffle(edit reordered.lists)
+
+    (first, second) = (with_lots_by(luck, original), with_lots_by(luck, reordered))
+    expect elected(first) == elected(second)
+    expect successors(luck, first) == successors(luck, second)
   }
 }

@@ -1,5 +1,5 @@
 // A slow count, written from the rules' words, that shares no logic with the real one. It doesn't
-// judge which ties matter: it breaks every tie in every way, and collects the councils that result.
+// judge which ties matter: it breaks every tie in every way, and collects the outcomes.
 import ./election { Election }
 
 // Every divisor up to 10 goes into this, so a scaled quotient is a whole number.
@@ -8,9 +8,12 @@ const scale = 2520
 data Member { list: Size, rank: Size, value: Int }
 data State { members: List<Member>, divisors: List<Int> }
 
-// Each council is its members' names, sorted.
-pub fn possible_councils(election: Election) -> Set<List<Text>> {
-  var found = Set<List<Text>>()
+// All that a count hands on to the departures: the members' names, sorted, and the divisor of each
+// list's first unused quotient.
+pub data Outcome { names: List<Text>, divisors: List<Int> }
+
+pub fn possible_outcomes(election: Election) -> Set<Outcome> {
+  var found = Set<Outcome>()
   award(election, State { members: [], divisors: List.filled(election.lists.size, 1) }, edit found)
   found
 }
@@ -35,7 +38,7 @@ fn best_newcomers(election: Election, state: State, needs_group: Bool) -> List<M
   offers.filter(offer => offers.all(other => other.value <= offer.value))
 }
 
-fn award(election: Election, state: State, edit found: Set<List<Text>>) {
+fn award(election: Election, state: State, edit found: Set<Outcome>) {
   newcomers = best_newcomers(election, state, false)
   if state.members.size == election.seats or newcomers.is_empty() {
     return correct(election, state, edit found)
@@ -65,7 +68,7 @@ fn after_replacing(election: Election, state: State, leaver: Member) -> List<Sta
   })
 }
 
-fn correct(election: Election, state: State, edit found: Set<List<Text>>) {
+fn correct(election: Election, state: State, edit found: Set<Outcome>) {
   outsiders = state.members.filter(member => {
     election.lists[member.list].candidates[member.rank].gender != election.minimum.group
   })
@@ -73,7 +76,7 @@ fn correct(election: Election, state: State, edit found: Set<List<Text>>) {
   replaceable = outsiders.filter(member => not after_replacing(election, state, member).is_empty())
   if state.members.size - outsiders.size >= election.minimum.seats or replaceable.is_empty() {
     names = state.members.map(member => election.lists[member.list].candidates[member.rank].name)
-    _ = found.add(names.sorted())
+    _ = found.add(Outcome { names: names.sorted(), divisors: state.divisors })
     return
   }
 

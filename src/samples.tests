@@ -70,6 +70,20 @@ pub fn random_shortfall(edit rng: random.Rng) -> Election {
   with_minimum(seats - rng.below(2), election_of(seats, lists))
 }
 
+// Men lead every list and a few women follow, so that level members often both give way, and a list
+// often runs out of women.
+pub fn random_level_shortfall(edit rng: random.Rng) -> Election {
+  totals = [4, 6, 6, 12, 12, 12, 18, 24]
+  ballots = ["w", "ww", "m", "mm", "mw", "mww", "mmw", "mmww", "mmmw", "mmwww"]
+  var lists = List<(Votes, Str)>()
+  for _ in 0..3 + rng.below(3) {
+    lists.push((totals[rng.below(totals.size)], ballots[rng.below(ballots.size)]))
+  }
+
+  seats = 2 + rng.below(5)
+  with_minimum(seats - rng.below(3), election_of(seats, lists))
+}
+
 // The holders' names, in the order of their seats.
 pub fn members(election: Election, count: Count) -> Text {
   count.council.seats.map(seat => election.candidate(seat.holder).name).join(" ")
