@@ -23,6 +23,7 @@ None.
 13. After adopting a trial, each list's real votes are exactly those that the trial showed.
 14. Nothing is adopted until we answer y, and then all of the figures are, never only some.
 15. Lots that were entered or taken back in a trial are never adopted.
+16. The order in which lists were entered never decides who sits or who is a substitute.
 
 ## Other rules that a user would notice
 - A committee can supply two replacement rules, and each applies only once the committee has named
@@ -44,8 +45,15 @@ None.
 - A list with no candidate left takes no part in a lot. One that loses a lot keeps that quotient
   as its highest unused one.
 - If several places are at stake in a tie, one list is drawn for each.
-- Any lot over who gives way is drawn before the first replacement. If members are level and all
-  of them give way, the steps don't mention that tie.
+- A tie over who gives way first, or who takes over a seat, also pauses the count if it can change which
+  quotients are used, whether or not anybody departs. Its step says that it can decide who moves up.
+  One list is drawn to go first, and the others draw again if their order still matters. README.md
+  says when such a lot may be needless.
+- Any lot over who gives way, or gives way first, is drawn before the first replacement, and level
+  members give way in the order drawn. If all of them give way and no lot is needed, the steps don't
+  mention that tie.
+- Where a tie needs no lot, the order of the lists can decide the order of the steps, and who has which
+  seat's number.
 - A lot is kept, and applies whenever the very same tie comes up, also in a trial: the same lists in
   the same order, with the same votes, divisors and number of places. If any of those changes, it
   has to be entered again. A list that's renamed keeps its own lots, and gets no others.

@@ -49,6 +49,13 @@ hyphen. A saved election with such a repeat is left untouched, and doesn't open 
 of the names in election.json. Other spellings aren't caught: Müller and Mueller may be two people,
 so they count as two, and you have to check that they are.
 
+A tie over a replacement needs a lot even if the same people are elected either way, since it can
+change which quotients are used, and so who moves up later. One such lot is sometimes needless. Level
+members who all give way draw for who goes first if both replacement rules are named, and one's list
+still has candidates of the group, but no more than the seats that have had to change lists by the
+time they've all gone. The program doesn't work out whether those seats would really go to that list.
+An election that an earlier version finished may now pause for such a lot.
+
 The two replacement rules haven't been checked against any legal text. They're modeled on German works
 council elections. NOTES.md has them, and the other rules that the program follows where the spec is
 silent. Compare them with your own rules before you rely on a result. NOTES.md also has the rule for
@@ -73,13 +80,12 @@ src/rulebook.stet says what a count may do at each step, and every count is prov
 - A tie that decides who sits must be settled by the committee's lot. That's proved for the election
   itself: if one of two equals gets a seat, gives way or takes over a seat, and the other could have
   but doesn't, the committee entered that as the result of a lot between them.
-- It isn't proved for what follows, and doesn't always hold. Where a tie over a replacement elects the
-  same people either way, the program goes by the order of the lists. That can change who is a
-  substitute, and who moves up after a departure, with no lot and no warning. REVIEWS.md has examples.
+  That a tie gets a lot if it only changes which quotients are used, and so who moves up, is only
+  tested.
 - No lot that's entered or loaded has two results.
 - The count pauses only for equal quotients that outnumber their places, and whose lot hasn't been
   entered. For a seat, those are exactly the lists that are next in line, and the seats that are
-  left. That a lot over a replacement is never needless is only tested.
+  left. Which lots over a replacement are needed is only tested.
 - Taking back a lot keeps just the lots that the count on the screen used before it. That the count
   then pauses at that very step, and the number of other lots in the question, are only tested.
 
@@ -130,9 +136,10 @@ src/term_rulebook.stet says what a departure may do, and every departure is prov
   something else changes election.json meanwhile, that isn't noticed, and the next save overwrites it.
 
 ## What's only tested
-- That the lots can lead to every election result that the rules allow, and that each lot over a
-  replacement decides something. Thousands of random elections are compared with a plain model that
-  breaks every tie in every way.
+- That the lots can lead to every council and every set of used quotients that the rules allow, and
+  that each lot over a replacement decides something, except one over who gives way first. Thousands
+  of random elections are compared with a plain model that breaks every tie in every way.
+- That the order of the lists never decides who sits, who is a substitute or who moves up.
 - That departures never change the election's count or its printed working, and that they follow
   their people through renaming, reordering and removal. Random departures are also compared with a
   plain model.

@@ -16,9 +16,16 @@ fn reachable_outcomes(election: Election) -> Set<Outcome> {
     outcomes.add_all(reachable_outcomes(Election { ..election, draws }))
   }
 
-  // Each lot decides something, though the winner of a seat may later give way for the minimum.
+  // Each lot decides something, though the winner of a seat may later give way for the minimum, and
+  // the rule for who gives way first errs toward a lot.
   councils = Set.of(outcomes.map(outcome => outcome.names))
-  expect councils.size > 1 or (tie.stake is :wins_seat and election.minimum.seats > 0)
+  expect match tie.stake {
+    :wins_seat => councils.size > 1 or election.minimum.seats > 0
+    :gives_way_first => election.minimum.rules().size == 2
+    :takes_over_first => outcomes.size > 1
+    else => councils.size > 1
+  }
+
   outcomes
 }
 

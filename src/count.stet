@@ -18,8 +18,8 @@ pub type Step =
 // `harmless_tie` has the quotients that were level with this one, if there was a seat for each.
 pub data Award { index: Size, seat: Seat, harmless_tie: List<Quotient> }
 
-// `harmless_tie` has the unused quotients that were level with the one in `after`, if the same
-// people would be elected whichever of them came first.
+// `harmless_tie` has the unused quotients that were level with the one in `after`, if they all
+// get used whichever of them comes first.
 pub data Replacement {
   index: Size,
   before: Seat,

@@ -89,6 +89,9 @@ pub fn tie_text(tie: Tie) -> Text {
     // More lists than `places` may do so, since one that has nothing to win uses up no place.
     :takes_over_seat => "not all of them can take over a seat for the minimum"
     :fills_vacancy => "only {tie.places} of them can have the seat"
+    :gives_way_first => "which of them gives way first can decide who moves up after a departure"
+    :takes_over_first =>
+      "which of them takes over this seat can decide who moves up after a departure"
   }
 
   entrants = series(tie.entrants.map(entrant => entrant_text(entrant)))

@@ -78,10 +78,14 @@ test "a lot doesn't say that only one list can take over a seat, if two then do"
 fn affected(count: Count, stake: Stake) -> List<Quotient> {
   count.steps.filter_map(taken => match (stake, taken) {
     (:wins_seat, :awarded(award)) => award.seat.quotient
-    (:gives_way, :replaced(change)) => change.before.quotient
-    (:takes_over_seat, :replaced(change)) => change.after.quotient
+    (:gives_way | :gives_way_first, :replaced(change)) => change.before.quotient
+    (:takes_over_seat | :takes_over_first, :replaced(change)) => change.after.quotient
     else => none
   })
+}
+
+fn is_entrant(election: Election, entrant: Entrant, quotient: Quotient) -> Bool {
+  election.lists[quotient.list].name == entrant.list and quotient.divisor == entrant.divisor
 }
 
 test "what a lot says will happen to its lists is what then happens" (seed: u64) {
@@ -92,12 +96,21 @@ test "what a lot says will happen to its lists is what then happens" (seed: u64)
     for draw in election.draws {
       expect count.steps.has(:drawn(draw))
 
-      chosen = draw.tie.entrants.filter(entrant => affected(count, draw.tie.stake).any(used => {
-        election.lists[used.list].name == entrant.list and used.divisor == entrant.divisor
-      }))
+      chosen = draw.tie.entrants.filter(entrant => affected(count, draw.tie.stake)
+        .any(used => { is_entrant(election, entrant, used) }))
 
       expect chosen.any(entrant => entrant.list == draw.list())
-      expect chosen.size < draw.tie.entrants.size
+      match draw.tie.stake {
+        :gives_way_first | :takes_over_first => {
+          first = affected(count, draw.tie.stake).first_where(used => {
+            draw.tie.entrants.any(entrant => is_entrant(election, entrant, used))
+          })
+
+          expect first.map(used => election.lists[used.list].name) == draw.list()
+          expect draw.tie.stake is :takes_over_first or chosen == draw.tie.entrants
+        }
+        else => expect chosen.size < draw.tie.entrants.size
+      }
 
       said = drawn(draw).detail
       expect said.contains("only {chosen.size} of them") or not said.contains("only")

@@ -1,11 +1,14 @@
 // Ties, and the results of drawing lots. The committee draws them, and the program only keeps them.
 import ./quotient { Divisor, Votes }
 
-pub table Stake   | consequence: Str {
-  wins_seat       | "The list that's drawn gets a seat."
-  gives_way       | "The member from the list that's drawn gives way."
-  takes_over_seat | "The list that's drawn takes over the seat."
-  fills_vacancy   | "The list that's drawn fills the vacated seat."
+pub table Stake    | consequence: Str {
+  wins_seat        | "The list that's drawn gets a seat."
+  gives_way        | "The member from the list that's drawn gives way."
+  takes_over_seat  | "The list that's drawn takes over the seat."
+  fills_vacancy    | "The list that's drawn fills the vacated seat."
+  // These two don't change who is elected, but can change which quotients are used.
+  gives_way_first  | "The member from the list that's drawn gives way first."
+  takes_over_first | "The list that's drawn takes over the seat."
 }
 
 // A list goes by its name here, since its position changes when another list is removed.

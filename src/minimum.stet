@@ -273,6 +273,8 @@ fn choose_leavers(
     places = wanted - leavers.size
     if tied.size > places {
       chosen = settle_by_lot(edit steps, election, :gives_way, places, tied)
+    } else if tied.size > 1 and can_stay_on_list and may_lose_own_reserve(spare, tied) {
+      chosen = settle_by_lot(edit steps, election, :gives_way_first, 1, tied)
     }
 
     proof tied_share_the_risk(election, at_risk, spare, tied, chosen)
@@ -300,6 +302,16 @@ fn choose_leavers(
   }
 
   leavers
+}
+
+// The order of level leavers only matters if one has a reserve on their own list, and the seats
+// that change lists could use up all of that list's reserves before their turn. Whether those seats
+// do go there isn't looked at, since that can depend on lots that are drawn later.
+//
+// `spare` has each list's reserves less its earlier leavers, so it's negative if they had too few.
+fn may_lose_own_reserve(spare: [Int], tied: [Quotient]) -> Bool {
+  changing_lists = spare.sum(left => max(-left, 0)) + tied.count(held => spare[held.list] <= 0)
+  tied.any(held => 0 < spare[held.list] <= changing_lists)
 }
 
 // Finds who replaces the first of these leavers.
@@ -362,6 +374,8 @@ fn find_replacement(
   var quotient = tied[0], harmless_tie = List<Quotient>()
   if contested_seats(election, spare, leaving, tied) is some(places) {
     quotient = settle_by_lot(edit steps, election, :takes_over_seat, places, tied)
+  } else if tied.size > 1 and not is_each_sure_of_a_seat(election, spare, leaving, tied) {
+    quotient = settle_by_lot(edit steps, election, :takes_over_first, 1, tied)
   } else {
     harmless_tie.extend(tied[1..])
   }
@@ -421,4 +435,26 @@ fn contested_seats(
   }
 
   if tied.count(next => spare[next.list] > 0) > seats { seats } else { none }
+}
+
+// Whether all the tied quotients get used, whichever comes first. That takes a seat for each,
+// before any of their lists has used up its reserves for its own leavers.
+fn is_each_sure_of_a_seat(
+  election: Election,
+  take spare: List<Int>,
+  leaving: [Person],
+  tied: [Quotient],
+) -> Bool {
+  var seats = 0
+  for leaver in leaving {
+    if election.minimum.same_list_rule is not none and spare[leaver.list] > 0 {
+      spare[leaver.list] -= 1
+    } else {
+      seats += 1
+    }
+
+    if seats == tied.size { return tied.all(next => spare[next.list] > 0) }
+  }
+
+  false
 }

@@ -60,10 +60,45 @@ test "a tie over which list takes the seat waits for the lot" {
   expect replacements(election) == ["A1 to C1 by Rule 2"]
 }
 
-test "no lot is drawn if the same people are elected either way" {
-  // If C took B1's seat, A2 would still replace A1.
-  election = with_minimum(2, election_of(2, [(20, "mw"), (15, "m"), (10, "w")]))
-  expect replacements(election) == ["B1 to A2 by Rule 2", "A1 to C1 by Rule 2"]
+test "a lot is drawn if the same people are elected either way, but by other quotients" {
+  (drawn, replaced) = each(
+    ("A", "B1 to A2 by Rule 2, A1 to C1 by Rule 2"),
+    ("C", "B1 to C1 by Rule 2, A1 to A2 by Rule 1"),
+  )
+  var election = with_minimum(2, election_of(2, [(20, "mw"), (15, "m"), (10, "w")]))
+  expect tied_lists(allocate(election)) == "A C"
+  draw_list(edit election, allocate(election), drawn)
+  expect replacements(election).join(", ") == replaced
+}
+
+test "level lists need no lot if each takes over a seat before its own member gives way" {
+  election = with_minimum(3, election_of(3, [(20, "mw"), (15, "m"), (14, "m"), (10, "ww")]))
+  expect replacements(election)
+    == ["C1 to A2 by Rule 2", "B1 to D1 by Rule 2", "A1 to D2 by Rule 2"]
+}
+
+test "level leavers need no lot if no list can run out of reserves before its turn" {
+  // These have enough reserves, none at all, or only the rule that passes the seat on.
+  var election = with_minimum(2, election_of(2, [(10, "m"), (10, "m"), (1, "ww")]))
+  match each(0..3) {
+    0 => election.lists[0] = election_of(1, [(10, "mww")]).lists[0]
+    1 => {}
+    else => {
+      election.lists[0] = election_of(1, [(10, "mw")]).lists[0]
+      election.minimum.same_list_rule = none
+    }
+  }
+
+  expect allocate(election).paused_at is none and replacements(election).size == 2
+}
+
+test "level leavers need a lot if an earlier leaver's seat may have cost their list a reserve" {
+  // C1's seat goes to A2. If B1 gives way next, B2 replaces him, and otherwise she takes A1's seat.
+  var election = with_minimum(3, election_of(3, [(20, "mw"), (20, "mw"), (15, "m"), (1, "w")]))
+  expect allocate(election).paused_at?.stake == :gives_way_first
+  for list in ["B", "A"] { draw_list(edit election, allocate(election), list) }
+  expect replacements(election)
+    == ["C1 to A2 by Rule 2", "B1 to B2 by Rule 1", "A1 to D1 by Rule 2"]
 }
 
 test "drawing a list whose reserve is elected either way leaves the place for another lot" {
