@@ -2,10 +2,10 @@
 import json
 import extra/tui
 import server/scenarios {
-  HostProcess, becomes_true, main_host, power_loss, read_file, run_command, set_disk_fault, wait,
-  start_command, write_file,
+  HostProcess, becomes_true, main_host, power_loss, read_file, remove_file, run_command,
+  set_disk_fault, wait, start_command, write_file,
 }
-import ./samples { eventful_election, harbor_works, rehearsed_election }
+import ./samples { ballot, eventful_election, harbor_works, rehearsed_election }
 
 const leave_full_screen = "\x1b[?1049l"
 
@@ -325,5 +325,91 @@ test "a power cut while adopting leaves all of the new figures, or none" with sc
     printed = run_command("vote --print").stdout
     expect printed == working.text(adopted)
       or (printed == working.text(harbor_works()) and not was_shown)
+  })
+}
+
+const saved_election = "vote/election.json"
+
+const changed_warning =
+  "NOT SAVED: something else changed election.json. Move it away to save ours."
+
+fn with_shop_floor_at(votes: Size) -> Election {
+  var election = harbor_works()
+  election.lists[0].votes = votes
+  election
+}
+
+fn with_a_fifth_list() -> Text {
+  var election = harbor_works()
+  election.lists.push(ballot("Canteen", 9, [("Ann Lee", 'w')]))
+  json.encode(election)
+}
+
+fn open_harbor_works() -> HostProcess {
+  write_file(saved_election, json.encode(harbor_works()))
+  start()
+}
+
+test "a saved election that something else changed is left alone, and ours is printed"
+    with scenarios {
+  theirs = each(with_a_fifth_list(), "\{ half", "")
+  scenarios.run(main, autostart: false, () => {
+    program = open_harbor_works()
+    write_file(saved_election, theirs)
+    press(program, "2v80\r", changed_warning)
+    wait(3s)
+    expect screen(program).contains(changed_warning) and read_file(saved_election) == theirs
+
+    program.type_text("q")
+    expect program.wait_for_exit(2s) == 1 and read_file(saved_election) == theirs
+    expect program.stdout().contains(storage.encode(with_shop_floor_at(80)))
+  })
+}
+
+test "ours is saved once the other is moved away, and again if it's deleted" with scenarios {
+  scenarios.run(main, autostart: false, () => {
+    program = open_harbor_works()
+    write_file(saved_election, with_a_fifth_list())
+    press(program, "2v80\r", changed_warning)
+    remove_file(saved_election)
+    expect becomes_true(3s, () => not screen(program).contains("NOT SAVED"))
+    expect read_file(saved_election) == storage.encode(with_shop_floor_at(80))
+
+    remove_file(saved_election)
+    program.type_text("q")
+    expect program.wait_for_exit(2s) == 0
+    press(start(), "2", "Shop Floor             80")
+  })
+}
+
+test "an entry that a restored backup replaced is printed at the end" with scenarios {
+  scenarios.run(main, autostart: false, () => {
+    program = open_harbor_works()
+    press(program, "2v80\r", "Shop Floor             80")
+    write_file(saved_election, json.encode(harbor_works()))
+    program.type_text("q")
+    expect program.wait_for_exit(2s) == 1
+    expect program.stdout().contains(storage.encode(with_shop_floor_at(80)))
+    expect read_file(saved_election) == json.encode(harbor_works())
+  })
+}
+
+test "a new election doesn't replace one that's put in its folder meanwhile" with scenarios {
+  scenarios.run(main, autostart: false, () => {
+    program = start()
+    write_file(saved_election, with_a_fifth_list())
+    press(program, "\r 2027\r", changed_warning)
+    expect read_file(saved_election) == with_a_fifth_list()
+  })
+}
+
+test "quitting writes nothing if nothing was entered, and nothing has gone" with scenarios {
+  saved: Text? = each(none, some(json.encode(harbor_works())))
+  scenarios.run(main, autostart: false, () => {
+    if saved is some(text) { write_file(saved_election, text) }
+    program = start()
+    main_host().edit_disk(disk => disk.free_bytes = 0)
+    program.type_text("q")
+    expect program.wait_for_exit(2s) == 0 and read_file(saved_election) == saved
   })
 }
