@@ -1,5 +1,6 @@
 // These tests run the real main on a simulated machine.
 import json
+import random
 import extra/tui
 import server/scenarios {
   HostProcess, becomes_true, main_host, power_loss, read_file, remove_file, run_command,
@@ -411,5 +412,52 @@ test "quitting writes nothing if nothing was entered, and nothing has gone" with
     main_host().edit_disk(disk => disk.free_bytes = 0)
     program.type_text("q")
     expect program.wait_for_exit(2s) == 0 and read_file(saved_election) == saved
+  })
+}
+
+test "whatever happens to the saved election, no version is lost without a word" (seed: u64)
+    with scenarios {
+  opened = json.encode(harbor_works())
+  scenarios.run(main, autostart: false, () => {
+    program = open_harbor_works()
+    var rng = random.new(seed), ours = harbor_works(), theirs: Text? = none
+    var has_been_saved = false
+    for turn in 1..=rng.below(8) {
+      match rng.below(4) {
+        0 => {
+          ours = with_shop_floor_at(100 + turn)
+          press(program, "2v{100 + turn}\r", "Shop Floor            {100 + turn}")
+          expect screen(program).contains(changed_warning) == (theirs is not none)
+          expect read_file(saved_election) == (theirs else storage.encode(ours))
+          has_been_saved = has_been_saved or theirs is none
+        }
+        1 => {
+          if read_file(saved_election) is not none { remove_file(saved_election) }
+          theirs = none
+          expect becomes_true(3s, () => not screen(program).contains("NOT SAVED"))
+          has_been_saved = has_been_saved or ours != harbor_works()
+        }
+        2 => {
+          // The file that was opened only counts as somebody else's once we've saved over it.
+          versions: List<Text> = [with_a_fifth_list(), "\{ half", "", opened + " ", opened]
+          version = versions[rng.below(versions.size - Int(not has_been_saved))]
+          write_file(saved_election, version)
+          theirs = version
+        }
+        else => wait(2s)
+      }
+
+      expect theirs is none or read_file(saved_election) == theirs
+    }
+
+    (key, exit_code) = [("q", 0), ("\x03", 130), ("", 143)][rng.below(3)]
+    if key == "" { program.signal(:term) } else { program.type_text(key) }
+    if theirs is none {
+      expect program.wait_for_exit(2s) == exit_code
+      expect run_command("vote --print").stdout == working.text(ours)
+    } else {
+      expect program.wait_for_exit(2s) == if key == "" { 143 } else { 1 }
+      expect program.stdout().contains(storage.encode(ours)) and read_file(saved_election) == theirs
+    }
   })
 }
