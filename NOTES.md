@@ -12,7 +12,7 @@ None.
    reported.
 6. Trying a recount figure never changes the real figures, lots or departures. Adopting it changes
    only the figures.
-7. What we entered isn't lost without our being told.
+7. Neither what we entered nor what something else saved is lost without our being told.
 8. Once a lot is taken back, every deciding tie from that step on waits for a new draw, and the lots
    before it stand.
 9. Names that differ only in the kind of apostrophe or hyphen never both stand.
@@ -120,3 +120,9 @@ None.
 - Only one window can have an election open. `--print` works beside it.
 - A failed save is shown and tried again each second. If it still fails at the end, the election is
   written to standard output. A file that can't be understood is never overwritten.
+- If election.json no longer has exactly the bytes that the program last read or wrote, it's left
+  untouched, and the save counts as failed. The warning says that something else changed it, and that
+  moving it away lets ours be saved. That's checked at each save and at the end, even if nothing was
+  entered.
+- A missing election.json is saved again with the next entry or retry, or at the end. A missing folder
+  isn't made again, so that's a failed save. A new election with no entry isn't saved.

@@ -61,6 +61,15 @@ council elections. NOTES.md has them, and the other rules that the program follo
 silent. Compare them with your own rules before you rely on a result. NOTES.md also has the rule for
 filling a vacated seat, which is the committee's own.
 
+If something else changes election.json while it's open, the program leaves it untouched, and warns that
+yours is NOT SAVED. Move that file away, and yours is saved within seconds. If you quit first, yours is
+written to standard output, and the program exits with 1. A missing election.json is saved again, but
+not if its folder has gone too. There are two limits:
+- The program only looks when it saves and when it ends, so the warning waits for your next entry. If
+  it's killed or the power fails before then, nothing is said, and a missing file stays missing.
+- A change in the very instant of saving, between the program's last look and its replacing the file, is
+  lost without a warning.
+
 Once this version has saved an election, an earlier version may refuse the file.
 
 ## What's proved
@@ -132,8 +141,9 @@ src/term_rulebook.stet says what a departure may do, and every departure is prov
   give, which has the real lots. The figures that are then shown, and who is named as gaining or losing
   a seat, are only tested.
 - What's saved while the screen is open is the real election, never a trial. A save that fails is
-  remembered until one succeeds. The warning, the retries and the last save are only tested. If
-  something else changes election.json meanwhile, that isn't noticed, and the next save overwrites it.
+  remembered until one succeeds. The warning, the retries and the last save are only tested.
+- A save only replaces election.json if it has just found it missing, or holding what the program read
+  or tried to write. Noticing a change that comes later in the save is only tested.
 
 ## What's only tested
 - That the lots can lead to every council and every set of used quotients that the rules allow, and
@@ -153,8 +163,8 @@ src/term_rulebook.stet says what a departure may do, and every departure is prov
   and that no two lists look the same in it or in the council, in 80 columns or more.
 - That a long question about adopting can be read in 80 by 24, that adopting leaves the printouts
   alone, and that a power cut leaves all of the adopted figures or none.
-- Saving and reading back, including on a full disk, with a second window, and after a kill, a
-  signal or a power cut.
+- Saving and reading back, including on a full disk, with a second window, after a kill, a signal or a
+  power cut, and while something else changes or removes the file.
 - An election of 100 lists, 1,000 seats and 7,500 departures, through the built program.
 
 The proofs are about counts that come to an end without a crash, and that every count does is only

@@ -6,8 +6,10 @@ import ./view
 with Fs, Disk, FileInfo, FileControl = FakeDisk.new()
 
 // Returns the text on the screen after these keys, when the election's folder has gone.
-fn see_without_folder(keys: Str, size: (Int, Int)) -> Text {
-  var app = App(eventful_election()), keeper = Keeper("gone", eventful_election())
+fn see_without_folder(keys: Str, size: (Int, Int)) -> Text { see("gone", keys, size) }
+
+fn see(folder: Path, keys: Str, size: (Int, Int)) -> Text {
+  var app = App(eventful_election()), keeper = Keeper(ElectionFile(folder), eventful_election())
   var session = ui.Session.new(size)
   session.send_keys(keys, uses_alt: false)
   frame = session.render((edit provider) => with ui.View = edit provider {
@@ -37,4 +39,14 @@ test "no screen crowds out a warning, or the keys" (wider: u8, taller: u8) {
 test "adopted figures that couldn't be saved are reported" {
   screen = see_without_folder("3r\r130\ray", each((80, 24), (40, 8)))
   expect screen.contains("NOT SAVED") and screen.contains("The figures are adopted")
+}
+
+test "all of the warning about a changed file can be read, beside the keys and a notice" {
+  io.save("election.json", "shopping list")
+  screen = see(".", "3r\r130\ray", (each(40, 60, 80), each(8, 24)))
+  expect screen.words()
+    .list()
+    .join(" ")
+    .contains("NOT SAVED: something else changed election.json. Move it away to save ours.")
+  expect screen.contains("quit") and screen.contains("The figures are adopted")
 }

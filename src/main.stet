@@ -10,7 +10,7 @@ import extra/term_ui as ui
 import ./app { App }
 import ./election { Election }
 import ./keeper { Keeper }
-import ./storage
+import ./storage { ElectionFile }
 import ./view
 import ./working
 
@@ -45,23 +45,27 @@ fn run_on_screen(edit state: State) -> ui.Ending {
 }
 
 fn work_on(folder: Path) -> ui.Ending {
-  claim never uses storage.save except [Keeper.save_changes]
+  claim never uses ElectionFile.save except [Keeper.save_changes]
   claim never uses App.adopt_trial except [view.show]
 
   _lock = storage.reserve(folder)
-  saved = storage.load(folder) else Election {}
-  var state = State { app: App.new(saved), keeper: Keeper.new(folder, saved) }
+  var file = ElectionFile.new(folder)
+  saved = file.load() else Election {}
+  var state = State { app: App.new(saved), keeper: Keeper.new(file, saved) }
   ending = run_on_screen(edit state)
   state.keeper.save_changes(state.app.desk.official) catch e {
     Console.print(storage.encode(state.app.desk.official))
-    fail error.other("can't save election.json, so its contents are printed above: {e}")
+    fail error.other(
+      "can't save election.json, so its contents are printed above: {keeper.reason(e)}"
+    )
   }
 
   ending
 }
 
 fn print_working(folder: Path) {
-  election = storage.load(folder) else fail error.other("that folder holds no election")
+  var file = ElectionFile.new(folder)
+  election = file.load() else fail error.other("that folder holds no election")
   io.write_stdout(working.text(election))
 }
 

@@ -364,6 +364,7 @@ test "a saved election that something else changed is left alone, and ours is pr
     program.type_text("q")
     expect program.wait_for_exit(2s) == 1 and read_file(saved_election) == theirs
     expect program.stdout().contains(storage.encode(with_shop_floor_at(80)))
+    expect program.terminal_output().contains("above: something else changed election.json")
   })
 }
 
@@ -459,5 +460,19 @@ test "whatever happens to the saved election, no version is lost without a word"
       expect program.wait_for_exit(2s) == if key == "" { 143 } else { 1 }
       expect program.stdout().contains(storage.encode(ours)) and read_file(saved_election) == theirs
     }
+  })
+}
+
+test "a change that comes while a slow save waits for the disk is left alone too" with scenarios {
+  delay = 25ms + 50ms * each(0..8)
+  scenarios.run(main, autostart: false, () => {
+    program = open_harbor_works()
+    set_disk_fault(:slow(100ms))
+    program.type_text("2v80\r")
+    wait(delay)
+    write_file(saved_election, "\{ half")
+    program.type_text("q")
+    expect program.wait_for_exit(2s) == 1 and read_file(saved_election) == "\{ half"
+    expect program.stdout().contains(storage.encode(with_shop_floor_at(80)))
   })
 }

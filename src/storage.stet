@@ -1,12 +1,13 @@
 // The files in an election's folder.
 import error
+import file_changes { Snapshot }
 import io
 import json
 import ./desk { Desk }
 import ./election { Election }
 import ./working
 
-fn election_file(folder: Path) -> Path { "{folder}/election.json" }
+fn election_path(folder: Path) -> Path { "{folder}/election.json" }
 
 // Creates the folder, and keeps out a second copy of the program, which would save over our
 // changes.
@@ -17,26 +18,83 @@ pub fn reserve(folder: Path) -> io.Lock {
   }
 }
 
+// election.json, which an editor or a backup may change while we have it open.
+pub type ElectionFile {
+  pub readonly folder: Path,
+  // What we last read or wrote.
+  known: List<u8>? = none,
+  // What we then tried to write. A save can fail after it has replaced the file.
+  attempted: List<u8>? = none,
+}
+
+pub fn ElectionFile.new(take folder: Path) -> ElectionFile { ElectionFile { folder } }
+
 // Returns none if nothing has been saved yet. A file may have been edited by hand, so it has to
 // pass the same checks as what's typed.
-pub fn load(folder: Path) -> Election? {
+pub fn ElectionFile.load(edit self) -> Election? {
   claim if succeeds and result is some(loaded) { loaded.validate() succeeds }
+  claim @attempted == old @attempted
+    and if succeeds and result is not none {
+      any file_changes.snapshot(_, _) returned seen { seen.bytes == @known }
+    } else {
+      @known == old @known
+    }
 
-  bytes = io.read(election_file(folder)) catch io.Error { reason: :missing, .. } { return none }
+  bytes = try file_changes.snapshot(election_path(@folder)).bytes
   election = json.decode_saved<Election>(bytes) catch e {
     fail error.other("election.json isn't valid: {e}")
   }
 
   election.validate() catch e { fail error.other("election.json isn't valid: {e.message}") }
+  @known = bytes
   election
+}
+
+// This is false if it can't be read, and then a save will say why.
+pub fn ElectionFile.is_as_we_left_it(self) -> Bool {
+  claim if result {
+    any file_changes.snapshot(_, _) returned seen { seen.bytes == @known }
+  }
+
+  found = file_changes.snapshot(election_path(@folder)) catch _ { return false }
+  found.bytes == @known
 }
 
 pub fn encode(election: Election) -> Text { json.pretty(json.encode(election)) + "\n" }
 
-pub fn save(folder: Path, election: Election) {
-  claim if succeeds { io.save returned _ }
+// Fails with the reason `changed` if the file holds what something else has put there.
+pub fn ElectionFile.save(edit self, election: Election) {
+  claim if succeeds {
+    @known == some(copy encode(election).bytes)
+      and @attempted is none
+      and any Snapshot.replace_if_unchanged(_, _, written, _) returned _ {
+        @known == some(copy written)
+      }
+  }
 
-  io.save(election_file(folder), encode(election))
+  // A save that fails never makes somebody else's file count as ours.
+  claim if fails {
+    (@known == old @known or @known == old @attempted)
+      and (@attempted == old @attempted or @attempted == some(copy encode(election).bytes))
+  }
+
+  // It only replaces what we've read or written ourselves.
+  claim never uses files except [file_changes.snapshot, Snapshot.replace_if_unchanged]
+  claim before Snapshot.replace_if_unchanged(replaced, _, _, _) {
+    replaced.bytes is none or replaced.bytes == old @known or replaced.bytes == old @attempted
+  }
+
+  path = election_path(@folder)
+  found = file_changes.snapshot(path)
+  if found.bytes is not none and found.bytes != @known {
+    if found.bytes != @attempted { fail io.error(path, :changed) }
+    @known = found.bytes
+  }
+
+  bytes = encode(election).into_bytes()
+  @attempted = bytes
+  found.replace_if_unchanged(path, bytes)
+  @known = @attempted.take()
 }
 
 // Writes the working of the election that's shown, and returns the file's name.

@@ -5,12 +5,22 @@ import ./samples { draw_list, election_of, random_election, with_random_lots }
 
 with Fs, Disk, FileInfo, FileControl = FakeDisk.new()
 
+fn load() -> Election? {
+  var file = ElectionFile(".")
+  file.load()
+}
+
+fn save(election: Election) {
+  var file = ElectionFile(".")
+  file.save(election)
+}
+
 test "an election reads back with its rules and lots" (seed: u64) {
   var rng = random.new(seed)
   election = with_random_lots(random_election(edit rng), edit rng)
-  expect load(".") is none
-  save(".", election)
-  expect load(".") == election
+  expect load() is none
+  save(election)
+  expect load() == election
 }
 
 test "a file that breaks the rules of entry is refused" {
@@ -29,18 +39,44 @@ test "a file that breaks the rules of entry is refused" {
       `{"draws":[{"tie":{"stake":"wins_seat","places":1,"entrants":[]},"drawn":0}]}`,
     ),
   )
-  expect load(".") fails error.Error { .. }
+  expect load() fails error.Error { .. }
 }
 
 test "a file with two results for one lot is refused" {
   var election = election_of(1, [(9, "w"), (9, "m")])
   paused = allocate(election)
   for list in ["A", "B"] { draw_list(edit election, paused, list) }
-  save(".", election)
-  expect load(".") fails error.Error { .. }
+  save(election)
+  expect load() fails error.Error { .. }
 }
 
 test "a file from before there were departures still opens" {
   io.save("election.json", `{"title":"Old","seats":3,"lists":[],"draws":[]}`)
-  expect load(".") == Election { title: "Old", seats: 3 }
+  expect load() == Election { title: "Old", seats: 3 }
+}
+
+test "what a failed save of ours left behind isn't taken for somebody else's" {
+  var file = ElectionFile(".")
+  file.save(Election { seats: 1 })
+  for seats in [2, 3] {
+    Fs.failing_changes = [Fs.changes_tried + each(0..12)]
+    file.save(Election { seats }) catch e { expect e.reason is not :changed }
+  }
+
+  Fs.failing_changes = []
+  file.save(Election { seats: 4 })
+  expect load() == Election { seats: 4 }
+}
+
+test "a file that's put back as we left it can be saved over again" {
+  var file = ElectionFile(".")
+  file.save(Election { seats: 1 })
+  io.save("election.json", "shopping list")
+  expect file.save(Election { seats: 2 }) fails io.Error { reason: :changed, .. }
+  expect not file.is_as_we_left_it()
+
+  io.save("election.json", encode(Election { seats: 1 }))
+  expect file.is_as_we_left_it()
+  file.save(Election { seats: 2 })
+  expect load() == Election { seats: 2 }
 }
