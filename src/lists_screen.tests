@@ -99,3 +99,30 @@ test "a list's departures go with it, and the question says so" {
   expect user.official().draws == harbor_works().draws
   expect not user.see("x").contains("departure")
 }
+
+test "an added or missing space doesn't make another candidate" {
+  (first, second) = each(
+    ("Eva Meyer-Roth", "Eva Meyer - Roth"),
+    ("Eva De Luca", "Eva DeLuca"),
+    ("E. M. Roth", "E.M. Roth"),
+    ("山田 花子", "山田花子"),
+  )
+  var user = Typist(harbor_works())
+  expect user.see("2w{first}\r").contains(first)
+
+  before = user.official()
+  expect user.see("{down}{down}{down}w{second}\r").contains("{second} is already a candidate.")
+  expect user.official() == before
+}
+
+test "nor does it make another list" {
+  var user = Typist(harbor_works())
+  expect user.see("2aShopFloor\r").contains("There's already a list called ShopFloor.")
+  expect user.official() == harbor_works()
+}
+
+test "the spaces in somebody's own name can be corrected" {
+  var user = Typist(harbor_works())
+  expect user.see("2wEva De Luca\r{right}\r{clear_line}Eva DeLuca\r").contains("Eva DeLuca")
+  expect first_list(user).last() == "Eva DeLuca woman" and user.app.dialog is :closed
+}

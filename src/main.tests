@@ -200,16 +200,17 @@ test "a lot that went with an earlier one is still gone after reopening" with sc
 }
 
 test "a saved election that has one person twice doesn't open, and is left alone" with scenarios {
+  (first, second) = each(("Pat O'Brien", "Pat O’Brien"), ("Eva De Luca", "Eva DeLuca"))
   var election = eventful_election()
-  election.lists[0].candidates[0].name = "Pat O'Brien"
-  election.lists[1].candidates[0].name = "Pat O’Brien"
+  election.lists[0].candidates[0].name = first
+  election.lists[1].candidates[0].name = second
   saved = json.encode(election)
   command = each("vote", "vote --print")
   scenarios.run(main, autostart: false, () => {
     write_file("vote/election.json", saved)
     ended = run_command(command, has_terminal: true)
     expect ended.exit_code == 1
-    expect (ended.stdout + ended.stderr).contains("Pat O’Brien is already a candidate.")
+    expect (ended.stdout + ended.stderr).contains("{second} is already a candidate.")
     expect read_file("vote/election.json") == saved
   })
 }
