@@ -45,3 +45,26 @@ test "two marks make the same name just if both are apostrophes or both hyphens"
     }
   }
 }
+
+test "no space of any kind makes a new name, wherever it's added or left out" {
+  spaces = List
+    .filled_by(0x10000, code => Char.of(u32(code)))
+    .filter_map(char => char)
+    .filter(char => char.is_space())
+  name = each(
+    "Eva Meyer-Roth",
+    "E. M. O’Brien (Büro)",
+    "山田 花子",
+    "Zoe\u{308} I\u{307}lker",
+    "ΝΙΚΟΣ ΖΗΣΗΣ",
+  )
+  for at in 0..=name.char_count() {
+    chars = name.char_list().map(char => "{char}")
+    (front, back) = (chars[..at].join(""), chars[at..].join(""))
+    expect key(front + back.trim_start()) == key(name)
+    for space in spaces {
+      expect key("{front}{space}{back}") == key(name)
+      expect key("{front}{space}{back.trim_start()}") == key(name)
+    }
+  }
+}
