@@ -15,7 +15,8 @@ None.
 7. Neither what we entered nor what something else saved is lost without our being told.
 8. Once a lot is taken back, every deciding tie from that step on waits for a new draw, and the lots
    before it stand.
-9. Names that differ only in the kind of apostrophe or hyphen never both stand.
+9. Names that differ only in their spaces, or in the apostrophes and hyphens listed below, never both
+   stand.
 10. A departure changes no seat but the leaver's, and never the election's result.
 11. Nobody sits after departing.
 12. A departure never leaves a seat vacant while somebody is waiting, nor takes the council below the
@@ -111,11 +112,12 @@ None.
 - In a short window, the explanation shrinks to leave the table a row. In about ten rows or fewer
   there's no room for both, and the explanation stays.
 - Nobody can stand on two lists. A name that's already entered is refused, so namesakes need
-  something to tell them apart, such as a department. Case, spacing, invisible characters, the dot of
-  a Turkish i and the kind of apostrophe or hyphen don't make a new name. Accents and other
-  punctuation do, so Müller and Mueller, or O'Brien and OBrien, count as two people.
+  something to tell them apart, such as a department. Case, added or missing spaces, invisible characters
+  and the dot of a Turkish i don't make a new name, for a candidate or a list. Accents and punctuation
+  do, so Müller and Mueller, or O'Brien and OBrien, count as two people.
 - In the names of candidates and lists, U+0027, U+0060, U+00B4, U+02BC, U+2018 and U+2019 count as
-  one apostrophe, and U+002D, U+2010 to U+2014 and U+2212 as one hyphen. Names are shown as typed.
+  one apostrophe, and U+002D, U+2010 to U+2014 and U+2212 as one hyphen. No other mark counts as
+  either. Names are shown as typed.
 - Numbers are typed in digits only, with no thousands separator.
 - Only one window can have an election open. `--print` works beside it.
 - A failed save is shown and tried again each second. If it still fails at the end, the election is

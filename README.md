@@ -44,10 +44,11 @@ quits.
    - Up and Down scroll the council or, after Tab, the explanation.
 
 ## Limits
-A name that's already entered is refused, whatever its case, its spacing or its kind of apostrophe or
-hyphen. A saved election with such a repeat is left untouched, and doesn't open until you change one
-of the names in election.json. Other spellings aren't caught: Müller and Mueller may be two people,
-so they count as two, and you have to check that they are.
+A name that's already entered is refused, whatever its case, and with any spaces added or left out. The
+six apostrophes that NOTES.md lists count as one, and so do its seven hyphens. A saved election with
+such a repeat is left untouched, and doesn't open until you change one of the names in election.json.
+Other spellings aren't caught, and nor are other marks that look like an apostrophe or a hyphen. Müller
+and Mueller may be two people, so they count as two, and you have to check that they are.
 
 A tie over a replacement needs a lot even if the same people are elected either way, since it can
 change which quotients are used, and so who moves up later. One such lot is sometimes needless. Level

@@ -4,16 +4,16 @@ import unicode
 // Leaves one space between words, and none at the ends.
 pub fn tidy(name: Str) -> Text { unicode.words(name).join(" ") }
 
-// Names have the same key if they differ only in case, spacing, invisible characters or the kind
-// of apostrophe or hyphen.
+// Names have the same key if they differ only in case, spaces, invisible characters or the
+// apostrophes and hyphens that plain_form lists.
 pub fn key(name: Str) -> Text {
   var visible = ""
   for char in name.chars {
-    if not unicode.is_default_ignorable(char) { visible.push_char(char) }
+    if not char.is_space() and not unicode.is_default_ignorable(char) { visible.push_char(char) }
   }
 
   // I is the capital of i, but in Turkish of ı, where İ is that of i. So all four count as one.
-  letters = unicode.name_key(tidy(visible)).replace("ı", "i").replace("i\u{307}", "i")
+  letters = unicode.name_key(visible).replace("ı", "i").replace("i\u{307}", "i")
 
   // This comes last, since a change of case can bring out an apostrophe, as it does from ŉ.
   var plain = ""
