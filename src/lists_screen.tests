@@ -1,6 +1,6 @@
 import ./election { Election }
 import ./samples { election_of, harbor_works }
-import ./typist { Typist, clear_line, down, escape, left, right }
+import ./typist { Typist, clear_line, down, escape, left, right, up }
 
 fn first_list(user: Typist) -> List<Text> {
   user.official().lists[0].candidates.map(candidate => "{candidate.name} {candidate.gender.name}")
@@ -125,4 +125,35 @@ test "the spaces in somebody's own name can be corrected" {
   var user = Typist(harbor_works())
   expect user.see("2wEva De Luca\r{right}\r{clear_line}Eva DeLuca\r").contains("Eva DeLuca")
   expect first_list(user).last() == "Eva DeLuca woman" and user.app.dialog is :closed
+}
+
+// Who has seat 6 of Harbor Works, and the gender of Aylin Demir.
+fn seat_6_and_aylin(user: Typist) -> Text {
+  election = user.official()
+  holder = election.candidate(user.app.desk.count.council.seats[5].holder)
+  "{holder.name}, {election.lists[0].candidates[1].gender.name}"
+}
+
+test "a name that's typed without pressing w first changes no gender" {
+  var user = Typist(harbor_works())
+  user.press("2{right}{down}")
+  for name in ["Birgit", "Peggy"] {
+    user.press("{name}\r")
+    expect seat_6_and_aylin(user) == "Piotr Nowak, woman"
+    expect user.official() == harbor_works() and user.app.dialog is :closed
+  }
+}
+
+test "g asks for the candidate's gender, and only choosing another changes it" {
+  var user = Typist(harbor_works())
+  expect user.see("2{right}{down}g").contains("Aylin Demir (Shop Floor)")
+
+  user.press("{down}{escape}")
+  expect user.official() == harbor_works() and user.app.dialog is :closed
+
+  user.press("g{down}\r")
+  expect seat_6_and_aylin(user) == "Eva Fischer, man" and user.app.dialog is :closed
+
+  user.press("g{up}\r")
+  expect user.official() == harbor_works()
 }
