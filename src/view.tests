@@ -6,7 +6,7 @@ import ./samples {
   with_random_lots,
 }
 import ./term { term_after }
-import ./typist { Typist, down, escape }
+import ./typist { Typist, down, escape, right }
 
 // Presses any key that works at the moment, other than q, or answers the prompt. Returns what the
 // real election has to be afterwards, if a trial was running.
@@ -101,6 +101,29 @@ test "the departures and their questions can be drawn at any size" (columns: u8,
     var user = Typist(election, (Int(columns), Int(rows)))
     for keys in ["3b", "{escape}x", "\r", "y", "u", "{escape}ed"] {
       expect user.see(keys).lines().size <= max(Int(rows), 1)
+    }
+  }
+}
+
+fn genders(election: Election) -> Map<Text, Text> {
+  Map.of(election.people(), person => {
+    (election.candidate(person).name, "{election.candidate(person).gender.name}")
+  })
+}
+
+test "whatever name is typed, and wherever, nobody's gender changes" (seed: u64) {
+  var rng = random.new(seed)
+  letters = "abcdefghijklmnoprstuvwxyzGJKMWDäß -'.".char_list()
+  for place in ["1", "2", "3", "2{right}", "2{down}{down}{down}{right}"] {
+    for first in letters {
+      var user = Typist(harbor_works())
+      user.press("{place}{down.repeat(rng.below(3))}")
+      before = genders(user.official())
+      rest = List.filled_by(rng.below(5), _ => "{letters[rng.below(letters.size)]}")
+      user.press("{first}{rest.join("")}\r")
+      for name, gender in genders(user.official()) {
+        expect not before.has(name) or before.get(name) == gender
+      }
     }
   }
 }
