@@ -118,6 +118,8 @@ None.
 - In the names of candidates and lists, U+0027, U+0060, U+00B4, U+02BC, U+2018 and U+2019 count as
   one apostrophe, and U+002D, U+2010 to U+2014 and U+2212 as one hyphen. No other mark counts as
   either. Names are shown as typed.
+- The choice of a gender names the candidate, and starts on the present one. Only choosing another
+  changes anything, and typed letters choose nothing.
 - Numbers are typed in digits only, with no thousands separator.
 - Only one window can have an election open. `--print` works beside it.
 - A failed save is shown and tried again each second. If it still fails at the end, the election is

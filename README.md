@@ -25,7 +25,8 @@ quits.
    The last line names your rule for filling a vacated seat, which departures and substitutes need.
 2. **Lists and votes.** a adds a list, and v sets its votes. w, m and d add a woman, a man or a
    gender-diverse candidate. Enter renames, and x removes. Right goes to the candidates, where + and
-   \- reorder them, and g changes a gender. The Count screen uses the numbers that lists have here.
+   \- reorder them, and g opens a choice of gender, which Up, Down and Enter answer. The Count screen
+   uses the numbers that lists have here.
 3. **Count.** Space steps on and Left back, and s and e go to the start and the end.
    - At a deciding tie, draw lots, and press d to enter the result. On that step, u takes it back,
      along with every other lot but those that the count used before it.

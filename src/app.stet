@@ -21,6 +21,7 @@ pub type Dialog =
   | closed
   | prompt(Prompt)
   | confirm(Removal)
+  | gender(Person, row: Size)
   | lot(tie: Tie, row: Size)
   | recount(list: Size)
   | adoption(Adoption)
@@ -163,11 +164,15 @@ pub fn App.change_group(edit self) {
   @adjust((edit election) => election.minimum.group = next_gender(election.minimum.group))
 }
 
-pub fn App.change_gender(edit self, person: Person) {
-  @adjust((edit election) => {
-    edit candidate = election.lists[person.list].candidates[person.rank]
-    candidate.gender = next_gender(candidate.gender)
-  })
+pub fn App.ask_gender(edit self, person: Person) {
+  claim identical(@desk, old @desk)
+
+  @dialog = :gender(person, Int(@desk.official.candidate(person).gender))
+}
+
+pub fn App.set_gender(edit self, person: Person, gender: Gender) {
+  @adjust((edit election) => election.lists[person.list].candidates[person.rank].gender = gender)
+  @dialog = :closed
 }
 
 // Swaps the person with the candidate at that rank.

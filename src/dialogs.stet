@@ -3,7 +3,7 @@ import unicode
 import extra/term_ui as ui
 import ./app { App, Prompt, Removal }
 import ./desk { Desk }
-import ./election { Election, Person }
+import ./election { Election, Gender, Person }
 import ./explain
 import ./explain_term
 import ./lots { Draw, Tie }
@@ -17,6 +17,7 @@ pub fn show(edit app: App) {
     :closed => {}
     :prompt(prompt) => text_prompt(edit app, prompt)
     :confirm(removal) => confirm_removal(edit app, removal)
+    :gender(person, row) => choose_gender(edit app, person, row)
     :lot(tie, row) => enter_lot(edit app, tie, row)
     :recount(list) => choose_recount(edit app, list)
     :adoption(adoption) => confirm_adoption(edit app, adoption)
@@ -85,6 +86,16 @@ fn take_back_departure_question(desk: Desk, leaver: Person) -> Text {
 
 // A file that was edited by hand may have the same lot twice.
 fn count_lots(desk: Desk) -> Size { Set.of(desk.shown().draws).size }
+
+// It starts on the present gender, so that a name that's typed by mistake changes nothing.
+fn choose_gender(edit app: App, person: Person, row: Size) {
+  framed(edit app, "Gender", (edit state) => {
+    ui.text("What is the gender of {explain.person(state.desk.official, person)}?")
+    selected = choose(Gender.all.map(gender => "{gender.name}"), row)
+    state.dialog = :gender(person, selected)
+    if ui.is_pressed(:enter, help: "choose") { state.set_gender(person, Gender.all[selected]) }
+  })
+}
 
 // The first row chooses nobody, so that a stray Enter can't settle the tie.
 fn enter_lot(edit app: App, tie: Tie, row: Size) {

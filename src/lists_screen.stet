@@ -80,7 +80,7 @@ fn candidates(edit app: App) {
 
   person = Person { list: app.selected_list, rank }
   if ui.is_pressed(:enter, help: "rename") { app.ask(:candidate_name(person)) }
-  if ui.is_pressed(:char('g'), help: "gender") { app.change_gender(person) }
+  if ui.is_pressed(:char('g'), help: "gender") { app.ask_gender(person) }
   if rank > 0 and ui.is_pressed(:char('+'), help: "move up") { app.move(person, rank - 1) }
   if rank + 1 < count and ui.is_pressed(:char('-'), help: "move down") {
     app.move(person, rank + 1)

@@ -1,4 +1,4 @@
-import ./election { Election }
+import ./election { Election, Gender }
 import ./samples { election_of, harbor_works }
 import ./typist { Typist, clear_line, down, escape, left, right, up }
 
@@ -24,7 +24,7 @@ test "somebody who stands on one list is refused on another" {
 
 test "a candidate can be moved, renamed and given another gender" {
   var user = Typist(election_of(1, [(9, "wmm")]))
-  user.press("2{right}+---+g\r0\r")
+  user.press("2{right}+---+g{down}\r\r0\r")
   expect first_list(user) == ["A2 man", "A10 man", "A3 man"]
 }
 
@@ -156,4 +156,19 @@ test "g asks for the candidate's gender, and only choosing another changes it" {
 
   user.press("g{up}\r")
   expect user.official() == harbor_works()
+}
+
+test "the choice starts on the present gender, and each of the three can be chosen" {
+  (rank, row) = (each(0..3), each(0..3))
+  var election = election_of(1, [(9, "wmd")])
+  var user = Typist(election)
+  screen = user.see("2{right}{down.repeat(rank)}g")
+  expect Gender.all.all(gender => screen.contains("│ {gender.name} "))
+
+  user.press("\r")
+  expect user.official() == election
+
+  user.press("g{up}{up}{down.repeat(row)}wmdjk 123qy\r")
+  election.lists[0].candidates[rank].gender = Gender.all[row]
+  expect user.official() == election
 }

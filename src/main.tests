@@ -253,6 +253,17 @@ test "a departure is saved at once, and follows its person after reopening" with
   })
 }
 
+test "a gender is saved once it's chosen" with scenarios {
+  scenarios.run(main, autostart: false, () => {
+    program = open_harbor_works()
+    press(program, "2\x1b[C\x1b[Bg\x1b[B", "What is the gender of Aylin Demir")
+    expect read_file(saved_election) == json.encode(harbor_works())
+
+    press(program, "\r3e", "6 Eva Fischer")
+    expect run_command("vote --print").stdout.contains("Aylin Demir (man)")
+  })
+}
+
 const try_warehouse_at_40 = "3r\x1b[B\x1b[B\r40\r"
 
 test "adopted figures are saved at once, and are printed and reopened as the real ones"

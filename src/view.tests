@@ -65,6 +65,7 @@ test "every screen can be drawn at any size" (columns: u8, rows: u8) {
   for keys in [
     "\r",
     "{escape}2x",
+    "{escape}{right}g",
     "{escape}3",
     "led",
     "{down}\r",
