@@ -5,6 +5,7 @@ import ./samples {
   random_departures, random_election, term_of, with_departures, with_minimum, with_random_lots,
   with_random_vacancy_lots,
 }
+import ./typist { Typist }
 
 test "the working has the rules, the votes, the quotients, each step and the council" {
   var election = eventful_election()
@@ -127,6 +128,18 @@ test "a paused count prints its tie, and no result" {
 test "the total is right even if it doesn't fit in an Int" {
   most = Int.max_value()
   expect text(election_of(2, [(most, "m"), (most, "w")])).contains("in all: 18446744073709551614")
+}
+
+test "a thousand votes or seats are written without a separator" {
+  var election = harbor_works()
+  election.lists[0].votes = 1201
+  expect text(election).contains("Shop Floor: 1201 votes\n")
+  expect text(election).contains("Votes in all: 1318\n")
+
+  election.seats = 1000
+  var user = Typist(election)
+  expect text(election).contains("The council has 1000 seats")
+  expect user.see("3").contains("The council has 1000 seats")
 }
 
 test "a quotient's fraction stays on the line of its whole number" {
