@@ -1,12 +1,14 @@
 import random
 import ./allocation { allocate }
 import ./election { Election }
+import ./lots { Draw, Entrant, Tie }
 import ./samples {
-  eventful_election, harbor_works, one_seat_election, random_departures, random_election,
-  with_random_lots,
+  election_of, eventful_election, harbor_works, one_seat_election, random_departures,
+  random_election, with_departures, with_minimum, with_random_lots,
 }
 import ./term { term_after }
-import ./typist { Typist, down, escape, right }
+import ./typist { Typist, down, escape, left, right, up }
+import ./working
 
 // Presses any key that works at the moment, other than q, or answers the prompt. Returns what the
 // real election has to be afterwards, if a trial was running.
@@ -126,5 +128,51 @@ test "whatever name is typed, and wherever, nobody's gender changes" (seed: u64)
         expect not before.has(name) or before.get(name) == gender
       }
     }
+  }
+}
+
+fn has_separator(text: Str) -> Bool {
+  chars = text.char_list()
+  List.filled_by(max(chars.size - 2, 0), at => at).any(at => {
+    chars[at].is_digit() and chars[at + 1] is ',' | '.' | '\'' and chars[at + 2].is_digit()
+  })
+}
+
+// Its votes, seats, minimum, members, vacant seats and kept lots all number over a thousand.
+fn election_of_thousands() -> Election {
+  many = "m".repeat(1100)
+  var election = with_minimum(2200, election_of(2200, [(1_234_567, many[..]), (1001, "m")]))
+  for votes in 2001..=3100 {
+    entrants: List<Entrant> = [
+      Entrant { list: "A", votes, divisor: 1 },
+      Entrant { list: "B", votes, divisor: 1 },
+    ]
+    election.draws.push(Draw { tie: Tie { stake: :wins_seat, places: 1, entrants }, drawn: 0 })
+  }
+
+  with_departures(["A1"], election)
+}
+
+test "no number has a thousands separator, on any screen or in print" {
+  var user = Typist(election_of_thousands())
+  expect not has_separator(working.text(user.official()))
+
+  back = left.repeat(3)
+  for (keys, expected) in [
+    ("1", "2200"),
+    ("2", "1234567"),
+    ("3", "has 2200 seats"),
+    ("e", "1100 of 2200 seats"),
+    ("{left}u", "1100 lots go"),
+    ("{escape}{back}", "2200 seats short"),
+    ("{left}", "1099 seats stay vacant"),
+    ("r{down}\r0\ra", "1099 members"),
+    (
+      "{escape}{escape}1{down}{down}{down}\r0\r{up}{up}\r1\r2v1001\r3ed{down}\ru",
+      "1100 other lots",
+    ),
+  ] {
+    screen = user.see(keys[..])
+    expect not has_separator(screen) and screen.contains(expected)
   }
 }
