@@ -120,7 +120,7 @@ None.
   either. Names are shown as typed.
 - The choice of a gender names the candidate, and starts on the present one. Only choosing another
   changes anything, and typed letters choose nothing.
-- Numbers are typed in digits only, with no thousands separator.
+- Numbers are typed in digits only, and none on the screen or in print has a thousands separator.
 - Only one window can have an election open. `--print` works beside it.
 - A failed save is shown and tried again each second. If it still fails at the end, the election is
   written to standard output. A file that can't be understood is never overwritten.

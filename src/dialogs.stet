@@ -75,12 +75,12 @@ fn take_back_question(desk: Desk, draw: Draw) -> Text {
   question = "Take back the entry that {draw.list()} was drawn?"
   others = count_lots(desk) - desk.draws_before(draw).size - 1
   if others == 0 { return question }
-  "{question}\n{others.with_noun("other lot is", "other lots are")} taken back with it."
+  "{question}\n{explain.counted(others, "other lot is", "other lots are")} taken back with it."
 }
 
 fn take_back_departure_question(desk: Desk, leaver: Person) -> Text {
   going = count_lots(desk) - desk.draws_before_departure_of(leaver).size
-  lots = if going == 0 { "No lot goes" } else { going.with_noun("lot goes", "lots go") }
+  lots = if going == 0 { "No lot goes" } else { explain.counted(going, "lot goes", "lots go") }
   "Take back the departure of {explain.person(desk.shown(), leaver)}?\n{lots} with it."
 }
 

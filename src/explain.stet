@@ -11,7 +11,7 @@ pub data Explanation { headline: Text, detail: Text }
 // What comes before the first step.
 pub fn opening(election: Election) -> Explanation {
   Explanation {
-    headline: "The council has {election.seats.with_noun("seat")}",
+    headline: "The council has {counted(election.seats, "seat", "seats")}",
     detail: "Each list's votes are divided by 1, 2, 3 and so on, "
       + "and the seats go to the highest quotients.",
   }
@@ -27,7 +27,7 @@ pub fn step(election: Election, taken: Step) -> Explanation {
     }
     :drawn(draw) => drawn(draw)
     :left_vacant(seats) => Explanation {
-      headline: "{seats.with_noun("seat stays", "seats stay")} vacant",
+      headline: "{counted(seats, "seat stays", "seats stay")} vacant",
       detail: "No list that received votes has a candidate left.",
     }
     :minimum_checked(held) => minimum_checked(election.minimum, held)
@@ -61,7 +61,7 @@ pub fn standing(title: Str, election: Election, seats: [Seat]) -> Explanation {
     result.headline.ends_with(if is_met { ", minimum met" } else { ", minimum NOT met" })
   }
 
-  headline = "{title}: {seats.size} of {election.seats.with_noun("seat")} filled"
+  headline = "{title}: {seats.size} of {counted(election.seats, "seat", "seats")} filled"
   minimum = election.minimum
   if minimum.seats == 0 {
     return Explanation { headline, detail: "No minimum was set." }
@@ -128,6 +128,12 @@ fn is_fraction(word: Str) -> Bool {
   denominator is not none and numerator.to_u64() is not none
 }
 
+// Such as "1201 votes". Int.with_noun would write a thousands separator, which a reader may take
+// for a decimal point.
+pub fn counted(number: Int, singular: Str, plural: Str) -> Text {
+  "{number} {if number == 1 { singular } else { plural }}"
+}
+
 // Joins the items as in "A, B and C".
 pub fn series(items: [Text]) -> Text {
   if items.size < 2 { return items.join("") }
@@ -158,14 +164,15 @@ pub fn drawn(draw: Draw) -> Explanation {
 }
 
 fn share(minimum: Minimum, held: Size) -> Text {
-  "The minimum for {minimum.group.plural} is {minimum.seats.with_noun("seat")}, and they hold {held}."
+  seats = counted(minimum.seats, "seat", "seats")
+  "The minimum for {minimum.group.plural} is {seats}, and they hold {held}."
 }
 
 fn minimum_checked(minimum: Minimum, held: Size) -> Explanation {
   headline = if held >= minimum.seats {
     "The minimum is met, so nobody is replaced"
   } else {
-    "The council is {(minimum.seats - held).with_noun("seat")} short of the minimum"
+    "The council is {counted(minimum.seats - held, "seat", "seats")} short of the minimum"
   }
 
   Explanation { headline, detail: share(minimum, held) }

@@ -81,5 +81,5 @@ fn people(election: Election, named: [Person]) -> Text {
 // vacant.
 fn change_of_size(was: Size, size: Size) -> Text {
   if size == was { return "" }
-  " The council would have {size.with_noun("member")} instead of {was}."
+  " The council would have {explain.counted(size, "member", "members")} instead of {was}."
 }

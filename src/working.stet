@@ -125,7 +125,7 @@ fn rules(election: Election) -> Text {
 fn lists(election: Election) -> Text {
   var section = "Votes in all: {election.lists.sum(list => i128(list.votes))}\n"
   for list in election.lists {
-    section += "\n" + paragraph("{list.name}: {list.votes.with_noun("vote")}")
+    section += "\n" + paragraph("{list.name}: {explain.counted(list.votes, "vote", "votes")}")
     for rank, candidate in list.candidates {
       section += paragraph("{candidate.name} ({candidate.gender.name})", numbered(rank))
     }
