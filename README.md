@@ -51,12 +51,14 @@ such a repeat is left untouched, and doesn't open until you change one of the na
 Other spellings aren't caught, and nor are other marks that look like an apostrophe or a hyphen. Müller
 and Mueller may be two people, so they count as two, and you have to check that they are.
 
-A tie over a replacement needs a lot even if the same people are elected either way, since it can
-change which quotients are used, and so who moves up later. One such lot is sometimes needless. Level
-members who all give way draw for who goes first if both replacement rules are named, and one's list
-still has candidates of the group, but no more than the seats that have had to change lists by the
-time they've all gone. The program doesn't work out whether those seats would really go to that list.
-An election that an earlier version finished may now pause for such a lot.
+A tie over a replacement that elects the same people either way still needs a lot if it can change which
+quotients are used, and so who moves up later. An election that an earlier version finished may now
+pause for one.
+
+A lot over who gives way first is sometimes needless. It's asked for when level members all give way,
+both replacement rules are named, and one member's list has so few candidates of the group left that the
+seats which change lists, up to and including theirs, could use them all up. The program doesn't work
+out whether those seats would really go to that list.
 
 The two replacement rules haven't been checked against any legal text. They're modeled on German works
 council elections. NOTES.md has them, and the other rules that the program follows where the spec is
@@ -158,6 +160,7 @@ src/term_rulebook.stet says what a departure may do, and every departure is prov
 - Today's council and the substitutes, as they're shown and printed, and the marks in the table.
 - The keys, including those that enter a lot, the screens, the printed working and the wording of
   each step, including which lists it calls level when no lot is needed.
+- That typing a name by mistake changes no gender, and that no number has a thousands separator.
 - That each lot and each exhausted list gets a step, and that changing a name never changes a count.
 - That the printed working fits 78 columns, that no quotient is split between lines, and that the
   warnings stay in sight in a window of 40 by 8 or more.
