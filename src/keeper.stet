@@ -23,7 +23,9 @@ pub fn Keeper.save_changes(edit self, election: Election) {
     (election == old @latest
         and (old @problem) is none
         and ElectionFile.is_as_we_left_it returned true)
-      or any ElectionFile.save(_, saved) returned _ { saved == election }
+      or any ElectionFile.save(file, saved) returned _ {
+        file.folder == @file.folder and saved == election
+      }
   }
 
   if election == @latest and @problem is none and @file.is_as_we_left_it() { return }

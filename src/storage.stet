@@ -67,8 +67,8 @@ pub fn ElectionFile.save(edit self, election: Election) {
   claim if succeeds {
     @known == some(copy encode(election).bytes)
       and @attempted is none
-      and any Snapshot.replace_if_unchanged(_, _, written, _) returned _ {
-        @known == some(copy written)
+      and any Snapshot.replace_if_unchanged(_, target, written, _) returned _ {
+        target == election_path(@folder) and @known == some(copy written)
       }
   }
 
