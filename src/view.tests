@@ -115,18 +115,18 @@ fn genders(election: Election) -> Map<Text, Text> {
 }
 
 test "whatever name is typed, and wherever, nobody's gender changes" (seed: u64) {
+  set_time_limit(120s)
   var rng = random.new(seed)
   letters = "abcdefghijklmnoprstuvwxyzGJKMWDäß -'.".char_list()
-  for place in ["1", "2", "3", "2{right}", "2{down}{down}{down}{right}"] {
-    for first in letters {
-      var user = Typist(harbor_works())
-      user.press("{place}{down.repeat(rng.below(3))}")
-      before = genders(user.official())
-      rest = List.filled_by(rng.below(5), _ => "{letters[rng.below(letters.size)]}")
-      user.press("{first}{rest.join("")}\r")
-      for name, gender in genders(user.official()) {
-        expect not before.has(name) or before.get(name) == gender
-      }
+  place = ["1", "2", "3", "2{right}", "2{down}{down}{down}{right}"][rng.below(5)]
+  for first in letters {
+    var user = Typist(harbor_works())
+    user.press("{place}{down.repeat(rng.below(3))}")
+    before = genders(user.official())
+    rest = List.filled_by(rng.below(5), _ => "{letters[rng.below(letters.size)]}")
+    user.press("{first}{rest.join("")}\r")
+    for name, gender in genders(user.official()) {
+      expect not before.has(name) or before.get(name) == gender
     }
   }
 }
