@@ -6,7 +6,8 @@ import ./samples {
   random_shortfall, rehearsed_election, tied_lists, with_departures, with_random_lots,
   with_random_vacancy_lots, term_of,
 }
-import ./typist { Typist, down, escape, left }
+import ./typist { Typist, down, escape, left, right }
+import ./working
 
 // Who sits in the count that's shown, and which lists it's paused between.
 fn standing(user: Typist) -> (Text, Text) {
@@ -274,4 +275,13 @@ test "a vacated seat's lot is kept like any other, and settles another departure
   user.press("2v0\r{down.repeat(3)}v30\r")
   expect user.depart("Ed").contains("West was drawn")
   expect user.see("e").contains("1 Wim") and user.official().draws.size == 1
+}
+
+test "a substitute who rests on a lot that's still kept is said to, on screen and in print" {
+  var user = Typist(one_seat_election())
+  _ = user.depart("Nils")
+  user.press("d{down}{down}\r2{right}xy{left}{down.repeat(3)}v30\r")
+  expect user.see("3e").contains("1 Ed")
+  expect user.see("b").contains("1 Ed: Wim (West), by a lot entered earlier")
+  expect working.text(user.official()).contains("Ed      Wim (West), by a lot entered earlier")
 }

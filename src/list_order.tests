@@ -6,8 +6,8 @@ import ./explain
 import ./explain_term
 import ./lots { Draw }
 import ./samples {
-  ballot, draw_list, random_election, random_level_shortfall, random_shortfall, term_of,
-  with_departures, with_minimum,
+  ballot, draw_list, needless_lot_election, random_election, random_level_shortfall,
+  random_shortfall, term_of, with_departures, with_minimum,
 }
 import ./typist { Typist, down }
 
@@ -108,6 +108,22 @@ test "a lot says which of two level lists takes over a seat, and so who moves up
     expect elected(election) == ["Cara", "Fay"]
     expect successor(election, "Fay") == moves_up
   }
+}
+
+test "a needless lot over who gives way first only orders the replacements" {
+  (drawn, replaced) = each(
+    ("Shop", "Cara for Al by Rule 1, Yara for Dan by Rule 2"),
+    ("Office", "Yara for Dan by Rule 2, Cara for Al by Rule 1"),
+  )
+  var election = needless_lot_election()
+  expect allocate(election).paused_at?.stake == :gives_way_first
+  expect waiting_lists(election) == ["Office", "Shop"]
+
+  draw_list(edit election, allocate(election), drawn)
+  expect replacements(election).join(", ") == replaced
+  expect allocate(election).council.seats[1].quotient.division() == "40 ÷ 1 = 40"
+  expect substitutes(election).get("Cara") == "Al (Shop)"
+  expect substitutes(election).get("Yara") == "needs a lot between Shop and Office"
 }
 
 test "such a lot is entered, kept and taken back like any other" {

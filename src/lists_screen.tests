@@ -172,3 +172,13 @@ test "the choice starts on the present gender, and each of the three can be chos
   election.lists[0].candidates[rank].gender = Gender.all[row]
   expect user.official() == election
 }
+
+test "another gender changes the count, and with it who moved up" {
+  var user = Typist(harbor_works())
+  expect user.depart("Jonas Weber").contains("Seat 1: Karl Brandt moves up for Jonas Weber")
+
+  user.press("2{right}{down.repeat(3)}g{up}\r")
+  expect user.see("3e").contains("7 Karl Brandt")
+  expect not user.app.desk.count.steps.any(step => step is :replaced(_))
+  expect user.see(left).contains("Seat 1: Marta Silva moves up for Jonas Weber")
+}

@@ -6,7 +6,9 @@ import server/scenarios {
   HostProcess, becomes_true, main_host, power_loss, read_file, remove_file, run_command,
   set_disk_fault, wait, start_command, write_file,
 }
-import ./samples { ballot, eventful_election, harbor_works, rehearsed_election }
+import ./samples {
+  ballot, eventful_election, harbor_works, needless_lot_election, rehearsed_election,
+}
 
 const leave_full_screen = "\x1b[?1049l"
 
@@ -199,6 +201,20 @@ test "a lot that went with an earlier one is still gone after reopening" with sc
   })
 }
 
+test "a list that's renamed still has its lot after reopening" with scenarios {
+  scenarios.run(main, autostart: false, () => {
+    write_file("vote/election.json", json.encode(needless_lot_election()))
+    first = start()
+    first.type_text("3ed\x1b[B\r2\r\x15Works\rq")
+    expect first.wait_for_exit(2s) == 0
+
+    second = start()
+    press(second, "3    ", "The committee drew lots, and Works was drawn")
+    expect screen(second).contains("Step 4 of")
+    press(second, "e", "Result: 2 of 2 seats filled, minimum met")
+  })
+}
+
 test "a saved election that has one person twice doesn't open, and is left alone" with scenarios {
   (first, second) = each(("Pat O'Brien", "Pat O’Brien"), ("Eva De Luca", "Eva DeLuca"))
   var election = eventful_election()
@@ -265,6 +281,30 @@ test "a gender is saved once it's chosen" with scenarios {
 }
 
 const try_warehouse_at_40 = "3r\x1b[B\x1b[B\r40\r"
+
+test "a trial's working has its warning at both ends, and its own council of today" with scenarios {
+  warning = """
+    TRIAL RECOUNT, NOT THE OFFICIAL RESULT
+    **************************************
+    Figures tried: Warehouse 40 (was 36). With these figures, and after the
+    departures, Karl Brandt (Shop Floor) and Eva Fischer (Warehouse) would sit
+    instead of Sven Olsen (Warehouse) and Marta Silva (Shop Floor).
+
+    """
+  scenarios.run(main, autostart: false, () => {
+    program = open_harbor_works()
+    press(program, "3x{"\x1b[B".repeat(5)}\ry", "moves up for Omar Haddad")
+    press(program, "{try_warehouse_at_40}p", "recount.txt")
+
+    trial = read_file("vote/recount.txt") else panic("it wasn't printed")
+    expect trial.starts_with(warning) and trial.ends_with(warning)
+    today = trial.cut_text("Today's council").1 else panic("it has no council of today")
+    expect today.contains("2  Karl Brandt  man") and today.contains("7  Eva Fischer  woman")
+    expect today.contains("7  Eva Fischer  Marta Silva (Shop Floor)")
+    expect read_file("vote/working.txt") is none
+    expect read_file(saved_election) == storage.encode(harbor_works(["Omar Haddad"]))
+  })
+}
 
 test "adopted figures are saved at once, and are printed and reopened as the real ones"
     with scenarios {
@@ -393,6 +433,23 @@ test "ours is saved once the other is moved away, and again if it's deleted" wit
     program.type_text("q")
     expect program.wait_for_exit(2s) == 0
     press(start(), "2", "Shop Floor             80")
+  })
+}
+
+test "a folder that has gone isn't made again, and the election is printed" with scenarios {
+  scenarios.run(main, autostart: false, () => {
+    program = open_harbor_works()
+    remove_file(saved_election)
+    main_host().edit_disk(disk => disk.folders.retain((name, _) => not name.ends_with("vote")))
+    press(program, "2v80\r3p", "NOT PRINTED")
+    expect screen(program).contains("NOT SAVED")
+
+    program.type_text("q")
+    expect program.wait_for_exit(2s) == 1
+    expect program.stdout().contains(storage.encode(with_shop_floor_at(80)))
+    main_host().edit_disk(disk => {
+      expect not disk.folders.any((name, _) => name.ends_with("vote"))
+    })
   })
 }
 

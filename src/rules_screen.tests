@@ -1,6 +1,6 @@
 import ./election { Minimum }
 import ./samples { harbor_works }
-import ./typist { Typist, clear_line, down, escape }
+import ./typist { Typist, clear_line, down, escape, left }
 
 test "each rule can be entered" {
   var user = Typist(Election {})
@@ -34,4 +34,20 @@ test "the rule for a vacated seat can be named, and blanked unless there are dep
 
   user.press("Rule 10\r")
   expect user.official().vacancy_rule == "Rule 10"
+}
+
+test "Enter goes round the three groups, and the count follows with no new lot" {
+  var user = Typist(harbor_works())
+  expect user.see("{down}{down}\r").contains("Smaller gender group            men")
+  expect user.see("3e").contains("7 Karl Brandt")
+  expect not user.app.desk.count.steps.any(step => step is :replaced(_))
+
+  expect user.see("1\r").contains("Smaller gender group            gender-diverse people")
+  result = user.see("3e")
+  expect result.contains("minimum NOT met") and result.contains("is 2 seats, and they hold 1")
+  replaced = user.see("{left}{left}")
+  expect replaced.contains("Seat 7: Kim Berger replaces Karl Brandt, under Rule 5b")
+  expect replaced.replace(explain.no_break, " ").contains("25 ÷ 2")
+
+  expect user.see("1\r3e").contains("7 Marta Silva") and user.official() == harbor_works()
 }

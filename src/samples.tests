@@ -185,6 +185,16 @@ pub fn one_seat_election(departures: [Text] = []) -> Election {
   with_departures(departures, Election { seats: 1, lists })
 }
 
+// Al and Dan are level, and both give way. The lot over who goes first turns out to be needless.
+pub fn needless_lot_election() -> Election {
+  lists = [
+    ballot("Shop", 60, [("Al", 'm'), ("Cara", 'w')]),
+    ballot("Office", 60, [("Dan", 'm')]),
+    ballot("Yard", 40, [("Yara", 'w')]),
+  ]
+  with_departures([], with_minimum(2, Election { seats: 2, lists }))
+}
+
 pub fn term_of(election: Election) -> Term {
   term_after(election, allocate(election))
     else panic("the count is paused, or the rule has no name")
