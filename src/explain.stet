@@ -179,7 +179,7 @@ fn minimum_checked(minimum: Minimum, held: Size) -> Explanation {
 }
 
 fn replaced(election: Election, change: Replacement) -> Explanation {
-  leaver = election.candidate(change.before.holder).name
+  outgoing = election.candidate(change.before.holder).name
   newcomer = election.candidate(change.after.holder).name
   list = election.lists[change.after.holder.list].name
   member = election.minimum.group.singular
@@ -190,7 +190,7 @@ fn replaced(election: Election, change: Replacement) -> Explanation {
   }
 
   Explanation {
-    headline: "Seat {change.index + 1}: {newcomer} replaces {leaver}, under {change.rule.name}",
+    headline: "Seat {change.index + 1}: {newcomer} replaces {outgoing}, under {change.rule.name}",
     detail: "Of those who can be replaced, {person(election, change.before.holder)} has the lowest "
       + "quotient, {change.before.quotient.division()}. {how}"
       + harmless_tie(election, change.harmless_tie, "the same people are elected either way"),

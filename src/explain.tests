@@ -48,8 +48,8 @@ test "a missed minimum says whether a candidate or a rule is lacking" {
 }
 
 test "a tie over a replacement says what being drawn means" {
-  leaving = with_minimum(1, election_of(2, [(10, "mw"), (10, "mw")]))
-  expect ending(leaving, allocate(leaving)).detail.ends_with(
+  giving_way = with_minimum(1, election_of(2, [(10, "mw"), (10, "mw")]))
+  expect ending(giving_way, allocate(giving_way)).detail.ends_with(
     "only 1 of them must give way for the minimum. The member from the list that's drawn gives way."
   )
 

@@ -27,7 +27,7 @@ fn elections_of(seats: Int, lists: [CandidateList]) -> List<Election> {
 }
 
 // Stan and Olaf are level, and both give way.
-fn level_leavers() -> List<Election> {
+fn level_outgoing() -> List<Election> {
   elections_of(5, [
     ballot("Shop", 90, [("Sam", 'm'), ("Sven", 'm'), ("Stan", 'm'), ("Sara", 'w')]),
     ballot("Office", 60, [("Otto", 'm'), ("Olaf", 'm')]),
@@ -82,7 +82,7 @@ test "a lot says which of two level members gives way first, and so who moves up
     ("Shop", "Sara for Stan by Rule 1, Yara for Olaf by Rule 2", "Stan", "90 ÷ 4 = 22 1/2"),
     ("Office", "Sara for Olaf by Rule 2, Yara for Stan by Rule 2", "Olaf", "60 ÷ 3 = 20"),
   )
-  for entered in level_leavers() {
+  for entered in level_outgoing() {
     var election = copy entered
     expect waiting_lists(election) == ["Office", "Shop"] and replacements(election).is_empty()
     expect explain.ending(election, allocate(election)).detail
@@ -127,7 +127,7 @@ test "a needless lot over who gives way first only orders the replacements" {
 }
 
 test "such a lot is entered, kept and taken back like any other" {
-  for election in level_leavers() + level_takers() {
+  for election in level_outgoing() + level_takers() {
     var user = Typist(election)
     paused = user.see("3e")
     expect paused.contains("Paused")

@@ -1,7 +1,8 @@
 // The second stage of a count: members are replaced until the smaller group has its minimum.
 //
-// A *reserve* is a candidate of that group who has no seat, and a *leaver* is a member who has to
-// give way to one.
+// A *reserve* is a candidate of that group who has no seat, and an *outgoing* member has to give
+// way to one. For each list, `spare` counts the reserves that it has left. Its *balance* is its
+// reserves less the outgoing members that have been chosen from it, and so can be negative.
 part proofs/minimum, proofs/minimum_ties
 
 import ./council { Council, Seat }
@@ -67,9 +68,9 @@ pub fn meet_minimum(edit count: Count, election: Election) {
   var reserves = find_reserves(election, count.council)
   spec awarded = count.council.seats
   spec all_reserves = reserves
-  leavers = choose_leavers(edit count.steps, election, count.council, reserves, shortfall)
-  spec leaving = holders(awarded, leavers)
-  for done in 0..leavers.size {
+  outgoing = choose_outgoing(edit count.steps, election, count.council, reserves, shortfall)
+  spec giving_way = holders(awarded, outgoing)
+  for done in 0..outgoing.size {
     invariant count.council.seats == seats_after(count.steps)
     invariant follows_rules(election, count.steps)
     invariant (old count).steps.is_prefix_of(count.steps)
@@ -78,36 +79,36 @@ pub fn meet_minimum(edit count: Count, election: Election) {
     invariant are_reserves(election, count.council.seats, reserves)
     invariant held_by_group(election, count.council.seats) == held + done
     invariant reserves.size == all_reserves.size - done
-    invariant have_left(election, awarded, leavers[..done], count.council.seats)
-    invariant used_own_reserves(election, awarded, leavers[..done], all_reserves, reserves)
+    invariant have_given_way(election, awarded, outgoing[..done], count.council.seats)
+    invariant used_own_reserves(election, awarded, outgoing[..done], all_reserves, reserves)
     invariant every step in count.steps {
       if step is :replaced(change) {
-        had_to_go(election, awarded, all_reserves, leavers, change.before.quotient)
+        had_to_go(election, awarded, all_reserves, outgoing, change.before.quotient)
       }
     }
 
-    invariant are_fairly_taken(election, count.steps, count.unused, reserves, leaving[done..])
+    invariant are_fairly_taken(election, count.steps, count.unused, reserves, giving_way[done..])
 
-    prove holders(count.council.seats, leavers[done..]) == leaving[done..]
+    prove holders(count.council.seats, outgoing[done..]) == giving_way[done..]
     replacement = find_replacement(
       edit count.steps,
       election,
       count.council,
       count.unused,
       reserves,
-      leavers[done..],
+      outgoing[done..],
     )
 
     // The rules allow this replacement.
     proof replaceable_covers_the_rule(
       election,
       awarded,
-      leavers[..done],
+      outgoing[..done],
       all_reserves,
       count.council.seats,
       reserves,
     )
-    prove replacement.before == awarded[leavers[done]]
+    prove replacement.before == awarded[outgoing[done]]
     prove is_first_to_go(election, count.council.seats, replacement.before)
     prove is_needed(election, count.council.seats, replacement)
     prove is_allowed(election, count.steps, :replaced(replacement))
@@ -116,7 +117,7 @@ pub fn meet_minimum(edit count: Count, election: Election) {
       count.steps + [Step.replaced(replacement)],
       count.unused,
       reserves,
-      leaving[done..],
+      giving_way[done..],
     )
     proof reserves_are_counted(
       election, count.council.seats, reserves, replacement.before.holder.list,
@@ -131,7 +132,7 @@ pub fn meet_minimum(edit count: Count, election: Election) {
 
     // There are still enough seats to go for each tie that was taken to be harmless.
     proof one_reserve_is_used(had_reserves, newcomer)
-    prove leaving[done..][1..] == leaving[done + 1..]
+    prove giving_way[done..][1..] == giving_way[done + 1..]
     proof stay_fairly_taken(
       election,
       count.steps + [Step.replaced(replacement)],
@@ -139,16 +140,16 @@ pub fn meet_minimum(edit count: Count, election: Election) {
       was_unused,
       count.unused,
       had_reserves,
-      leaving[done..],
+      giving_way[done..],
     )
 
     count.steps.push(:replaced(replacement))
   }
 
   proof replaceable_covers_the_rule(
-    election, awarded, leavers, all_reserves, count.council.seats, reserves,
+    election, awarded, outgoing, all_reserves, count.council.seats, reserves,
   )
-  if leavers.size < shortfall {
+  if outgoing.size < shortfall {
     count.steps.push(
       :minimum_missed(if reserves.is_empty() { :no_candidate_left } else { :no_rule_applies })
     )
@@ -204,9 +205,9 @@ fn count_by_list(election: Election, people: [Person]) -> List<Int> {
   counts
 }
 
-// Returns the positions of the leavers' seats, from the lowest quotient up. They're all chosen
-// before any is replaced, since whether a later tie matters depends on who they are.
-fn choose_leavers(
+// Returns the positions of the outgoing members' seats, from the lowest quotient up. They're all
+// chosen before any is replaced, since whether a later tie matters depends on who they are.
+fn choose_outgoing(
   edit steps: List<Step>,
   election: Election,
   council: Council,
@@ -228,108 +229,108 @@ fn choose_leavers(
 
   claim if fails Tie(tie) { is_open(election, tie) }
   claim if succeeds {
-    every leaver in result {
-      had_to_go(election, council.seats, reserves, result, council.seats[leaver].quotient)
+    every position in result {
+      had_to_go(election, council.seats, reserves, result, council.seats[position].quotient)
     }
   }
 
   can_stay_on_list = election.minimum.same_list_rule is not none
   can_change_list = election.minimum.next_quotient_rule is not none
   wanted = min(shortfall, reserves.size)
-  var spare = count_by_list(election, reserves), leavers = List<Size>()
+  var balances = count_by_list(election, reserves), outgoing = List<Size>()
   var at_risk =
     council.seats.filter(seat => not election.is_in_group(seat.holder)).map(seat => seat.quotient)
 
-  while leavers.size < wanted {
+  while outgoing.size < wanted {
     invariant adds_only_lots(election, old steps, steps)
-    invariant are_outsiders(election, council.seats, leavers)
-    invariant are_at_risk(election, council.seats, leavers, at_risk)
-    invariant are_lowest_first(election, council.seats, reserves, leavers)
-    invariant spare.size == election.lists.size
-    invariant every list, number in spare {
-      number == count_on(reserves, list) - leaving_from(council.seats, leavers, list)
+    invariant are_outsiders(election, council.seats, outgoing)
+    invariant are_at_risk(election, council.seats, outgoing, at_risk)
+    invariant are_lowest_first(election, council.seats, reserves, outgoing)
+    invariant balances.size == election.lists.size
+    invariant every list, number in balances {
+      number == count_on(reserves, list) - outgoing_from(council.seats, outgoing, list)
     }
 
-    invariant leavers.size <= wanted
-    invariant every leaver in leavers {
+    invariant outgoing.size <= wanted
+    invariant every position in outgoing {
       is_fairly_lost(
         election,
         at_risk,
-        spare,
-        council.seats[leaver].quotient,
-        wanted - leavers.size,
+        balances,
+        council.seats[position].quotient,
+        wanted - outgoing.size,
       )
     }
 
-    tied =
-      lowest(at_risk.filter(held => can_change_list or (can_stay_on_list and spare[held.list] > 0)))
+    tied = lowest(
+      at_risk.filter(held => can_change_list or (can_stay_on_list and balances[held.list] > 0))
+    )
     prove every index, seat in council.seats {
-      if is_replaceable(election, council.seats, reserves, leavers, index) {
+      if is_replaceable(election, council.seats, reserves, outgoing, index) {
         not tied.is_empty() and every bottom in tied { is_at_least(seat.quotient, bottom) }
       }
     }
 
     var chosen = tied.last() else break
-    places = wanted - leavers.size
+    places = wanted - outgoing.size
     if tied.size > places {
       chosen = settle_by_lot(edit steps, election, :gives_way, places, tied)
-    } else if tied.size > 1 and can_stay_on_list and may_lose_own_reserve(spare, tied) {
+    } else if tied.size > 1 and can_stay_on_list and may_lose_own_reserve(balances, tied) {
       chosen = settle_by_lot(edit steps, election, :gives_way_first, 1, tied)
     }
 
-    proof tied_share_the_risk(election, at_risk, spare, tied, chosen)
-    prove is_fairly_lost(election, at_risk, spare, chosen, places)
+    proof tied_share_the_risk(election, at_risk, balances, tied, chosen)
+    prove is_fairly_lost(election, at_risk, balances, chosen, places)
 
     spec was_at_risk = at_risk
-    spec was_spare = spare
+    spec had_balances = balances
     index = council.seats.find_where(seat => seat.quotient == chosen)
-    leavers.push(index else panic("each quotient at risk came from a seat"))
+    outgoing.push(index else panic("each quotient at risk came from a seat"))
     at_risk.retain(held => held != chosen)
-    spare[chosen.list] -= 1
-    proof stay_fairly_lost(election, was_at_risk, was_spare, spare, chosen, places)
+    balances[chosen.list] -= 1
+    proof stay_fairly_lost(election, was_at_risk, had_balances, balances, chosen, places)
   }
 
-  prove every leaver in leavers {
-    had_to_go(election, council.seats, reserves, leavers, council.seats[leaver].quotient)
+  prove every position in outgoing {
+    had_to_go(election, council.seats, reserves, outgoing, council.seats[position].quotient)
   } by {
     no_tied_member_stays(
       election,
       at_risk,
-      spare,
-      council.seats[leaver].quotient,
-      wanted - leavers.size,
+      balances,
+      council.seats[position].quotient,
+      wanted - outgoing.size,
     )
   }
 
-  leavers
+  outgoing
 }
 
-// The order of level leavers only matters if one has a reserve on their own list, and the seats
+// The order of level members only matters if one has a reserve on their own list, and the seats
 // that change lists could use up all of that list's reserves before their turn. Whether those seats
 // do go there isn't looked at, since that can depend on lots that are drawn later.
-//
-// `spare` has each list's reserves less its earlier leavers, so it's negative if they had too few.
-fn may_lose_own_reserve(spare: [Int], tied: [Quotient]) -> Bool {
-  changing_lists = spare.sum(left => max(-left, 0)) + tied.count(held => spare[held.list] <= 0)
-  tied.any(held => 0 < spare[held.list] <= changing_lists)
+fn may_lose_own_reserve(balances: [Int], tied: [Quotient]) -> Bool {
+  changing_lists =
+    balances.sum(balance => max(-balance, 0)) + tied.count(held => balances[held.list] <= 0)
+  tied.any(held => 0 < balances[held.list] <= changing_lists)
 }
 
-// Finds who replaces the first of these leavers.
+// Finds who replaces the first of the outgoing members.
 fn find_replacement(
   edit steps: List<Step>,
   election: Election,
   council: Council,
   unused: [Quotient],
   reserves: [Person],
-  leavers: [Size],
+  outgoing: [Size],
 ) -> Replacement {
   proved require council.seats == seats_after(steps)
   proved require are_unused(election, steps, unused)
   proved require are_reserves(election, council.seats, reserves)
-  proved require every leaver in leavers { leaver < council.seats.size }
+  proved require every position in outgoing { position < council.seats.size }
   claim adds_only_lots(election, old steps, steps)
   claim if succeeds {
-    leavers.first() == some(result.index)
+    outgoing.first() == some(result.index)
       and council.seats.get(result.index) == some(result.before)
       and reserves.has(result.after.holder)
       and follows_its_rule(election, steps, result)
@@ -342,39 +343,39 @@ fn find_replacement(
         election,
         unused,
         reserves,
-        holders(council.seats, leavers),
+        holders(council.seats, outgoing),
         result.after.quotient,
       )
   }
 
-  index = leavers[0]
+  index = outgoing[0]
   before = council.seats[index]
   if election.minimum.rule(:same_list) is some(rule)
       and reserves.first_where(reserve => reserve.list == before.holder.list) is some(holder) {
     return Replacement { index, before, after: Seat { ..before, holder }, rule }
   }
 
-  rule = election.minimum.rule(:next_quotient) else panic("a rule applies to each leaver")
+  rule = election.minimum.rule(:next_quotient) else panic("a rule applies to each outgoing member")
   spare = count_by_list(election, reserves)
   tied = highest(unused.filter(next => spare[next.list] > 0))
-  leaving = leavers.map(leaver => council.seats[leaver].holder)
+  giving_way = outgoing.map(position => council.seats[position].holder)
 
   // `tied` has every list that could lose by this choice.
   prove spare == counts(election, reserves)
-  prove staying_on(election, spare, leaving, leaving[0].list) == 0
+  prove staying_on(election, spare, giving_way, giving_way[0].list) == 0
   spec running = unused.filter(next => spare[next.list] > 0)
   prove running == unused.filter(next => has_spare(counts(election, reserves), next))
   prove tied.is_empty() or tied == running.filter(next => is_level(tied[0], next))
   prove every top in tied {
-    is_fair_if_drawn_or_harmless(election, unused, reserves, leaving, tied, top)
+    is_fair_if_drawn_or_harmless(election, unused, reserves, giving_way, tied, top)
   } by {
-    tied_are_the_contenders(election, unused, reserves, leaving, running, tied, top)
+    tied_are_the_contenders(election, unused, reserves, giving_way, running, tied, top)
   }
 
   var quotient = tied[0], harmless_tie = List<Quotient>()
-  if contested_seats(election, spare, leaving, tied) is some(places) {
+  if contested_seats(election, spare, giving_way, tied) is some(places) {
     quotient = settle_by_lot(edit steps, election, :takes_over_seat, places, tied)
-  } else if tied.size > 1 and not is_each_sure_of_a_seat(election, spare, leaving, tied) {
+  } else if tied.size > 1 and not is_each_sure_of_a_seat(election, spare, giving_way, tied) {
     quotient = settle_by_lot(edit steps, election, :takes_over_first, 1, tied)
   } else {
     harmless_tie.extend(tied[1..])
@@ -388,48 +389,48 @@ fn find_replacement(
 }
 
 // Returns how many seats are still to go by unused quotients, if that's too few for the tied lists.
-// A list whose own leavers would use up its reserves has nothing to win: those reserves are elected
-// whether or not it's drawn.
+// A list whose own outgoing members would use up its reserves has nothing to win: those reserves
+// are elected whether or not it's drawn.
 fn contested_seats(
   election: Election,
   take spare: List<Int>,
-  leaving: [Person],
+  giving_way: [Person],
   tied: [Quotient],
 ) -> Size? {
-  spec open = open_seats(election, old spare, leaving)
-  spec contenders = tied.count(next => has_surplus(election, old spare, leaving, next.list))
+  spec open = open_seats(election, old spare, giving_way)
+  spec contenders = tied.count(next => has_surplus(election, old spare, giving_way, next.list))
   claim match result {
     some(places) => places == open and contenders > open
     none => contenders <= open
   }
 
   claim if result is some(places)
-      and leaving.first() is some(first)
-      and staying_on(election, old spare, leaving, first.list) == 0 {
+      and giving_way.first() is some(first)
+      and staying_on(election, old spare, giving_way, first.list) == 0 {
     places > 0
   }
 
-  var seats = leaving.size
-  for at, leaver in leaving {
+  var seats = giving_way.size
+  for at, member in giving_way {
     invariant every list, number in spare {
-      number == (old spare)[list] - staying_on(election, old spare, leaving[..at], list)
+      number == (old spare)[list] - staying_on(election, old spare, giving_way[..at], list)
     }
 
-    invariant seats == leaving.size - at + open_seats(election, old spare, leaving[..at])
-    invariant if at > 0 and staying_on(election, old spare, leaving, leaving[0].list) == 0 {
-      seats > leaving.size - at
+    invariant seats == giving_way.size - at + open_seats(election, old spare, giving_way[..at])
+    invariant if at > 0 and staying_on(election, old spare, giving_way, giving_way[0].list) == 0 {
+      seats > giving_way.size - at
     }
 
     proof one_list_differs(
       election,
       old spare,
-      leaving[..at],
+      giving_way[..at],
       old spare,
-      leaving[..at + 1],
-      leaver.list,
+      giving_way[..at + 1],
+      member.list,
     )
-    if election.minimum.same_list_rule is not none and spare[leaver.list] > 0 {
-      spare[leaver.list] -= 1
+    if election.minimum.same_list_rule is not none and spare[member.list] > 0 {
+      spare[member.list] -= 1
       seats -= 1
     }
   }
@@ -438,17 +439,17 @@ fn contested_seats(
 }
 
 // Whether all the tied quotients get used, whichever comes first. That takes a seat for each,
-// before any of their lists has used up its reserves for its own leavers.
+// before any of their lists has used up its reserves for its own outgoing members.
 fn is_each_sure_of_a_seat(
   election: Election,
   take spare: List<Int>,
-  leaving: [Person],
+  giving_way: [Person],
   tied: [Quotient],
 ) -> Bool {
   var seats = 0
-  for leaver in leaving {
-    if election.minimum.same_list_rule is not none and spare[leaver.list] > 0 {
-      spare[leaver.list] -= 1
+  for member in giving_way {
+    if election.minimum.same_list_rule is not none and spare[member.list] > 0 {
+      spare[member.list] -= 1
     } else {
       seats += 1
     }

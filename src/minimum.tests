@@ -4,8 +4,8 @@ import ./samples { draw_list, election_of, members, tied_lists, with_minimum }
 fn replacements(election: Election) -> List<Text> {
   allocate(election).steps.filter_map(step => {
     :replaced(change) = step else return none
-    leaver = election.candidate(change.before.holder).name
-    "{leaver} to {election.candidate(change.after.holder).name} by {change.rule.name}"
+    outgoing = election.candidate(change.before.holder).name
+    "{outgoing} to {election.candidate(change.after.holder).name} by {change.rule.name}"
   })
 }
 
@@ -77,7 +77,7 @@ test "level lists need no lot if each takes over a seat before its own member gi
     == ["C1 to A2 by Rule 2", "B1 to D1 by Rule 2", "A1 to D2 by Rule 2"]
 }
 
-test "level leavers need no lot if no list can run out of reserves before its turn" {
+test "level members need no lot if no list can run out of reserves before its turn" {
   // These have enough reserves, none at all, or only the rule that passes the seat on.
   var election = with_minimum(2, election_of(2, [(10, "m"), (10, "m"), (1, "ww")]))
   match each(0..3) {
@@ -92,7 +92,7 @@ test "level leavers need no lot if no list can run out of reserves before its tu
   expect allocate(election).paused_at is none and replacements(election).size == 2
 }
 
-test "level leavers need a lot if an earlier leaver's seat may have cost their list a reserve" {
+test "level members need a lot if an earlier member's seat may have cost their list a reserve" {
   // C1's seat goes to A2. If B1 gives way next, B2 replaces him, and otherwise she takes A1's seat.
   var election = with_minimum(3, election_of(3, [(20, "mw"), (20, "mw"), (15, "m"), (1, "w")]))
   expect allocate(election).paused_at?.stake == :gives_way_first

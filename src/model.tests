@@ -53,11 +53,11 @@ fn award(election: Election, state: State, edit found: Set<Outcome>) {
 }
 
 // Returns each state that could follow from replacing this member.
-fn after_replacing(election: Election, state: State, leaver: Member) -> List<State> {
-  others = state.members.filter(member => member != leaver)
+fn after_replacing(election: Election, state: State, outgoing: Member) -> List<State> {
+  others = state.members.filter(member => member != outgoing)
   if election.minimum.same_list_rule is not none
-      and next_rank(election, state, leaver.list, true) is some(rank) {
-    return [State { members: others + [Member { ..leaver, rank }], divisors: state.divisors }]
+      and next_rank(election, state, outgoing.list, true) is some(rank) {
+    return [State { members: others + [Member { ..outgoing, rank }], divisors: state.divisors }]
   }
 
   if election.minimum.next_quotient_rule is none { return [] }
@@ -80,8 +80,8 @@ fn correct(election: Election, state: State, edit found: Set<Outcome>) {
     return
   }
 
-  for leaver in replaceable {
-    if replaceable.any(other => other.value < leaver.value) { continue }
-    for next in after_replacing(election, state, leaver) { correct(election, next, edit found) }
+  for outgoing in replaceable {
+    if replaceable.any(other => other.value < outgoing.value) { continue }
+    for next in after_replacing(election, state, outgoing) { correct(election, next, edit found) }
   }
 }

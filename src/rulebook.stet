@@ -172,9 +172,9 @@ pub spec fn can_give_way(election: Election, seats: [Seat], seat: Seat) -> Bool 
   not is_of_group(election, seat.holder) and (by_own_list or by_any_list)
 }
 
-pub spec fn is_first_to_go(election: Election, seats: [Seat], leaver: Seat) -> Bool {
+pub spec fn is_first_to_go(election: Election, seats: [Seat], outgoing: Seat) -> Bool {
   every seat in seats {
-    if can_give_way(election, seats, seat) { is_at_least(seat.quotient, leaver.quotient) }
+    if can_give_way(election, seats, seat) { is_at_least(seat.quotient, outgoing.quotient) }
   }
 }
 

@@ -38,19 +38,19 @@ spec fn are_reserves(election: Election, seats: [Seat], reserves: [Person]) -> B
 }
 
 // These are the positions of different seats, none of them held by the group.
-spec fn are_outsiders(election: Election, seats: [Seat], leavers: [Size]) -> Bool {
-  every j, leaver in leavers {
-    leaver < seats.size
-      and not is_of_group(election, seats[leaver].holder)
-      and every i in 0..j { leavers[i] != leaver }
+spec fn are_outsiders(election: Election, seats: [Seat], outgoing: [Size]) -> Bool {
+  every j, position in outgoing {
+    position < seats.size
+      and not is_of_group(election, seats[position].holder)
+      and every i in 0..j { outgoing[i] != position }
   }
 }
 
-// These are the quotients of the members outside the group who aren't leavers yet.
+// These are the quotients of the members outside the group who aren't outgoing yet.
 spec fn are_at_risk(
   election: Election,
   seats: [Seat],
-  leavers: [Size],
+  outgoing: [Size],
   at_risk: [Quotient],
 ) -> Bool {
   (every held in at_risk {
@@ -58,7 +58,8 @@ spec fn are_at_risk(
   })
     and every index, seat in seats {
       at_risk.has(seat.quotient)
-        == (not is_of_group(election, seat.holder) and every leaver in leavers { leaver != index })
+        == (not is_of_group(election, seat.holder)
+          and every position in outgoing { position != index })
     }
 }
 
@@ -97,8 +98,8 @@ proof fn one_reserve_is_used(reserves: [Person], newcomer: Person) {
   if reserves.find(newcomer) is some(at) { prove left == reserves[..at] + reserves[at + 1..] }
 }
 
-spec fn leaving_from(seats: [Seat], leavers: [Size], list: Int) -> Int {
-  leavers.count(leaver => leaver < seats.size and seats[leaver].holder.list == list)
+spec fn outgoing_from(seats: [Seat], outgoing: [Size], list: Int) -> Int {
+  outgoing.count(position => position < seats.size and seats[position].holder.list == list)
 }
 
 // The member at `index` could still give way once those in `gone` have.
@@ -111,32 +112,32 @@ spec fn is_replaceable(
 ) -> Bool {
   seat = seats.get(index) else return false
   list = seat.holder.list
-  has_spare = count_on(reserves, list) > leaving_from(seats, gone, list)
+  has_own_reserve = count_on(reserves, list) > outgoing_from(seats, gone, list)
   not is_of_group(election, seat.holder)
-    and (every leaver in gone { leaver != index })
+    and (every position in gone { position != index })
     and (election.minimum.next_quotient_rule is not none
-      or (election.minimum.same_list_rule is not none and has_spare))
+      or (election.minimum.same_list_rule is not none and has_own_reserve))
 }
 
 spec fn are_lowest_first(
   election: Election,
   seats: [Seat],
   reserves: [Person],
-  leavers: [Size],
+  outgoing: [Size],
 ) -> Bool {
-  every at, leaver in leavers {
-    leaver < seats.size and every index, seat in seats {
-      if is_replaceable(election, seats, reserves, leavers[..at], index) {
-        is_at_least(seat.quotient, seats[leaver].quotient)
+  every at, position in outgoing {
+    position < seats.size and every index, seat in seats {
+      if is_replaceable(election, seats, reserves, outgoing[..at], index) {
+        is_at_least(seat.quotient, seats[position].quotient)
       }
     }
   }
 }
 
 // The seats in `gone` have passed to the group, and the others are as they were awarded.
-spec fn have_left(election: Election, awarded: [Seat], gone: [Size], seats: [Seat]) -> Bool {
+spec fn have_given_way(election: Election, awarded: [Seat], gone: [Size], seats: [Seat]) -> Bool {
   seats.size == awarded.size and every index, seat in seats {
-    if any leaver in gone { leaver == index } {
+    if any position in gone { position == index } {
       is_of_group(election, seat.holder)
     } else {
       seat == awarded[index]
@@ -144,7 +145,7 @@ spec fn have_left(election: Election, awarded: [Seat], gone: [Size], seats: [Sea
   }
 }
 
-// If no seat can change lists, each leaver has used up one reserve of their own list.
+// If no seat can change lists, each outgoing member has used up one reserve of their own list.
 spec fn used_own_reserves(
   election: Election,
   awarded: [Seat],
@@ -153,11 +154,11 @@ spec fn used_own_reserves(
   reserves: [Person],
 ) -> Bool {
   election.minimum.next_quotient_rule is not none or every list: Size {
-    count_on(reserves, list) == count_on(all_reserves, list) - leaving_from(awarded, gone, list)
+    count_on(reserves, list) == count_on(all_reserves, list) - outgoing_from(awarded, gone, list)
   }
 }
 
-// Choosing the leavers in advance overlooks nobody who could give way when the time comes.
+// Choosing the outgoing members in advance overlooks nobody who could give way when the time comes.
 proof fn replaceable_covers_the_rule(
   election: Election,
   awarded: [Seat],
@@ -166,7 +167,7 @@ proof fn replaceable_covers_the_rule(
   seats: [Seat],
   reserves: [Person],
 ) {
-  require are_reserves(election, seats, reserves), have_left(election, awarded, gone, seats)
+  require are_reserves(election, seats, reserves), have_given_way(election, awarded, gone, seats)
   require used_own_reserves(election, awarded, gone, all_reserves, reserves)
   claim has_any_reserve(election, seats) == not reserves.is_empty()
   claim every index, seat in seats {

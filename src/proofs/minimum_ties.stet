@@ -6,71 +6,76 @@ spec fn had_to_go(
   election: Election,
   seats: [Seat],
   reserves: [Person],
-  leavers: [Size],
+  outgoing: [Size],
   lost: Quotient,
 ) -> Bool {
   every index, seat in seats {
-    if is_replaceable(election, seats, reserves, leavers, index)
+    if is_replaceable(election, seats, reserves, outgoing, index)
         and is_at_least(lost, seat.quotient) {
       was_drawn(election, :gives_way, lost, seat.quotient)
     }
   }
 }
 
-spec fn may_go(election: Election, spare: [Int], held: Quotient) -> Bool {
+spec fn may_go(election: Election, balances: [Int], held: Quotient) -> Bool {
   election.minimum.next_quotient_rule is not none
     or (election.minimum.same_list_rule is not none
-      and held.list < spare.size
-      and spare[held.list] > 0)
+      and held.list < balances.size
+      and balances[held.list] > 0)
 }
 
-spec fn shares_risk(election: Election, spare: [Int], held: Quotient, lost: Quotient) -> Bool {
-  may_go(election, spare, held) and is_at_least(lost, held)
+spec fn shares_risk(election: Election, balances: [Int], held: Quotient, lost: Quotient) -> Bool {
+  may_go(election, balances, held) and is_at_least(lost, held)
 }
 
-// Either all who are level with this leaver will give way too, or it was drawn against them all.
+// Either all who are level with this quotient will give way too, or it was drawn against them all.
 spec fn is_fairly_lost(
   election: Election,
   at_risk: [Quotient],
-  spare: [Int],
+  balances: [Int],
   lost: Quotient,
   places: Int,
 ) -> Bool {
   opaque
-  at_risk.count(held => shares_risk(election, spare, held, lost)) <= places
+  at_risk.count(held => shares_risk(election, balances, held, lost)) <= places
     or every held in at_risk {
-      if shares_risk(election, spare, held, lost) { was_drawn(election, :gives_way, lost, held) }
+      if shares_risk(election, balances, held, lost) { was_drawn(election, :gives_way, lost, held) }
     }
 }
 
-spec fn is_bottom(election: Election, at_risk: [Quotient], spare: [Int], bottom: Quotient) -> Bool {
-  at_risk.has(bottom) and may_go(election, spare, bottom) and every held in at_risk {
-    if may_go(election, spare, held) { is_at_least(held, bottom) }
+spec fn is_bottom(
+  election: Election,
+  at_risk: [Quotient],
+  balances: [Int],
+  bottom: Quotient,
+) -> Bool {
+  at_risk.has(bottom) and may_go(election, balances, bottom) and every held in at_risk {
+    if may_go(election, balances, held) { is_at_least(held, bottom) }
   }
 }
 
 proof fn tied_share_the_risk(
   election: Election,
   at_risk: [Quotient],
-  spare: [Int],
+  balances: [Int],
   tied: [Quotient],
   chosen: Quotient,
 ) {
-  spec running = at_risk.filter(held => may_go(election, spare, held))
+  spec running = at_risk.filter(held => may_go(election, balances, held))
 
   require tied.has(chosen), tied == running.filter(held => is_level(tied[0], held))
   require every held in running { is_at_least(held, chosen) }
 
-  claim tied == at_risk.filter(held => shares_risk(election, spare, held, chosen))
-  claim tied.size == at_risk.count(held => shares_risk(election, spare, held, chosen))
-  claim is_bottom(election, at_risk, spare, chosen)
+  claim tied == at_risk.filter(held => shares_risk(election, balances, held, chosen))
+  claim tied.size == at_risk.count(held => shares_risk(election, balances, held, chosen))
+  claim is_bottom(election, at_risk, balances, chosen)
 
   first = tied[0]
   filter_twice(
     at_risk,
-    held => may_go(election, spare, held),
+    held => may_go(election, balances, held),
     held => is_level(first, held),
-    held => shares_risk(election, spare, held, chosen),
+    held => shares_risk(election, balances, held, chosen),
   )
 }
 
@@ -79,26 +84,26 @@ proof fn tied_share_the_risk(
 proof fn stay_fairly_lost(
   election: Election,
   at_risk: [Quotient],
-  spare: [Int],
-  less_spare: [Int],
+  balances: [Int],
+  new_balances: [Int],
   chosen: Quotient,
   places: Int,
 ) {
   spec left = at_risk.filter(held => held != chosen)
 
-  require is_bottom(election, at_risk, spare, chosen), less_spare.size == spare.size
-  require every list, number in less_spare { number <= spare[list] }
+  require is_bottom(election, at_risk, balances, chosen), new_balances.size == balances.size
+  require every list, number in new_balances { number <= balances[list] }
 
   claim every lost: Quotient {
-    if is_fairly_lost(election, at_risk, spare, lost, places) {
-      is_fairly_lost(election, left, less_spare, lost, places - 1)
+    if is_fairly_lost(election, at_risk, balances, lost, places) {
+      is_fairly_lost(election, left, new_balances, lost, places - 1)
     }
   } by {
     count_falls(
       at_risk,
       chosen,
-      held => shares_risk(election, spare, held, lost),
-      held => shares_risk(election, less_spare, held, lost),
+      held => shares_risk(election, balances, held, lost),
+      held => shares_risk(election, new_balances, held, lost),
     )
   }
 }
@@ -117,21 +122,21 @@ proof fn count_falls(
 proof fn no_tied_member_stays(
   election: Election,
   at_risk: [Quotient],
-  spare: [Int],
+  balances: [Int],
   lost: Quotient,
   places: Int,
 ) {
-  require is_fairly_lost(election, at_risk, spare, lost, places)
-  require places == 0 or every held in at_risk { not may_go(election, spare, held) }
+  require is_fairly_lost(election, at_risk, balances, lost, places)
+  require places == 0 or every held in at_risk { not may_go(election, balances, held) }
   claim every held in at_risk {
-    if shares_risk(election, spare, held, lost) { was_drawn(election, :gives_way, lost, held) }
+    if shares_risk(election, balances, held, lost) { was_drawn(election, :gives_way, lost, held) }
   }
 }
 
-spec fn holders(seats: [Seat], leavers: [Size]) -> [Person] {
-  require every leaver in leavers { leaver < seats.size }
+spec fn holders(seats: [Seat], outgoing: [Size]) -> [Person] {
+  require every position in outgoing { position < seats.size }
 
-  leavers.map(leaver => seats[leaver].holder)
+  outgoing.map(position => seats[position].holder)
 }
 
 spec fn counts(election: Election, people: [Person]) -> [Int] {
@@ -141,53 +146,54 @@ spec fn counts(election: Election, people: [Person]) -> [Int] {
   range_list(0, election.lists.size).map(list => count_on(people, list))
 }
 
-// How many of the list's leavers would be replaced by its own reserves.
-spec fn staying_on(election: Election, spare: [Int], leaving: [Person], list: Int) -> Int {
+// How many of the list's outgoing members would be replaced by its own reserves.
+spec fn staying_on(election: Election, spare: [Int], giving_way: [Person], list: Int) -> Int {
   if election.minimum.same_list_rule is none { return 0 }
-  max(min(spare.get(list) else 0, count_on(leaving, list)), 0)
+  max(min(spare.get(list) else 0, count_on(giving_way, list)), 0)
 }
 
-spec fn has_surplus(election: Election, spare: [Int], leaving: [Person], list: Int) -> Bool {
-  (spare.get(list) else 0) > staying_on(election, spare, leaving, list)
+spec fn has_surplus(election: Election, spare: [Int], giving_way: [Person], list: Int) -> Bool {
+  (spare.get(list) else 0) > staying_on(election, spare, giving_way, list)
 }
 
-// How many of the leavers' seats have to go to another list.
-spec fn open_seats(election: Election, spare: [Int], leaving: [Person]) -> Int {
+// How many of these members' seats have to go to another list.
+spec fn open_seats(election: Election, spare: [Int], giving_way: [Person]) -> Int {
   opaque
 
-  claim if leaving.is_empty() { result == 0 }
+  claim if giving_way.is_empty() { result == 0 }
 
-  leaving.size - range_list(0, spare.size).sum(list => staying_on(election, spare, leaving, list))
+  giving_way.size
+    - range_list(0, spare.size).sum(list => staying_on(election, spare, giving_way, list))
 }
 
 proof fn one_list_differs(
   election: Election,
   spare: [Int],
-  leaving: [Person],
+  giving_way: [Person],
   new_spare: [Int],
-  new_leaving: [Person],
+  new_giving_way: [Person],
   changed: Size,
 ) {
   require spare.size == new_spare.size
   require every list in 0..spare.size {
     list == changed
-      or staying_on(election, spare, leaving, list)
-        == staying_on(election, new_spare, new_leaving, list)
+      or staying_on(election, spare, giving_way, list)
+        == staying_on(election, new_spare, new_giving_way, list)
   }
 
-  claim open_seats(election, spare, leaving)
-      + staying_on(election, spare, leaving, changed)
-      - leaving.size
-    == open_seats(election, new_spare, new_leaving)
-      + staying_on(election, new_spare, new_leaving, changed)
-      - new_leaving.size
+  claim open_seats(election, spare, giving_way)
+      + staying_on(election, spare, giving_way, changed)
+      - giving_way.size
+    == open_seats(election, new_spare, new_giving_way)
+      + staying_on(election, new_spare, new_giving_way, changed)
+      - new_giving_way.size
 
   if changed < spare.size {
     sum_differs_at(
       range_list(0, spare.size),
       changed,
-      list => staying_on(election, spare, leaving, list),
-      list => staying_on(election, new_spare, new_leaving, list),
+      list => staying_on(election, spare, giving_way, list),
+      list => staying_on(election, new_spare, new_giving_way, list),
     )
   }
 }
@@ -197,11 +203,11 @@ spec fn has_spare(spare: [Int], next: Quotient) -> Bool { (spare.get(next.list) 
 spec fn contends(
   election: Election,
   spare: [Int],
-  leaving: [Person],
+  giving_way: [Person],
   next: Quotient,
   won: Quotient,
 ) -> Bool {
-  has_surplus(election, spare, leaving, next.list) and is_at_least(next, won)
+  has_surplus(election, spare, giving_way, next.list) and is_at_least(next, won)
 }
 
 // No list with a reserve is above this quotient. Either there's an open seat for each level one
@@ -210,13 +216,13 @@ spec fn is_fairly_taken(
   election: Election,
   unused: [Quotient],
   reserves: [Person],
-  leaving: [Person],
+  giving_way: [Person],
   won: Quotient,
 ) -> Bool {
   opaque
   spare = counts(election, reserves)
-  has_room = unused.count(next => contends(election, spare, leaving, next, won))
-    <= open_seats(election, spare, leaving)
+  has_room = unused.count(next => contends(election, spare, giving_way, next, won))
+    <= open_seats(election, spare, giving_way)
   every next in unused {
     if has_spare(spare, next) and is_at_least(next, won) {
       is_at_least(won, next) and (has_room or was_drawn(election, :takes_over_seat, won, next))
@@ -229,11 +235,11 @@ spec fn are_fairly_taken(
   steps: [Step],
   unused: [Quotient],
   reserves: [Person],
-  leaving: [Person],
+  giving_way: [Person],
 ) -> Bool {
   every step in steps {
     if step is :replaced(change) and change.rule.method is :next_quotient {
-      is_fairly_taken(election, unused, reserves, leaving, change.after.quotient)
+      is_fairly_taken(election, unused, reserves, giving_way, change.after.quotient)
     }
   }
 }
@@ -243,22 +249,22 @@ spec fn is_fair_if_drawn_or_harmless(
   election: Election,
   unused: [Quotient],
   reserves: [Person],
-  leaving: [Person],
+  giving_way: [Person],
   tied: [Quotient],
   won: Quotient,
 ) -> Bool {
   spare = counts(election, reserves)
-  is_harmless = tied.count(next => has_surplus(election, spare, leaving, next.list))
-    <= open_seats(election, spare, leaving)
+  is_harmless = tied.count(next => has_surplus(election, spare, giving_way, next.list))
+    <= open_seats(election, spare, giving_way)
   is_drawn = every rival in tied { was_drawn(election, :takes_over_seat, won, rival) }
-  not (is_harmless or is_drawn) or is_fairly_taken(election, unused, reserves, leaving, won)
+  not (is_harmless or is_drawn) or is_fairly_taken(election, unused, reserves, giving_way, won)
 }
 
 proof fn tied_are_the_contenders(
   election: Election,
   unused: [Quotient],
   reserves: [Person],
-  leaving: [Person],
+  giving_way: [Person],
   running: [Quotient],
   tied: [Quotient],
   won: Quotient,
@@ -270,7 +276,7 @@ proof fn tied_are_the_contenders(
   require tied.has(won), tied == running.filter(next => is_level(tied[0], next))
   require every next in running { is_at_least(won, next) }
 
-  claim is_fair_if_drawn_or_harmless(election, unused, reserves, leaving, tied, won)
+  claim is_fair_if_drawn_or_harmless(election, unused, reserves, giving_way, tied, won)
 
   first = tied[0]
   filter_twice(
@@ -282,8 +288,8 @@ proof fn tied_are_the_contenders(
   filter_twice(
     unused,
     next => has_spare(spare, next) and is_at_least(next, won),
-    next => has_surplus(election, spare, leaving, next.list),
-    next => contends(election, spare, leaving, next, won),
+    next => has_surplus(election, spare, giving_way, next.list),
+    next => contends(election, spare, giving_way, next, won),
   )
 }
 
@@ -296,14 +302,14 @@ proof fn stay_fairly_taken(
   unused: [Quotient],
   new_unused: [Quotient],
   reserves: [Person],
-  leaving: [Person],
+  giving_way: [Person],
 ) {
   spec newcomer = change.after.holder
   spec left = reserves.filter(reserve => reserve != newcomer)
 
-  require are_fairly_taken(election, steps, unused, reserves, leaving)
+  require are_fairly_taken(election, steps, unused, reserves, giving_way)
   require in_ballot_order(reserves), reserves.has(newcomer), newcomer.list < election.lists.size
-  require leaving.first() == some(change.before.holder), is_supplied(election, change.rule)
+  require giving_way.first() == some(change.before.holder), is_supplied(election, change.rule)
   require if change.rule.method is :same_list {
     new_unused == unused and newcomer.list == change.before.holder.list
   }
@@ -312,34 +318,36 @@ proof fn stay_fairly_taken(
     spends(unused, new_unused, change.after.quotient)
       and newcomer.list == change.after.quotient.list
       and change.after.quotient.votes > 0
-      and is_fairly_taken(election, unused, reserves, leaving, change.after.quotient)
+      and is_fairly_taken(election, unused, reserves, giving_way, change.after.quotient)
       and (election.minimum.same_list_rule is none
         or count_on(reserves, change.before.holder.list) == 0)
   }
 
-  claim are_fairly_taken(election, steps, new_unused, left, leaving[1..])
+  claim are_fairly_taken(election, steps, new_unused, left, giving_way[1..])
 
-  (spare, new_spare, rest) = (counts(election, reserves), counts(election, left), leaving[1..])
+  (spare, new_spare, rest) = (counts(election, reserves), counts(election, left), giving_way[1..])
   one_reserve_is_used(reserves, newcomer)
   prove new_spare == spare.with_item_at(newcomer.list, spare[newcomer.list] - 1)
     and spare[newcomer.list] > 0
 
-  one_list_differs(election, spare, leaving, new_spare, rest, newcomer.list)
+  one_list_differs(election, spare, giving_way, new_spare, rest, newcomer.list)
   uses_seat =
-    change.rule.method is :next_quotient and has_surplus(election, spare, leaving, newcomer.list)
+    change.rule.method is :next_quotient and has_surplus(election, spare, giving_way, newcomer.list)
   prove open_seats(election, new_spare, rest)
-    == open_seats(election, spare, leaving) - Int(uses_seat)
+    == open_seats(election, spare, giving_way) - Int(uses_seat)
   prove every list: Size {
-    if has_surplus(election, new_spare, rest, list) { has_surplus(election, spare, leaving, list) }
+    if has_surplus(election, new_spare, rest, list) {
+      has_surplus(election, spare, giving_way, list)
+    }
   }
 
   prove every won: Quotient {
-    if is_fairly_taken(election, unused, reserves, leaving, won) {
+    if is_fairly_taken(election, unused, reserves, giving_way, won) {
       is_fairly_taken(election, new_unused, left, rest, won)
     }
   } by {
     prove new_unused.count(next => contends(election, new_spare, rest, next, won))
-      <= new_unused.count(next => contends(election, spare, leaving, next, won))
+      <= new_unused.count(next => contends(election, spare, giving_way, next, won))
   }
 }
 
