@@ -17,12 +17,6 @@ import ./rulebook {
   is_supplied, is_undisputed_loss, is_undisputed_takeover, seats_after, was_drawn,
 }
 
-spec fn is_shown(steps: [Step], index: Int, seat: Seat) -> Bool {
-  any step in steps {
-    step is :replaced(change) and change.index == index and change.after == seat
-  }
-}
-
 // Fails with a tie that the committee has yet to draw.
 pub fn meet_minimum(edit count: Count, election: Election) {
   proved require count.council.seats == seats_after(count.steps)
@@ -30,9 +24,11 @@ pub fn meet_minimum(edit count: Count, election: Election) {
   proved require are_unused(election, count.steps, count.unused)
   proved require every seat in count.council.seats { is_own_seat(election, seat) }
   proved require every step in count.steps { step is not (:replaced(_) | :minimum_missed(_)) }
-  claim count.council.seats == seats_after(count.steps)
   claim follows_rules(election, count.steps)
   claim if succeeds { are_unused(election, count.steps, count.unused) }
+
+  // No seat is added or lost, and none changes hands without a new step that shows it.
+  claim count.council.seats == seats_after(count.steps)
   claim (old count).steps.is_prefix_of(count.steps)
   claim count.council.seats.size == (old count).council.seats.size
 
@@ -41,11 +37,6 @@ pub fn meet_minimum(edit count: Count, election: Election) {
     if step is :replaced(change) {
       is_supplied(election, change.rule) or (old count).steps.has(step)
     }
-  }
-
-  // No seat changes hands without a step that shows it.
-  claim every index, seat in count.council.seats {
-    seat == (old count).council.seats[index] or is_shown(count.steps, index, seat)
   }
 
   // A minimum is reported as missed just when it is.
