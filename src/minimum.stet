@@ -3,12 +3,12 @@
 // A *reserve* is a candidate of that group who has no seat, and an *outgoing* member has to give
 // way to one. For each list, `spare` counts the reserves that it has left. Its *balance* is its
 // reserves less the outgoing members that have been chosen from it, and so can be negative.
-part proofs/minimum, proofs/minimum_ties
+part minimum_lots, proofs/minimum, proofs/minimum_ties
 
 import ./council { Council, Seat }
 import ./count { Count, Replacement, Step, settle_by_lot }
 import ./election { Election, Person }
-import ./lots { Tie }
+import ./lots { Stake, Tie }
 import ./quotient { Quotient, filter_twice, highest, is_at_least, is_level, lowest, spends }
 import ./rulebook {
   are_replacements_undisputed, are_unused, can_give_way, follows_its_rule, follows_rules,
@@ -264,10 +264,8 @@ fn choose_outgoing(
 
     var chosen = tied.last() else break
     places = wanted - outgoing.size
-    if tied.size > places {
-      chosen = settle_by_lot(edit steps, election, :gives_way, places, tied)
-    } else if tied.size > 1 and can_stay_on_list and may_lose_own_reserve(balances, tied) {
-      chosen = settle_by_lot(edit steps, election, :gives_way_first, 1, tied)
+    if lot_to_give_way(election, balances, places, tied) is some(lot) {
+      chosen = settle_by_lot(edit steps, election, lot.stake, lot.places, tied)
     }
 
     proof tied_share_the_risk(election, at_risk, balances, tied, chosen)
@@ -295,15 +293,6 @@ fn choose_outgoing(
   }
 
   outgoing
-}
-
-// The order of level members only matters if one has a reserve on their own list, and the seats
-// that change lists could use up all of that list's reserves before their turn. Whether those seats
-// do go there isn't looked at, since that can depend on lots that are drawn later.
-fn may_lose_own_reserve(balances: [Int], tied: [Quotient]) -> Bool {
-  changing_lists =
-    balances.sum(balance => max(-balance, 0)) + tied.count(held => balances[held.list] <= 0)
-  tied.any(held => 0 < balances[held.list] <= changing_lists)
 }
 
 // Finds who replaces the first of the outgoing members.
@@ -364,10 +353,8 @@ fn find_replacement(
   }
 
   var quotient = tied[0], harmless_tie = List<Quotient>()
-  if contested_seats(election, spare, giving_way, tied) is some(places) {
-    quotient = settle_by_lot(edit steps, election, :takes_over_seat, places, tied)
-  } else if tied.size > 1 and not is_each_sure_of_a_seat(election, spare, giving_way, tied) {
-    quotient = settle_by_lot(edit steps, election, :takes_over_first, 1, tied)
+  if lot_to_take_over(election, spare, giving_way, tied) is some(lot) {
+    quotient = settle_by_lot(edit steps, election, lot.stake, lot.places, tied)
   } else {
     harmless_tie.extend(tied[1..])
   }
@@ -377,76 +364,4 @@ fn find_replacement(
   proof highest_is_best_offer(election, steps, unused, quotient)
   prove is_next_reserve(election, council.seats, holder)
   Replacement { index, before, after: Seat { holder, quotient }, rule, harmless_tie }
-}
-
-// Returns how many seats are still to go by unused quotients, if that's too few for the tied lists.
-// A list whose own outgoing members would use up its reserves has nothing to win: those reserves
-// are elected whether or not it's drawn.
-fn contested_seats(
-  election: Election,
-  take spare: List<Int>,
-  giving_way: [Person],
-  tied: [Quotient],
-) -> Size? {
-  spec open = open_seats(election, old spare, giving_way)
-  spec contenders = tied.count(next => has_surplus(election, old spare, giving_way, next.list))
-  claim match result {
-    some(places) => places == open and contenders > open
-    none => contenders <= open
-  }
-
-  claim if result is some(places)
-      and giving_way.first() is some(first)
-      and staying_on(election, old spare, giving_way, first.list) == 0 {
-    places > 0
-  }
-
-  var seats = giving_way.size
-  for at, member in giving_way {
-    invariant every list, number in spare {
-      number == (old spare)[list] - staying_on(election, old spare, giving_way[..at], list)
-    }
-
-    invariant seats == giving_way.size - at + open_seats(election, old spare, giving_way[..at])
-    invariant if at > 0 and staying_on(election, old spare, giving_way, giving_way[0].list) == 0 {
-      seats > giving_way.size - at
-    }
-
-    proof one_list_differs(
-      election,
-      old spare,
-      giving_way[..at],
-      old spare,
-      giving_way[..at + 1],
-      member.list,
-    )
-    if election.minimum.same_list_rule is not none and spare[member.list] > 0 {
-      spare[member.list] -= 1
-      seats -= 1
-    }
-  }
-
-  if tied.count(next => spare[next.list] > 0) > seats { seats } else { none }
-}
-
-// Whether all the tied quotients get used, whichever comes first. That takes a seat for each,
-// before any of their lists has used up its reserves for its own outgoing members.
-fn is_each_sure_of_a_seat(
-  election: Election,
-  take spare: List<Int>,
-  giving_way: [Person],
-  tied: [Quotient],
-) -> Bool {
-  var seats = 0
-  for member in giving_way {
-    if election.minimum.same_list_rule is not none and spare[member.list] > 0 {
-      spare[member.list] -= 1
-    } else {
-      seats += 1
-    }
-
-    if seats == tied.size { return tied.all(next => spare[next.list] > 0) }
-  }
-
-  false
 }
