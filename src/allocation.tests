@@ -1,7 +1,8 @@
 import random
+import ./committee { with_random_lots }
 import ./lots { Draw }
 import ./model { Outcome }
-import ./samples { random_election, random_level_shortfall, random_shortfall, with_random_lots }
+import ./samples { random_election, random_level_shortfall, random_shortfall }
 
 // The outcomes that the committee could end up with, over all results of the lots it's asked for.
 fn reachable_outcomes(election: Election) -> Set<Outcome> {

@@ -1,4 +1,5 @@
-import ./samples { draw_list, election_of, members, tied_lists }
+import ./committee { draw_list, tied_lists }
+import ./samples { election_of, members }
 
 fn winners(election: Election) -> Text { members(election, award_seats(election)) }
 
@@ -13,27 +14,26 @@ test "a tie with a seat for everyone needs no lot" {
 
 test "a tie for the last seat waits for the lot" {
   var election = election_of(2, [(100, "mmm"), (50, "mm")])
-  paused = award_seats(election)
-  expect winners(election) == "A1" and tied_lists(paused) == "A B"
+  expect winners(election) == "A1" and tied_lists(election) == ["A", "B"]
 
   (list, expected) = each(("A", "A1 A2"), ("B", "A1 B1"))
-  draw_list(edit election, paused, list)
+  draw_list(edit election, list)
   expect winners(election) == expected
 }
 
 test "three lists that tie for two seats draw twice" {
   var election = election_of(2, [(9, "m"), (9, "m"), (9, "m")])
-  draw_list(edit election, award_seats(election), "C")
-  expect tied_lists(award_seats(election)) == "A B"
-  draw_list(edit election, award_seats(election), "B")
+  draw_list(edit election, "C")
+  expect tied_lists(election) == ["A", "B"]
+  draw_list(edit election, "B")
   expect winners(election) == "C1 B1"
 }
 
 test "a lot isn't reused for a tie on other figures" {
   var election = election_of(1, [(9, "m"), (9, "m")])
-  draw_list(edit election, award_seats(election), "B")
+  draw_list(edit election, "B")
   for edit list in election.lists { list.votes = 10 }
-  expect tied_lists(award_seats(election)) == "A B"
+  expect tied_lists(election) == ["A", "B"]
 }
 
 test "an exhausted list's seats go to the next quotients, and it takes no part in a lot" {

@@ -1,8 +1,9 @@
 import random
 import ./allocation { allocate }
+import ./committee { with_random_lots }
 import ./samples {
   election_of, eventful_election, harbor_works, members, one_seat_election, random_departures,
-  random_election, term_of, with_departures, with_random_lots, with_random_vacancy_lots,
+  random_election, term_of, with_departures,
 }
 import ./typist { Typist, down, escape, left, right }
 
@@ -139,7 +140,7 @@ test "departures stay when the election's lot is taken back, and are worked out 
 
 test "each departure's step shows who sits by then" (seed: u64) {
   var rng = random.new(seed)
-  election = with_random_vacancy_lots(random_departures(edit rng), edit rng)
+  election = with_random_lots(random_departures(edit rng), edit rng)
   var user = Typist(election)
   user.press("3{" ".repeat(user.app.ending_position())}")
   for turn, departure in term_of(election).departures {

@@ -1,10 +1,8 @@
 // Adopting a trial recount.
 import random
 import ./allocation { allocate }
-import ./samples {
-  election_of, harbor_works, members, one_seat_election, random_departures, tied_lists,
-  with_random_vacancy_lots,
-}
+import ./committee { tied_lists, with_random_lots }
+import ./samples { election_of, harbor_works, members, one_seat_election, random_departures }
 import ./typist { Typist, down, escape, left }
 
 const drivers = 1
@@ -74,7 +72,7 @@ test "a paused trial can be adopted, and then the real count is paused" {
   paused = user.see("y")
   expect paused.contains("Paused") and paused.contains("Council: 6 of 7")
   expect user.app.desk.trial is none and real_votes(user) == [72, 56, 36, 36]
-  expect tied_lists(user.app.desk.count) == "Shop Floor Warehouse Office"
+  expect tied_lists(user.official()) == ["Shop Floor", "Warehouse", "Office"]
 }
 
 test "adopting keeps the departures, and ends at today's council" {
@@ -169,7 +167,7 @@ fn sitting(desk: Desk) -> List<Text>? {
 test "the question names just those who then come and go, whatever the trial's lots" (seed: u64) {
   var rng = random.new(seed)
   for _ in 0..4 {
-    election = with_random_vacancy_lots(random_departures(edit rng), edit rng)
+    election = with_random_lots(random_departures(edit rng), edit rng)
     var user = Typist(election), expected = copy election
     before = sitting(user.app.desk) else panic("every lot is drawn")
     for index, edit list in expected.lists {

@@ -1,10 +1,10 @@
 import random
 import ./allocation { allocate }
+import ./committee { tied_lists, with_random_lots }
 import ./election { Election }
 import ./samples {
   election_of, harbor_works, members, one_seat_election, random_departures, random_election,
-  random_shortfall, rehearsed_election, tied_lists, with_departures, with_random_lots,
-  with_random_vacancy_lots, term_of,
+  random_shortfall, rehearsed_election, term_of, with_departures,
 }
 import ./typist { Typist, down, escape, left, right }
 import ./working
@@ -12,7 +12,7 @@ import ./working
 // Who sits in the count that's shown, and which lists it's paused between.
 fn standing(user: Typist) -> (Text, Text) {
   desk = user.app.desk
-  (members(desk.shown(), desk.count), tied_lists(desk.count))
+  (members(desk.shown(), desk.count), tied_lists(desk.shown()).join(" "))
 }
 
 test "taking back the first lot takes back the second, unless it's canceled" {
@@ -198,9 +198,9 @@ test "taking back a departure or its lot keeps just the lots used before it" (se
   var rng = random.new(seed)
   for _ in 0..4 {
     // Some lots are left over from the same departures in another order.
-    var election = with_random_vacancy_lots(random_departures(edit rng), edit rng)
+    var election = with_random_lots(random_departures(edit rng), edit rng)
     rng.shuffle(edit election.departures)
-    election = with_random_vacancy_lots(election, edit rng)
+    election = with_random_lots(election, edit rng)
     rng.shuffle(edit election.draws)
 
     count = allocate(election)

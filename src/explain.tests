@@ -1,7 +1,8 @@
 import random
 import ./allocation { allocate }
+import ./committee { draw_list, with_random_lots }
 import ./lots { Stake }
-import ./samples { draw_list, election_of, random_shortfall, with_minimum, with_random_lots }
+import ./samples { election_of, random_shortfall, with_minimum }
 import ./typist { Typist }
 import ./working
 
@@ -66,7 +67,7 @@ test "a minimum that's met exactly needs no replacement" {
 
 test "a lot doesn't say that only one list can take over a seat, if two then do" {
   var election = with_minimum(2, election_of(2, [(20, "mw"), (15, "m"), (10, "w"), (10, "w")]))
-  for list in ["A", "C"] { draw_list(edit election, allocate(election), list) }
+  for list in ["A", "C"] { draw_list(edit election, list) }
   told = explained(election)
   expect told[4].headline == "Seat 2: A2 replaces B1, under Rule 2"
   expect told[6].headline == "Seat 1: C1 replaces A1, under Rule 2"

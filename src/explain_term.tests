@@ -1,4 +1,4 @@
-import ./lots { Draw }
+import ./committee { draw_list }
 import ./samples { harbor_works, one_seat_election, term_of }
 
 fn explained(election: Election) -> List<Text> {
@@ -36,8 +36,7 @@ test "a lot says which departure it's for, and a vacant seat says why" {
     + "can have the seat. The list that's drawn fills the vacated seat."
   expect explained(election) == ["Paused: the committee has to draw lots. {lot}"]
 
-  tie = term_of(election).paused_at() else panic("it didn't pause")
-  election.draws.push(Draw { tie, drawn: 1 })
+  draw_list(edit election, "West")
   told = explained(election)
   expect told[0] == "The committee drew lots, and West was drawn. {lot}"
   expect told[1].contains("West was drawn with the highest unused quotient, 10 ÷ 1 = 10, and Wim")

@@ -1,7 +1,8 @@
 import random
 import ./allocation { allocate }
+import ./committee { with_random_lots }
 import ./desk { Desk }
-import ./samples { random_election, with_random_lots }
+import ./samples { random_election }
 
 fn name_fields(election: Election) -> List<Field> {
   var found: List<Field> = [:title]

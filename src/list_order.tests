@@ -1,13 +1,13 @@
 // The order in which the lists were entered never decides who sits, or who is a substitute.
 import random
 import ./allocation { allocate }
+import ./committee { draw_list, tied_lists, with_lots }
 import ./election { CandidateList, Election }
 import ./explain
 import ./explain_term
-import ./lots { Draw }
 import ./samples {
-  ballot, draw_list, needless_lot_election, random_election, random_level_shortfall,
-  random_shortfall, term_of, with_departures, with_minimum,
+  ballot, needless_lot_election, random_election, random_level_shortfall, random_shortfall, term_of,
+  with_departures, with_minimum,
 }
 import ./typist { Typist, down }
 
@@ -45,10 +45,6 @@ fn level_takers() -> List<Election> {
   ])
 }
 
-fn waiting_lists(election: Election) -> List<Text> {
-  allocate(election).paused_at?.entrants.map(entrant => entrant.list).sorted() else []
-}
-
 fn elected(election: Election) -> List<Text> {
   allocate(election).council.seats.map(seat => election.candidate(seat.holder).name).sorted()
 }
@@ -84,11 +80,11 @@ test "a lot says which of two level members gives way first, and so who moves up
   )
   for entered in level_outgoing() {
     var election = copy entered
-    expect waiting_lists(election) == ["Office", "Shop"] and replacements(election).is_empty()
+    expect tied_lists(election).sorted() == ["Office", "Shop"] and replacements(election).is_empty()
     expect explain.ending(election, allocate(election)).detail
       .contains("which of them gives way first can decide who moves up")
 
-    draw_list(edit election, allocate(election), drawn)
+    draw_list(edit election, drawn)
     expect replacements(election).join(", ") == replaced
     expect elected(election) == ["Otto", "Sam", "Sara", "Sven", "Yara"]
     expect substitutes(election).get("Yara") == "{substitute} ({drawn})"
@@ -100,11 +96,11 @@ test "a lot says which of two level lists takes over a seat, and so who moves up
   (drawn, moves_up) = each(("Shop", "Ed, 25 ÷ 1 = 25"), ("Office", "Al, 60 ÷ 2 = 30"))
   for entered in level_takers() {
     var election = copy entered
-    expect waiting_lists(election) == ["Office", "Shop"] and replacements(election).is_empty()
+    expect tied_lists(election).sorted() == ["Office", "Shop"] and replacements(election).is_empty()
     expect explain.ending(election, allocate(election)).detail
       .contains("which of them takes over this seat can decide who moves up")
 
-    draw_list(edit election, allocate(election), drawn)
+    draw_list(edit election, drawn)
     expect elected(election) == ["Cara", "Fay"]
     expect successor(election, "Fay") == moves_up
   }
@@ -117,9 +113,9 @@ test "a needless lot over who gives way first only orders the replacements" {
   )
   var election = needless_lot_election()
   expect allocate(election).paused_at?.stake == :gives_way_first
-  expect waiting_lists(election) == ["Office", "Shop"]
+  expect tied_lists(election).sorted() == ["Office", "Shop"]
 
-  draw_list(edit election, allocate(election), drawn)
+  draw_list(edit election, drawn)
   expect replacements(election).join(", ") == replaced
   expect allocate(election).council.seats[1].quotient.division() == "40 ÷ 1 = 40"
   expect substitutes(election).get("Cara") == "Al (Shop)"
@@ -164,20 +160,19 @@ test "level lists need no lot if both take over a seat" {
   }
 }
 
-// Enters each lot that's asked for, as won by whichever of its lists comes first in `luck`.
-fn with_lots_by(luck: [Text], take election: Election) -> Election {
-  loop {
-    tie = allocate(election).paused_at else term_of(election).paused_at() else return election
-    drawn = tie.entrants.find_min_by(entrant => luck.find(entrant.list) else panic("it's a list"))
-    election.draws.push(Draw { tie, drawn: drawn else panic("a tie has entrants") })
-  }
+// Each lot is won by whichever of its lists comes first in `luck`.
+fn with_luck(luck: [Text], election: Election) -> Election {
+  with_lots(election, tie => {
+    tie.entrants.find_min_by(entrant => luck.find(entrant.list) else panic("it's a list"))
+      else panic("a tie has entrants")
+  })
 }
 
 // Each of today's members, with whoever would move up for them.
 fn successors(luck: [Text], election: Election) -> Map<Text, Text> {
   Map.of(term_of(election).roster.filled_seats(), seat => {
     member = election.candidate(seat.holder).name
-    after = with_lots_by(luck, with_departures(election.departures + [member], election))
+    after = with_luck(luck, with_departures(election.departures + [member], election))
     newcomer = term_of(after).departures.last()?.vacancy?.after()?.holder
     (member, newcomer.map(person => election.candidate(person).name) else "nobody")
   })
@@ -200,7 +195,7 @@ test "with the same luck, the same people sit and move up in any order of the li
     var reordered = copy original
     rng.shuffle(edit reordered.lists)
 
-    (first, second) = (with_lots_by(luck, original), with_lots_by(luck, reordered))
+    (first, second) = (with_luck(luck, original), with_luck(luck, reordered))
     expect elected(first) == elected(second)
     expect successors(luck, first) == successors(luck, second)
   }

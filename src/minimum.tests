@@ -1,5 +1,6 @@
 import ./allocation { allocate }
-import ./samples { draw_list, election_of, members, tied_lists, with_minimum }
+import ./committee { draw_list, tied_lists }
+import ./samples { election_of, members, with_minimum }
 
 fn replacements(election: Election) -> List<Text> {
   allocate(election).steps.filter_map(step => {
@@ -44,19 +45,19 @@ test "members keep their seats when the group has no candidate left" {
 test "a tie over who gives way waits for the lot" {
   var election = with_minimum(1, election_of(2, [(10, "mw"), (10, "mw")]))
   expect allocate(election).paused_at?.stake == :gives_way and replacements(election).is_empty()
-  draw_list(edit election, allocate(election), "A")
+  draw_list(edit election, "A")
   expect replacements(election) == ["A1 to A2 by Rule 1"]
 }
 
 test "a tie over who gives way to the last reserve waits for the lot" {
   election = with_minimum(2, election_of(2, [(10, "m"), (10, "m"), (1, "w")]))
-  expect tied_lists(allocate(election)) == "A B" and allocate(election).paused_at?.places == 1
+  expect tied_lists(election) == ["A", "B"] and allocate(election).paused_at?.places == 1
 }
 
 test "a tie over which list takes the seat waits for the lot" {
   var election = with_minimum(1, election_of(1, [(20, "m"), (10, "w"), (10, "w")]))
-  expect tied_lists(allocate(election)) == "B C" and replacements(election).is_empty()
-  draw_list(edit election, allocate(election), "C")
+  expect tied_lists(election) == ["B", "C"] and replacements(election).is_empty()
+  draw_list(edit election, "C")
   expect replacements(election) == ["A1 to C1 by Rule 2"]
 }
 
@@ -66,8 +67,8 @@ test "a lot is drawn if the same people are elected either way, but by other quo
     ("C", "B1 to C1 by Rule 2, A1 to A2 by Rule 1"),
   )
   var election = with_minimum(2, election_of(2, [(20, "mw"), (15, "m"), (10, "w")]))
-  expect tied_lists(allocate(election)) == "A C"
-  draw_list(edit election, allocate(election), drawn)
+  expect tied_lists(election) == ["A", "C"]
+  draw_list(edit election, drawn)
   expect replacements(election).join(", ") == replaced
 }
 
@@ -96,14 +97,14 @@ test "level members need a lot if an earlier member's seat may have cost their l
   // C1's seat goes to A2. If B1 gives way next, B2 replaces him, and otherwise she takes A1's seat.
   var election = with_minimum(3, election_of(3, [(20, "mw"), (20, "mw"), (15, "m"), (1, "w")]))
   expect allocate(election).paused_at?.stake == :gives_way_first
-  for list in ["B", "A"] { draw_list(edit election, allocate(election), list) }
+  for list in ["B", "A"] { draw_list(edit election, list) }
   expect replacements(election)
     == ["C1 to A2 by Rule 2", "B1 to B2 by Rule 1", "A1 to D1 by Rule 2"]
 }
 
 test "drawing a list whose reserve is elected either way leaves the place for another lot" {
   var election = with_minimum(2, election_of(2, [(20, "mw"), (15, "m"), (10, "w"), (10, "w")]))
-  expect tied_lists(allocate(election)) == "A C D" and allocate(election).paused_at?.places == 1
-  draw_list(edit election, allocate(election), "A")
-  expect tied_lists(allocate(election)) == "C D" and allocate(election).paused_at?.places == 1
+  expect tied_lists(election) == ["A", "C", "D"] and allocate(election).paused_at?.places == 1
+  draw_list(edit election, "A")
+  expect tied_lists(election) == ["C", "D"] and allocate(election).paused_at?.places == 1
 }

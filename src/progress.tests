@@ -1,6 +1,7 @@
 import random
 import ./allocation { allocate }
-import ./samples { random_election, with_random_lots }
+import ./committee { with_random_lots }
+import ./samples { random_election }
 
 test "the steps add up to the council, and none of them shows anyone twice" (seed: u64) {
   var rng = random.new(seed)

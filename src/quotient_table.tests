@@ -1,9 +1,9 @@
 import random
 import extra/term_ui as ui
 import ./allocation { allocate }
+import ./committee { with_random_lots }
 import ./samples {
   election_of, lopsided_election, random_election, random_shortfall, with_departures, with_minimum,
-  with_random_lots,
 }
 import ./typist { Typist, down, escape, left }
 import ./working

@@ -1,8 +1,8 @@
 import random
 import ./allocation { allocate }
+import ./committee { with_random_lots }
 import ./samples {
   election_of, harbor_works, members, one_seat_election, random_election, with_departures,
-  with_random_lots,
 }
 import ./typist { Typist, down, escape, left }
 

@@ -1,9 +1,9 @@
 // Elections for the tests of other modules.
 import random
 import ./allocation { allocate }
+import ./committee { draw_list, with_random_lots }
 import ./count { Count }
 import ./election { Candidate, CandidateList, Election, Gender, Minimum, SeatCount }
-import ./lots { Draw }
 import ./quotient { Votes }
 import ./term { Term, term_after }
 
@@ -89,26 +89,6 @@ pub fn members(election: Election, count: Count) -> Text {
   count.council.seats.map(seat => election.candidate(seat.holder).name).join(" ")
 }
 
-// The names of the lists that the count is waiting for a lot between.
-pub fn tied_lists(count: Count) -> Text {
-  tie = count.paused_at else return ""
-  tie.entrants.map(entrant => entrant.list).join(" ")
-}
-
-pub fn draw_list(edit election: Election, count: Count, list: Str) {
-  tie = count.paused_at else panic("the count isn't paused")
-  drawn = tie.entrants.find_where(entrant => entrant.list == list) else panic("it isn't in the tie")
-  election.draws.push(Draw { tie, drawn })
-}
-
-pub fn with_random_lots(take election: Election, edit rng: random.Rng) -> Election {
-  while allocate(election).paused_at is some(tie) {
-    election.draws.push(Draw { tie, drawn: rng.below(tie.entrants.size) })
-  }
-
-  election
-}
-
 // An election with an exhausted list, a deciding tie and a replacement under each rule.
 pub fn eventful_election() -> Election {
   with_minimum(2, election_of(4, [(120, "m"), (80, "mmmw"), (50, "m"), (40, "m"), (25, "w")]))
@@ -123,7 +103,7 @@ pub fn rehearsed_election() -> Election {
     election.lists[index].candidates[0].name = candidate
   }
 
-  for list in ["North", "West"] { draw_list(edit election, allocate(election), list) }
+  for list in ["North", "West"] { draw_list(edit election, list) }
   election
 }
 
@@ -170,7 +150,7 @@ pub fn harbor_works(departures: [Text] = []) -> Election {
     ],
   }
 
-  draw_list(edit election, allocate(election), "Shop Floor")
+  draw_list(edit election, "Shop Floor")
   with_departures(departures, election)
 }
 
@@ -207,12 +187,4 @@ pub fn random_departures(edit rng: random.Rng) -> Election {
   var names = election.people().map(person => election.candidate(person).name)
   rng.shuffle(edit names)
   with_departures(names[..rng.below(names.size + 1)], election)
-}
-
-pub fn with_random_vacancy_lots(take election: Election, edit rng: random.Rng) -> Election {
-  while term_of(election).paused_at() is some(tie) {
-    election.draws.push(Draw { tie, drawn: rng.below(tie.entrants.size) })
-  }
-
-  election
 }

@@ -1,7 +1,8 @@
 import random
 import system { FakeDisk }
-import ./allocation { allocate }
-import ./samples { draw_list, election_of, random_election, with_random_lots }
+import ./committee { draw_list, with_random_lots }
+import ./lots { Draw }
+import ./samples { election_of, random_election }
 
 with Fs, Disk, FileInfo, FileControl = FakeDisk.new()
 
@@ -44,8 +45,8 @@ test "a file that breaks the rules of entry is refused" {
 
 test "a file with two results for one lot is refused" {
   var election = election_of(1, [(9, "w"), (9, "m")])
-  paused = allocate(election)
-  for list in ["A", "B"] { draw_list(edit election, paused, list) }
+  draw_list(edit election, "A")
+  election.draws.push(Draw { ..election.draws[0], drawn: 1 })
   save(election)
   expect load() fails error.Error { .. }
 }

@@ -1,9 +1,10 @@
 import random
 import ./allocation { allocate }
+import ./committee { draw_list, tied_lists }
 import ./lots { Draw }
 import ./samples {
-  draw_list, election_of, harbor_works, one_seat_election, random_departures, term_of,
-  with_departures, with_minimum,
+  election_of, harbor_works, one_seat_election, random_departures, term_of, with_departures,
+  with_minimum,
 }
 import ./term_model
 
@@ -45,11 +46,9 @@ test "somebody without a seat just stops waiting, which changes who moves up lat
 
 test "level lists wait for a lot, and a list without votes gets nothing" {
   var election = one_seat_election(["Nils", "Wim", "Sam"])
-  tie = term_of(election).paused_at() else panic("it didn't pause")
-  expect tie.entrants.map(entrant => entrant.list) == ["South", "West"]
-  expect term_of(election).departures.size == 1
+  expect tied_lists(election) == ["South", "West"] and term_of(election).departures.size == 1
 
-  election.draws.push(Draw { tie, drawn: 1 })
+  draw_list(edit election, "West")
   for turn, name in ["Wim", "Sam", ""] {
     expect sitting(with_departures(election.departures[..turn + 1], election)) == [name]
   }
@@ -57,7 +56,7 @@ test "level lists wait for a lot, and a list without votes gets nothing" {
 
 test "no lot of the election settles a vacated seat, even between the same quotients" {
   var election = election_of(2, [(30, "m"), (10, "m"), (10, "m")])
-  draw_list(edit election, allocate(election), "B")
+  draw_list(edit election, "B")
   election.seats = 1
   expect term_of(with_departures(["A1"], election)).paused_at() is not none
 }

@@ -1,10 +1,11 @@
 import random
 import ./allocation { allocate }
+import ./committee { with_random_lots }
 import ./election { Election }
 import ./lots { Draw, Entrant, Tie }
 import ./samples {
   election_of, eventful_election, harbor_works, one_seat_election, random_departures,
-  random_election, with_departures, with_minimum, with_random_lots,
+  random_election, with_departures, with_minimum,
 }
 import ./term { term_after }
 import ./typist { Typist, down, escape, left, right, up }

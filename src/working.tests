@@ -1,15 +1,14 @@
 import random
-import ./lots { Draw }
+import ./committee { draw_list, with_random_lots }
 import ./samples {
-  draw_list, election_of, eventful_election, harbor_works, members, one_seat_election,
-  random_departures, random_election, term_of, with_departures, with_minimum, with_random_lots,
-  with_random_vacancy_lots,
+  election_of, eventful_election, harbor_works, members, one_seat_election, random_departures,
+  random_election, term_of, with_departures, with_minimum,
 }
 import ./typist { Typist }
 
 test "the working has the rules, the votes, the quotients, each step and the council" {
   var election = eventful_election()
-  draw_list(edit election, allocate(election), "B")
+  draw_list(edit election, "B")
   expect text(election) == """
     Works council election
     ======================
@@ -278,8 +277,7 @@ test "a departure that waits for a lot prints the result, but no council of toda
   expect not after_result(election).contains("Today's council")
   expect not after_result(election).contains("Substitutes")
 
-  tie = term_of(election).paused_at() else panic("it didn't pause")
-  election.draws.push(Draw { tie, drawn: 1 })
+  draw_list(edit election, "West")
   expect after_result(election).contains("Today's council: 0 of 1 seat filled")
   expect after_result(election).contains("1  (vacant)")
 }
@@ -290,7 +288,7 @@ test "nothing follows a count that's paused" {
 
 test "the printed council of today is the one that was worked out, and fits the page" (seed: u64) {
   var rng = random.new(seed)
-  var election = with_random_vacancy_lots(random_departures(edit rng), edit rng)
+  var election = with_random_lots(random_departures(edit rng), edit rng)
   election.vacancy_rule = "Rule 9" + filler("ð", edit rng)
   printed = after_result(election)
   for line in printed.lines() { expect unicode.display_width(line) <= 78 }
@@ -323,7 +321,7 @@ test "each member's substitute is printed, with or without departures" {
 
 test "a substitute is whoever moves up if that member does depart next" (seed: u64) {
   var rng = random.new(seed)
-  var election = with_random_vacancy_lots(random_departures(edit rng), edit rng)
+  var election = with_random_lots(random_departures(edit rng), edit rng)
 
   // The lots of the departures that are dropped here stay, and apply if their ties come up.
   election.departures.truncate(rng.below(election.departures.size + 1))
