@@ -2,14 +2,15 @@ import random
 import ./committee { with_random_lots }
 import ./lots { Draw }
 import ./model { Outcome }
+import ./results { elected }
 import ./samples { random_election, random_level_shortfall, random_shortfall }
 
 // The outcomes that the committee could end up with, over all results of the lots it's asked for.
 fn reachable_outcomes(election: Election) -> Set<Outcome> {
   count = allocate(election)
-  names = count.council.seats.map(seat => election.candidate(seat.holder).name).sorted()
   divisors = count.unused.map(next => Int(next.divisor))
-  tie = count.paused_at else return Set.of([Outcome { names, divisors }])
+  tie = count.paused_at
+    else return Set.of([Outcome { names: elected(election).sorted(), divisors }])
 
   var outcomes = Set<Outcome>()
   for drawn in 0..tie.entrants.size {

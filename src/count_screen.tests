@@ -1,9 +1,10 @@
 import random
 import ./allocation { allocate }
 import ./committee { with_random_lots }
+import ./results { elected, sitting, term_of, vacant }
 import ./samples {
-  election_of, eventful_election, harbor_works, members, one_seat_election, random_departures,
-  random_election, term_of, with_departures,
+  election_of, eventful_election, harbor_works, one_seat_election, random_departures,
+  random_election, with_departures,
 }
 import ./typist { Typist, down, escape, left, right }
 
@@ -79,7 +80,7 @@ test "each step shows who sits by then, and the last shows the council" (seed: u
     expect members_on(user.see(" ")) == seated
   }
 
-  expect members_on(user.see("e")).join(" ") == members(election, count)
+  expect members_on(user.see("e")) == elected(election)
 }
 
 test "the council follows the step, also when the keys for the table need another line" {
@@ -87,9 +88,7 @@ test "the council follows the step, also when the keys for the table need anothe
   election = election_of(16, [(7000, many[..]), (each(1, 1300), many[..])])
   var user = Typist(election, (80 + 5 * each(0..8), 24))
   user.press("3")
-  for seat in allocate(election).council.seats {
-    expect members_on(user.see(" ")).has(election.candidate(seat.holder).name)
-  }
+  for member in elected(election) { expect members_on(user.see(" ")).has(member) }
 }
 
 test "the election's steps stay as they are, and the departures follow its result" {
@@ -144,11 +143,9 @@ test "each departure's step shows who sits by then" (seed: u64) {
   var user = Typist(election)
   user.press("3{" ".repeat(user.app.ending_position())}")
   for turn, departure in term_of(election).departures {
-    if departure.draw() is not none { expect members_on(user.see(" ")).has("(vacant)") }
+    if departure.draw() is not none { expect members_on(user.see(" ")).has(vacant) }
 
-    so_far = term_of(with_departures(election.departures[..turn + 1], election))
-    expect members_on(user.see(" ")) == so_far.roster.seats.map(seat => {
-      if seat is some(held) { election.candidate(held.holder).name } else { "(vacant)" }
-    })
+    so_far = with_departures(election.departures[..turn + 1], election)
+    expect members_on(user.see(" ")) == sitting(so_far)
   }
 }

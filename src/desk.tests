@@ -2,7 +2,8 @@
 import random
 import ./allocation { allocate }
 import ./committee { tied_lists, with_random_lots }
-import ./samples { election_of, harbor_works, members, one_seat_election, random_departures }
+import ./results { elected, sitting }
+import ./samples { election_of, harbor_works, one_seat_election, random_departures }
 import ./typist { Typist, down, escape, left }
 
 const drivers = 1
@@ -95,7 +96,7 @@ test "adopting at the start shows the result, which the next trial is compared w
   _ = user.recount(warehouse, 0)
   result = user.see("say")
   expect result.contains("Result: 7 of 7") and result.contains("6 Karl Brandt")
-  expect not members(user.official(), user.app.desk.count).contains("Luca")
+  expect not elected(user.official()).has("Luca Romano")
 
   expect user.recount(warehouse, 36).contains("TRIAL RECOUNT: Warehouse 36 (was 0)")
   expect user.app.desk.comparison()?.effect
@@ -157,19 +158,11 @@ test "adopting can end a real pause, though there's nothing to compare with unti
   expect user.see("y").contains("7 Eva Fischer")
 }
 
-// The names of those who sit at the last step, unless that's a pause.
-fn sitting(desk: Desk) -> List<Text>? {
-  if desk.paused_at() is not none { return none }
-  seats = desk.term?.roster.filled_seats() else desk.count.council.seats
-  seats.map(seat => desk.official.candidate(seat.holder).name)
-}
-
 test "the question names just those who then come and go, whatever the trial's lots" (seed: u64) {
   var rng = random.new(seed)
   for _ in 0..4 {
     election = with_random_lots(random_departures(edit rng), edit rng)
     var user = Typist(election), expected = copy election
-    before = sitting(user.app.desk) else panic("every lot is drawn")
     for index, edit list in expected.lists {
       if rng.below(2) == 0 { continue }
       list.votes = rng.below(5) * 3
@@ -184,8 +177,11 @@ test "the question names just those who then come and go, whatever the trial's l
     expect user.official() == expected and user.app.desk.count == allocate(expected)
     expect user.app.desk.trial is none and user.app.position == user.app.last_position()
 
-    expect said.contains("lots would have to be drawn") == (sitting(user.app.desk) is none)
-    after = sitting(user.app.desk) else continue
+    is_paused = user.app.desk.paused_at() is not none
+    expect said.contains("lots would have to be drawn") == is_paused
+    if is_paused { continue }
+
+    (before, after) = (sitting(election), sitting(expected))
     verb = if election.departures.is_empty() { "would be elected" } else { "would sit" }
     (first, rest) = said.cut_text(verb)
     (coming, going) = if rest is some(others) { (first, others) } else { ("", first) }

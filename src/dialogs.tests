@@ -2,17 +2,18 @@ import random
 import ./allocation { allocate }
 import ./committee { tied_lists, with_random_lots }
 import ./election { Election }
+import ./results { elected, term_of }
 import ./samples {
-  election_of, harbor_works, members, one_seat_election, random_departures, random_election,
-  random_shortfall, rehearsed_election, term_of, with_departures,
+  election_of, harbor_works, one_seat_election, random_departures, random_election,
+  random_shortfall, rehearsed_election, with_departures,
 }
 import ./typist { Typist, down, escape, left, right }
 import ./working
 
 // Who sits in the count that's shown, and which lists it's paused between.
 fn standing(user: Typist) -> (Text, Text) {
-  desk = user.app.desk
-  (members(desk.shown(), desk.count), tied_lists(desk.shown()).join(" "))
+  shown = user.app.desk.shown()
+  (elected(shown).join(" "), tied_lists(shown).join(" "))
 }
 
 test "taking back the first lot takes back the second, unless it's canceled" {

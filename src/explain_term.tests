@@ -1,5 +1,6 @@
 import ./committee { draw_list }
-import ./samples { harbor_works, one_seat_election, term_of }
+import ./results { term_of }
+import ./samples { harbor_works, one_seat_election }
 
 fn explained(election: Election) -> List<Text> {
   term_of(election).steps().map(taken => {

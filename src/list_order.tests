@@ -5,8 +5,9 @@ import ./committee { draw_list, tied_lists, with_lots }
 import ./election { CandidateList, Election }
 import ./explain
 import ./explain_term
+import ./results { elected, holder_and_quotient, replacements, sitting, term_of, vacant }
 import ./samples {
-  ballot, needless_lot_election, random_election, random_level_shortfall, random_shortfall, term_of,
+  ballot, needless_lot_election, random_election, random_level_shortfall, random_shortfall,
   with_departures, with_minimum,
 }
 import ./typist { Typist, down }
@@ -45,32 +46,18 @@ fn level_takers() -> List<Election> {
   ])
 }
 
-fn elected(election: Election) -> List<Text> {
-  allocate(election).council.seats.map(seat => election.candidate(seat.holder).name).sorted()
-}
-
-fn replacements(election: Election) -> List<Text> {
-  allocate(election).steps.filter_map(step => {
-    :replaced(change) = step else return none
-    newcomer = election.candidate(change.after.holder).name
-    "{newcomer} for {election.candidate(change.before.holder).name} by {change.rule.name}"
-  })
-}
-
 // Each member's name, with what's said of their substitute.
 fn substitutes(election: Election) -> Map<Text, Text> {
-  roster = term_of(election).roster
+  (roster, members) = (term_of(election).roster, sitting(election))
   Map.of(roster.filled_positions(), index => {
-    vacancy = roster.vacancy(election, index)
-    (election.candidate(vacancy.before.holder).name, explain_term.substitute(election, vacancy))
+    (members[index], explain_term.substitute(election, roster.vacancy(election, index)))
   })
 }
 
 // Who moves up when this member departs, and by which quotient.
 fn successor(election: Election, leaver: Text) -> Text {
   departure = term_of(with_departures([leaver], election)).departures[0]
-  seat = departure.vacancy?.after() else return "nobody"
-  "{election.candidate(seat.holder).name}, {seat.quotient.division()}"
+  holder_and_quotient(election, departure.vacancy?.after())
 }
 
 test "a lot says which of two level members gives way first, and so who moves up" {
@@ -86,7 +73,7 @@ test "a lot says which of two level members gives way first, and so who moves up
 
     draw_list(edit election, drawn)
     expect replacements(election).join(", ") == replaced
-    expect elected(election) == ["Otto", "Sam", "Sara", "Sven", "Yara"]
+    expect elected(election).sorted() == ["Otto", "Sam", "Sara", "Sven", "Yara"]
     expect substitutes(election).get("Yara") == "{substitute} ({drawn})"
     expect successor(election, "Yara") == "{substitute}, {quotient}"
   }
@@ -101,7 +88,7 @@ test "a lot says which of two level lists takes over a seat, and so who moves up
       .contains("which of them takes over this seat can decide who moves up")
 
     draw_list(edit election, drawn)
-    expect elected(election) == ["Cara", "Fay"]
+    expect elected(election).sorted() == ["Cara", "Fay"]
     expect successor(election, "Fay") == moves_up
   }
 }
@@ -156,7 +143,7 @@ test "level lists need no lot if both take over a seat" {
     ballot("Shop", 30, [("Cara", 'w')]),
     ballot("Office", 30, [("Fay", 'w')]),
   ]) {
-    expect allocate(election).paused_at is none and elected(election) == ["Cara", "Fay"]
+    expect allocate(election).paused_at is none and elected(election).sorted() == ["Cara", "Fay"]
   }
 }
 
@@ -170,8 +157,7 @@ fn with_luck(luck: [Text], election: Election) -> Election {
 
 // Each of today's members, with whoever would move up for them.
 fn successors(luck: [Text], election: Election) -> Map<Text, Text> {
-  Map.of(term_of(election).roster.filled_seats(), seat => {
-    member = election.candidate(seat.holder).name
+  Map.of(sitting(election).filter(name => name != vacant), member => {
     after = with_luck(luck, with_departures(election.departures + [member], election))
     newcomer = term_of(after).departures.last()?.vacancy?.after()?.holder
     (member, newcomer.map(person => election.candidate(person).name) else "nobody")
@@ -196,7 +182,7 @@ test "with the same luck, the same people sit and move up in any order of the li
     rng.shuffle(edit reordered.lists)
 
     (first, second) = (with_luck(luck, original), with_luck(luck, reordered))
-    expect elected(first) == elected(second)
+    expect elected(first).sorted() == elected(second).sorted()
     expect successors(luck, first) == successors(luck, second)
   }
 }

@@ -1,4 +1,5 @@
 import ./election { Election, Gender }
+import ./results { elected }
 import ./samples { election_of, harbor_works }
 import ./typist { Typist, clear_line, down, escape, left, right, up }
 
@@ -130,8 +131,7 @@ test "the spaces in somebody's own name can be corrected" {
 // Who has seat 6 of Harbor Works, and the gender of Aylin Demir.
 fn seat_6_and_aylin(user: Typist) -> Text {
   election = user.official()
-  holder = election.candidate(user.app.desk.count.council.seats[5].holder)
-  "{holder.name}, {election.lists[0].candidates[1].gender.name}"
+  "{elected(election)[5]}, {election.lists[0].candidates[1].gender.name}"
 }
 
 test "a name that's typed without pressing w first changes no gender" {

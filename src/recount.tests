@@ -1,9 +1,8 @@
 import random
 import ./allocation { allocate }
 import ./committee { with_random_lots }
-import ./samples {
-  election_of, harbor_works, members, one_seat_election, random_election, with_departures,
-}
+import ./results { elected }
+import ./samples { election_of, harbor_works, one_seat_election, random_election, with_departures }
 import ./typist { Typist, down, escape, left }
 
 fn effect_of(official_votes: Size, trial_votes: Size) -> Text {
@@ -55,13 +54,13 @@ test "a trial names each candidate on the side that the two councils put them" (
 
     trial = with_random_lots(trial, edit rng)
     (real, tried) = (allocate(official), allocate(trial))
-    (before, after) = (members(official, real), members(trial, tried))
+    (before, after) = (elected(official), elected(trial))
     said = effect(trial, real, tried)
     (first, rest) = said.cut_text("would be elected")
     (coming, going) = if rest is some(others) { (first, others) } else { ("", first) }
     for name in trial.lists.flat_map(list => list.candidates.map(candidate => candidate.name)) {
-      expect coming.contains(name) == (after.contains(name) and not before.contains(name))
-      expect going.contains(name) == (before.contains(name) and not after.contains(name))
+      expect coming.contains(name) == (after.has(name) and not before.has(name))
+      expect going.contains(name) == (before.has(name) and not after.has(name))
     }
   }
 }
@@ -114,8 +113,8 @@ test "a trial applies the same departures, and compares who sits after them" {
 
   expect user.see("2{down}{down}v40\r3e{left}")
     .contains("Marta Silva (Shop Floor) departs, and holds no seat")
-  elected = user.see(left)
-  expect elected.contains("Result") and elected.contains("7 Eva Fischer")
+  result = user.see(left)
+  expect result.contains("Result") and result.contains("7 Eva Fischer")
 }
 
 test "a trial that elects the same people can have somebody else move up" {

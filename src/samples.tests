@@ -1,11 +1,8 @@
 // Elections for the tests of other modules.
 import random
-import ./allocation { allocate }
 import ./committee { draw_list, with_random_lots }
-import ./count { Count }
 import ./election { Candidate, CandidateList, Election, Gender, Minimum, SeatCount }
 import ./quotient { Votes }
-import ./term { Term, term_after }
 
 table gender_of(letter: Char) -> Gender {
   'w'  => :woman
@@ -82,11 +79,6 @@ pub fn random_level_shortfall(edit rng: random.Rng) -> Election {
 
   seats = 2 + rng.below(5)
   with_minimum(seats - rng.below(3), election_of(seats, lists))
-}
-
-// The holders' names, in the order of their seats.
-pub fn members(election: Election, count: Count) -> Text {
-  count.council.seats.map(seat => election.candidate(seat.holder).name).join(" ")
 }
 
 // An election with an exhausted list, a deciding tie and a replacement under each rule.
@@ -173,11 +165,6 @@ pub fn needless_lot_election() -> Election {
     ballot("Yard", 40, [("Yara", 'w')]),
   ]
   with_departures([], with_minimum(2, Election { seats: 2, lists }))
-}
-
-pub fn term_of(election: Election) -> Term {
-  term_after(election, allocate(election))
-    else panic("the count is paused, or the rule has no name")
 }
 
 // A finished count, after which some of the candidates depart. Their lots aren't drawn yet.

@@ -2,24 +2,16 @@ import random
 import ./allocation { allocate }
 import ./committee { draw_list, tied_lists }
 import ./lots { Draw }
+import ./results { holder_and_quotient, sitting, term_of, vacant }
 import ./samples {
-  election_of, harbor_works, one_seat_election, random_departures, term_of, with_departures,
-  with_minimum,
+  election_of, harbor_works, one_seat_election, random_departures, with_departures, with_minimum,
 }
 import ./term_model
-
-// A vacant seat has an empty name.
-fn sitting(election: Election) -> List<Text> {
-  term_of(election).roster.seats.map(seat => {
-    if seat is some(held) { election.candidate(held.holder).name } else { "" }
-  })
-}
 
 // Who holds the seat after these departures from Harbor Works, and by which quotient.
 fn holder_of(number: Size, departures: [Text]) -> Text {
   election = harbor_works(departures)
-  seat = term_of(election).roster.seats[number - 1] else return "nobody"
-  "{election.candidate(seat.holder).name}, {seat.quotient.division()}"
+  holder_and_quotient(election, term_of(election).roster.seats[number - 1])
 }
 
 test "a seat stays on its list while that has somebody waiting, even one who gave way" {
@@ -49,7 +41,7 @@ test "level lists wait for a lot, and a list without votes gets nothing" {
   expect tied_lists(election) == ["South", "West"] and term_of(election).departures.size == 1
 
   draw_list(edit election, "West")
-  for turn, name in ["Wim", "Sam", ""] {
+  for turn, name in ["Wim", "Sam", vacant] {
     expect sitting(with_departures(election.departures[..turn + 1], election)) == [name]
   }
 }

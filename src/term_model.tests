@@ -8,7 +8,7 @@ const scale = 2520
 
 data Runner { name: Text, list: Size, is_of_group: Bool }
 
-// A vacant seat has an empty name. `used` has a list's position once for each quotient that won.
+// `used` has a list's position once for each quotient that won.
 data State { seats: List<Text>, departed: List<Text>, used: List<Size> }
 
 // Each council is its members' names, in the order of their seats.
@@ -48,7 +48,7 @@ fn after_departing(election: Election, before: State, leaver: Text) -> List<Stat
   var state = copy before
   state.departed.push(leaver)
   seat = state.seats.find(leaver) else return [state]
-  state.seats[seat] = ""
+  state.seats[seat] = "(vacant)"
 
   all = runners(election)
   var waiting = all.filter(runner => {

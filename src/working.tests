@@ -1,8 +1,9 @@
 import random
 import ./committee { draw_list, with_random_lots }
+import ./results { elected, sitting, term_of, vacant }
 import ./samples {
-  election_of, eventful_election, harbor_works, members, one_seat_election, random_departures,
-  random_election, term_of, with_departures, with_minimum,
+  election_of, eventful_election, harbor_works, one_seat_election, random_departures,
+  random_election, with_departures, with_minimum,
 }
 import ./typist { Typist }
 
@@ -108,7 +109,7 @@ test "the printed table is the council, with the rule behind each replacement" (
   count = allocate(election)
   (_, some(listed)) = text(election).cut_text("Replacement under\n") else panic("there's no table")
   rows = listed.lines().map(row => row.words().list())
-  expect rows.map(row => row[1]).join(" ") == members(election, count)
+  expect rows.map(row => "{row[1]}") == elected(election)
 
   var rule_names = List<Text>.filled(rows.size, "")
   for step in count.steps {
@@ -298,9 +299,7 @@ test "the printed council of today is the one that was worked out, and fits the 
       .cut_text("Came in under\n").1
     else return
   expect listed.cut_text("\nSubstitutes\n").0.lines().map(row => "{row.words().list()[1]}")
-    == term_of(election).roster.seats.map(seat => {
-      if seat is some(held) { election.candidate(held.holder).name } else { "(vacant)" }
-    })
+    == sitting(election)
 }
 
 // The last column of the table of substitutes.
@@ -325,8 +324,7 @@ test "a substitute is whoever moves up if that member does depart next" (seed: u
 
   // The lots of the departures that are dropped here stay, and apply if their ties come up.
   election.departures.truncate(rng.below(election.departures.size + 1))
-  members =
-    term_of(election).roster.filled_seats().map(seat => election.candidate(seat.holder).name)
+  members = sitting(election).filter(name => name != vacant)
   listed = printed_substitutes(election)
   expect listed.size == members.size
   for row, member in members {
