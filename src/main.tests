@@ -9,8 +9,15 @@ import server/scenarios {
 import ./samples {
   ballot, eventful_election, harbor_works, needless_lot_election, rehearsed_election,
 }
+import ./typist { clear_line, down, escape, left, right }
 
+const saved_election = "vote/election.json"
 const leave_full_screen = "\x1b[?1049l"
+const interrupt = "\x03"  // Ctrl-C
+const try_warehouse_at_40 = "3r{down}{down}\r40\r"
+
+const changed_warning =
+  "NOT SAVED: something else changed election.json. Move it away to save ours."
 
 fn screen(program: HostProcess) -> Text {
   var pane = tui.Pane.new(80, 24, 0)
@@ -30,8 +37,28 @@ fn start() -> HostProcess {
   program
 }
 
+// Starts the program on a folder that already holds this election.
+fn open(election: Election) -> HostProcess {
+  write_file(saved_election, json.encode(election))
+  start()
+}
+
+fn printed_working() -> Text { run_command("vote --print").stdout }
+
+fn with_shop_floor_at(votes: Size) -> Election {
+  var election = harbor_works()
+  election.lists[0].votes = votes
+  election
+}
+
+fn with_a_fifth_list() -> Text {
+  var election = harbor_works()
+  election.lists.push(ballot("Canteen", 9, [("Ann Lee", 'w')]))
+  json.encode(election)
+}
+
 test "q and Ctrl-C put the terminal back, and only q is a success" with scenarios {
-  (key, exit_code) = each(("q", 0), ("\x03", 130))
+  (key, exit_code) = each(("q", 0), (interrupt, 130))
   scenarios.run(main, autostart: false, () => {
     program = start()
     program.type_text(key)
@@ -58,7 +85,7 @@ test "it says so if there's no terminal" with scenarios {
 
 test "--print writes the working, and needs no terminal" with scenarios {
   scenarios.run(main, autostart: false, () => {
-    write_file("vote/election.json", json.encode(eventful_election()))
+    write_file(saved_election, json.encode(eventful_election()))
     printed = run_command("vote --print")
     expect printed.exit_code == 0 and printed.stdout == working.text(eventful_election())
 
@@ -70,7 +97,7 @@ test "--print writes the working, and needs no terminal" with scenarios {
 test "an entry is saved at once, and is there after a kill" with scenarios {
   scenarios.run(main, autostart: false, () => {
     first = start()
-    press(first, "\x1b[B\r17\r", "council            17")
+    press(first, "{down}\r17\r", "council            17")
     first.signal(:kill)
     _ = first.wait_for_exit(2s)
     expect screen(start()).contains("council            17")
@@ -79,7 +106,7 @@ test "an entry is saved at once, and is there after a kill" with scenarios {
 
 test "an entry is there after a power cut" with scenarios {
   scenarios.run(main, autostart: false, () => {
-    press(start(), "\x1b[B\r17\r", "council            17")
+    press(start(), "{down}\r17\r", "council            17")
     power_loss()
     expect screen(start()).contains("council            17")
   })
@@ -89,7 +116,7 @@ test "a power cut during a save loses only an entry that wasn't shown yet" with 
   delay = 50ms * each(0..12)
   scenarios.run(main, autostart: false, () => {
     program = start()
-    press(program, "\x1b[B\r17\r", "council            17")
+    press(program, "{down}\r17\r", "council            17")
     set_disk_fault(:slow(100ms), optional: true)
     program.type_text("\r18\r")
     wait(delay)
@@ -97,25 +124,25 @@ test "a power cut during a save loses only an entry that wasn't shown yet" with 
     power_loss()
     set_disk_fault(:ok)
 
-    printed = run_command("vote --print").stdout
+    printed = printed_working()
     expect printed.contains("has 18 seats") or (printed.contains("has 17 seats") and not was_shown)
   })
 }
 
 test "a second window can't change an open election, though it can print it" with scenarios {
   scenarios.run(main, autostart: false, () => {
-    press(start(), "\x1b[B\r17\r", "council            17")
+    press(start(), "{down}\r17\r", "council            17")
     second = run_command("vote", has_terminal: true)
     expect second.exit_code == 1 and (second.stdout + second.stderr).contains("already open")
-    expect run_command("vote --print").stdout.contains("The council has 17 seats.")
+    expect printed_working().contains("The council has 17 seats.")
   })
 }
 
 test "a file that can't be understood is left alone" with scenarios {
   scenarios.run(main, autostart: false, () => {
-    write_file("vote/election.json", "shopping list")
+    write_file(saved_election, "shopping list")
     expect run_command("vote", has_terminal: true).exit_code == 1
-    expect read_file("vote/election.json") == "shopping list"
+    expect read_file(saved_election) == "shopping list"
   })
 }
 
@@ -127,7 +154,7 @@ test "a failed save is shown, and tried again until it works" with scenarios {
     press(program, "3p", "NOT PRINTED")
     main_host().edit_disk(disk => disk.free_bytes = 1_000_000)
     expect becomes_true(5s, () => not screen(program).contains("NOT SAVED"))
-    expect run_command("vote --print").stdout.starts_with("Works council election 2027")
+    expect printed_working().starts_with("Works council election 2027")
   })
 }
 
@@ -155,33 +182,31 @@ test "what's still unsaved is printed after a signal too" with scenarios {
 test "a save that failed is made up for at the end, with the real figures" with scenarios {
   is_stopped = each(false, true)
   scenarios.run(main, autostart: false, () => {
-    write_file("vote/election.json", json.encode(eventful_election()))
-    program = start()
+    program = open(eventful_election())
     main_host().edit_disk(disk => disk.free_bytes = 0)
     press(program, "2v130\r", "NOT SAVED")
     press(program, "3r\r10\r", "TRIAL RECOUNT")
-    expect run_command("vote --print").stdout.contains("A: 120 votes")
+    expect printed_working().contains("A: 120 votes")
 
     main_host().edit_disk(disk => disk.free_bytes = 1_000_000)
     if is_stopped { program.signal(:term) } else { program.type_text("q") }
     expect program.wait_for_exit(2s) == if is_stopped { 143 } else { 0 }
-    expect run_command("vote --print").stdout.contains("A: 130 votes")
+    expect printed_working().contains("A: 130 votes")
   })
 }
 
 test "a lot is kept and printed, and a trial touches only its own file" with scenarios {
   scenarios.run(main, autostart: false, () => {
-    write_file("vote/election.json", json.encode(eventful_election()))
-    program = start()
-    press(program, "3ed\x1b[B\rp", "working.txt")
-    saved = read_file("vote/election.json")
+    program = open(eventful_election())
+    press(program, "3ed{down}\rp", "working.txt")
+    saved = read_file(saved_election)
     press(program, "r\r10\rp", "recount.txt")
     program.type_text("q")
     expect program.wait_for_exit(2s) == 0
 
-    printed = run_command("vote --print").stdout
+    printed = printed_working()
     expect printed.contains("B was drawn") and read_file("vote/working.txt") == printed
-    expect read_file("vote/election.json") == saved
+    expect read_file(saved_election) == saved
 
     trial = read_file("vote/recount.txt") else ""
     expect trial.starts_with("TRIAL RECOUNT") and trial.contains("A: 10 votes")
@@ -190,9 +215,8 @@ test "a lot is kept and printed, and a trial touches only its own file" with sce
 
 test "a lot that went with an earlier one is still gone after reopening" with scenarios {
   scenarios.run(main, autostart: false, () => {
-    write_file("vote/election.json", json.encode(rehearsed_election()))
-    first = start()
-    first.type_text("3 uyd\x1b[B\rq")
+    first = open(rehearsed_election())
+    first.type_text("3 uyd{down}\rq")
     expect first.wait_for_exit(2s) == 0
 
     second = start()
@@ -203,9 +227,8 @@ test "a lot that went with an earlier one is still gone after reopening" with sc
 
 test "a list that's renamed still has its lot after reopening" with scenarios {
   scenarios.run(main, autostart: false, () => {
-    write_file("vote/election.json", json.encode(needless_lot_election()))
-    first = start()
-    first.type_text("3ed\x1b[B\r2\r\x15Works\rq")
+    first = open(needless_lot_election())
+    first.type_text("3ed{down}\r2\r{clear_line}Works\rq")
     expect first.wait_for_exit(2s) == 0
 
     second = start()
@@ -223,11 +246,11 @@ test "a saved election that has one person twice doesn't open, and is left alone
   saved = json.encode(election)
   command = each("vote", "vote --print")
   scenarios.run(main, autostart: false, () => {
-    write_file("vote/election.json", saved)
+    write_file(saved_election, saved)
     ended = run_command(command, has_terminal: true)
     expect ended.exit_code == 1
     expect (ended.stdout + ended.stderr).contains("{second} is already a candidate.")
-    expect read_file("vote/election.json") == saved
+    expect read_file(saved_election) == saved
   })
 }
 
@@ -241,46 +264,43 @@ test "a saved election with a departure that can't be doesn't open, and is left 
   saved = json.encode(election)
   command = each("vote", "vote --print")
   scenarios.run(main, autostart: false, () => {
-    write_file("vote/election.json", saved)
+    write_file(saved_election, saved)
     ended = run_command(command, has_terminal: true)
     expect ended.exit_code == 1 and (ended.stdout + ended.stderr).contains(reason)
-    expect read_file("vote/election.json") == saved
+    expect read_file(saved_election) == saved
   })
 }
 
 test "a departure is saved at once, and follows its person after reopening" with scenarios {
   scenarios.run(main, autostart: false, () => {
-    write_file("vote/election.json", json.encode(harbor_works()))
-    first = start()
+    first = open(harbor_works())
     press(first, "3x\ry", "Seat 1: Karl Brandt moves up for Jonas Weber")
-    expect run_command("vote --print").stdout.contains("Karl Brandt moves up for Jonas Weber")
+    expect printed_working().contains("Karl Brandt moves up for Jonas Weber")
 
-    press(first, "2\x1b[C\r\x15Jonas Webber\r-3e\x1b[D", "Seat 3: Karl Brandt moves up")
+    press(first, "2{right}\r{clear_line}Jonas Webber\r-3e{left}", "Seat 3: Karl Brandt moves up")
     first.type_text("q")
     expect first.wait_for_exit(2s) == 0
 
     second = start()
     press(second, "3   ", "Seat 3 goes to Jonas Webber")
-    press(second, "e\x1b[D", "Seat 3: Karl Brandt moves up for Jonas Webber")
-    press(second, "2\x1b[C\x1b[Bx", "The departure of Jonas Webber goes too.")
+    press(second, "e{left}", "Seat 3: Karl Brandt moves up for Jonas Webber")
+    press(second, "2{right}{down}x", "The departure of Jonas Webber goes too.")
     second.type_text("yq")
     expect second.wait_for_exit(2s) == 0
-    expect not run_command("vote --print").stdout.contains("Departures")
+    expect not printed_working().contains("Departures")
   })
 }
 
 test "a gender is saved once it's chosen" with scenarios {
   scenarios.run(main, autostart: false, () => {
-    program = open_harbor_works()
-    press(program, "2\x1b[C\x1b[Bg\x1b[B", "What is the gender of Aylin Demir")
+    program = open(harbor_works())
+    press(program, "2{right}{down}g{down}", "What is the gender of Aylin Demir")
     expect read_file(saved_election) == json.encode(harbor_works())
 
     press(program, "\r3e", "6 Eva Fischer")
-    expect run_command("vote --print").stdout.contains("Aylin Demir (man)")
+    expect printed_working().contains("Aylin Demir (man)")
   })
 }
-
-const try_warehouse_at_40 = "3r\x1b[B\x1b[B\r40\r"
 
 test "a trial's working has its warning at both ends, and its own council of today" with scenarios {
   warning = """
@@ -292,8 +312,8 @@ test "a trial's working has its warning at both ends, and its own council of tod
 
     """
   scenarios.run(main, autostart: false, () => {
-    program = open_harbor_works()
-    press(program, "3x{"\x1b[B".repeat(5)}\ry", "moves up for Omar Haddad")
+    program = open(harbor_works())
+    press(program, "3x{down.repeat(5)}\ry", "moves up for Omar Haddad")
     press(program, "{try_warehouse_at_40}p", "recount.txt")
 
     trial = read_file("vote/recount.txt") else panic("it wasn't printed")
@@ -310,15 +330,14 @@ test "adopted figures are saved at once, and are printed and reopened as the rea
     with scenarios {
   saved = json.encode(harbor_works())
   scenarios.run(main, autostart: false, () => {
-    write_file("vote/election.json", saved)
-    first = start()
+    first = open(harbor_works())
     press(first, "{try_warehouse_at_40}a", "Make these the real figures?")
-    expect read_file("vote/election.json") == saved
-    press(first, "\x1b", "a adopt")
-    expect read_file("vote/election.json") == saved
+    expect read_file(saved_election) == saved
+    press(first, escape, "a adopt")
+    expect read_file(saved_election) == saved
 
     press(first, "ay", "The figures are adopted")
-    expect run_command("vote --print").stdout.contains("Warehouse: 40 votes")
+    expect printed_working().contains("Warehouse: 40 votes")
     expect read_file("vote/working.txt") is none and read_file("vote/recount.txt") is none
 
     press(first, "p", "working.txt")
@@ -333,8 +352,7 @@ test "adopted figures are saved at once, and are printed and reopened as the rea
 
 test "adopting leaves both printouts as they were" with scenarios {
   scenarios.run(main, autostart: false, () => {
-    write_file("vote/election.json", json.encode(harbor_works()))
-    program = start()
+    program = open(harbor_works())
     press(program, "3p", "working.txt")
     press(program, "{try_warehouse_at_40}p", "recount.txt")
     real = read_file("vote/working.txt") else panic("it wasn't printed")
@@ -351,12 +369,11 @@ test "stopping the program at the question adopts nothing" with scenarios {
   saved = json.encode(harbor_works())
   is_signal = each(false, true)
   scenarios.run(main, autostart: false, () => {
-    write_file("vote/election.json", saved)
-    program = start()
+    program = open(harbor_works())
     press(program, "{try_warehouse_at_40}a", "Make these the real figures?")
-    if is_signal { program.signal(:term) } else { program.type_text("\x03") }
+    if is_signal { program.signal(:term) } else { program.type_text(interrupt) }
     expect program.wait_for_exit(2s) == if is_signal { 143 } else { 130 }
-    expect read_file("vote/election.json") == saved
+    expect read_file(saved_election) == saved
   })
 }
 
@@ -365,8 +382,7 @@ test "a power cut while adopting leaves all of the new figures, or none" with sc
   var adopted = harbor_works()
   (adopted.lists[0].votes, adopted.lists[2].votes) = (70, 40)
   scenarios.run(main, autostart: false, () => {
-    write_file("vote/election.json", json.encode(harbor_works()))
-    program = start()
+    program = open(harbor_works())
     press(program, "{try_warehouse_at_40}r\r70\ra", "Make these the real figures?")
     set_disk_fault(:slow(100ms), optional: true)
     program.type_text("y")
@@ -375,39 +391,17 @@ test "a power cut while adopting leaves all of the new figures, or none" with sc
     power_loss()
     set_disk_fault(:ok)
 
-    printed = run_command("vote --print").stdout
+    printed = printed_working()
     expect printed == working.text(adopted)
       or (printed == working.text(harbor_works()) and not was_shown)
   })
-}
-
-const saved_election = "vote/election.json"
-
-const changed_warning =
-  "NOT SAVED: something else changed election.json. Move it away to save ours."
-
-fn with_shop_floor_at(votes: Size) -> Election {
-  var election = harbor_works()
-  election.lists[0].votes = votes
-  election
-}
-
-fn with_a_fifth_list() -> Text {
-  var election = harbor_works()
-  election.lists.push(ballot("Canteen", 9, [("Ann Lee", 'w')]))
-  json.encode(election)
-}
-
-fn open_harbor_works() -> HostProcess {
-  write_file(saved_election, json.encode(harbor_works()))
-  start()
 }
 
 test "a saved election that something else changed is left alone, and ours is printed"
     with scenarios {
   theirs = each(with_a_fifth_list(), "\{ half", "")
   scenarios.run(main, autostart: false, () => {
-    program = open_harbor_works()
+    program = open(harbor_works())
     write_file(saved_election, theirs)
     press(program, "2v80\r", changed_warning)
     wait(3s)
@@ -422,7 +416,7 @@ test "a saved election that something else changed is left alone, and ours is pr
 
 test "ours is saved once the other is moved away, and again if it's deleted" with scenarios {
   scenarios.run(main, autostart: false, () => {
-    program = open_harbor_works()
+    program = open(harbor_works())
     write_file(saved_election, with_a_fifth_list())
     press(program, "2v80\r", changed_warning)
     remove_file(saved_election)
@@ -438,7 +432,7 @@ test "ours is saved once the other is moved away, and again if it's deleted" wit
 
 test "a folder that has gone isn't made again, and the election is printed" with scenarios {
   scenarios.run(main, autostart: false, () => {
-    program = open_harbor_works()
+    program = open(harbor_works())
     remove_file(saved_election)
     main_host().edit_disk(disk => disk.folders.retain((name, _) => not name.ends_with("vote")))
     press(program, "2v80\r3p", "NOT PRINTED")
@@ -455,7 +449,7 @@ test "a folder that has gone isn't made again, and the election is printed" with
 
 test "an entry that a restored backup replaced is printed at the end" with scenarios {
   scenarios.run(main, autostart: false, () => {
-    program = open_harbor_works()
+    program = open(harbor_works())
     press(program, "2v80\r", "Shop Floor             80")
     write_file(saved_election, json.encode(harbor_works()))
     program.type_text("q")
@@ -489,7 +483,7 @@ test "whatever happens to the saved election, no version is lost without a word"
     with scenarios {
   opened = json.encode(harbor_works())
   scenarios.run(main, autostart: false, () => {
-    program = open_harbor_works()
+    program = open(harbor_works())
     var rng = random.new(seed), ours = harbor_works(), theirs: Text? = none
     var has_been_saved = false
     for turn in 1..=rng.below(8) {
@@ -520,11 +514,11 @@ test "whatever happens to the saved election, no version is lost without a word"
       expect theirs is none or read_file(saved_election) == theirs
     }
 
-    (key, exit_code) = [("q", 0), ("\x03", 130), ("", 143)][rng.below(3)]
+    (key, exit_code) = [("q", 0), (interrupt, 130), ("", 143)][rng.below(3)]
     if key == "" { program.signal(:term) } else { program.type_text(key) }
     if theirs is none {
       expect program.wait_for_exit(2s) == exit_code
-      expect run_command("vote --print").stdout == working.text(ours)
+      expect printed_working() == working.text(ours)
     } else {
       expect program.wait_for_exit(2s) == if key == "" { 143 } else { 1 }
       expect program.stdout().contains(storage.encode(ours)) and read_file(saved_election) == theirs
@@ -535,7 +529,7 @@ test "whatever happens to the saved election, no version is lost without a word"
 test "a change that comes while a slow save waits for the disk is left alone too" with scenarios {
   delay = 25ms + 50ms * each(0..8)
   scenarios.run(main, autostart: false, () => {
-    program = open_harbor_works()
+    program = open(harbor_works())
     set_disk_fault(:slow(100ms))
     program.type_text("2v80\r")
     wait(delay)
