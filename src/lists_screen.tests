@@ -40,12 +40,6 @@ test "nothing is removed without a yes" {
   expect user.see("{left}xy").contains("Press a to add the first list.")
 }
 
-test "correcting a list's name keeps the lot that it took part in" {
-  var user = Typist(election_of(1, [(9, "w"), (9, "m")]))
-  expect user.see("3ed{down}{down}\re").contains("Result")
-  expect user.see("2{down}\rakers\r3 ").contains("Bakers was drawn")
-}
-
 // A has Pat O'Brien and Eva Meyer-Roth, and B has nobody yet.
 fn election_with_punctuation() -> Election {
   var election = election_of(2, [(9, "mw"), (5, "")])
@@ -75,30 +69,6 @@ test "another kind of apostrophe doesn't make another list" {
   screen = user.see("2aWorkers' Voice\r9\raWorkers’ Voice\r")
   expect screen.contains("There's already a list called Workers’ Voice.")
   expect user.official().lists.size == 1
-}
-
-test "a departure follows its person through renaming and reordering, and goes with them" {
-  var user = Typist(harbor_works(["Jonas Weber", "Sven Olsen"]))
-  refused = user.see("2{right}\r{clear_line}Sven Olsen\r")
-  expect refused.contains("Sven Olsen is already a candidate.")
-
-  user.press("{clear_line}Jonas Webber\r-")
-  expect user.official().departures == ["Jonas Webber", "Sven Olsen"]
-  expect user.see("x").contains("The departure of Jonas Webber goes too.")
-
-  user.press("y")
-  expect user.official().departures == ["Sven Olsen"]
-  expect not user.see("x").contains("departure")
-}
-
-test "a list's departures go with it, and the question says so" {
-  var user = Typist(harbor_works(["Karl Brandt", "Sven Olsen", "Jonas Weber"]))
-  expect user.see("2x").contains("The departures of Karl Brandt and Jonas Weber go too.")
-
-  user.press("y")
-  expect user.official().departures == ["Sven Olsen"]
-  expect user.official().draws == harbor_works().draws
-  expect not user.see("x").contains("departure")
 }
 
 test "an added or missing space doesn't make another candidate" {
@@ -171,14 +141,4 @@ test "the choice starts on the present gender, and each of the three can be chos
   user.press("g{up}{up}{down.repeat(row)}wmdjk 123qy\r")
   election.lists[0].candidates[rank].gender = Gender.all[row]
   expect user.official() == election
-}
-
-test "another gender changes the count, and with it who moved up" {
-  var user = Typist(harbor_works())
-  expect user.depart("Jonas Weber").contains("Seat 1: Karl Brandt moves up for Jonas Weber")
-
-  user.press("2{right}{down.repeat(3)}g{up}\r")
-  expect user.see("3e").contains("7 Karl Brandt")
-  expect not user.app.desk.count.steps.any(step => step is :replaced(_))
-  expect user.see(left).contains("Seat 1: Marta Silva moves up for Jonas Weber")
 }

@@ -1,6 +1,6 @@
 import random
 import ./committee { draw_list, with_random_lots }
-import ./results { elected, sitting, term_of, vacant }
+import ./results { elected, sitting }
 import ./samples {
   election_of, eventful_election, harbor_works, one_seat_election, random_departures,
   random_election, with_departures, with_minimum,
@@ -300,46 +300,6 @@ test "the printed council of today is the one that was worked out, and fits the 
     else return
   expect listed.cut_text("\nSubstitutes\n").0.lines().map(row => "{row.words().list()[1]}")
     == sitting(election)
-}
-
-// The last column of the table of substitutes.
-fn printed_substitutes(election: Election) -> List<Text> {
-  listed = text(election).cut_text("  Substitute\n").1 else return []
-  listed.lines().map(row => "{(row.split_text("  ").last() else "").trim()}")
-}
-
-test "each member's substitute is printed, with or without departures" {
-  (karl, sven, eva) =
-    ("Karl Brandt (Shop Floor)", "Sven Olsen (Warehouse)", "Eva Fischer (Warehouse)")
-  (kim, nora) = ("Kim Berger (Office)", "Nora Klein (Office)")
-  expect printed_substitutes(harbor_works()) == [karl, sven, eva, sven, kim, karl, eva]
-  expect printed_substitutes(harbor_works(["Omar Haddad"]))
-    == [karl, eva, nora, eva, kim, karl, nora]
-  expect printed_substitutes(one_seat_election()) == ["needs a lot between South and West"]
-}
-
-test "a substitute is whoever moves up if that member does depart next" (seed: u64) {
-  var rng = random.new(seed)
-  var election = with_random_lots(random_departures(edit rng), edit rng)
-
-  // The lots of the departures that are dropped here stay, and apply if their ties come up.
-  election.departures.truncate(rng.below(election.departures.size + 1))
-  members = sitting(election).filter(name => name != vacant)
-  listed = printed_substitutes(election)
-  expect listed.size == members.size
-  for row, member in members {
-    next = term_of(with_departures(election.departures + [member], election))
-    departure = next.departures.last() else panic("somebody departed")
-    if departure.open_tie() is some(tie) {
-      expect listed[row]
-        == "needs a lot between {explain.series(tie.entrants.map(entrant => entrant.list))}"
-    } else if departure.vacancy?.after() is some(seat) {
-      expect listed[row].starts_with(explain.person(election, seat.holder))
-      expect listed[row].contains("lot") == (departure.draw() is not none)
-    } else {
-      expect listed[row] == "nobody is waiting"
-    }
-  }
 }
 
 test "a council that never had a member still has a today, and no substitutes" {

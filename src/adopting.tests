@@ -2,6 +2,7 @@
 import random
 import ./allocation { allocate }
 import ./committee { tied_lists, with_random_lots }
+import ./election { Election }
 import ./results { elected, sitting }
 import ./samples { election_of, harbor_works, one_seat_election, random_departures }
 import ./typist { Typist, down, escape, left }
