@@ -175,10 +175,10 @@ test "the question names just those who then come and go, whatever the trial's l
     for _ in 0..rng.below(6) { user.press(["{left}", "uy", "ed{down}\r"][rng.below(3)]) }
     said = question(user.see("a"))
     user.press("y")
-    expect user.official() == expected and user.app.desk.count == allocate(expected)
+    expect user.official() == expected and user.app.desk.shown().count == allocate(expected)
     expect user.app.desk.trial is none and user.app.position == user.app.last_position()
 
-    is_paused = user.app.desk.paused_at() is not none
+    is_paused = user.app.desk.shown().paused_at() is not none
     expect said.contains("lots would have to be drawn") == is_paused
     if is_paused { continue }
 

@@ -59,14 +59,14 @@ pub fn App.open(edit self, screen: Screen) {
 }
 
 // Where the count's result is, or the tie that it's paused at.
-pub fn App.ending_position(self) -> Size { @desk.count.steps.size + 1 }
+pub fn App.ending_position(self) -> Size { @desk.shown().count.steps.size + 1 }
 
 pub fn App.last_position(self) -> Size {
-  term = @desk.term else return @ending_position()
+  term = @desk.shown().term else return @ending_position()
   @ending_position() + term.step_count() + if term.has_outcome() { 1 } else { 0 }
 }
 
-pub fn App.current_step(self) -> read Step? { @desk.count.steps.get(@position - 1) }
+pub fn App.current_step(self) -> read Step? { @desk.shown().count.steps.get(@position - 1) }
 
 pub fn App.go_to(edit self, position: Size) {
   require position <= @last_position()
@@ -81,12 +81,14 @@ fn App.return_to_step(edit self) {
 }
 
 pub fn App.ask(edit self, field: Field) {
-  @dialog = :prompt(Prompt { field, text: field.initial_text(@desk.official) })
+  @dialog = :prompt(Prompt { field, text: field.initial_text(@desk.official.election) })
 }
 
 // An answer that's refused stays in its prompt, with the reason.
 pub fn App.answer(edit self, prompt: Prompt) {
-  claim if prompt.field is :trial_votes(_) { @desk.official == (old @desk).official }
+  claim if prompt.field is :trial_votes(_) {
+    @desk.official.election == (old @desk).official.election
+  }
 
   @enter(prompt.field, prompt.text) catch refusal {
     @dialog = :prompt(Prompt { ..prompt, problem: refusal.message })
@@ -96,10 +98,11 @@ pub fn App.answer(edit self, prompt: Prompt) {
   @dialog = :closed
   match prompt.field {
     :new_list => {
-      @selected_list = @desk.official.lists.size - 1
+      @selected_list = @desk.official.election.lists.size - 1
       @ask(:votes(@selected_list))
     }
-    :new_candidate(list, _) => @selected_rank = @desk.official.lists[list].candidates.size - 1
+    :new_candidate(list, _) =>
+      @selected_rank = @desk.official.election.lists[list].candidates.size - 1
     :trial_votes(_) => @go_to(@last_position())
     else => {}
   }
@@ -133,17 +136,17 @@ pub fn App.adopt_trial(edit self) {
   require @desk.trial is not none
 
   // Every list gets the votes that the trial showed, and the trial ends.
-  spec real = (old @desk).official
-  spec tried = (old @desk).shown()
-  claim @desk.official.lists.map(list => list.votes) == tried.lists.map(list => list.votes)
+  spec real = (old @desk).official.election
+  spec tried = (old @desk).shown().election
+  claim @desk.official.election.lists.map(list => list.votes) == tried.lists.map(list => list.votes)
   claim @desk.trial is none
 
   // Nothing else that we entered changes: no rule, candidate, lot or departure.
-  claim Election { ..@desk.official, lists: real.lists } == real
-  claim @desk.official.lists.map(list => (list.name, list.candidates))
+  claim Election { ..@desk.official.election, lists: real.lists } == real
+  claim @desk.official.election.lists.map(list => (list.name, list.candidates))
     == real.lists.map(list => (list.name, list.candidates))
 
-  adopted = @desk.official.with_votes_of(@desk.shown())
+  adopted = @desk.official.election.with_votes_of(@desk.shown().election)
   @desk.end_trial()
   @adjust((edit election) => election = adopted)
   @go_to(@last_position())
@@ -167,7 +170,7 @@ pub fn App.change_group(edit self) {
 pub fn App.ask_gender(edit self, person: Person) {
   claim identical(@desk, old @desk)
 
-  @dialog = :gender(person, Int(@desk.official.candidate(person).gender))
+  @dialog = :gender(person, Int(@desk.official.election.candidate(person).gender))
 }
 
 pub fn App.set_gender(edit self, person: Person, gender: Gender) {
@@ -192,17 +195,19 @@ spec fn is_about(removal: Removal, steps: [Step], departure: Departure) -> Bool 
 
 pub fn App.remove(edit self, removal: Removal) {
   // Taking back a lot keeps just the lots that the count on the screen used before it.
-  spec steps = (old @desk).count.steps
+  spec steps = (old @desk).shown().count.steps
   claim if removal is :draw(draw) and steps.find(:drawn(draw)) is some(at) {
-    every lot: Draw { @desk.shown().draws.has(lot) == steps[..at].has(:drawn(lot)) }
+    every lot: Draw {
+      @desk.shown().election.draws.has(lot) == steps[..at].has(:drawn(lot))
+    }
   }
 
   // Taking back a departure, or its lot, keeps the count's lots and those of earlier departures.
-  claim if (old @desk).term is some(term)
+  claim if (old @desk).shown().term is some(term)
       and term.departures.find_where(departure => is_about(removal, steps, departure))
         is some(turn) {
     every lot: Draw {
-      @desk.shown().draws.has(lot)
+      @desk.shown().election.draws.has(lot)
         == (steps.has(:drawn(lot))
           or any earlier in term.departures[..turn] { earlier.draw() == lot })
     }
@@ -212,7 +217,7 @@ pub fn App.remove(edit self, removal: Removal) {
     :list(list) => @adjust((edit election) => election.remove_list(list))
     :candidate(person) => @adjust((edit election) => election.remove_candidate(person))
     :draw(draw) => {
-      kept = @desk.draws_before(draw)
+      kept = @desk.shown().draws_before(draw)
       @adjust((edit election) => election.draws = kept)
       @return_to_step()
     }
@@ -226,9 +231,9 @@ pub fn App.remove(edit self, removal: Removal) {
 fn App.take_back_departure(edit self, leaver: Person) {
   require @desk.trial is none
 
-  earlier_steps = @desk.term_steps().find_where(step => step.departure().leaver == leaver)
+  earlier_steps = @desk.shown().term_steps().find_where(step => step.departure().leaver == leaver)
     else panic("a departure is taken back on its step")
-  kept = @desk.draws_before_departure_of(leaver)
+  kept = @desk.shown().draws_before_departure_of(leaver)
   @adjust((edit election) => {
     name = election.candidate(leaver).name
     election.departures.retain(other => other != name)
@@ -248,7 +253,7 @@ pub fn App.record_draw(edit self, draw: Draw) {
 pub fn App.record_departure(edit self, leaver: Person) {
   require @desk.obstacle_to_departure() is none
 
-  position = @ending_position() + @desk.term_steps().size + 1
+  position = @ending_position() + @desk.shown().term_steps().size + 1
   @adjust((edit election) => election.departures.push(election.candidate(leaver).name))
   @go_to(position)
   @dialog = :closed

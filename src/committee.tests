@@ -1,17 +1,12 @@
 // Draws lots for the tests of other modules, as a committee would.
 import random
-import ./allocation { allocate }
+import ./counted { CountedElection }
 import ./election { Election }
 import ./lots { Draw, Tie }
-import ./term { term_after }
 
-// The tie that the count or a departure is waiting for.
-pub fn open_tie(election: Election) -> Tie? {
-  count = allocate(election)
-  count.paused_at else term_after(election, count)?.paused_at()
-}
+fn open_tie(election: Election) -> Tie? { CountedElection(election).paused_at() }
 
-// The names of the lists in that tie.
+// The lists that the count or a departure is waiting for a lot between.
 pub fn tied_lists(election: Election) -> List<Text> {
   open_tie(election)?.entrants.map(entrant => entrant.list) else []
 }

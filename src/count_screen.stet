@@ -27,7 +27,7 @@ data Scene {
 }
 
 pub fn show(edit app: App, height: Size) {
-  term_steps = app.desk.term_steps()
+  term_steps = app.desk.shown().term_steps()
   past_ending = max(app.position - app.ending_position(), 0)
   var scene = if past_ending == 0 {
     count_scene(app)
@@ -35,7 +35,7 @@ pub fn show(edit app: App, height: Size) {
     term_scene(app, term_steps, past_ending)
   }
 
-  var reached = Progress.after(app.desk.count.steps.first_items(app.position))
+  var reached = Progress.after(app.desk.shown().count.steps.first_items(app.position))
   reached.follow(term_steps.first_items(past_ending))
   if app.desk.comparison() is some(trial) {
     if app.position == app.last_position() { scene.told.detail += " {trial.effect}" }
@@ -45,7 +45,7 @@ pub fn show(edit app: App, height: Size) {
 
   ui.row(() => {
     quotients(edit app, reached, scene, term_steps)
-    council(app.desk.shown(), reached, scene, app.position)
+    council(app.desk.shown().election, reached, scene, app.position)
   })
 
   ui.label(" {if past_ending == 0 { legend } else { term_legend }}", style: ui.theme().muted)
@@ -59,16 +59,16 @@ pub fn show(edit app: App, height: Size) {
 }
 
 fn count_scene(app: App) -> Scene {
-  election = app.desk.shown()
+  election = app.desk.shown().election
   if app.position == 0 { return Scene { told: explain.opening(election) } }
   if app.current_step() is some(step) {
-    title = "Step {app.position} of {app.desk.count.steps.size}"
+    title = "Step {app.position} of {app.desk.shown().count.steps.size}"
     return Scene { ..scene_of(election, step), title }
   }
 
   Scene {
-    told: explain.ending(election, app.desk.count),
-    quotients: if app.desk.count.paused_at is some(tie) { tied(election, tie) } else { [] },
+    told: explain.ending(election, app.desk.shown().count),
+    quotients: if app.desk.shown().count.paused_at is some(tie) { tied(election, tie) } else { [] },
   }
 }
 
@@ -87,8 +87,8 @@ fn scene_of(election: Election, step: Step) -> Scene {
 
 // The departures' steps are numbered from 1, and today's council comes after the last.
 fn term_scene(app: App, steps: [TermStep], number: Size) -> Scene {
-  election = app.desk.shown()
-  term = app.desk.term else panic("only a term has positions past the count's ending")
+  election = app.desk.shown().election
+  term = app.desk.shown().term else panic("only a term has positions past the count's ending")
   step = steps.get(number - 1) else return Scene { told: explain_term.today(election, term) }
   var scene = Scene {
     told: explain_term.step(election, step),
@@ -123,10 +123,10 @@ fn tied(election: Election, tie: Tie) -> List<Quotient> {
 }
 
 fn quotients(edit app: App, reached: Progress, scene: Scene, term_steps: [TermStep]) {
-  election = app.desk.shown()
+  election = app.desk.shown().election
   list = app.list_in_view else scene.quotients.first()?.list else 0
   divisor = app.divisor_in_view else scene.quotients.first()?.divisor else reached.divisor_count()
-  row_count = quotient_table.count_rows(election, app.desk.count, term_steps)
+  row_count = quotient_table.count_rows(election, app.desk.shown().count, term_steps)
   ui.panel("Quotients", width: :percent(58), () => ui.with_size((width, height) => {
     page = quotient_table.page(election, reached, row_count, list, divisor, (width, height))
     ui.canvas((edit frame) => page.draw(edit frame, election, reached, scene.quotients))
@@ -189,7 +189,7 @@ fn explanation(title: Str, told: Explanation, position: Size, height: Size) {
 
 fn lot_keys(edit app: App, scene: Scene) {
   if app.position == app.last_position()
-      and app.desk.paused_at() is some(tie)
+      and app.desk.shown().paused_at() is some(tie)
       and ui.is_pressed(:char('d'), help: "enter the draw") {
     app.dialog = :lot(tie, 0)
   }
@@ -211,7 +211,8 @@ fn stepping_keys(edit app: App) {
 }
 
 fn recount_keys(edit app: App) {
-  if not app.desk.shown().lists.is_empty() and ui.is_pressed(:char('r'), help: "try a recount") {
+  if not app.desk.shown().election.lists.is_empty()
+      and ui.is_pressed(:char('r'), help: "try a recount") {
     app.dialog = :recount(0)
   }
 
@@ -237,7 +238,7 @@ fn departure_keys(edit app: App, scene: Scene) {
 }
 
 fn substitutes_key(edit app: App) {
-  if app.desk.term is some(term)
+  if app.desk.shown().term is some(term)
       and term.paused_at() is none
       and ui.is_pressed(:char('b'), help: "substitutes") {
     app.dialog = :substitutes

@@ -43,7 +43,8 @@ test "no departure is recorded during a pause or a trial, or with nobody left" {
   var user = Typist(election)
   expect not user.see(keys).contains("record a departure") and user.see("x").contains(reason)
   user.press("\ry")
-  expect user.official() == election and user.app.desk.shown().departures == election.departures
+  expect user.official() == election
+    and user.app.desk.shown().election.departures == election.departures
 }
 
 test "a departure follows its person through renaming and reordering, and goes with them" {
@@ -76,7 +77,7 @@ test "another gender changes the count, and with it who moved up" {
 
   user.press("2{right}{down.repeat(3)}g{up}\r")
   expect user.see("3e").contains("7 Karl Brandt")
-  expect not user.app.desk.count.steps.any(step => step is :replaced(_))
+  expect not user.app.desk.shown().count.steps.any(step => step is :replaced(_))
   expect user.see(left).contains("Seat 1: Marta Silva moves up for Jonas Weber")
 }
 
@@ -116,7 +117,7 @@ test "no departure is taken back in a trial" {
   expect not user.see("3r\r73\rs{" ".repeat(12)}").contains("undo")
   expect user.see("u").contains("A departure can't be taken back in a trial.")
   user.press("y")
-  expect user.app.desk.shown().departures == ["Marta Silva"]
+  expect user.app.desk.shown().election.departures == ["Marta Silva"]
 }
 
 test "taking back a departure or its lot keeps just the lots used before it" (seed: u64) {
@@ -136,10 +137,10 @@ test "taking back a departure or its lot keeps just the lots used before it" (se
       user.app.go_to(count.steps.size + 2 + at)
       question = user.see("u")
       user.press("y")
-      expect Set.of(user.official().draws) == used and user.app.desk.count == count
+      expect Set.of(user.official().draws) == used and user.app.desk.shown().count == count
       match step {
         :drawn(_, draw) => {
-          expect user.app.desk.paused_at() == draw.tie
+          expect user.app.desk.shown().paused_at() == draw.tie
           expect user.official().departures == election.departures
         }
         :departed(departure) => {

@@ -2,7 +2,7 @@
 import unicode
 import extra/term_ui as ui
 import ./app { App, Prompt, Removal }
-import ./desk { Desk }
+import ./counted { CountedElection }
 import ./election { Election, Gender, Person }
 import ./explain
 import ./explain_term
@@ -37,7 +37,7 @@ fn framed(edit app: App, title: Str, content: fn(edit App)) {
 
 fn text_prompt(edit app: App, take prompt: Prompt) {
   framed(edit app, "Type the answer, then press Enter", (edit state) => {
-    ui.text(prompt.field.question(state.desk.shown()))
+    ui.text(prompt.field.question(state.desk.shown().election))
     is_submitted = ui.text_input("answer", edit prompt.text)
     if not prompt.problem.is_empty() { ui.text(prompt.problem, style: ui.theme().error) }
     if is_submitted { state.answer(prompt) } else { state.dialog = :prompt(prompt) }
@@ -45,7 +45,7 @@ fn text_prompt(edit app: App, take prompt: Prompt) {
 }
 
 fn confirm_removal(edit app: App, removal: Removal) {
-  election = app.desk.official
+  election = app.desk.official.election
   question = match removal {
     :list(list) => "Remove {election.lists[list].name}, with its votes and candidates?"
       + lost_departures(
@@ -53,8 +53,8 @@ fn confirm_removal(edit app: App, removal: Removal) {
       )
     :candidate(person) => "Remove {explain.person(election, person)}?"
       + lost_departures(election.departures.filter(name => name == election.candidate(person).name))
-    :draw(draw) => take_back_question(app.desk, draw)
-    :departure(leaver) => take_back_departure_question(app.desk, leaver)
+    :draw(draw) => take_back_question(app.desk.shown(), draw)
+    :departure(leaver) => take_back_departure_question(app.desk.shown(), leaver)
   }
 
   framed(edit app, "Remove", (edit state) => {
@@ -71,26 +71,26 @@ fn lost_departures(leavers: [Text]) -> Text {
   }
 }
 
-fn take_back_question(desk: Desk, draw: Draw) -> Text {
+fn take_back_question(shown: CountedElection, draw: Draw) -> Text {
   question = "Take back the entry that {draw.list()} was drawn?"
-  others = count_lots(desk) - desk.draws_before(draw).size - 1
+  others = count_lots(shown) - shown.draws_before(draw).size - 1
   if others == 0 { return question }
   "{question}\n{explain.counted(others, "other lot is", "other lots are")} taken back with it."
 }
 
-fn take_back_departure_question(desk: Desk, leaver: Person) -> Text {
-  going = count_lots(desk) - desk.draws_before_departure_of(leaver).size
+fn take_back_departure_question(shown: CountedElection, leaver: Person) -> Text {
+  going = count_lots(shown) - shown.draws_before_departure_of(leaver).size
   lots = if going == 0 { "No lot goes" } else { explain.counted(going, "lot goes", "lots go") }
-  "Take back the departure of {explain.person(desk.shown(), leaver)}?\n{lots} with it."
+  "Take back the departure of {explain.person(shown.election, leaver)}?\n{lots} with it."
 }
 
 // A file that was edited by hand may have the same lot twice.
-fn count_lots(desk: Desk) -> Size { Set.of(desk.shown().draws).size }
+fn count_lots(shown: CountedElection) -> Size { Set.of(shown.election.draws).size }
 
 // It starts on the present gender, so that a name that's typed by mistake changes nothing.
 fn choose_gender(edit app: App, person: Person, row: Size) {
   framed(edit app, "Gender", (edit state) => {
-    ui.text("What is the gender of {explain.person(state.desk.official, person)}?")
+    ui.text("What is the gender of {explain.person(state.desk.official.election, person)}?")
     selected = choose(Gender.all.map(gender => "{gender.name}"), row)
     state.dialog = :gender(person, selected)
     if ui.is_pressed(:enter, help: "choose") { state.set_gender(person, Gender.all[selected]) }
@@ -99,7 +99,7 @@ fn choose_gender(edit app: App, person: Person, row: Size) {
 
 // The first row chooses nobody, so that a stray Enter can't settle the tie.
 fn enter_lot(edit app: App, tie: Tie, row: Size) {
-  election = app.desk.shown()
+  election = app.desk.shown().election
   choices = ["Not drawn yet"]
     + tie.entrants.map(entrant => choice_name(election, election.list_of(entrant)))
   framed(edit app, "Which list was drawn?", (edit state) => {
@@ -113,7 +113,7 @@ fn enter_lot(edit app: App, tie: Tie, row: Size) {
 }
 
 fn choose_recount(edit app: App, list: Size) {
-  election = app.desk.shown()
+  election = app.desk.shown().election
   choices = List.filled_by(election.lists.size, index => {
     "{choice_name(election, index)} ({election.lists[index].votes})"
   })
@@ -143,12 +143,12 @@ fn confirm_adoption(edit app: App, adoption: Adoption) {
 }
 
 fn choose_leaver(edit app: App, row: Size) {
-  election = app.desk.official
+  election = app.desk.official.election
   departed = Set.of(election.departures)
   people = election.people().filter(person => not departed.has(election.candidate(person).name))
   framed(edit app, "Who declines or leaves?", (edit state) => {
     selected = ui.list("choices", people.size, row, height: choices_height(people.size), index => {
-      ui.label(with_seat(state.desk, people[index]))
+      ui.label(with_seat(state.desk.shown(), people[index]))
     })
 
     state.dialog = :leaver(selected)
@@ -158,23 +158,23 @@ fn choose_leaver(edit app: App, row: Size) {
 
 fn confirm_departure(edit app: App, leaver: Person) {
   framed(edit app, "Record a departure", (edit state) => {
-    ui.text("Record the departure of {with_seat(state.desk, leaver)}?")
+    ui.text("Record the departure of {with_seat(state.desk.shown(), leaver)}?")
     if ui.is_pressed(:char('y'), help: "yes") { state.record_departure(leaver) }
   })
 }
 
 // Such as "Ann Lee (Office), seat 3", if that's where she sits today.
-fn with_seat(desk: Desk, person: Person) -> Text {
-  named = explain.person(desk.shown(), person)
-  index = desk.term?.roster.seat_of(person) else return named
+fn with_seat(shown: CountedElection, person: Person) -> Text {
+  named = explain.person(shown.election, person)
+  index = shown.term?.roster.seat_of(person) else return named
   "{named}, seat {index + 1}"
 }
 
 // Only the substitutes that are in sight are worked out.
 fn substitutes(edit app: App) {
   framed(edit app, "Substitutes", (edit state) => {
-    election = state.desk.shown()
-    term = state.desk.term else panic("substitutes are only offered in a term")
+    election = state.desk.shown().election
+    term = state.desk.shown().term else panic("substitutes are only offered in a term")
     positions = term.roster.filled_positions()
     if positions.is_empty() { return ui.text(explain_term.nobody_sits) }
 

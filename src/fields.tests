@@ -36,8 +36,8 @@ test "no change of a name alters who sits, or settles or reopens a tie" (seed: u
         expect refusal.message.contains("already")
       }
 
-      expect desk.count.council.seats == before.council.seats
-      expect desk.count.steps.size == before.steps.size
+      expect desk.shown().count.council.seats == before.council.seats
+      expect desk.shown().count.steps.size == before.steps.size
     }
   }
 }

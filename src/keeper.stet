@@ -62,14 +62,14 @@ fn Keeper.print(self, desk: Desk) -> Text {
 // Part of the view. It prints when asked, saves each change as it's made, and warns for as long as
 // that fails.
 pub fn Keeper.follow(edit self, edit app: App) {
-  claim before ElectionFile.save(_, saved) { saved == (old app).desk.official }
-  claim @latest == app.desk.official
+  claim before ElectionFile.save(_, saved) { saved == (old app).desk.official.election }
+  claim @latest == app.desk.official.election
 
   if replace(edit app.wants_printout, false) { app.notice = @print(app.desk) }
 
   is_retry_due = @problem is not none and ui.every("retry", retry_interval)
-  if is_retry_due or app.desk.official != @latest {
-    @save_changes(app.desk.official) catch _ {}  // The warning below reports it.
+  if is_retry_due or app.desk.official.election != @latest {
+    @save_changes(app.desk.official.election) catch _ {}  // The warning below reports it.
   }
 
   if @problem is some(problem) { warn(problem) }

@@ -22,7 +22,7 @@ table key_to_add(gender: Gender) -> Char {
 
 pub fn show(edit app: App) {
   if ui.is_pressed(:char('a'), help: "add list") { app.ask(:new_list) }
-  if app.desk.official.lists.is_empty() {
+  if app.desk.official.election.lists.is_empty() {
     ui.panel(
       "Lists",
       height: :fill,
@@ -46,10 +46,10 @@ pub fn show(edit app: App) {
 }
 
 fn lists(edit app: App) {
-  all = app.desk.official.lists
+  all = app.desk.official.election.lists
   selected = ui.table_list("lists", list_columns, all.size, app.selected_list, (row, column) => {
     if column == 0 {
-      ui.label(app.desk.official.numbered_name(row))
+      ui.label(app.desk.official.election.numbered_name(row))
     } else {
       ui.label("{all[row].votes}", align: :right)
     }
@@ -63,7 +63,7 @@ fn lists(edit app: App) {
 }
 
 fn candidates(edit app: App) {
-  all = app.desk.official.lists[app.selected_list].candidates
+  all = app.desk.official.election.lists[app.selected_list].candidates
   count = all.size
   rank = ui.table_list("candidates", candidate_columns, count, app.selected_rank, (row, column) => {
     match column {

@@ -27,7 +27,7 @@ test "a vacated seat's lot is kept like any other, and settles another departure
 
 // Who sits in the count that's shown, and which lists it's paused between.
 fn standing(user: Typist) -> (Text, Text) {
-  shown = user.app.desk.shown()
+  shown = user.app.desk.shown().election
   (elected(shown).join(" "), tied_lists(shown).join(" "))
 }
 
@@ -103,17 +103,18 @@ test "once a lot is taken back, those before it stand and every later tie waits"
 
       question = user.see("3s{" ".repeat(at + 1)}u")
       expect user.see("y").contains("Paused")
-      expect user.app.desk.count.steps == steps[..at] and user.app.desk.count.paused_at == draw.tie
+      expect user.app.desk.shown().count.steps == steps[..at]
+        and user.app.desk.shown().count.paused_at == draw.tie
 
       // The same results bring up the same ties, and each has to be entered again.
       for later in steps[at..] {
         :drawn(again) = later else continue
-        expect user.app.desk.count.paused_at == again.tie
+        expect user.app.desk.shown().count.paused_at == again.tie
         user.press("ed{down.repeat(again.drawn + 1)}\r")
       }
 
-      expect user.app.desk.count.steps == steps
-      expect user.app.desk.shown().draws.all(kept => steps.has(:drawn(kept)))
+      expect user.app.desk.shown().count.steps == steps
+      expect user.app.desk.shown().election.draws.all(kept => steps.has(:drawn(kept)))
       expect not is_trial or user.official() == election
 
       others = election.draws.size - steps[..at + 1].count(used => used is :drawn(_))

@@ -53,8 +53,8 @@ fn work_on(folder: Path) -> ui.Ending {
   saved = file.load() else Election {}
   var state = State { app: App.new(saved), keeper: Keeper.new(file, saved) }
   ending = run_on_screen(edit state)
-  state.keeper.save_changes(state.app.desk.official) catch e {
-    Console.print(storage.encode(state.app.desk.official))
+  state.keeper.save_changes(state.app.desk.official.election) catch e {
+    Console.print(storage.encode(state.app.desk.official.election))
     fail error.other(
       "can't save election.json, so its contents are printed above: {keeper.reason(e)}"
     )

@@ -179,10 +179,10 @@ test "such a lot is entered, kept and taken back like any other" {
     expect paused.contains("Paused")
     expect user.see("d{down}\r").contains("The committee drew lots")
 
-    drawn = user.app.desk.count
+    drawn = user.app.desk.shown().count
     votes = election.lists[0].votes
     user.press("2v1\rv{votes}\r")
-    expect user.app.desk.count == drawn and drawn.paused_at is none
+    expect user.app.desk.shown().count == drawn and drawn.paused_at is none
 
     user.press("3{" ".repeat(allocate(election).steps.size + 1)}")
     expect user.see("uy") == paused and user.official() == election

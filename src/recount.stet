@@ -1,9 +1,8 @@
 // What a trial recount changes, in words.
 import ./council { Seat }
-import ./count { Count }
+import ./counted { CountedElection }
 import ./election { Election, Person }
 import ./explain
-import ./term { Term }
 
 pub data Comparison { figures: Text, effect: Text }
 
@@ -26,33 +25,29 @@ pub fn figures(official: Election, trial: Election) -> Text {
   if changes.is_empty() { "no figure changed" } else { explain.series(changes) }
 }
 
-const needs_lots = "With these figures, lots would have to be drawn."
-const no_result = "The real count is waiting for a lot, so there's no result to compare with."
+// The two elections have the same lists and departures.
+pub fn effect(official: CountedElection, trial: CountedElection) -> Text {
+  if trial.paused_at() is not none { return "With these figures, lots would have to be drawn." }
+  if official.count.paused_at is not none {
+    return "The real count is waiting for a lot, so there's no result to compare with."
+  }
 
-pub fn effect(election: Election, official: Count, trial: Count) -> Text {
-  if trial.paused_at is not none { return needs_lots }
-  if official.paused_at is not none { return no_result }
-  "With these figures, "
-    + change(election, official.council.seats, trial.council.seats, "be elected")
-}
-
-// For an election with departures, which has a term unless its count is paused.
-pub fn effect_on_term(election: Election, official: Term?, trial: Term?) -> Text {
-  tried = trial else return needs_lots
-  if tried.paused_at() is not none { return needs_lots }
-
-  real = official else return no_result
-  if real.paused_at() is not none {
+  if official.paused_at() is not none {
     return "A real departure is waiting for a lot, so there's no council of today to compare with."
   }
 
-  "With these figures, and after the departures, "
-    + change(election, real.roster.filled_seats(), tried.roster.filled_seats(), "sit")
+  if trial.election.departures.is_empty() {
+    "With these figures, " + change(official, trial, "be elected")
+  } else {
+    "With these figures, and after the departures, " + change(official, trial, "sit")
+  }
 }
 
-fn change(election: Election, official: [Seat], trial: [Seat], verb: Str) -> Text {
-  gained = seated_only_in(trial, official)
-  lost = seated_only_in(official, trial)
+fn change(official: CountedElection, trial: CountedElection, verb: Str) -> Text {
+  election = trial.election
+  (before, after) = (official.sitting(), trial.sitting())
+  gained = seated_only_in(after, before)
+  lost = seated_only_in(before, after)
   who = match (gained.is_empty(), lost.is_empty()) {
     (true, true) => "the same people would {verb}"
     (true, false) => "{people(election, lost)} would no longer {verb}"
@@ -60,7 +55,7 @@ fn change(election: Election, official: [Seat], trial: [Seat], verb: Str) -> Tex
     (false, false) => "{people(election, gained)} would {verb} instead of {people(election, lost)}"
   }
 
-  "{who}." + change_of_size(official.size, trial.size)
+  "{who}." + change_of_size(before.size, after.size)
 }
 
 fn seated_only_in(seats: [Seat], others: [Seat]) -> List<Person> {

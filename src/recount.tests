@@ -1,5 +1,4 @@
 import random
-import ./allocation { allocate }
 import ./committee { with_random_lots }
 import ./results { elected }
 import ./samples { election_of, harbor_works, one_seat_election, random_election, with_departures }
@@ -7,7 +6,8 @@ import ./typist { Typist, down, escape, left }
 
 fn effect_of(official_votes: Size, trial_votes: Size) -> Text {
   official = election_of(1, [(10, "m"), (official_votes, "w")])
-  effect(official, allocate(official), allocate(election_of(1, [(10, "m"), (trial_votes, "w")])))
+  trial = election_of(1, [(10, "m"), (trial_votes, "w")])
+  effect(CountedElection(official), CountedElection(trial))
 }
 
 expect effect_of(8, 9) == "With these figures, the same people would be elected."
@@ -19,7 +19,7 @@ expect effect_of(10, 11).contains("no result to compare with")
 fn effect_beside(rivals: Str, official_votes: Size, trial_votes: Size) -> Text {
   official = election_of(4, [(100, rivals), (official_votes, "ww")])
   trial = election_of(4, [(100, rivals), (trial_votes, "ww")])
-  effect(trial, allocate(official), allocate(trial))
+  effect(CountedElection(official), CountedElection(trial))
 }
 
 test "a trial names everybody who would come or go, and nobody who only changes seats" {
@@ -53,9 +53,8 @@ test "a trial names each candidate on the side that the two councils put them" (
     }
 
     trial = with_random_lots(trial, edit rng)
-    (real, tried) = (allocate(official), allocate(trial))
     (before, after) = (elected(official), elected(trial))
-    said = effect(trial, real, tried)
+    said = effect(CountedElection(official), CountedElection(trial))
     (first, rest) = said.cut_text("would be elected")
     (coming, going) = if rest is some(others) { (first, others) } else { ("", first) }
     for name in trial.lists.flat_map(list => list.candidates.map(candidate => candidate.name)) {
@@ -108,7 +107,7 @@ test "a trial applies the same departures, and compares who sits after them" {
     == "With these figures, and after the departures, the same people would sit."
 
   user.press("x\ry{left}uy")
-  expect user.app.desk.shown().departures == ["Marta Silva"]
+  expect user.app.desk.shown().election.departures == ["Marta Silva"]
   expect user.official() == harbor_works(["Marta Silva"])
 
   expect user.see("2{down}{down}v40\r3e{left}")

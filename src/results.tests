@@ -1,8 +1,9 @@
 // What comes of an election, by name, for the tests of other modules.
 import ./allocation { allocate }
 import ./council { Seat }
+import ./counted { CountedElection }
 import ./election { Election }
-import ./term { Term, term_after }
+import ./term { Term }
 
 // This stands for the holder of a vacant seat, as it does on the screen and in print.
 pub const vacant = "(vacant)"
@@ -15,8 +16,7 @@ pub fn elected(election: Election) -> List<Text> {
 }
 
 pub fn term_of(election: Election) -> Term {
-  term_after(election, allocate(election))
-    else panic("the count is paused, or the rule has no name")
+  CountedElection(election).term else panic("the count is paused, or the rule has no name")
 }
 
 // Who has each seat after the departures.

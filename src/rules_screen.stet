@@ -60,7 +60,7 @@ pub fn show(edit app: App) {
   ui.panel("The committee's rules", gap: 1, padding: (1, 0), () => {
     app.selected_setting = ui.list("settings", Setting.all.size, app.selected_setting, index => {
       setting = Setting.all[index]
-      ui.label(setting.label.pad_end(32) + setting.value(app.desk.official))
+      ui.label(setting.label.pad_end(32) + setting.value(app.desk.official.election))
     })
 
     selected = Setting.all[app.selected_setting]

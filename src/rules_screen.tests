@@ -40,7 +40,7 @@ test "Enter goes round the three groups, and the count follows with no new lot" 
   var user = Typist(harbor_works())
   expect user.see("{down}{down}\r").contains("Smaller gender group            men")
   expect user.see("3e").contains("7 Karl Brandt")
-  expect not user.app.desk.count.steps.any(step => step is :replaced(_))
+  expect not user.app.desk.shown().count.steps.any(step => step is :replaced(_))
 
   expect user.see("1\r").contains("Smaller gender group            gender-diverse people")
   result = user.see("3e")

@@ -100,8 +100,8 @@ pub fn ElectionFile.save(edit self, election: Election) {
 // Writes the working of the election that's shown, and returns the file's name.
 pub fn save_working(folder: Path, desk: Desk) -> Text {
   (name, text) = match desk.comparison() {
-    some(comparison) => ("recount.txt", working.trial_text(desk.shown(), comparison))
-    none => ("working.txt", working.text(desk.official))
+    some(comparison) => ("recount.txt", working.trial_text(desk.shown().election, comparison))
+    none => ("working.txt", working.text(desk.official.election))
   }
 
   io.save("{folder}/{name}", text)

@@ -34,7 +34,7 @@ pub fn Typist.recount(edit self, list: Size, votes: Int) -> Text {
   @see("3r{down.repeat(list)}\r{votes}\r")
 }
 
-pub fn Typist.official(self) -> Election { @app.desk.official }
+pub fn Typist.official(self) -> Election { @app.desk.official.election }
 
 // Records this candidate's departure on the Count screen, and returns the screen after that.
 pub fn Typist.depart(edit self, name: Str) -> Text {

@@ -35,7 +35,12 @@ fn header(edit app: App) {
       if ui.is_pressed(:char(screen.key)) { app.open(screen) }
     }
 
-    ui.label(app.desk.official.title, style: Style { bold: true }, align: :right, width: :fill)
+    ui.label(
+      app.desk.official.election.title,
+      style: Style { bold: true },
+      align: :right,
+      width: :fill,
+    )
   })
 }
 

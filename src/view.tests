@@ -22,7 +22,9 @@ fn press_at_random(edit user: Typist, edit rng: random.Rng) -> Election {
     events = user.session.active_events().filter(event => event is not :key(:char('q'), _))
     event = events[rng.below(events.size)]
     if user.app.dialog is :adoption(_) and event is :key(:char('y'), _) {
-      for index, list in user.app.desk.shown().lists { real.lists[index].votes = list.votes }
+      for index, list in user.app.desk.shown().election.lists {
+        real.lists[index].votes = list.votes
+      }
     }
 
     user.session.send_event(event)
@@ -39,7 +41,7 @@ test "whatever is pressed, the election stays valid and the count is up to date"
   for _ in 0..60 {
     _ = press_at_random(edit user, edit rng)
     expect user.official().validate() succeeds
-    expect user.app.desk.count == allocate(user.app.desk.shown())
+    expect user.app.desk.shown().count == allocate(user.app.desk.shown().election)
     expect user.app.position <= user.app.last_position()
     expect user.app.desk.trial is none or user.app.screen is :count
   }
@@ -90,11 +92,11 @@ test "whatever is pressed, the departures stay valid and up to date, and out of 
   for _ in 0..60 {
     was_trial = user.app.desk.trial is not none
     expected = press_at_random(edit user, edit rng)
-    shown = user.app.desk.shown()
+    shown = user.app.desk.shown().election
     expect user.official().validate() succeeds and shown.departures == user.official().departures
     fresh = term_after(shown, allocate(shown))
-    expect user.app.desk.term?.departures == fresh?.departures
-    expect user.app.desk.term?.roster.seats == fresh?.roster.seats
+    expect user.app.desk.shown().term?.departures == fresh?.departures
+    expect user.app.desk.shown().term?.roster.seats == fresh?.roster.seats
     expect user.app.position <= user.app.last_position()
     expect not was_trial or user.official() == expected
   }
