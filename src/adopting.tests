@@ -109,7 +109,7 @@ test "a is offered at every step of a trial, and only y or Esc answers its quest
   var user = Typist(harbor_works(["Omar Haddad"]))
   _ = user.recount(office, each(0, 36))
   user.press("s")
-  for _ in 0..=user.app.last_position() {
+  for _ in 0..=user.last_position() {
     step = user.see("")
     expect step.contains("a adopt") and question(user.see("a\r an12pqY")).contains("(was")
     expect user.see(escape) == step and user.official() == harbor_works(["Omar Haddad"])
@@ -176,7 +176,7 @@ test "the question names just those who then come and go, whatever the trial's l
     said = question(user.see("a"))
     user.press("y")
     expect user.official() == expected and user.app.desk.shown().count == allocate(expected)
-    expect user.app.desk.trial is none and user.app.position == user.app.last_position()
+    expect user.app.desk.trial is none and user.app.is_at_end()
 
     is_paused = user.app.desk.shown().paused_at() is not none
     expect said.contains("lots would have to be drawn") == is_paused

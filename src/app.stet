@@ -6,6 +6,7 @@ import ./fields { Field }
 import ./lots { Draw, Tie }
 import ./count { Step }
 import ./recount { Adoption }
+import ./timeline { Stop }
 
 pub table Screen | key: Char | title: Str {
   rules          | '1'       | "Rules"
@@ -35,8 +36,8 @@ pub data App {
   selected_setting: Size = 0,
   selected_list: Size = 0,
   selected_rank: Size = 0,
-  // How many of the count's steps are shown. One past the last is its ending, which is followed by
-  // the steps of any departures, and then by today's council.
+  // Where the Count screen is on the timeline. It stays put when a lot is entered or taken back, so
+  // the lot's step takes the place of its pause, or the pause that of the step.
   position: Size = 0,
   // The list and the row that the table of quotients was moved to, away from the current step.
   list_in_view: Size? = none,
@@ -54,22 +55,24 @@ pub fn App.open(edit self, screen: Screen) {
   if screen == @screen { return }
 
   @desk.end_trial()
-  @go_to(0)
+  @go_to(:opening)
   @screen = screen
 }
 
-// Where the count's result is, or the tie that it's paused at.
-pub fn App.ending_position(self) -> Size { @desk.shown().count.steps.size + 1 }
+pub fn App.stop(self) -> Stop { timeline.stop_at(@desk.shown(), @position) }
 
-pub fn App.last_position(self) -> Size {
-  term = @desk.shown().term else return @ending_position()
-  @ending_position() + term.step_count() + if term.has_outcome() { 1 } else { 0 }
-}
+pub fn App.is_at_end(self) -> Bool { @position == timeline.last_position(@desk.shown()) }
 
-pub fn App.current_step(self) -> read Step? { @desk.shown().count.steps.get(@position - 1) }
+pub fn App.go_to(edit self, stop: Stop) { @move_to(timeline.position_of(@desk.shown(), stop)) }
 
-pub fn App.go_to(edit self, position: Size) {
-  require position <= @last_position()
+pub fn App.go_to_end(edit self) { @move_to(timeline.last_position(@desk.shown())) }
+
+pub fn App.step_on(edit self) { @move_to(@position + 1) }
+
+pub fn App.step_back(edit self) { @move_to(@position - 1) }
+
+fn App.move_to(edit self, position: Size) {
+  require position <= timeline.last_position(@desk.shown())
 
   @position = position
   @return_to_step()
@@ -103,7 +106,7 @@ pub fn App.answer(edit self, prompt: Prompt) {
     }
     :new_candidate(list, _) =>
       @selected_rank = @desk.official.election.lists[list].candidates.size - 1
-    :trial_votes(_) => @go_to(@last_position())
+    :trial_votes(_) => @go_to_end()
     else => {}
   }
 }
@@ -118,7 +121,7 @@ fn App.enter(edit self, field: Field, text: Str) {
 
 pub fn App.end_trial(edit self) {
   @desk.end_trial()
-  @go_to(@last_position())
+  @go_to_end()
 }
 
 pub fn App.ask_to_adopt(edit self) {
@@ -149,7 +152,7 @@ pub fn App.adopt_trial(edit self) {
   adopted = @desk.official.election.with_votes_of(@desk.shown().election)
   @desk.end_trial()
   @adjust((edit election) => election = adopted)
-  @go_to(@last_position())
+  @go_to_end()
   @dialog = :closed
   @notice = "The figures are adopted, and the working needs printing again."
 }
@@ -231,7 +234,7 @@ pub fn App.remove(edit self, removal: Removal) {
 fn App.take_back_departure(edit self, leaver: Person) {
   require @desk.trial is none
 
-  earlier_steps = @desk.shown().term_steps().find_where(step => step.departure().leaver == leaver)
+  index = @desk.shown().term_steps.find_where(step => step.departure().leaver == leaver)
     else panic("a departure is taken back on its step")
   kept = @desk.shown().draws_before_departure_of(leaver)
   @adjust((edit election) => {
@@ -240,7 +243,7 @@ fn App.take_back_departure(edit self, leaver: Person) {
     election.draws = kept
   })
 
-  @go_to(min(@ending_position() + earlier_steps + 1, @last_position()))
+  if index < @desk.shown().term_steps.size { @go_to(:term_step(index)) } else { @go_to_end() }
 }
 
 pub fn App.record_draw(edit self, draw: Draw) {
@@ -253,8 +256,8 @@ pub fn App.record_draw(edit self, draw: Draw) {
 pub fn App.record_departure(edit self, leaver: Person) {
   require @desk.obstacle_to_departure() is none
 
-  position = @ending_position() + @desk.shown().term_steps().size + 1
+  index = @desk.shown().term_steps.size
   @adjust((edit election) => election.departures.push(election.candidate(leaver).name))
-  @go_to(position)
+  @go_to(:term_step(index))
   @dialog = :closed
 }

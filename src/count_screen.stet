@@ -3,6 +3,7 @@ import extra/term_ui as ui
 import extra/tui { Style }
 import ./app { App }
 import ./count { Step }
+import ./counted { CountedElection }
 import ./election { Election, Person }
 import ./explain { Explanation }
 import ./explain_term
@@ -11,11 +12,12 @@ import ./progress { Progress, legend, term_legend }
 import ./quotient { Quotient }
 import ./quotient_table
 import ./term { TermStep }
+import ./timeline { Stop }
 
 const usual_explanation_height = 7
 const min_table_height = 5  // Two borders, the headings, one row and the legend.
 
-// What the screen says and points at, at one position in the count.
+// What the screen says and points at, at one stop.
 data Scene {
   told: Explanation,
   title: Text = "",
@@ -27,28 +29,22 @@ data Scene {
 }
 
 pub fn show(edit app: App, height: Size) {
-  term_steps = app.desk.shown().term_steps()
-  past_ending = max(app.position - app.ending_position(), 0)
-  var scene = if past_ending == 0 {
-    count_scene(app)
-  } else {
-    term_scene(app, term_steps, past_ending)
-  }
-
-  var reached = Progress.after(app.desk.shown().count.steps.first_items(app.position))
-  reached.follow(term_steps.first_items(past_ending))
+  stop = app.stop()
+  var scene = scene_at(app.desk.shown(), stop)
+  reached = progress_at(app.desk.shown(), stop)
   if app.desk.comparison() is some(trial) {
-    if app.position == app.last_position() { scene.told.detail += " {trial.effect}" }
+    if app.is_at_end() { scene.told.detail += " {trial.effect}" }
     banner = Style { color: :yellow, bold: true, reverse: true }
     ui.label(" TRIAL RECOUNT: {trial.figures}", style: banner)
   }
 
   ui.row(() => {
-    quotients(edit app, reached, scene, term_steps)
+    quotients(edit app, reached, scene)
     council(app.desk.shown().election, reached, scene, app.position)
   })
 
-  ui.label(" {if past_ending == 0 { legend } else { term_legend }}", style: ui.theme().muted)
+  marks = if stop is :term_step(_) | :today { term_legend } else { legend }
+  ui.label(" {marks}", style: ui.theme().muted)
   explanation(scene.title, scene.told, app.position, explanation_height(app, height))
   lot_keys(edit app, scene)
   stepping_keys(edit app)
@@ -58,21 +54,40 @@ pub fn show(edit app: App, height: Size) {
   if ui.is_pressed(:char('p'), help: "print") { app.wants_printout = true }
 }
 
-fn count_scene(app: App) -> Scene {
-  election = app.desk.shown().election
-  if app.position == 0 { return Scene { told: explain.opening(election) } }
-  if app.current_step() is some(step) {
-    title = "Step {app.position} of {app.desk.shown().count.steps.size}"
-    return Scene { ..scene_of(election, step), title }
-  }
+fn progress_at(shown: CountedElection, stop: Stop) -> Progress {
+  if stop is :opening { return Progress {} }
+  if stop is :count_step(index) { return Progress.after(shown.count.steps[..index + 1]) }
 
-  Scene {
-    told: explain.ending(election, app.desk.shown().count),
-    quotients: if app.desk.shown().count.paused_at is some(tie) { tied(election, tie) } else { [] },
+  var reached = Progress.after(shown.count.steps)
+  if stop is :term_step(index) { reached.follow(shown.term_steps[..index + 1]) }
+  if stop is :today { reached.follow(shown.term_steps) }
+  reached
+}
+
+fn scene_at(shown: CountedElection, stop: Stop) -> Scene {
+  election = shown.election
+  match stop {
+    :opening => Scene { told: explain.opening(election) }
+    :count_step(index) => Scene {
+      ..count_scene(election, shown.count.steps[index]),
+      title: "Step {index + 1} of {shown.count.steps.size}",
+    }
+    :ending => Scene {
+      told: explain.ending(election, shown.count),
+      quotients: if shown.count.paused_at is some(tie) { tied(election, tie) } else { [] },
+    }
+    :term_step(index) => Scene {
+      ..term_scene(election, shown.term_steps[index]),
+      title: "Departures: step {index + 1} of {shown.term_steps.size}",
+    }
+    :today => {
+      term = shown.term else panic("only a term has a council of today")
+      Scene { told: explain_term.today(election, term) }
+    }
   }
 }
 
-fn scene_of(election: Election, step: Step) -> Scene {
+fn count_scene(election: Election, step: Step) -> Scene {
   told = explain.step(election, step)
   match step {
     :awarded(award) => Scene { told, quotients: [award.seat.quotient], seat: award.index }
@@ -85,16 +100,8 @@ fn scene_of(election: Election, step: Step) -> Scene {
   }
 }
 
-// The departures' steps are numbered from 1, and today's council comes after the last.
-fn term_scene(app: App, steps: [TermStep], number: Size) -> Scene {
-  election = app.desk.shown().election
-  term = app.desk.shown().term else panic("only a term has positions past the count's ending")
-  step = steps.get(number - 1) else return Scene { told: explain_term.today(election, term) }
-  var scene = Scene {
-    told: explain_term.step(election, step),
-    title: "Departures: step {number} of {steps.size}",
-  }
-
+fn term_scene(election: Election, step: TermStep) -> Scene {
+  var scene = Scene { told: explain_term.step(election, step) }
   match step {
     :drawn(departure, draw) => {
       scene.seat = departure.vacancy?.index
@@ -122,11 +129,11 @@ fn tied(election: Election, tie: Tie) -> List<Quotient> {
   })
 }
 
-fn quotients(edit app: App, reached: Progress, scene: Scene, term_steps: [TermStep]) {
+fn quotients(edit app: App, reached: Progress, scene: Scene) {
   election = app.desk.shown().election
   list = app.list_in_view else scene.quotients.first()?.list else 0
   divisor = app.divisor_in_view else scene.quotients.first()?.divisor else reached.divisor_count()
-  row_count = quotient_table.count_rows(election, app.desk.shown().count, term_steps)
+  row_count = quotient_table.count_rows(app.desk.shown())
   ui.panel("Quotients", width: :percent(58), () => ui.with_size((width, height) => {
     page = quotient_table.page(election, reached, row_count, list, divisor, (width, height))
     ui.canvas((edit frame) => page.draw(edit frame, election, reached, scene.quotients))
@@ -188,7 +195,7 @@ fn explanation(title: Str, told: Explanation, position: Size, height: Size) {
 }
 
 fn lot_keys(edit app: App, scene: Scene) {
-  if app.position == app.last_position()
+  if app.is_at_end()
       and app.desk.shown().paused_at() is some(tie)
       and ui.is_pressed(:char('d'), help: "enter the draw") {
     app.dialog = :lot(tie, 0)
@@ -200,14 +207,13 @@ fn lot_keys(edit app: App, scene: Scene) {
 }
 
 fn stepping_keys(edit app: App) {
-  end = app.last_position()
-  if app.position < end and (ui.is_pressed(:char(' '), help: "next") or ui.is_pressed(:right)) {
-    app.go_to(app.position + 1)
+  if not app.is_at_end() and (ui.is_pressed(:char(' '), help: "next") or ui.is_pressed(:right)) {
+    app.step_on()
   }
 
-  if app.position > 0 and ui.is_pressed(:left, help: "back") { app.go_to(app.position - 1) }
-  if ui.is_pressed(:char('s'), help: "start") { app.go_to(0) }
-  if ui.is_pressed(:char('e'), help: "end") { app.go_to(end) }
+  if app.stop() is not :opening and ui.is_pressed(:left, help: "back") { app.step_back() }
+  if ui.is_pressed(:char('s'), help: "start") { app.go_to(:opening) }
+  if ui.is_pressed(:char('e'), help: "end") { app.go_to_end() }
 }
 
 fn recount_keys(edit app: App) {

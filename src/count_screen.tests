@@ -93,7 +93,7 @@ test "the council follows the step, also when the keys for the table need anothe
 
 test "the election's steps stay as they are, and the departures follow its result" {
   var before = Typist(harbor_works()), user = Typist(harbor_works(["Jonas Weber", "Karl Brandt"]))
-  for keys in ["3"] + List<Str>.filled(before.app.last_position() - 1, " ") {
+  for keys in ["3"] + List<Str>.filled(before.last_position() - 1, " ") {
     expect user.see(keys) == before.see(keys)
   }
 
@@ -141,7 +141,7 @@ test "each departure's step shows who sits by then" (seed: u64) {
   var rng = random.new(seed)
   election = with_random_lots(random_departures(edit rng), edit rng)
   var user = Typist(election)
-  user.press("3{" ".repeat(user.app.ending_position())}")
+  user.press("3{" ".repeat(timeline.position_of(user.app.desk.shown(), :ending))}")
   for turn, departure in term_of(election).departures {
     if departure.draw() is not none { expect members_on(user.see(" ")).has(vacant) }
 

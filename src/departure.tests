@@ -134,7 +134,7 @@ test "taking back a departure or its lot keeps just the lots used before it" (se
     for at, step in term_of(election).steps() {
       var user = Typist(election)
       user.app.open(:count)
-      user.app.go_to(count.steps.size + 2 + at)
+      user.app.go_to(:term_step(at))
       question = user.see("u")
       user.press("y")
       expect Set.of(user.official().draws) == used and user.app.desk.shown().count == count

@@ -2,11 +2,10 @@
 // the committee has moved it to.
 import unicode
 import extra/tui { Frame, Style }
-import ./count { Count }
+import ./counted { CountedElection }
 import ./election { Election }
 import ./progress { Progress, quotient_at }
 import ./quotient { Quotient }
-import ./term { TermStep }
 
 const gap = 2
 const cut_name_width = 14
@@ -25,10 +24,10 @@ pub type Page {
 }
 
 // At every step, the table has a row for each seat, and all the rows of the printed ones.
-pub fn count_rows(election: Election, count: Count, term_steps: [TermStep]) -> Int {
-  var reached = Progress.after(count.steps)
-  reached.follow(term_steps)
-  max(election.seats, reached.divisor_count())
+pub fn count_rows(counted: CountedElection) -> Int {
+  var reached = Progress.after(counted.count.steps)
+  reached.follow(counted.term_steps)
+  max(counted.election.seats, reached.divisor_count())
 }
 
 // Lays out the part of the table that has this list and divisor.

@@ -71,10 +71,6 @@ pub fn term_after(election: Election, count: Count) -> Term? {
 
 pub fn Term.paused_at(self) -> Tie? { (try @departures.last()).open_tie() }
 
-pub fn Term.step_count(self) -> Size {
-  @departures.size + @departures.count(departure => departure.draw() is not none)
-}
-
 pub fn Term.steps(self) -> List<TermStep> {
   var steps = List<TermStep>()
   for departure in @departures {

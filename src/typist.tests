@@ -3,6 +3,7 @@ import extra/term_ui as ui
 import extra/tui
 import ./app { App }
 import ./election { Election }
+import ./timeline
 import ./view
 
 pub const up = "\x1b[A"
@@ -35,6 +36,8 @@ pub fn Typist.recount(edit self, list: Size, votes: Int) -> Text {
 }
 
 pub fn Typist.official(self) -> Election { @app.desk.official.election }
+
+pub fn Typist.last_position(self) -> Size { timeline.last_position(@app.desk.shown()) }
 
 // Records this candidate's departure on the Count screen, and returns the screen after that.
 pub fn Typist.depart(edit self, name: Str) -> Text {

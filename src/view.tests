@@ -42,7 +42,7 @@ test "whatever is pressed, the election stays valid and the count is up to date"
     _ = press_at_random(edit user, edit rng)
     expect user.official().validate() succeeds
     expect user.app.desk.shown().count == allocate(user.app.desk.shown().election)
-    expect user.app.position <= user.app.last_position()
+    expect user.app.position <= user.last_position()
     expect user.app.desk.trial is none or user.app.screen is :count
   }
 }
@@ -97,7 +97,7 @@ test "whatever is pressed, the departures stay valid and up to date, and out of 
     fresh = term_after(shown, allocate(shown))
     expect user.app.desk.shown().term?.departures == fresh?.departures
     expect user.app.desk.shown().term?.roster.seats == fresh?.roster.seats
-    expect user.app.position <= user.app.last_position()
+    expect user.app.position <= user.last_position()
     expect not was_trial or user.official() == expected
   }
 }
