@@ -1,10 +1,9 @@
 // The state of the interface, and what the committee can do to it.
-import ./departure { Departure }
+import ./counted { are_lots_of }
 import ./desk { Desk }
 import ./election { Election, Gender, Person }
 import ./fields { Field }
 import ./lots { Draw, Tie }
-import ./count { Step }
 import ./recount { Adoption }
 import ./timeline { Stop }
 
@@ -16,18 +15,20 @@ pub table Screen | key: Char | title: Str {
 
 pub data Prompt { field: Field, text: Text, problem: Text = "" }
 
-pub type Removal = list(Size) | candidate(Person) | draw(Draw) | departure(Person)
+pub type Removal = list(Size) | candidate(Person)
 
 pub type Dialog =
   | closed
   | prompt(Prompt)
-  | confirm(Removal)
+  | removal(Removal)
   | gender(Person, row: Size)
   | lot(tie: Tie, row: Size)
+  | take_back_draw(Draw)
   | recount(list: Size)
   | adoption(Adoption)
   | leaver(row: Size)
   | new_departure(Person)
+  | take_back_departure(Person)
   | substitutes
 
 pub data App {
@@ -157,7 +158,7 @@ pub fn App.adopt_trial(edit self) {
   @notice = "The figures are adopted, and the working needs printing again."
 }
 
-// For a change that enters no new name or number, and so can't be refused.
+// For a change that keeps any valid election valid, and so can't be refused.
 fn App.adjust(edit self, apply: fn(edit Election)) {
   @desk.change((edit election) => apply(edit election)) catch _ {
     panic("an adjustment keeps the election valid")
@@ -187,67 +188,41 @@ pub fn App.move(edit self, person: Person, rank: Size) {
   @selected_rank = rank
 }
 
-// The removal takes back this departure, or a lot that's its own and none of the count's.
-spec fn is_about(removal: Removal, steps: [Step], departure: Departure) -> Bool {
-  match removal {
-    :departure(leaver) => departure.leaver == leaver
-    :draw(draw) => departure.draw() == draw and not steps.has(:drawn(draw))
-    :list(_) | :candidate(_) => false
-  }
-}
-
 pub fn App.remove(edit self, removal: Removal) {
-  // Taking back a lot keeps just the lots that the count on the screen used before it.
-  spec steps = (old @desk).shown().count.steps
-  claim if removal is :draw(draw) and steps.find(:drawn(draw)) is some(at) {
-    every lot: Draw {
-      @desk.shown().election.draws.has(lot) == steps[..at].has(:drawn(lot))
-    }
-  }
-
-  // Taking back a departure, or its lot, keeps the count's lots and those of earlier departures.
-  claim if (old @desk).shown().term is some(term)
-      and term.departures.find_where(departure => is_about(removal, steps, departure))
-        is some(turn) {
-    every lot: Draw {
-      @desk.shown().election.draws.has(lot)
-        == (steps.has(:drawn(lot))
-          or any earlier in term.departures[..turn] { earlier.draw() == lot })
-    }
-  }
-
   match removal {
     :list(list) => @adjust((edit election) => election.remove_list(list))
     :candidate(person) => @adjust((edit election) => election.remove_candidate(person))
-    :draw(draw) => {
-      kept = @desk.shown().draws_before(draw)
-      @adjust((edit election) => election.draws = kept)
-      @return_to_step()
-    }
-    :departure(leaver) => @take_back_departure(leaver)
   }
 
   @dialog = :closed
 }
 
-// Shows whatever now comes where the departure's first step was.
-fn App.take_back_departure(edit self, leaver: Person) {
-  require @desk.trial is none
-
-  index = @desk.shown().term_steps.find_where(step => step.departure().leaver == leaver)
-    else panic("a departure is taken back on its step")
-  kept = @desk.shown().draws_before_departure_of(leaver)
-  @adjust((edit election) => {
-    name = election.candidate(leaver).name
-    election.departures.retain(other => other != name)
-    election.draws = kept
-  })
-
-  if index < @desk.shown().term_steps.size { @go_to(:term_step(index)) } else { @go_to_end() }
-}
-
 pub fn App.record_draw(edit self, draw: Draw) {
   @adjust((edit election) => election.draws.push(draw))
+  @return_to_step()
+  @dialog = :closed
+}
+
+// The lot is that of the count or, failing that, of the first departure that used it.
+pub fn App.take_back_draw(edit self, draw: Draw) {
+  // For the count's, that keeps just the lots that the count on the screen used before it.
+  spec before = (old @desk).shown()
+  spec steps = before.count.steps
+  claim if steps.find(:drawn(draw)) is some(at) {
+    every lot: Draw {
+      @desk.shown().election.draws.has(lot) == steps[..at].has(:drawn(lot))
+    }
+  }
+
+  // For a departure's, it keeps just the count's lots and those of earlier departures.
+  claim if not steps.has(:drawn(draw))
+      and before.term is some(term)
+      and term.departures.find_where(departure => departure.draw() == draw) is some(turn) {
+    are_lots_of(@desk.shown().election.draws, steps, term.departures[..turn])
+  }
+
+  kept = @desk.shown().draws_before(draw)
+  @adjust((edit election) => election.draws = kept)
   @return_to_step()
   @dialog = :closed
 }
@@ -259,5 +234,29 @@ pub fn App.record_departure(edit self, leaver: Person) {
   index = @desk.shown().term_steps.size
   @adjust((edit election) => election.departures.push(election.candidate(leaver).name))
   @go_to(:term_step(index))
+  @dialog = :closed
+}
+
+// Shows whatever now comes where the departure's first step was.
+pub fn App.take_back_departure(edit self, leaver: Person) {
+  require @desk.trial is none
+
+  // It keeps just the count's lots and those of earlier departures.
+  spec before = (old @desk).shown()
+  claim if before.term is some(term)
+      and term.departures.find_where(departure => departure.leaver == leaver) is some(turn) {
+    are_lots_of(@desk.shown().election.draws, before.count.steps, term.departures[..turn])
+  }
+
+  index = @desk.shown().term_steps.find_where(step => step.departure().leaver == leaver)
+    else panic("a departure is taken back on its step")
+  kept = @desk.shown().draws_before_departure_of(leaver)
+  @adjust((edit election) => {
+    name = election.candidate(leaver).name
+    election.departures.retain(other => other != name)
+    election.draws = kept
+  })
+
+  if index < @desk.shown().term_steps.size { @go_to(:term_step(index)) } else { @go_to_end() }
   @dialog = :closed
 }

@@ -202,7 +202,7 @@ fn lot_keys(edit app: App, scene: Scene) {
   }
 
   if scene.draw is some(draw) and ui.is_pressed(:char('u'), help: "undo the draw") {
-    app.dialog = :confirm(:draw(draw))
+    app.dialog = :take_back_draw(draw)
   }
 }
 
@@ -239,7 +239,7 @@ fn departure_keys(edit app: App, scene: Scene) {
   if app.desk.trial is not none {
     if ui.is_pressed(:char('u')) { app.notice = "A departure can't be taken back in a trial." }
   } else if ui.is_pressed(:char('u'), help: "undo the departure") {
-    app.dialog = :confirm(:departure(leaver))
+    app.dialog = :take_back_departure(leaver)
   }
 }
 

@@ -1,7 +1,7 @@
 // An election together with what comes of it.
 import ./allocation { allocate }
 import ./council { Seat }
-import ./count { Count, draws_in }
+import ./count { Count, Step, draws_in }
 import ./departure { Departure }
 import ./election { Election, Person }
 import ./lots { Draw, Tie }
@@ -48,6 +48,15 @@ pub fn CountedElection.sitting(self) -> List<Seat> {
   @term?.roster.filled_seats() else @count.council.seats
 }
 
+// These are just the lots that the steps and the departures used.
+pub spec fn are_lots_of(draws: [Draw], steps: [Step], departures: [Departure]) -> Bool {
+  opaque
+  every lot: Draw {
+    draws.has(lot)
+      == (steps.has(:drawn(lot)) or any departure in departures { departure.draw() == lot })
+  }
+}
+
 // The lots that the steps used before they came to this one.
 pub fn CountedElection.draws_before(self, draw: Draw) -> List<Draw> {
   if @count.steps.has(:drawn(draw)) { return @count.draws_before(draw) }
@@ -61,5 +70,11 @@ pub fn CountedElection.draws_before_departure_of(self, leaver: Person) -> List<D
 fn CountedElection.draws_before_departure(self, is_sought: fn(Departure) -> Bool) -> List<Draw> {
   term = @term else panic("departures are only shown in a term")
   turn = term.departures.find_where(is_sought) else panic("the departure is one of the steps")
-  draws_in(@count.steps) + term.departures[..turn].filter_map(departure => departure.draw())
+  lots_of(@count.steps, term.departures[..turn])
+}
+
+fn lots_of(steps: [Step], departures: [Departure]) -> List<Draw> {
+  claim are_lots_of(result, steps, departures)
+
+  draws_in(steps) + departures.filter_map(departure => departure.draw())
 }

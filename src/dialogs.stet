@@ -16,13 +16,15 @@ pub fn show(edit app: App) {
   match app.dialog {
     :closed => {}
     :prompt(prompt) => text_prompt(edit app, prompt)
-    :confirm(removal) => confirm_removal(edit app, removal)
+    :removal(removal) => confirm_removal(edit app, removal)
     :gender(person, row) => choose_gender(edit app, person, row)
     :lot(tie, row) => enter_lot(edit app, tie, row)
+    :take_back_draw(draw) => confirm_taking_back_draw(edit app, draw)
     :recount(list) => choose_recount(edit app, list)
     :adoption(adoption) => confirm_adoption(edit app, adoption)
     :leaver(row) => choose_leaver(edit app, row)
     :new_departure(leaver) => confirm_departure(edit app, leaver)
+    :take_back_departure(leaver) => confirm_taking_back_departure(edit app, leaver)
     :substitutes => substitutes(edit app)
   }
 }
@@ -32,6 +34,13 @@ fn framed(edit app: App, title: Str, content: fn(edit App)) {
     content(edit app)
     if ui.is_pressed(:escape, help: "cancel") { app.dialog = :closed }
     ui.key_help()
+  })
+}
+
+fn confirm(edit app: App, title: Str, question: Str, on_yes: fn(edit App)) {
+  framed(edit app, title, (edit state) => {
+    ui.text(question)
+    if ui.is_pressed(:char('y'), help: "yes") { on_yes(edit state) }
   })
 }
 
@@ -53,14 +62,9 @@ fn confirm_removal(edit app: App, removal: Removal) {
       )
     :candidate(person) => "Remove {explain.person(election, person)}?"
       + lost_departures(election.departures.filter(name => name == election.candidate(person).name))
-    :draw(draw) => take_back_question(app.desk.shown(), draw)
-    :departure(leaver) => take_back_departure_question(app.desk.shown(), leaver)
   }
 
-  framed(edit app, "Remove", (edit state) => {
-    ui.text(question)
-    if ui.is_pressed(:char('y'), help: "yes") { state.remove(removal) }
-  })
+  confirm(edit app, "Remove", question, (edit state) => state.remove(removal))
 }
 
 fn lost_departures(leavers: [Text]) -> Text {
@@ -71,17 +75,23 @@ fn lost_departures(leavers: [Text]) -> Text {
   }
 }
 
-fn take_back_question(shown: CountedElection, draw: Draw) -> Text {
-  question = "Take back the entry that {draw.list()} was drawn?"
+fn confirm_taking_back_draw(edit app: App, draw: Draw) {
+  shown = app.desk.shown()
+  var question = "Take back the entry that {draw.list()} was drawn?"
   others = count_lots(shown) - shown.draws_before(draw).size - 1
-  if others == 0 { return question }
-  "{question}\n{explain.counted(others, "other lot is", "other lots are")} taken back with it."
+  if others > 0 {
+    question += "\n{explain.counted(others, "other lot is", "other lots are")} taken back with it."
+  }
+
+  confirm(edit app, "Remove", question, (edit state) => state.take_back_draw(draw))
 }
 
-fn take_back_departure_question(shown: CountedElection, leaver: Person) -> Text {
+fn confirm_taking_back_departure(edit app: App, leaver: Person) {
+  shown = app.desk.shown()
   going = count_lots(shown) - shown.draws_before_departure_of(leaver).size
   lots = if going == 0 { "No lot goes" } else { explain.counted(going, "lot goes", "lots go") }
-  "Take back the departure of {explain.person(shown.election, leaver)}?\n{lots} with it."
+  question = "Take back the departure of {explain.person(shown.election, leaver)}?\n{lots} with it."
+  confirm(edit app, "Remove", question, (edit state) => state.take_back_departure(leaver))
 }
 
 // A file that was edited by hand may have the same lot twice.
@@ -157,10 +167,8 @@ fn choose_leaver(edit app: App, row: Size) {
 }
 
 fn confirm_departure(edit app: App, leaver: Person) {
-  framed(edit app, "Record a departure", (edit state) => {
-    ui.text("Record the departure of {with_seat(state.desk.shown(), leaver)}?")
-    if ui.is_pressed(:char('y'), help: "yes") { state.record_departure(leaver) }
-  })
+  question = "Record the departure of {with_seat(app.desk.shown(), leaver)}?"
+  confirm(edit app, "Record a departure", question, (edit state) => state.record_departure(leaver))
 }
 
 // Such as "Ann Lee (Office), seat 3", if that's where she sits today.

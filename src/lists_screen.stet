@@ -59,7 +59,7 @@ fn lists(edit app: App) {
 
   if ui.is_pressed(:right, help: "candidates") { ui.focus("candidates") }
   if ui.is_pressed(:enter, help: "rename") { app.ask(:list_name(selected)) }
-  if ui.is_pressed(:char('x'), help: "remove") { app.dialog = :confirm(:list(selected)) }
+  if ui.is_pressed(:char('x'), help: "remove") { app.dialog = :removal(:list(selected)) }
 }
 
 fn candidates(edit app: App) {
@@ -86,5 +86,5 @@ fn candidates(edit app: App) {
     app.move(person, rank + 1)
   }
 
-  if ui.is_pressed(:char('x'), help: "remove") { app.dialog = :confirm(:candidate(person)) }
+  if ui.is_pressed(:char('x'), help: "remove") { app.dialog = :removal(:candidate(person)) }
 }
