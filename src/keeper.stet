@@ -1,76 +1,47 @@
-// Keeps the election's folder up to date with what's on the screen.
+// Keeps the saved election up to date, and remembers a save that failed until one succeeds.
 import io
-import extra/term_ui as ui
-import ./app { App }
-import ./desk { Desk }
 import ./election { Election }
 import ./storage { ElectionFile }
 
-const retry_interval = 1s
+// Why a save failed, in words for the committee.
+pub data Problem { reason: LogLine, advice: Text? = none }
 
-// `latest` is what we last read or saved, unless there's a `problem`.
-pub type Keeper { file: ElectionFile, latest: Election, problem: io.Error? = none }
+pub data FailedSave { election: Election, problem: Problem }
 
-pub fn Keeper.new(take file: ElectionFile, take saved: Election) -> Keeper {
-  Keeper { file, latest: saved }
+pub type Keeper { pub readonly file: ElectionFile, pub readonly failed: FailedSave? = none }
+
+pub fn Keeper.new(take file: ElectionFile) -> Keeper { Keeper { file } }
+
+fn problem_of(error: io.Error) -> Problem {
+  if error.reason is not :changed { return Problem { reason: "{error}" } }
+  Problem { reason: "something else changed election.json", advice: "Move it away to save ours." }
+}
+
+// Whether this is the election that's saved or, after a failure, the one that couldn't be.
+pub fn Keeper.has_seen(self, election: Election) -> Bool {
+  if @failed is some(failed) { failed.election == election } else { @file.election() == election }
 }
 
 pub fn Keeper.save_changes(edit self, election: Election) {
-  claim @latest == election and (@problem is none) == succeeds
+  claim @has_seen(election) and (@failed is none) == succeeds
 
   // It only succeeds without saving if there's nothing new to save, and the file is as we left it.
   claim if succeeds {
-    (election == old @latest
-        and (old @problem) is none
+    (election == (old @file).election()
+        and (old @failed) is none
         and ElectionFile.is_as_we_left_it returned true)
       or any ElectionFile.save(file, saved) returned _ {
         file.folder == @file.folder and saved == election
       }
   }
 
-  if election == @latest and @problem is none and @file.is_as_we_left_it() { return }
+  if @failed is none and @file.election() == election and @file.is_as_we_left_it() { return }
 
-  @latest = election
   @file.save(election) catch e {
-    @problem = e
-    fail e
+    problem = problem_of(e)
+    @failed = FailedSave { election, problem }
+    fail problem
   }
 
-  @problem = none
-}
-
-pub fn reason(problem: io.Error) -> LogLine {
-  if problem.reason is :changed { "something else changed election.json" } else { "{problem}" }
-}
-
-// The advice wraps, so that it can be read in a narrow window. Other reasons have a path of any
-// length, so they're cut to one row.
-fn warn(problem: io.Error) {
-  warning = "NOT SAVED: {reason(problem)}"
-  if problem.reason is :changed {
-    ui.text("{warning}. Move it away to save ours.", style: ui.theme().error)
-  } else {
-    ui.label(warning, style: ui.theme().error)
-  }
-}
-
-fn Keeper.print(self, desk: Desk) -> Text {
-  name = storage.save_working(@file.folder, desk) catch e { return "NOT PRINTED: {e}" }
-  "The full working is ready to print: {name} in {@file.folder.display()}"
-}
-
-// Part of the view. It prints when asked, saves each change as it's made, and warns for as long as
-// that fails.
-pub fn Keeper.follow(edit self, edit app: App) {
-  claim before ElectionFile.save(_, saved) { saved == (old app).desk.official.election }
-  claim @latest == app.desk.official.election
-
-  if replace(edit app.wants_printout, false) { app.notice = @print(app.desk) }
-
-  is_retry_due = @problem is not none and ui.every("retry", retry_interval)
-  if is_retry_due or app.desk.official.election != @latest {
-    @save_changes(app.desk.official.election) catch _ {}  // The warning below reports it.
-  }
-
-  if @problem is some(problem) { warn(problem) }
+  @failed = none
 }

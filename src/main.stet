@@ -8,10 +8,10 @@ import screen_io { ScreenIo }
 import terminal
 import extra/term_ui as ui
 import ./app { App }
-import ./election { Election }
 import ./keeper { Keeper }
 import ./storage { ElectionFile }
 import ./view
+import ./window { Window }
 import ./working
 
 // Steps through awarding works council seats. The election is kept in FOLDER.
@@ -25,15 +25,12 @@ Options is cli.Cli { folder as "FOLDER" }
 // How long the program has to finish after a signal such as SIGTERM.
 const time_to_stop = 5s
 
-type State { app: App, keeper: Keeper }
-
 // Takes over the terminal, runs the view until it ends, and then puts the terminal back.
-fn run_on_screen(edit state: State) -> ui.Ending {
+fn run_on_screen(edit window: Window) -> ui.Ending {
   (ending, received) = terminal.full_screen(time_to_stop, screen => with ScreenIo = screen.io() {
     options = ui.Options { uses_alt: false }
-    ui.run(edit state, options, (edit draft, edit provider) => with ui.View = edit provider {
-      view.show(edit draft.app)
-      draft.keeper.follow(edit draft.app)
+    ui.run(edit window, options, (edit draft, edit provider) => with ui.View = edit provider {
+      draft.show()
     })
   }) catch e {
     fail error.other("can't use the terminal: {e}")
@@ -49,14 +46,13 @@ fn work_on(folder: Path) -> ui.Ending {
   claim never uses App.adopt_trial except [view.show]
 
   _lock = storage.reserve(folder)
-  var file = ElectionFile.new(folder)
-  saved = file.load() else Election {}
-  var state = State { app: App.new(saved), keeper: Keeper.new(file, saved) }
-  ending = run_on_screen(edit state)
-  state.keeper.save_changes(state.app.desk.official.election) catch e {
-    Console.print(storage.encode(state.app.desk.official.election))
+  var window = Window.open(folder)
+  ending = run_on_screen(edit window)
+  election = window.app.desk.official.election
+  window.keeper.save_changes(election) catch problem {
+    Console.print(storage.encode(election))
     fail error.other(
-      "can't save election.json, so its contents are printed above: {keeper.reason(e)}"
+      "can't save election.json, so its contents are printed above: {problem.reason}"
     )
   }
 

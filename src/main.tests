@@ -6,6 +6,7 @@ import server/scenarios {
   HostProcess, becomes_true, main_host, power_loss, read_file, remove_file, run_command,
   set_disk_fault, wait, start_command, write_file,
 }
+import ./election { Election }
 import ./samples {
   ballot, eventful_election, harbor_works, needless_lot_election, rehearsed_election,
 }

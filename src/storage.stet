@@ -1,11 +1,9 @@
-// The files in an election's folder.
+// The saved election, and the folder that it's in.
 import error
 import file_changes { Snapshot }
 import io
 import json
-import ./desk { Desk }
 import ./election { Election }
-import ./working
 
 fn election_path(folder: Path) -> Path { "{folder}/election.json" }
 
@@ -18,24 +16,34 @@ pub fn reserve(folder: Path) -> io.Lock {
   }
 }
 
+// What election.json held at one time. A change of ours shows in the election, and somebody else's
+// in the bytes. Before there's a file, it's a new election with no bytes.
+data Version { election: Election = Election {}, bytes: List<u8>? = none }
+
 // election.json, which an editor or a backup may change while we have it open.
 pub type ElectionFile {
   pub readonly folder: Path,
   // What we last read or wrote.
-  known: List<u8>? = none,
+  known: Version = Version {},
   // What we then tried to write. A save can fail after it has replaced the file.
-  attempted: List<u8>? = none,
+  attempted: Version? = none,
 }
 
 pub fn ElectionFile.new(take folder: Path) -> ElectionFile { ElectionFile { folder } }
 
+// The election that we last read or wrote.
+pub fn ElectionFile.election(self) -> read Election { @known.election }
+
 // Returns none if nothing has been saved yet. A file may have been edited by hand, so it has to
 // pass the same checks as what's typed.
 pub fn ElectionFile.load(edit self) -> Election? {
-  claim if succeeds and result is some(loaded) { loaded.validate() succeeds }
+  claim if succeeds and result is some(loaded) {
+    loaded.validate() succeeds and @election() == loaded
+  }
+
   claim @attempted == old @attempted
     and if succeeds and result is not none {
-      any file_changes.snapshot(_, _) returned seen { seen.bytes == @known }
+      any file_changes.snapshot(_, _) returned seen { seen.bytes == @known.bytes }
     } else {
       @known == old @known
     }
@@ -46,64 +54,59 @@ pub fn ElectionFile.load(edit self) -> Election? {
   }
 
   election.validate() catch e { fail error.other("election.json isn't valid: {e.message}") }
-  @known = bytes
+  @known = Version { election, bytes }
   election
 }
 
 // This is false if it can't be read, and then a save will say why.
 pub fn ElectionFile.is_as_we_left_it(self) -> Bool {
   claim if result {
-    any file_changes.snapshot(_, _) returned seen { seen.bytes == @known }
+    any file_changes.snapshot(_, _) returned seen { seen.bytes == @known.bytes }
   }
 
   found = file_changes.snapshot(election_path(@folder)) catch _ { return false }
-  found.bytes == @known
+  found.bytes == @known.bytes
 }
 
 pub fn encode(election: Election) -> Text { json.pretty(json.encode(election)) + "\n" }
 
 // Fails with the reason `changed` if the file holds what something else has put there.
 pub fn ElectionFile.save(edit self, election: Election) {
+  spec ours = Version { election, bytes: copy encode(election).bytes }
   claim if succeeds {
-    @known == some(copy encode(election).bytes)
+    @known == ours
       and @attempted is none
       and any Snapshot.replace_if_unchanged(_, target, written, _) returned _ {
-        target == election_path(@folder) and @known == some(copy written)
+        target == election_path(@folder) and @known.bytes == some(copy written)
       }
   }
 
   // A save that fails never makes somebody else's file count as ours.
   claim if fails {
-    (@known == old @known or @known == old @attempted)
-      and (@attempted == old @attempted or @attempted == some(copy encode(election).bytes))
+    (@known == old @known or some(@known) == old @attempted)
+      and (@attempted == old @attempted or @attempted == some(ours))
   }
 
   // It only replaces what we've read or written ourselves.
   claim never uses files except [file_changes.snapshot, Snapshot.replace_if_unchanged]
   claim before Snapshot.replace_if_unchanged(replaced, _, _, _) {
-    replaced.bytes is none or replaced.bytes == old @known or replaced.bytes == old @attempted
+    replaced.bytes is none
+      or replaced.bytes == (old @known).bytes
+      or ((old @attempted) is some(tried) and replaced.bytes == tried.bytes)
   }
 
   path = election_path(@folder)
   found = file_changes.snapshot(path)
-  if found.bytes is not none and found.bytes != @known {
-    if found.bytes != @attempted { fail io.error(path, :changed) }
-    @known = found.bytes
+  if found.bytes is not none and found.bytes != @known.bytes {
+    if @attempted is some(tried) and tried.bytes == found.bytes {
+      @known = tried
+    } else {
+      fail io.error(path, :changed)
+    }
   }
 
   bytes = encode(election).into_bytes()
-  @attempted = bytes
+  @attempted = Version { election, bytes }
   found.replace_if_unchanged(path, bytes)
-  @known = @attempted.take()
-}
-
-// Writes the working of the election that's shown, and returns the file's name.
-pub fn save_working(folder: Path, desk: Desk) -> Text {
-  (name, text) = match desk.comparison() {
-    some(comparison) => ("recount.txt", working.trial_text(desk.shown().election, comparison))
-    none => ("working.txt", working.text(desk.official.election))
-  }
-
-  io.save("{folder}/{name}", text)
-  name
+  @known = @attempted.take() else panic("it was just attempted")
 }

@@ -1,23 +1,27 @@
+import io
 import system { FakeDisk }
 import ./samples { eventful_election }
 import ./typist { down }
-import ./view
 
 with Fs, Disk, FileInfo, FileControl = FakeDisk.new()
 
-// Returns the text on the screen after these keys, when the election's folder has gone.
-fn see_without_folder(keys: Str, size: (Int, Int)) -> Text { see("gone", keys, size) }
+fn open_eventful_election() -> Window {
+  io.make_folders("vote")
+  io.save("vote/election.json", storage.encode(eventful_election()))
+  Window.open("vote")
+}
 
-fn see(folder: Path, keys: Str, size: (Int, Int)) -> Text {
-  var app = App(eventful_election()), keeper = Keeper(ElectionFile(folder), eventful_election())
+// Returns the text on the screen after these keys, when the election's folder has gone.
+fn see_without_folder(keys: Str, size: (Int, Int)) -> Text {
+  window = open_eventful_election()
+  io.remove_tree("vote")
+  see(window, keys, size)
+}
+
+fn see(take window: Window, keys: Str, size: (Int, Int)) -> Text {
   var session = ui.Session.new(size)
   session.send_keys(keys, uses_alt: false)
-  frame = session.render((edit provider) => with ui.View = edit provider {
-    view.show(edit app)
-    keeper.follow(edit app)
-  })
-
-  frame.text()
+  session.render((edit provider) => with ui.View = edit provider { window.show() }).text()
 }
 
 test "a lot that couldn't be saved is reported in a short window" {
@@ -42,8 +46,9 @@ test "adopted figures that couldn't be saved are reported" {
 }
 
 test "all of the warning about a changed file can be read, beside the keys and a notice" {
-  io.save("election.json", "shopping list")
-  screen = see(".", "3r\r130\ray", (each(40, 60, 80), each(8, 24)))
+  window = open_eventful_election()
+  io.save("vote/election.json", "shopping list")
+  screen = see(window, "3r\r130\ray", (each(40, 60, 80), each(8, 24)))
   expect screen.words()
     .list()
     .join(" ")
