@@ -13,20 +13,20 @@ pub type CountedElection {
   pub readonly election: Election,
   pub readonly count: Count,
   pub readonly term: Term?,
-  // These are kept, since the screen needs them at every key.
-  pub readonly term_steps: List<TermStep>,
+  // The screen needs these at every key, so they're kept, and its copies of the state share them.
+  pub readonly term_steps: Frozen<List<TermStep>>,
 }
   // The count is that of this very election, and so are the departures that follow it.
   claim @count == allocate(@election)
   claim adds_up(@election, @count) and identical(@term, term_after(@election, @count))
-  claim if @term is some(term) { @term_steps == term.steps() } else { @term_steps.is_empty() }
+  claim if @term is some(term) { @term_steps.value == term.steps() } else { @term_steps.is_empty() }
 
 pub fn CountedElection.new(take election: Election) -> CountedElection {
   claim result.election == election
 
   count = allocate(election)
   term = term_after(election, count)
-  term_steps = term?.steps() else []
+  term_steps = Frozen.of(term?.steps() else [])
   CountedElection { election, count, term, term_steps }
 }
 
