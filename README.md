@@ -1,20 +1,64 @@
 # Council Seats One by One
 
-A full-screen terminal program that shows coworkers how their votes became works council seats. It
-divides each list's votes by 1, 2, 3 and so on, awards the seats to the highest quotients, and then
-steps through any replacements that the minimum for the smaller gender group needs. When
-somebody declines or leaves, it shows who moves up.
+This is a full-screen terminal program for an election committee that has to show coworkers how their
+votes became works council seats. You enter the candidate lists, their votes and your own rules. The
+program divides each list's votes by 1, 2, 3 and so on, and awards the seats to the highest results,
+which are called quotients. It then steps through any replacements that the minimum for the smaller
+gender group needs. At a deciding tie, it pauses until you have drawn lots.
+
+You can also try a recount figure, print the full working, and see who moves up when somebody declines
+or leaves.
+
+## Running it
+Build the program, and give it a folder. It starts a new election there, or reopens the one that it finds.
 
     stet build
-    tmp/main our-election            # starts an election in that folder, or reopens it
+    tmp/main our-election
 
-To try one that has a tie, an exhausted list and a replacement, run this, and press 3 and then Space:
+Enter your rules on screen 1, and the lists and votes on screen 2. Then step through the count on screen
+3. Each entry is saved at once, to election.json in that folder.
 
-    cp -r example tmp/demo
+## An example
+Harbor Works elects 7 members, and at least 2 must be women. Shop Floor has 72 votes, Drivers 56,
+Warehouse 36 and Office 25. These commands open a copy of that election:
+
+    stet build
+    mkdir -p tmp/demo
+    cp example/election.json tmp/demo/
     tmp/main tmp/demo
-    tmp/main tmp/demo --print        # writes the full working to standard output
 
-Each entry is saved at once, to election.json in the folder.
+1. Press 3 for the Count screen, and then Space. It says "Seat 1 goes to Jonas Weber (Shop Floor)".
+2. Press e to go as far as the count can. Six seats are filled, and Drivers is passed over at 28, since
+   it has only one candidate. Then the count waits:
+
+       Paused: the committee has to draw lots
+       Shop Floor (72 ÷ 4 = 18) and Warehouse (36 ÷ 2 = 18) are exactly level, and
+       only 1 of them can have a seat. The list that's drawn gets a seat.
+
+3. Say that you draw Shop Floor. Press d, Down and Enter, and it says "The committee drew lots, and Shop
+   Floor was drawn".
+4. Press Space three times. Karl Brandt gets seat 7, which leaves the council one woman short, so the
+   third step says "Seat 7: Marta Silva replaces Karl Brandt, under Rule 5a".
+5. Press p to write the full working to tmp/demo/working.txt, and q to quit.
+
+This command writes the same working to standard output:
+
+    tmp/main tmp/demo --print
+
+The working has the rules, the votes, the table of quotients and every step, and it ends like this:
+
+    Result: 7 of 7 seats filled, minimum met
+    ----------------------------------------
+    The minimum for women is 2 seats, and they hold 2.
+
+    Seat  Member       Gender  List        Replacement under
+       1  Jonas Weber  man     Shop Floor
+       2  Omar Haddad  man     Drivers
+       3  Aylin Demir  woman   Shop Floor
+       4  Luca Romano  man     Warehouse
+       5  Felix Braun  man     Office
+       6  Piotr Nowak  man     Shop Floor
+       7  Marta Silva  woman   Shop Floor  Rule 5a
 
 ## Keys
 The bottom of the screen lists the keys that work at the moment. 1, 2 and 3 open the screens, and q
@@ -45,6 +89,9 @@ quits.
    - Up and Down scroll the council or, after Tab, the explanation.
 
 ## Limits
+Letters that you type outside a prompt are keys. If you type "Felix Meyer" on the Lists screen without
+opening a prompt first, its x asks whether to remove the selected list or candidate, and its y removes it.
+
 A name that's already entered is refused, whatever its case, and with any spaces added or left out. The
 six apostrophes that NOTES.md lists count as one, and so do its seven hyphens. A saved election with
 such a repeat is left untouched, and doesn't open until you change one of the names in election.json.
@@ -77,7 +124,8 @@ not if its folder has gone too. There are two limits:
 Once this version has saved an election, an earlier version may refuse the file.
 
 ## What's proved
-src/rulebook.stet says what a count may do at each step, and every count is proved to keep to it.
+The proofs are about counts that come to an end without a crash. src/rulebook.stet says what a count may
+do at each step, and every count is proved to keep to it.
 
 **The seats**
 - Quotients are compared exactly, and each seat is awarded to the highest that's left. Before
@@ -86,21 +134,16 @@ src/rulebook.stet says what a count may do at each step, and every count is prov
   while a list with votes has somebody to fill it. A step says that a list is passed over only if it
   has no candidate for that quotient, and nobody who is waiting has a higher one.
 - No entry on a list holds two seats, at any step. An election that's entered or loaded has no
-  candidate's name twice, and no list's. Which spellings count as one name is only tested, and so is
-  accepting a valid entry.
+  candidate's name twice, and no list's.
 
 **Ties**
-- A tie that decides who sits must be settled by the committee's lot. That's proved for the election
-  itself: if one of two equals gets a seat, gives way or takes over a seat, and the other could have
-  but doesn't, the committee entered that as the result of a lot between them.
-  That a tie gets a lot if it only changes which quotients are used, and so who moves up, is only
-  tested.
+- In the election itself, if one of two equals gets a seat, gives way or takes over a seat, and the other
+  could have but doesn't, the committee entered that as the result of a lot between them.
 - No lot that's entered or loaded has two results.
 - The count pauses only for equal quotients that outnumber their places, and whose lot hasn't been
   entered. For a seat, those are exactly the lists that are next in line, and the seats that are
-  left. Which lots over a replacement are needed is only tested.
-- Taking back a lot keeps just the lots that the count on the screen used before it. That the count
-  then pauses at that very step, and the number of other lots in the question, are only tested.
+  left.
+- Taking back a lot keeps just the lots that the count on the screen used before it.
 
 **The minimum**
 - A member is replaced only while the group is short of its minimum. That member is outside the
@@ -123,54 +166,76 @@ src/term_rulebook.stet says what a departure may do, and every departure is prov
   quotient that never won a seat, among the lists that have somebody who counts, and to the first of
   them there. Substitutes are worked out by the same proved function.
 - If another list is level with that quotient, the committee entered the winner in a lot for a vacated
-  seat. A departure pauses only for two or more highest quotients whose lot hasn't been entered. That
-  the lot has each level list, and has it once, is only tested.
+  seat. A departure pauses only for two or more highest quotients whose lot hasn't been entered.
 - A departure changes no seat but the leaver's. Nobody sits after departing, or holds two seats.
 - Unless it's waiting for a lot, a departure leaves no seat vacant while somebody is waiting. While
   somebody of the group is, it doesn't take the council below the minimum, or further below it.
 - Taking back a departure, or its lot, keeps just the lots that the count and the earlier departures
-  show. That the other departures stay, and the number in the question, are only tested.
+  show.
 - An election that's entered or loaded has no unknown or repeated leaver, and no departure without
   the rule.
 
 **What's shown and saved**
 - The steps add up to the council that was counted, and the count and the departures behind the
-  screen are always those of the election that's shown. Drawing and printing them is only tested.
-- Starting a trial, changing it and ending it without adopting leave the real election as it was. That
-  no other key in a trial changes the real election, short of adopting, is only tested.
+  screen are always those of the election that's shown.
+- Starting a trial, changing it and ending it without adopting leave the real election as it was.
 - Adopting a trial gives every list exactly the trial's votes, ends the trial, and changes no rule,
-  candidate, lot or departure. It takes a press of y, and opening the question changes nothing. That y
-  adopts in that question and nowhere else, and the refusal when no figure differs, are only tested.
+  candidate, lot or departure. It takes a press of y, and opening the question changes nothing.
 - A trial is compared with the real election as it stands now. So is the election that adopting would
-  give, which has the real lots. The figures that are then shown, and who is named as gaining or losing
-  a seat, are only tested.
+  give, which has the real lots.
 - What's saved while the screen is open is the real election, never a trial. A save that fails is
-  remembered until one succeeds. The warning, the retries and the last save are only tested.
+  remembered until one succeeds.
 - A save only replaces election.json if it has just found it missing, or holding what the program read
-  or tried to write. Noticing a change that comes later in the save is only tested.
+  or tried to write.
 
 ## What's only tested
-- That the lots can lead to every council and every set of used quotients that the rules allow, and
-  that each lot over a replacement decides something, except one over who gives way first. Thousands
-  of random elections are compared with a plain model that breaks every tie in every way.
-- That the order of the lists never decides who sits, who is a substitute or who moves up.
-- That departures never change the election's count or its printed working, and that they follow
-  their people through renaming, reordering and removal. Random departures are also compared with a
-  plain model.
-- Today's council and the substitutes, as they're shown and printed, and the marks in the table.
-- The keys, including those that enter a lot, the screens, the printed working and the wording of
-  each step, including which lists it calls level when no lot is needed.
-- That typing a name by mistake changes no gender, and that no number has a thousands separator.
-- That each lot and each exhausted list gets a step, and that changing a name never changes a count.
-- That the printed working fits 78 columns, that no quotient is split between lines, and that the
-  warnings stay in sight in a window of 40 by 8 or more.
-- That the table of quotients scrolls to every printed row, and cuts no name while its columns fit,
-  and that no two lists look the same in it or in the council, in 80 columns or more.
-- That a long question about adopting can be read in 80 by 24, that adopting leaves the printouts
-  alone, and that a power cut leaves all of the adopted figures or none.
-- Saving and reading back, including on a full disk, with a second window, after a kill, a signal or a
-  power cut, and while something else changes or removes the file.
-- An election of 100 lists, 1,000 seats and 7,500 departures, through the built program.
+Tests check the following on examples, and much of it on random elections too, but it isn't proved.
 
-The proofs are about counts that come to an end without a crash, and that every count does is only
-tested. Indexes and arithmetic are checked at run time wherever they aren't proved safe.
+**The count**
+- Every count comes to an end without a crash. Indexes and arithmetic are checked at run time wherever
+  they aren't proved safe.
+- The lots can lead to every council and every set of used quotients that the rules allow. Thousands of
+  random elections are compared with a plain model that breaks every tie in every way.
+- A tie gets a lot if it only changes which quotients are used, and so who moves up. Each lot over a
+  replacement decides something, except one over who gives way first.
+- The order of the lists never decides who sits, who is a substitute or who moves up.
+- Each lot and each exhausted list gets a step.
+- After a lot is taken back, the count pauses at that very step. The question has the right number of
+  other lots.
+- An election of 100 lists, 1,000 seats and 7,500 departures runs through the built program.
+
+**Entries**
+- A valid entry is accepted, and the right spellings count as one name.
+- Changing a name never changes a count, and typing a name by mistake changes no gender.
+
+**Departures**
+- Departures never change the election's count or its printed working, and they follow their people
+  through renaming, reordering and removal. Random departures are also compared with a plain model.
+- A lot for a vacated seat has each level list, and has it once.
+- When a departure or its lot is taken back, the other departures stay. The question has the right number
+  of lots.
+
+**Trials**
+- No key in a trial changes the real election, short of adopting.
+- A trial and the question about adopting show the right figures, and name the right people as gaining or
+  losing a seat.
+- y adopts in that question and nowhere else, and adopting is refused when no figure differs.
+- Adopting leaves the printouts alone, and a power cut leaves all of the adopted figures or none.
+
+**The screen and the printed working**
+- The keys do what this page says, including those that enter a lot.
+- The screens and the printed working show the count, the departures, today's council, the substitutes
+  and the marks in the table as they were worked out. Each step has the right wording, including which
+  lists it calls level when no lot is needed.
+- The printed working fits 78 columns, no quotient is split between lines, and no number has a thousands
+  separator.
+- The table of quotients scrolls to every printed row, and cuts no name while its columns fit. In 80
+  columns or more, no two lists look the same in it or in the council.
+- A long question about adopting can be read in 80 by 24, and the warnings stay in sight in a window of
+  40 by 8 or more.
+
+**Saving**
+- An election is saved and read back, including on a full disk, with a second window, after a kill, a
+  signal or a power cut, and while something else changes or removes the file.
+- A failed save is shown and tried again, and there's a last save at the end.
+- A change that comes while a save is under way is noticed, within the limit given above.

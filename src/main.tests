@@ -12,6 +12,7 @@ import ./samples {
 }
 import ./typist { clear_line, down, escape, left, right }
 
+const example: [u8] = embed "../example/election.json"
 const saved_election = "vote/election.json"
 const leave_full_screen = "\x1b[?1049l"
 const interrupt = "\x03"  // Ctrl-C
@@ -92,6 +93,23 @@ test "--print writes the working, and needs no terminal" with scenarios {
 
     missing = run_command("elsewhere --print")
     expect missing.exit_code == 1 and missing.stderr.contains("holds no election")
+  })
+}
+
+test "the example in README.md runs as shown" with scenarios {
+  scenarios.run(main, autostart: false, () => {
+    write_file(saved_election, example)
+    program = start()
+    press(program, "3 ", "Seat 1 goes to Jonas Weber (Shop Floor)")
+    press(program, "e", "Paused: the committee has to draw lots")
+    press(program, "d{down}\r", "The committee drew lots, and Shop Floor was drawn")
+    press(program, "   ", "Seat 7: Marta Silva replaces Karl Brandt, under Rule 5a")
+    program.type_text("pq")
+    expect program.wait_for_exit(2s) == 0
+
+    printed = printed_working()
+    expect read_file("vote/working.txt") == printed
+    expect printed == working.text(Election { ..harbor_works(), vacancy_rule: none })
   })
 }
 
