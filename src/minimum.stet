@@ -187,11 +187,7 @@ fn count_by_list(election: Election, people: [Person]) -> List<Int> {
   claim every list, number in result { number == count_on(people, list) }
 
   var counts: List<Int> = List.filled(election.lists.size, 0)
-  for at, person in people {
-    invariant every list, number in counts { number == count_on(people[..at], list) }
-
-    counts[person.list] += 1
-  }
+  for person in people { counts[person.list] += 1 }
 
   counts
 }

@@ -73,8 +73,7 @@ proof fn stays_fairly_won(
   claim is_fairly_won(election, after, won, seats_left - 1)
 
   // The winner's next quotient is lower, so its list leaves the tie.
-  following = after[winner.list]
-  prove not is_at_least(following, winner)
+  prove not is_at_least(after[winner.list], winner)
 }
 
 // The quotients that wait are those from each list's first unused one to its last candidate's.

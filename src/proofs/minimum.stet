@@ -94,8 +94,6 @@ proof fn one_reserve_is_used(reserves: [Person], newcomer: Person) {
   claim every list: Size {
     count_on(left, list) == count_on(reserves, list) - Int(list == newcomer.list)
   }
-
-  if reserves.find(newcomer) is some(at) { prove left == reserves[..at] + reserves[at + 1..] }
 }
 
 spec fn outgoing_from(seats: [Seat], outgoing: [Size], list: Int) -> Int {
