@@ -19,6 +19,10 @@ fn problem_of(error: io.Error) -> Problem {
 
 // Whether this is the election that's saved or, after a failure, the one that couldn't be.
 pub fn Keeper.has_seen(self, election: Election) -> Bool {
+  // Other claims rest on this, so it can't pass an election that's neither.
+  claim result
+    == (@failed?.election == election or (@failed is none and @file.election() == election))
+
   if @failed is some(failed) { failed.election == election } else { @file.election() == election }
 }
 
